@@ -1,0 +1,130 @@
+// A sketch is what people draw: a box for each kind of record, and wires between the boxes.
+// Everything else on the page is derived from it.
+import json { Json }
+
+const paper_reach = 1_000_000
+
+pub type Coordinate = Int where -paper_reach <= it <= paper_reach
+pub data Spot is Json { x: Coordinate, y: Coordinate }
+
+pub fn Spot.nearest(x: F64, y: F64) -> Spot {
+  Spot {
+    x: x.round().to_int_clamped(-paper_reach, paper_reach),
+    y: y.round().to_int_clamped(-paper_reach, paper_reach),
+  }
+}
+
+pub type DataType = text | integer | decimal | boolean | date | timestamp | uuid
+pub const key_types: List<DataType> = [:integer, :uuid, :text]
+
+pub data Field is Json { name: Text, data_type: DataType = :text }
+
+pub data Entity is Json {
+  name: Text,
+  spot: Spot,
+  primary_key: Field = Field { name: "id", data_type: :integer },
+  fields: List<Field> = [],
+} where primary_key.data_type is :integer | :uuid | :text
+
+// What happens to a row when the row that it points at is deleted.
+pub type Rule = cascade | clear | block
+
+// An end says how many rows of its own entity go with one row at the wire's other end.
+pub data End is Json {
+  entity: Int,
+  is_many: Bool,
+  is_required: Bool,
+  role: Text = "",          // What the other end calls this one, such as "manager".
+  on_delete: Rule? = none,  // The rule for references to this end, if someone has chosen one.
+}
+
+pub type Side = start | finish
+
+pub table Side.other(self) -> Side {
+  :start  => :finish
+  :finish => :start
+}
+
+// `link_spot` is where the wire's linking table has been dragged to.
+pub data Wire is Json { start: End, finish: End, link_spot: Spot? = none }
+
+pub fn Wire.end(self, side: Side) -> edit End {
+  if side == :start { @start } else { @finish }
+}
+
+pub fn Wire.is_many_to_many(self) -> Bool { @start.is_many and @finish.is_many }
+
+pub fn Wire.touches(self, entity: Int) -> Bool {
+  @start.entity == entity or @finish.entity == entity
+}
+
+pub type Sketch { pub readonly entities: Map<Int, Entity>, pub readonly wires: Map<Int, Wire> }
+  // No wire has a loose end.
+  claim every _, wire in @wires {
+    @entities.has(wire.start.entity) and @entities.has(wire.finish.entity)
+  }
+
+pub Sketch is Json
+
+pub fn Sketch.new() -> Sketch { Sketch { entities: Map(), wires: Map() } }
+
+fn unused_id<T>(items: Map<Int, T>) -> Int {
+  claim not items.has(result)
+
+  var id: Int = items.size
+  while items.has(id) { id += 1 }
+  id
+}
+
+pub fn Sketch.add_entity(edit self, take entity: Entity) -> Int {
+  claim every id, other in old @entities { @entities.get(id) == other }
+
+  id = unused_id(@entities)
+  @entities[id] = entity
+  id
+}
+
+// Does nothing if there's no such entity.
+pub fn Sketch.change_entity(edit self, id: Int, change: fn(edit Entity)) {
+  if edit @entities.get(id) is some(entity) { change(edit entity) }
+}
+
+// The entity's wires go with it.
+pub fn Sketch.remove_entity(edit self, id: Int) {
+  claim not @entities.has(id)
+  claim every wire_id, wire in old @wires { @wires.has(wire_id) == not wire.touches(id) }
+
+  @wires.retain((_, wire) => not wire.touches(id))
+  @entities.retain((other, _) => other != id)
+}
+
+fn Sketch.can_hold(self, wire: Wire) -> Bool {
+  @entities.has(wire.start.entity) and @entities.has(wire.finish.entity)
+}
+
+// Returns none if one of the wire's entities is missing.
+pub fn Sketch.add_wire(edit self, take wire: Wire) -> Int? {
+  claim every id, other in old @wires { @wires.get(id) == other }
+
+  if not @can_hold(wire) { return none }
+  id = unused_id(@wires)
+  @wires[id] = wire
+  id
+}
+
+// A new wire is the commonest kind: one `parent` has any number of `child` rows.
+pub fn one_to_many(parent: Int, child: Int) -> Wire {
+  Wire {
+    start: End { entity: parent, is_many: false, is_required: true },
+    finish: End { entity: child, is_many: true, is_required: false },
+  }
+}
+
+// Does nothing if there's no such wire, or if the change would leave it with a loose end.
+pub fn Sketch.change_wire(edit self, id: Int, change: fn(edit Wire)) {
+  var wire = @wires.get(id) else return
+  change(edit wire)
+  if @can_hold(wire) { @wires[id] = wire }
+}
+
+pub fn Sketch.remove_wire(edit self, id: Int) { @wires.retain((other, _) => other != id) }
