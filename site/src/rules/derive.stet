@@ -1,0 +1,218 @@
+// Works out the tables that a sketch needs.
+import ./names
+import ./schema { Column, Reference, Schema, Table, TableId }
+import ./sketch { DataType, Entity, Rule, Side, Sketch, Wire }
+
+// PostgreSQL has these columns in every table, and refuses others of the same names.
+const system_columns: List<Text> = ["tableoid", "xmin", "cmin", "xmax", "cmax", "ctid"]
+
+// Whether this table's whole key is its first column, and holds values of the given type.
+spec fn has_key_of_type(target: Table, data_type: DataType) -> Bool {
+  target.columns.size > 0
+    and target.columns[0].data_type == data_type
+    and every at, column in target.columns { column.is_key == (at == 0) }
+}
+
+spec fn matches_its_key(column: Column, tables: [Table]) -> Bool {
+  reference = column.reference else return true
+  any target in tables {
+    target.id == reference.target and has_key_of_type(target, column.data_type)
+  }
+}
+
+// The proof goes by way of the sketch, from which a key and its references each take their type.
+spec fn refers_as_drawn(column: Column, drawn: Sketch) -> Bool {
+  reference = column.reference else return true
+  :entity(id) = reference.target else return false
+  drawn.entities.has(id) and drawn.entities[id].primary_key.data_type == column.data_type
+}
+
+spec fn is_as_drawn(derived: Table, drawn: Sketch) -> Bool {
+  (every column in derived.columns { refers_as_drawn(column, drawn) }) and match derived.id {
+    :entity(id) =>
+      drawn.entities.has(id) and has_key_of_type(derived, drawn.entities[id].primary_key.data_type)
+    :link(id) => drawn.wires.has(id)
+  }
+}
+
+spec fn are_distinct(tables: [Table]) -> Bool {
+  every later in 0..tables.size {
+    every earlier in 0..later {
+      tables[earlier].id != tables[later].id and tables[earlier].name != tables[later].name
+    }
+  }
+}
+
+pub fn derive(drawn: Sketch) -> Schema {
+  // Every many-to-many wire yields exactly one linking table, and no other wire yields any.
+  claim every id, wire in drawn.wires {
+    result.tables.count(it => it.id == :link(id))
+      == if wire.start.is_many and wire.finish.is_many { 1 } else { 0 }
+  }
+
+  // Every reference column matches the key that it points to.
+  claim every holder in result.tables {
+    every column in holder.columns { matches_its_key(column, result.tables) }
+  }
+
+  // No two tables can be taken for each other.
+  claim are_distinct(result.tables)
+
+  // No box is left without a table, and no table comes from nowhere.
+  claim every id, _ in drawn.entities {
+    any it in result.tables { it.id == :entity(id) }
+  }
+
+  claim every it in result.tables {
+    match it.id {
+      :entity(id) => drawn.entities.has(id)
+      :link(id) => drawn.wires.has(id)
+    }
+  }
+
+  var tables = List<Table>()
+  for id, entity in drawn.entities {
+    invariant are_distinct(tables) and every it in tables { is_as_drawn(it, drawn) }
+    invariant every it in tables { it.id is :entity(done) and not _rest.has(done) }
+    invariant every done, _ in drawn.entities {
+      _rest.has(done) or any it in tables { it.id == :entity(done) }
+    }
+
+    name = names.unused(table_name(entity), tables.map(it => it.name))
+    tables.push(Table { id: :entity(id), name, columns: entity_columns(drawn, id, entity) })
+  }
+
+  for id, wire in drawn.wires {
+    invariant are_distinct(tables) and every it in tables { is_as_drawn(it, drawn) }
+    invariant every done, _ in drawn.entities {
+      any it in tables { it.id == :entity(done) }
+    }
+
+    invariant every it in tables {
+      if it.id is :link(done) { not _rest.has(done) }
+    }
+
+    invariant every done, other in drawn.wires {
+      tables.count(it => it.id == :link(done))
+        == if other.is_many_to_many() and not _rest.has(done) { 1 } else { 0 }
+    }
+
+    if not wire.is_many_to_many() { continue }
+    name = names.unused(link_name(drawn, wire), tables.map(it => it.name))
+    tables.push(Table { id: :link(id), name, columns: link_columns(drawn, id, wire) })
+  }
+
+  Schema { tables }
+}
+
+// The end that a wire's one reference column points at. The column goes in the other end's table.
+fn referenced_side(wire: Wire) -> Side? {
+  claim (result is none) == (wire.start.is_many and wire.finish.is_many)
+
+  // A column holds one value, so it can never stand for many rows.
+  claim if result is some(side) { not wire.end(side).is_many }
+
+  match (wire.start.is_many, wire.finish.is_many) {
+    (true, true) => none
+    (false, true) => :start
+    (true, false) => :finish
+    // Either would do, but only a column that points at a required end can enforce it.
+    (false, false) if wire.finish.is_required and not wire.start.is_required => :finish
+    (false, false) => :start
+  }
+}
+
+fn entity_columns(drawn: Sketch, id: Int, entity: Entity) -> List<Column> {
+  claim result.size > 0 and result[0].data_type == entity.primary_key.data_type
+  claim every at, column in result {
+    column.is_key == (at == 0) and refers_as_drawn(column, drawn)
+  }
+
+  var columns = List<Column>()
+  add_column(edit columns, key_column(entity))
+  for field in entity.fields {
+    name = names.identifier(field.name, "field")
+    add_column(edit columns, Column { name, data_type: field.data_type })
+  }
+
+  for wire_id, wire in drawn.wires {
+    toward = referenced_side(wire) else continue
+    if wire.end(toward.other()).entity == id {
+      add_column(edit columns, reference_column(drawn, wire_id, wire, toward))
+    }
+  }
+
+  columns
+}
+
+fn link_columns(drawn: Sketch, id: Int, wire: Wire) -> List<Column> {
+  claim every column in result { refers_as_drawn(column, drawn) }
+
+  var columns = List<Column>()
+  add_column(edit columns, reference_column(drawn, id, wire, :start))
+  add_column(edit columns, reference_column(drawn, id, wire, :finish))
+  columns
+}
+
+fn add_column(edit columns: List<Column>, column: Column) {
+  name = names.unused(column.name, system_columns + columns.map(it => it.name))
+  columns.push(Column { ..column, name })
+}
+
+fn key_column(entity: Entity) -> Column {
+  Column {
+    name: names.identifier(entity.primary_key.name, "id"),
+    data_type: entity.primary_key.data_type,
+    is_key: true,
+    is_required: true,
+  }
+}
+
+fn reference_column(drawn: Sketch, id: Int, wire: Wire, toward: Side) -> Column {
+  end = wire.end(toward)
+  is_link = wire.is_many_to_many()
+  on_delete = rule_for(end.on_delete, is_link, end.is_required)
+  Column {
+    name: reference_name(drawn, wire, toward),
+    data_type: drawn.entities[end.entity].primary_key.data_type,
+    is_key: is_link,
+    is_required: is_link or end.is_required,
+    is_unique: not wire.end(toward.other()).is_many,
+    reference: Reference { target: :entity(end.entity), wire: id, toward, on_delete },
+  }
+}
+
+// Until someone chooses, the rule is one that loses no records. A choice to clear the reference
+// only counts while the column may be empty.
+table rule_for(chosen: Rule?, is_link: Bool, is_required: Bool) -> Rule {
+  some(:cascade) | _     | _     => :cascade
+  some(:block)   | _     | _     => :block
+  _              | true  | _     => :cascade
+  _              | false | true  => :block
+  _              | false | false => :clear
+}
+
+fn table_name(entity: Entity) -> Text { names.plural(names.identifier(entity.name, "record")) }
+
+fn link_name(drawn: Sketch, wire: Wire) -> Text {
+  halves = [wire.start, wire.finish].map(end => table_name(drawn.entities[end.entity]))
+  names.identifier(halves.join("_"), "links")
+}
+
+// A reference is named for its role, or else its entity, and then for the key: "customer_id".
+fn reference_name(drawn: Sketch, wire: Wire, toward: Side) -> Text {
+  end = wire.end(toward)
+  target = drawn.entities[end.entity]
+  entity_name = names.identifier(target.name, "record")
+  prefix = names.identifier(end.role, "{loop_prefix(wire, toward)}{entity_name}")
+  key_name = key_column(target).name
+  bare_key = key_name.strip_prefix("{entity_name}_") else key_name
+  names.identifier("{prefix}_{bare_key}", "reference")
+}
+
+// In the table of categories, "category_id" would read as the row's own id.
+fn loop_prefix(wire: Wire, toward: Side) -> Str {
+  if wire.start.entity != wire.finish.entity { return "" }
+  if wire.start.is_many != wire.finish.is_many { return "parent_" }
+  if wire.is_many_to_many() and toward == :start { "" } else { "other_" }
+}

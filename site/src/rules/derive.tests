@@ -1,0 +1,91 @@
+import ./fixtures { AnyEnd, boxes, end, tangle, wired }
+import ./sketch { Field }
+
+// Writes a schema briefly. A key has *, a column that may be empty has ?, and a unique one has !.
+fn outline(drawn: Sketch) -> Text {
+  derive(drawn).tables.map(it => "{it.name}({it.columns.map(marked).join(" ")})").join(" ")
+}
+
+fn marked(column: Column) -> Text {
+  mark = if column.is_key { "*" } else if column.is_required { "" } else { "?" }
+  "{column.name}{mark}{if column.is_unique { "!" } else { "" }}"
+}
+
+fn pair(start: Str, finish: Str) -> Text {
+  outline(wired(["Team", "Desk"], [(end(0, start), end(1, finish))]))
+}
+
+expect outline(boxes([])) == ""
+
+test "the reference goes at the many end, and may be empty if the one end is optional" {
+  expect pair("1", "0..*") == "teams(id*) desks(id* team_id)"
+  expect pair("0..1", "1..*") == "teams(id*) desks(id* team_id?)"
+  expect pair("0..*", "1") == "teams(id* desk_id) desks(id*)"
+}
+
+test "a one-to-one reference is unique, and points at the required end" {
+  expect pair("1", "0..1") == "teams(id*) desks(id* team_id!)"
+  expect pair("0..1", "1") == "teams(id* desk_id!) desks(id*)"
+  expect pair("0..1", "0..1") == "teams(id*) desks(id* team_id?!)"
+  expect pair("1", "1") == "teams(id*) desks(id* team_id!)"
+}
+
+test "a many-to-many wire makes a linking table, whose key is both references" {
+  expect pair("0..*", "1..*") == "teams(id*) desks(id*) teams_desks(team_id* desk_id*)"
+}
+
+test "two wires between the same boxes each get their own table or column" {
+  many = (end(0, "0..*"), end(1, "0..*"))
+  one = (end(0, "1"), end(1, "0..*"))
+  expect outline(wired(["Team", "Desk"], [many, many, one, one]))
+    == "teams(id*) desks(id* team_id team_id_2) "
+      + "teams_desks(team_id* desk_id*) teams_desks_2(team_id* desk_id*)"
+}
+
+test "a box can be wired to itself" {
+  wires = [
+    (end(0, "0..1"), end(0, "0..*")),
+    (end(0, "0..1", role: "Mentor"), end(0, "0..*")),
+    (end(0, "0..*"), end(0, "0..*")),
+  ]
+  expect outline(wired(["User"], wires))
+    == "users(id* parent_user_id? mentor_id?) users_users(user_id* other_user_id*)"
+}
+
+test "a reference follows the name and the type of its key" {
+  var drawn = wired(["Product", "Review"], [(end(0, "1"), end(1, "0..*"))])
+  name = each("SKU", "product sku")
+  drawn.change_entity(0, it => it.primary_key = Field { name, data_type: :text })
+  expect derive(drawn).tables[1].columns[1] is Column { name: "product_sku", data_type: :text, .. }
+}
+
+fn rule_of(mark: Str, chosen: Rule?) -> Rule {
+  drawn = wired(["Team", "Desk"], [(end(0, mark, chosen), end(1, "0..*"))])
+  derive(drawn).foreign_keys()[0].reference.on_delete
+}
+
+test "the rule is the chosen one if that's possible, and otherwise loses no records" {
+  expect ["1", "0..1", "0..*"].map(mark => rule_of(mark, none)) == [:block, :clear, :cascade]
+  expect ["1", "0..1", "0..*"].map(mark => rule_of(mark, :clear)) == [:block, :clear, :cascade]
+  chosen = each(Rule.cascade, Rule.block)
+  expect rule_of(each("1", "0..1", "0..*"), chosen) == chosen
+}
+
+test "every wire is stored once, in columns whose names differ" (wires: [(AnyEnd, AnyEnd)]) {
+  drawn = tangle(wires)
+  derived = derive(drawn)
+  for it in derived.tables {
+    expect Set.of(it.columns.map(column => column.name)).size == it.columns.size
+  }
+
+  for id, wire in drawn.wires {
+    (start, finish) = (TableId.entity(wire.start.entity), TableId.entity(wire.finish.entity))
+    joins = derived.foreign_keys_of(id).map(it => (it.holder, it.reference.target))
+    match (wire.start.is_many, wire.finish.is_many) {
+      (true, true) => expect joins == [(:link(id), start), (:link(id), finish)]
+      (true, false) => expect joins == [(start, finish)]
+      (false, true) => expect joins == [(finish, start)]
+      (false, false) => expect joins == [(start, finish)] or joins == [(finish, start)]
+    }
+  }
+}

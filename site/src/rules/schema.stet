@@ -1,0 +1,54 @@
+// A schema is the tables, columns and keys that a sketch comes to.
+import ./sketch { DataType, Rule, Side }
+
+// What a table was derived from: an entity, or a many-to-many wire.
+pub type TableId = entity(Int) | link(wire: Int)
+
+pub data Reference {
+  target: TableId,
+  wire: Int,
+  toward: Side,  // The end of the wire that it points at.
+  on_delete: Rule,
+}
+
+// A deletion is never told to empty a column that must have a value.
+pub data Column {
+  name: Text,
+  data_type: DataType,
+  is_key: Bool = false,
+  is_required: Bool = false,
+  is_unique: Bool = false,
+  reference: Reference? = none,
+} where not (is_required and reference is some(Reference { on_delete: :clear, .. }))
+
+pub data Table { id: TableId, name: Text, columns: List<Column> }
+
+pub data Schema { tables: List<Table> }
+
+pub fn Schema.get(self, id: TableId) -> read Table {
+  @tables.first_where(other => other.id == id) else panic("the id is from another schema")
+}
+
+// The column that references point at. Nothing points at a linking table, whose key has two.
+pub fn Table.key_column(self) -> read Column { @columns[0] }
+
+// A reference column, with its place in its table.
+pub data ForeignKey { holder: TableId, position: Int, column: Column, reference: Reference }
+
+pub fn Table.foreign_keys(self) -> List<ForeignKey> {
+  var found = List<ForeignKey>()
+  for position, column in @columns {
+    reference = column.reference else continue
+    found.push(ForeignKey { holder: @id, position, column, reference })
+  }
+
+  found
+}
+
+pub fn Schema.foreign_keys(self) -> List<ForeignKey> {
+  @tables.flat_map(holder => holder.foreign_keys())
+}
+
+pub fn Schema.foreign_keys_of(self, wire: Int) -> List<ForeignKey> {
+  @foreign_keys().filter(found => found.reference.wire == wire)
+}
