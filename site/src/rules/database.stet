@@ -1,0 +1,136 @@
+// Rows and the references between them, which is all that a deletion needs to know.
+import ./schema { TableId }
+import ./sketch { Rule }
+
+pub data RowId { home: TableId, number: Int }
+
+// A filled cell in a reference column. An empty cell has no pointer.
+pub data Pointer { from: RowId, column: Int, to: RowId, on_delete: Rule }
+
+pub type Database { pub readonly rows: List<RowId>, pub readonly pointers: List<Pointer> }
+  // No row points at a missing one.
+  claim every pointer in @pointers { @rows.has(pointer.from) and @rows.has(pointer.to) }
+
+pub fn Database.new(take rows: List<RowId>) -> Database { Database { rows, pointers: [] } }
+
+pub fn Database.point(edit self, pointer: Pointer) {
+  require @rows.has(pointer.from) and @rows.has(pointer.to)
+
+  @pointers.push(pointer)
+}
+
+pub fn Database.rows_of(self, home: TableId) -> List<RowId> {
+  @rows.filter(row => row.home == home)
+}
+
+pub fn Database.target(self, row: RowId, column: Int) -> RowId? {
+  @pointers.first_where(pointer => pointer.from == row and pointer.column == column)?.to
+}
+
+// What deleting one row comes to. `vanishing` begins with that row, and the nearest come next.
+pub data Preview { vanishing: List<RowId>, cleared: List<Pointer>, blockers: List<Pointer> }
+
+pub fn Preview.is_blocked(self) -> Bool { not @blockers.is_empty() }
+
+// Every row that cascades from one of these `rows` is vanishing.
+spec fn are_followed(rows: [RowId], pointers: [Pointer], vanishing: [RowId]) -> Bool {
+  every pointer in pointers {
+    if pointer.on_delete == :cascade and rows.has(pointer.to) { vanishing.has(pointer.from) }
+  }
+}
+
+// Each row but the first cascades from an earlier one, so a chain leads from it back to the first.
+spec fn takes_no_others(vanishing: [RowId], pointers: [Pointer]) -> Bool {
+  every at in 1..vanishing.size {
+    any pointer in pointers {
+      pointer.on_delete == :cascade
+        and pointer.from == vanishing[at]
+        and vanishing[..at].has(pointer.to)
+    }
+  }
+}
+
+fn follow_cascades(pointers: [Pointer], picked: RowId) -> List<RowId> {
+  claim result.first() == picked
+  claim are_followed(result, pointers, result) and takes_no_others(result, pointers)
+
+  var found: List<RowId> = [picked], next = 0
+  while next < found.size {
+    invariant 0 <= next <= found.size
+      and found.first() == picked
+      and takes_no_others(found, pointers)
+    invariant are_followed(found[..next], pointers, found)
+
+    row = found[next]
+    for at, pointer in pointers {
+      invariant found.get(next) == row
+        and found.first() == picked
+        and takes_no_others(found, pointers)
+      invariant are_followed(found[..next], pointers, found)
+        and are_followed([row], pointers[..at], found)
+
+      if pointer.on_delete == :cascade and pointer.to == row and not found.has(pointer.from) {
+        found.push(pointer.from)
+      }
+    }
+
+    next += 1
+  }
+
+  found
+}
+
+pub fn Database.preview(self, picked: RowId) -> Preview {
+  claim result.vanishing.first() == picked
+  claim are_followed(result.vanishing, @pointers, result.vanishing)
+  claim takes_no_others(result.vanishing, @pointers)
+
+  // A row that vanishes anyway neither blocks nor loses anything.
+  claim every pointer: Pointer {
+    is_cut = @pointers.has(pointer)
+      and result.vanishing.has(pointer.to)
+      and not result.vanishing.has(pointer.from)
+    result.blockers.has(pointer) == (is_cut and pointer.on_delete == :block)
+      and result.cleared.has(pointer) == (is_cut and pointer.on_delete == :clear)
+  }
+
+  vanishing = follow_cascades(@pointers, picked)
+  cut = @pointers.filter(pointer => vanishing.has(pointer.to) and not vanishing.has(pointer.from))
+  Preview {
+    vanishing,
+    cleared: cut.filter(pointer => pointer.on_delete == :clear),
+    blockers: cut.filter(pointer => pointer.on_delete == :block),
+  }
+}
+
+// Does just what the preview shows. Returns false, and changes nothing, if that's blocked.
+pub fn Database.delete(edit self, picked: RowId) -> Bool {
+  spec shown = old @preview(picked)
+  claim result == shown.blockers.is_empty()
+  claim if not result { identical(self, old self) }
+  claim if result {
+    @rows == (old @rows).filter(row => not shown.vanishing.has(row))
+  }
+
+  claim if result {
+    every pointer: Pointer {
+      @pointers.has(pointer)
+        == ((old @pointers).has(pointer)
+          and @rows.has(pointer.from)
+          and not shown.cleared.has(pointer))
+    }
+  }
+
+  // Whatever the preview says, a row that stays never loses a reference that it has to keep.
+  claim every pointer in old @pointers {
+    if @rows.has(pointer.from) and pointer.on_delete != :clear { @pointers.has(pointer) }
+  }
+
+  plan = @preview(picked)
+  if plan.is_blocked() { return false }
+  @rows.retain(row => not plan.vanishing.has(row))
+  @pointers.retain(
+    pointer => not plan.vanishing.has(pointer.from) and not plan.cleared.has(pointer)
+  )
+  true
+}
