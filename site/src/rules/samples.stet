@@ -1,0 +1,159 @@
+// Makes up rows that obey every mark on the sketch. Where a mark allows it, some row is left with
+// no partner, so that the difference between "optional" and "required" can be seen.
+import random { Rng }
+import ./database { Database, Pointer, RowId }
+import ./schema { ForeignKey, Schema, TableId }
+import ./sketch { Sketch }
+
+const fewest_rows = 4
+const most_rows = 8
+const extra_links = 3
+
+// The rows that each row of a table points at, by their numbers, for one of its reference columns.
+data Filling { foreign_key: ForeignKey, targets: List<Int?> }
+
+// `derived` has to be the schema of `drawn`. The same seed always gives the same rows.
+pub fn make_up(drawn: Sketch, derived: Schema, seed: Int) -> Database {
+  var counts = row_counts(drawn, derived), fillings = List<Filling>()
+  for id, _ in drawn.wires {
+    // Each wire has its own numbers, so that drawing one doesn't reshuffle the others.
+    var rng = random.new(i128(seed) * 1000 + id)
+    match derived.foreign_keys_of(id) {
+      [only] => fillings.push(Filling {
+        foreign_key: only,
+        targets: targets(drawn, only, counts, edit rng),
+      })
+      [left, right] => {
+        pairs = linked_pairs(drawn, left, right, counts, edit rng)
+        counts[:link(id)] = pairs.size
+        fillings.push(Filling { foreign_key: left, targets: pairs.map(pair => some(pair.0)) })
+        fillings.push(Filling { foreign_key: right, targets: pairs.map(pair => some(pair.1)) })
+      }
+      else => panic("a wire has one reference column, or two in its linking table")
+    }
+  }
+
+  assemble(counts, fillings)
+}
+
+fn assemble(counts: Map<TableId, Int>, fillings: [Filling]) -> Database {
+  var rows = List<RowId>()
+  for home, count in counts {
+    rows.append(List.filled_by(count, number => RowId { home, number }))
+  }
+
+  var made = Database(rows)
+  for filling in fillings {
+    ForeignKey { holder, position, reference, .. } = filling.foreign_key
+    for number, target in filling.targets {
+      to = RowId { home: reference.target, number: target else continue }
+      from = RowId { home: holder, number }
+      made.point(Pointer { from, column: position, to, on_delete: reference.on_delete })
+    }
+  }
+
+  made
+}
+
+// Whether the sketch says that every row of the target table has a row pointing at it.
+pub fn needs_every_target(drawn: Sketch, foreign_key: ForeignKey) -> Bool {
+  reference = foreign_key.reference
+  drawn.wires[reference.wire].end(reference.toward.other()).is_required
+}
+
+// A table at a many end gets more rows than the one that it points at. Counts only rise, and have
+// a limit, so they settle even if the wires make a cycle.
+fn row_counts(drawn: Sketch, derived: Schema) -> Map<TableId, Int> {
+  var counts = Map.of(drawn.entities.keys(), id => (TableId.entity(id), fewest_rows))
+  foreign_keys = derived.foreign_keys().filter(it => it.holder is :entity(_))
+  loop {
+    before = copy counts
+    for it in foreign_keys {
+      (holder, target) = (it.holder, it.reference.target)
+      if not it.column.is_unique {
+        parents = if holder == target { fewest_rows } else { counts[target] }
+        counts[holder] = max(counts[holder], min(parents + 2, most_rows))
+        continue
+      }
+
+      larger = max(counts[holder], counts[target])
+      if needs_every_target(drawn, it) { counts[holder] = larger }
+      if it.column.is_required { counts[target] = larger }
+    }
+
+    if counts == before { return counts }
+  }
+}
+
+// The rows of the target table that may be pointed at, in a random order.
+fn candidates(
+  drawn: Sketch,
+  foreign_key: ForeignKey,
+  count: Int,
+  at_least: Int,
+  edit rng: Rng,
+) -> List<Int> {
+  wanted = if needs_every_target(drawn, foreign_key) { count } else { max(count - 1, at_least) }
+  rng.sample(List.filled_by(count, number => Int(number)), wanted)
+}
+
+fn targets(
+  drawn: Sketch,
+  foreign_key: ForeignKey,
+  counts: Map<TableId, Int>,
+  edit rng: Rng,
+) -> List<Int?> {
+  ForeignKey { holder, column, reference, .. } = foreign_key
+  size = counts[holder]
+  if holder == reference.target { return own_targets(drawn, foreign_key, size, edit rng) }
+
+  at_least = if column.is_unique and column.is_required { size } else { 0 }
+  chosen = candidates(drawn, foreign_key, counts[reference.target], at_least, edit rng)
+  var found = chosen.map(number => some(number))
+  can_be_empty =
+    not column.is_required and (found.size < size or not needs_every_target(drawn, foreign_key))
+  if can_be_empty { found.insert(0, none) }
+  while found.size < size {
+    found.push(if column.is_unique { none } else { rng.choice(chosen) })
+  }
+
+  found.truncate(size)
+  rng.shuffle(edit found)
+  found
+}
+
+// A table that points at itself gets a tree or a chain, unless the marks only allow a ring.
+fn own_targets(drawn: Sketch, foreign_key: ForeignKey, size: Int, edit rng: Rng) -> List<Int?> {
+  column = foreign_key.column
+  if needs_every_target(drawn, foreign_key) or (column.is_unique and column.is_required) {
+    return List.filled_by(size, number => some((number + 1) % size))
+  }
+
+  var found: List<Int?> = [if column.is_required { 0 } else { none }]
+  for number in 1..size {
+    found.push(if column.is_unique { number - 1 } else { max(0, number - 1 - rng.below(3)) })
+  }
+
+  found
+}
+
+fn linked_pairs(
+  drawn: Sketch,
+  left: ForeignKey,
+  right: ForeignKey,
+  counts: Map<TableId, Int>,
+  edit rng: Rng,
+) -> List<(Int, Int)> {
+  lefts = candidates(drawn, left, counts[left.reference.target], 0, edit rng)
+  rights = candidates(drawn, right, counts[right.reference.target], 0, edit rng)
+  var pairs = List.filled_by(
+    max(lefts.size, rights.size),
+    at => (lefts[at % lefts.size], rights[at % rights.size]),
+  )
+  for _ in 0..extra_links {
+    pair = (lefts[rng.below(lefts.size)], rights[rng.below(rights.size)])
+    if not pairs.has(pair) { pairs.push(pair) }
+  }
+
+  pairs.sorted()
+}
