@@ -26,6 +26,10 @@ pub data Entity is Json {
   fields: List<Field> = [],
 } where primary_key.data_type is :integer | :uuid | :text
 
+pub fn Entity.title(self) -> Str {
+  if @name.is_blank() { "Record" } else { @name.trim() }
+}
+
 // What happens to a row when the row that it points at is deleted.
 pub type Rule = cascade | clear | block
 
@@ -36,6 +40,25 @@ pub data End is Json {
   is_required: Bool,
   role: Text = "",          // What the other end calls this one, such as "manager".
   on_delete: Rule? = none,  // The rule for references to this end, if someone has chosen one.
+}
+
+// The four ways to mark an end.
+pub table Mark | is_many: Bool | is_required: Bool | words: Str {
+  exactly_one  | false         | true              | "exactly one"
+  at_most_one  | false         | false             | "at most one"
+  one_or_more  | true          | true              | "one or more"
+  any_number   | true          | false             | "any number of"
+}
+
+pub fn End.mark(self) -> Mark {
+  claim result.is_many == @is_many and result.is_required == @is_required
+
+  match (@is_many, @is_required) {
+    (false, true) => :exactly_one
+    (false, false) => :at_most_one
+    (true, true) => :one_or_more
+    (true, false) => :any_number
+  }
 }
 
 pub type Side = start | finish

@@ -1,0 +1,60 @@
+// A sketch together with its tables and their rows, and what those look like as text.
+import ./database { Database, RowId }
+import ./derive { derive }
+import ./samples
+import ./schema { Schema }
+import ./sketch { Sketch }
+import ./values
+
+pub type Model {
+  pub readonly sketch: Sketch,
+  pub readonly schema: Schema,
+  pub readonly database: Database,
+}
+
+// `deleted` has the rows that someone has deleted from the made-up ones, in order.
+pub fn Model.new(take drawn: Sketch, seed: Int = 0, deleted: [RowId] = []) -> Model {
+  derived = derive(drawn)
+  var rows = samples.make_up(drawn, derived, seed)
+  for row in deleted { _ = rows.delete(row) }
+  Model { sketch: drawn, schema: derived, database: rows }
+}
+
+// It's none for a reference that's empty.
+pub fn Model.cell(self, row: RowId, position: Int) -> Text? {
+  column = @schema.get(row.home).columns[position]
+  if column.reference is not none { return @key_of(try @database.target(row, position)) }
+  if column.is_key { return @key_of(row) }
+  :entity(id) = row.home else panic("a linking table has only references")
+  values.field_value(@sketch.entities[id].title(), column, row.number)
+}
+
+fn Model.key_of(self, row: RowId) -> Text {
+  number = @schema.tables.find_where(it => it.id == row.home) else panic("the row has no table")
+  home = @schema.tables[number]
+  values.key_value(home.key_column().data_type, home.name, number, row.number)
+}
+
+// The same as `cell`, but with only the start of a UUID.
+pub fn Model.short_cell(self, row: RowId, position: Int) -> Text? {
+  whole = try @cell(row, position)
+  if @schema.get(row.home).columns[position].data_type == :uuid {
+    "{whole.first_bytes(8)}…"
+  } else {
+    whole
+  }
+}
+
+// What to call a row in a sentence: "Ada Okafor", "Order 203" or "Order 203 × Kettle".
+pub fn Model.label(self, row: RowId) -> Text {
+  :entity(id) = row.home else {
+    linked = @database.pointers.filter(pointer => pointer.from == row)
+    return linked.map(pointer => @label(pointer.to)).join(" × ")
+  }
+
+  title = @sketch.entities[id].title()
+  match @schema.get(row.home).columns.first_where(values.is_name) {
+    some(column) => values.field_value(title, column, row.number)
+    none => "{title} {@short_cell(row, 0) else panic("a key is never empty")}"
+  }
+}

@@ -1,0 +1,32 @@
+import ./examples { Example }
+import ./fixtures { AnyEnd, boxes, tangle }
+import ./sketch { DataType, Field }
+
+fn row(entity: Int, number: Int) -> RowId { RowId { home: :entity(entity), number } }
+
+test "a row is called by its name, or else by its key" {
+  shop = Model(Example.shop.sketch())
+  expect shop.label(row(0, 1)) == "Bo Lindqvist" and shop.label(row(1, 2)) == "Order 203"
+  expect shop.label(RowId { home: :link(1), number: 0 }).starts_with("Order 201 × ")
+  expect shop.cell(row(2, 0), 0) == "PRO-301"
+  expect Model(boxes([" "])).label(row(0, 0)) == "Record 101"
+}
+
+test "each type of field gets a value of that type" {
+  var drawn = boxes(["Thing"])
+  drawn.change_entity(0, it => it.fields =
+    DataType.all.map(data_type => Field { name: "x", data_type }))
+  made = Model(drawn)
+  cells = List.filled_by(7, position => made.cell(row(0, 0), position) else "none")
+  expect cells == ["101", "x A", "35", "78.00", "true", "2026-01-15", "2026-01-15 18:10"]
+  expect made.cell(row(0, 0), 7)?.size == 36
+}
+
+test "a filled reference holds the key of exactly one row" (wires: [(AnyEnd, AnyEnd)]) {
+  made = Model(tangle(wires))
+  for pointer in made.database.pointers {
+    held = made.cell(pointer.from, pointer.column)
+    expect made.database.rows_of(pointer.to.home).filter(it => made.cell(it, 0) == held)
+      == [pointer.to]
+  }
+}
