@@ -1,0 +1,135 @@
+// Decides where each table and wire is drawn.
+import ./geometry { Facing, Frame, Point, Route, Socket }
+import ./schema { Schema, TableId }
+import ./sketch { Side, Sketch, Spot }
+
+pub const box_width = 220.0
+const clearance = 24.0
+
+// These are the heights that table_box.css gives to the parts of a box.
+pub fn box_height(column_count: Int) -> F64 { 78.0 + 24.0 * F64(column_count) }
+
+pub data Layout { frames: Map<TableId, Frame>, routes: Map<Int, Route> }
+
+// One end of a wire, before it has its place along the edge that it leaves by.
+data Exit { wire: Int, side: Side, entity: Int, facing: Facing, heading_for: Point }
+
+pub fn arrange(drawn: Sketch, derived: Schema) -> Layout {
+  var placed = Layout { frames: Map(), routes: Map() }
+  for it in derived.tables {
+    spot = spot_of(drawn, it.id) else continue
+    placed.frames[it.id] = Frame {
+      x: F64(spot.x),
+      y: F64(spot.y),
+      width: box_width,
+      height: box_height(it.columns.size),
+    }
+  }
+
+  exits = all_exits(drawn, placed.frames)
+  for pair in exits.chunks(2) {
+    [start, finish] = pair.map(exit => socket_for(exit, exits, placed.frames)) else never
+    placed.routes[pair[0].wire] = Route { start, finish }
+  }
+
+  // A linking table stays near its wire until someone moves it.
+  for it in derived.tables {
+    if it.id is :link(wire) and not placed.frames.has(it.id) {
+      frame = placed.free_frame(placed.routes[wire].middle(), it.columns.size)
+      placed.frames[it.id] = frame
+    }
+  }
+
+  placed
+}
+
+fn spot_of(drawn: Sketch, id: TableId) -> Spot? {
+  match id {
+    :entity(entity) => drawn.entities[entity].spot
+    :link(wire) => drawn.wires[wire].link_spot
+  }
+}
+
+pub fn move_table(edit drawn: Sketch, id: TableId, spot: Spot) {
+  match id {
+    :entity(entity) => drawn.change_entity(entity, it => it.spot = spot)
+    :link(wire) => drawn.change_wire(wire, it => it.link_spot = spot)
+  }
+}
+
+// Each wire's start is followed by its finish.
+fn all_exits(drawn: Sketch, frames: Map<TableId, Frame>) -> List<Exit> {
+  var exits = List<Exit>()
+  for wire, ends in drawn.wires {
+    for side in Side.all {
+      (entity, other) = (ends.end(side).entity, ends.end(side.other()).entity)
+      (own, far) = (frames[:entity(entity)], frames[:entity(other)])
+      facing = if entity == other { Facing.up } else { facing_toward(own, far) }
+      exits.push(Exit { wire, side, entity, facing, heading_for: far.middle() })
+    }
+  }
+
+  exits
+}
+
+// Boxes that are diagonal to each other get a wire with one bend, down and then across. Any others
+// are joined across the wider gap.
+fn facing_toward(own: Frame, far: Frame) -> Facing {
+  (dx, dy) = (far.middle().x - own.middle().x, far.middle().y - own.middle().y)
+  sideways = if dx >= 0.0 { Facing.right } else { Facing.left }
+  upper = if dy > 0.0 { own } else { far }
+  is_diagonal = dx.abs() > box_width / 2.0 + 70.0 and dy.abs() > upper.height / 2.0 + 70.0
+  if is_diagonal {
+    return if dy > 0.0 { :down } else { sideways }
+  }
+
+  (across, down) = own.gaps(far)
+  if across >= down { sideways } else if dy > 0.0 { :down } else { :up }
+}
+
+// Wires that share an edge are spread along it in the order of where they're going, so that they
+// seldom cross.
+fn socket_for(exit: Exit, exits: [Exit], frames: Map<TableId, Frame>) -> Socket {
+  var sharing = exits.filter(it => it.entity == exit.entity and it.facing == exit.facing)
+  sharing.sort_with((a, b) => a.along_edge() < b.along_edge())
+  place = sharing.find(exit) else never
+  frames[:entity(exit.entity)].socket(exit.facing, F64(place + 1) / F64(sharing.size + 1))
+}
+
+fn Exit.along_edge(self) -> F64 {
+  if @facing is :up | :down { @heading_for.x } else { @heading_for.y }
+}
+
+// The boxes, and a few patches along each wire.
+fn Layout.occupied(self) -> List<Frame> {
+  @frames.values() + @routes.values().flat_map(route => {
+    [0.1, 0.3, 0.5, 0.7, 0.9].map(t => Frame.around(route.point_at(t), 40.0, 40.0))
+  })
+}
+
+pub fn Layout.bounds(self) -> Frame? { geometry.bounds(@occupied()) }
+
+// Finds room for another box, close to the given point.
+pub fn Layout.free_frame(self, near: Point, column_count: Int, margin: F64 = clearance) -> Frame {
+  occupied = @occupied()
+  var distance = 0.0
+  loop {
+    for facing in Facing.all {
+      frame =
+        Frame.around(Socket { at: near, facing }.out(distance), box_width, box_height(column_count))
+      if not occupied.any(other => frame.is_within(margin, other)) { return frame }
+    }
+
+    distance += 20.0
+  }
+}
+
+// Where boxes overlap, it's the one that's drawn on top.
+pub fn Layout.entity_at(self, point: Point) -> Int? {
+  var found: Int? = none
+  for id, frame in @frames {
+    if id is :entity(entity) and frame.contains(point) { found = entity }
+  }
+
+  found
+}

@@ -1,0 +1,48 @@
+import ./derive { derive }
+import ./examples { Example }
+import ./fixtures { AnyEnd, boxes, end, tangle, wired }
+
+fn laid_out(drawn: Sketch) -> Layout { arrange(drawn, derive(drawn)) }
+
+// The first box is 220 by 102 and at the origin. The second is 220 by 126.
+fn route_to(x: Int, y: Int) -> Route {
+  var drawn = wired(["A", "B"], [(end(0, "1"), end(1, "0..*"))])
+  move_table(edit drawn, :entity(1), Spot { x, y })
+  laid_out(drawn).routes[0]
+}
+
+fn socket(x: F64, y: F64, facing: Facing) -> Socket { Socket { at: Point { x, y }, facing } }
+
+test "a wire joins the edges that face each other" {
+  expect route_to(400, 0)
+    == Route { start: socket(220.0, 51.0, :right), finish: socket(400.0, 63.0, :left) }
+  expect route_to(0, -300)
+    == Route { start: socket(110.0, 0.0, :up), finish: socket(110.0, -174.0, :down) }
+  expect route_to(-400, 300)
+    == Route { start: socket(110.0, 102.0, :down), finish: socket(-180.0, 363.0, :right) }
+}
+
+fn expect_tidy(placed: Layout) {
+  for id, frame in placed.frames {
+    expect placed.frames.all((other, it) => other == id or not frame.is_within(20.0, it))
+  }
+
+  ends = placed.routes.values().flat_map(route => [route.start.at, route.finish.at])
+  expect ends.all(point => ends.count(other => other == point) == 1)
+}
+
+test "no table covers another, and no two wires share a socket" (wires: [(AnyEnd, AnyEnd)]) {
+  expect_tidy(laid_out(tangle(wires)))
+}
+
+test "the examples are tidy" {
+  for example in Example.all { expect_tidy(laid_out(example.sketch())) }
+}
+
+test "the bounds hold every box, and a point finds the box that it's in" {
+  placed = laid_out(boxes(["A", "B"]))
+  expect placed.bounds() == Frame { x: 0.0, y: 0.0, width: 620.0, height: 102.0 }
+  expect placed.entity_at(Point { x: 410.0, y: 10.0 }) == 1
+  expect placed.entity_at(Point { x: 300.0, y: 10.0 }) is none
+  expect laid_out(boxes([])).bounds() is none
+}
