@@ -6,8 +6,6 @@ const stub_length = 30.0
 pub data Point { x: F64, y: F64 }
 pub data Frame { x: F64, y: F64, width: F64, height: F64 }
 
-pub fn Point.text(self) -> Text { "{@x.to_fixed(1)} {@y.to_fixed(1)}" }
-
 pub fn Point.distance_to(self, other: Point) -> F64 { (@x - other.x).hypot(@y - other.y) }
 
 pub fn Frame.around(middle: Point, width: F64, height: F64) -> Frame {

@@ -1,0 +1,60 @@
+// Which part of the diagram is on the screen.
+import page
+import extra/gestures { Motion, Placement }
+import ../rules/geometry { Frame, Point }
+import ../rules/layout
+import ./editor
+
+pub const min_scale = 0.1
+pub const max_scale = 2.0
+const margin = 28.0
+
+pub var place = Placement {}
+
+// Until someone pans or zooms, the diagram is fitted again whenever its pane changes size.
+var is_fitted = true
+
+task follow_window {
+  await next_draw()
+  loop {
+    refit()
+    await Window.wait_for(["resize"])
+  }
+}
+
+fn viewport() -> Frame {
+  box = page.rect("#diagram") else return Frame { x: 0.0, y: 0.0, width: 0.0, height: 0.0 }
+  Frame { x: box.x, y: box.y, width: box.width, height: box.height }
+}
+
+pub fn follow(motion: Motion) {
+  @place.follow(motion, min_scale, max_scale)
+  @is_fitted = false
+}
+
+pub fn zoom_by(scale: F64) {
+  seen = viewport()
+  follow(Motion { x: seen.width / 2.0, y: seen.height / 2.0, scale })
+}
+
+pub fn fit() {
+  @is_fitted = true
+  all = layout.arrange(editor.current.sketch, editor.current.schema).bounds() else {
+    @place = Placement {}
+    return
+  }
+
+  seen = viewport()
+  room = min((seen.width - 2.0 * margin) / all.width, (seen.height - 2.0 * margin) / all.height)
+  scale = room.clamp(min_scale, 1.0)
+  middle = all.middle()
+  @place = Placement {
+    x: seen.width / 2.0 - middle.x * scale,
+    y: seen.height / 2.0 - middle.y * scale,
+    scale,
+  }
+}
+
+pub fn refit() {
+  if @is_fitted { fit() }
+}

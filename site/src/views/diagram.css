@@ -1,0 +1,20 @@
+#diagram {
+  position: relative;
+  height: 100%;
+  overflow: clip;
+  background: var(--paper);
+  touch-action: none;
+  user-select: none;
+}
+
+.paper {
+  position: absolute;
+  inset: 0;
+  background-image: radial-gradient(color-mix(in srgb, var(--wire) 30%, transparent) 1px, transparent 1.2px);
+  cursor: grab;
+}
+
+.paper:active { cursor: grabbing }
+
+.drawing { position: absolute; left: 0; top: 0; transform-origin: 0 0 }
+.drawing > svg { position: absolute; width: 1px; height: 1px; max-width: none; overflow: visible }

@@ -1,0 +1,55 @@
+// The paper that the boxes and wires are drawn on.
+import extra/gestures
+import extra/zoomable/buttons
+import ../rules/layout
+import ../state/camera
+import ../state/editor
+import ./table_box { TableBox }
+import ./wires { WireLine }
+
+pub view Diagram() {
+  live placed = layout.arrange(editor.current.sketch, editor.current.schema)
+
+  <section
+    id="diagram"
+    aria-label="Diagram"
+    on.wheel.prevent={camera.follow(gestures.wheel(event))}
+  >
+    <Paper/>
+    <div
+      class="drawing"
+      style.translate="{camera.place.x}px {camera.place.y}px"
+      style.scale="{camera.place.scale}"
+    >
+      <svg aria-hidden="true">
+        for id, route in @placed.routes {
+          <WireLine id={id} route={route} link={@placed.frames.get(:link(id))}/>
+        }
+      </svg>
+      for shown in editor.current.schema.tables key shown.id {
+        <TableBox shown={shown} frame={@placed.frames[shown.id]}/>
+      }
+    </div>
+    <buttons.Buttons
+      can_zoom_in={camera.place.scale < camera.max_scale}
+      can_zoom_out={true}
+      on.zoom={if value == 0.0 { camera.fit() } else { camera.zoom_by(value.sqrt()) }}
+    />
+  </section>
+}
+
+view Paper() {
+  var pointers = gestures.Pointers.new()
+
+  grid = 20.0 * max(camera.place.scale, 0.5)
+
+  <div
+    class="paper"
+    style.background-position="{camera.place.x}px {camera.place.y}px"
+    style.background-size="{grid}px {grid}px"
+    on.pointerdown={if event.button != 2 { @pointers.press(event) }}
+    on.pointermove={if @pointers.move(event) is some(motion) { camera.follow(motion) }}
+    on.pointerup={@pointers.lift(event)}
+    on.pointercancel={@pointers.cancel(event)}
+  ></div>
+}

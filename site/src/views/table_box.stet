@@ -1,0 +1,55 @@
+// A table in the diagram: the box that someone drew, with the columns that were derived for it.
+import icons { Icon }
+import ../rules/geometry { Frame }
+import ../rules/schema { Column, Table }
+import ../state/editor
+import ./hues { hue_of }
+
+pub view TableBox(shown: Table, frame: Frame) {
+  <article
+    class="box tinted"
+    class.linking={shown.id is :link(_)}
+    aria-label={shown.name}
+    style.--hue="{hue_of(shown.id)}"
+    style.translate="{frame.x}px {frame.y}px"
+    style.width="{frame.width}px"
+    style.height="{frame.height}px"
+  >
+    <div class="heading">
+      if shown.id is :entity(id) {
+        <strong>{editor.current.sketch.entities[id].title()}</strong>
+        <code>{shown.name}</code>
+      } else {
+        <Icon name={icons.link_2}/>
+        <strong><code>{shown.name}</code></strong>
+      }
+    </div>
+    <ul>
+      for column in shown.columns key column.name { <ColumnLine column={column}/> }
+    </ul>
+  </article>
+}
+
+view ColumnLine(column: Column) {
+  target = column.reference.map(reference => editor.current.schema.get(reference.target))
+
+  <li
+    class.tinted={target is not none}
+    style.--hue="{hue_of(target?.id else :link(0))}"
+    data-tip={target.map(it => "Points at {it.name}.{it.key_column().name}")}
+  >
+    <span class="sign">
+      if column.is_key {
+        <Icon name={icons.key_round}/>
+      } else if target is not none {
+        <Icon name={icons.arrow_up_right}/>
+      }
+    </span>
+    <span class="name">"{column.name} "</span>
+    <span class="type">
+      if column.is_unique { "unique " }
+      {column.data_type.name}
+      if target is not none and not column.is_required { "?" }
+    </span>
+  </li>
+}
