@@ -1,0 +1,116 @@
+// Explains a previewed deletion: what happens to each row, and by way of which reference.
+import ./database { Pointer, Preview, RowId }
+import ./model { Model }
+import ./samples
+import ./schema { ForeignKey }
+import ./sketch { Rule }
+
+// The deletion reaches the row `via.from`, which then follows the rule `via.on_delete`.
+pub data Effect { via: Pointer, steps_away: Int }
+
+// A row that stays, but loses the last partner that a required end says it needs. No reference
+// column can stop that, since it's the partners that hold the references.
+pub data Stranded { row: RowId, foreign_key: ForeignKey }
+
+pub data Impact { picked: RowId, is_blocked: Bool, effects: List<Effect>, stranded: List<Stranded> }
+
+pub table Fate | words: Str        | words_if_blocked: Str {
+  picked       | "deleted"         | "can’t go"
+  cascade      | "vanishes"        | "would vanish"
+  clear        | "loses reference" | "would lose it"
+  block        | "blocks"          | "blocks"
+}
+
+pub table Fate.under(rule: Rule) -> Fate {
+  :cascade => :cascade
+  :clear   => :clear
+  :block   => :block
+}
+
+pub fn assess(shown: Model, picked: RowId) -> Impact {
+  preview = shown.database.preview(picked)
+  var steps = Map<RowId, Int>(), effects = List<Effect>()
+  steps[picked] = 0
+  for via in causes(shown, preview) + preview.cleared + preview.blockers {
+    steps_away = steps[via.to] + 1
+    if via.on_delete == :cascade { steps[via.from] = steps_away }
+    effects.push(Effect { via, steps_away })
+  }
+
+  Impact {
+    picked,
+    is_blocked: preview.is_blocked(),
+    effects,
+    stranded: find_stranded(shown, preview),
+  }
+}
+
+// One reference for each row that's taken along. Of several, it's the one nearest the picked row.
+fn causes(shown: Model, preview: Preview) -> List<Pointer> {
+  cascades =
+    shown.database.pointers.filter(it => it.on_delete == :cascade and preview.vanishing.has(it.to))
+  nearest_first = cascades.sorted_by(it => preview.vanishing.find(it.to) else never)
+  preview.vanishing[1..].map(row => nearest_first.first_where(it => it.from == row) else never)
+}
+
+fn is_in(pointer: Pointer, foreign_key: ForeignKey) -> Bool {
+  pointer.from.home == foreign_key.holder and pointer.column == foreign_key.position
+}
+
+fn find_stranded(shown: Model, preview: Preview) -> List<Stranded> {
+  if preview.is_blocked() { return [] }
+  var found = List<Stranded>()
+  for foreign_key in shown.schema.foreign_keys() {
+    if not samples.needs_every_target(shown.sketch, foreign_key) { continue }
+    for row in shown.database.rows_of(foreign_key.reference.target) {
+      partners = shown.database.pointers.filter(it => it.to == row and is_in(it, foreign_key))
+      loses_all = not partners.is_empty() and partners.all(it => preview.vanishing.has(it.from))
+      if loses_all and not preview.vanishing.has(row) { found.push(Stranded { row, foreign_key }) }
+    }
+  }
+
+  found
+}
+
+// A row that both blocks and would lose a reference counts as blocking, since those come last.
+pub fn Impact.effect_on(self, row: RowId) -> Effect? {
+  @effects.last_where(effect => effect.via.from == row)
+}
+
+pub fn Impact.fate(self, row: RowId) -> Fate? {
+  if row == @picked { :picked } else { Fate.under((try @effect_on(row)).via.on_delete) }
+}
+
+pub fn Impact.words_for(self, fate: Fate) -> Text {
+  if @is_blocked { fate.words_if_blocked } else { fate.words }
+}
+
+// The rule by which the deletion comes through this cell, if it does.
+pub fn Impact.rule_at(self, row: RowId, column: Int) -> Rule? {
+  @effects.first_where(it => it.via.from == row and it.via.column == column)?.via.on_delete
+}
+
+// This counts rows, and not references, since a row may hold several.
+pub fn Impact.row_count(self, fate: Fate) -> Int {
+  Set.of(@effects.map(it => it.via.from).filter(row => @fate(row) == fate)).size
+}
+
+pub fn Impact.count_through(self, foreign_key: ForeignKey) -> Int {
+  @effects.count(effect => is_in(effect.via, foreign_key))
+}
+
+pub fn Impact.verdict(self) -> Text {
+  if @is_blocked {
+    return "Blocked by {@row_count(:block).with_noun("row", "rows")}. Nothing changes."
+  }
+
+  (taken, cleared) = (@row_count(:cascade), @row_count(:clear))
+  takes = "Takes {taken.with_noun("other row", "other rows")} with it"
+  loses = "{cleared.with_noun("row loses", "rows lose")} a reference"
+  match (taken, cleared) {
+    (0, 0) => "No other row is touched."
+    (0, _) => "{loses}."
+    (_, 0) => "{takes}."
+    else => "{takes}, and {loses}."
+  }
+}

@@ -1,0 +1,50 @@
+import ./examples { Example }
+import ./fixtures { AnyEnd, Few, end, tangle, wired }
+
+fn row(entity: Int, number: Int) -> RowId { RowId { home: :entity(entity), number } }
+
+test "Ada's three orders and their four links go, and her review stays" {
+  found = assess(Model(Example.shop.sketch()), row(0, 0))
+  expect found.verdict() == "Takes 7 other rows with it, and 1 row loses a reference."
+  expect found.effects.map(it => it.steps_away) == [1, 1, 1, 2, 2, 2, 2, 1]
+  expect found.fate(row(3, 5)) == :clear and found.fate(row(3, 0)) is none
+  expect found.stranded.is_empty()
+}
+
+test "an order is stranded by losing its last product, but not one of two" {
+  shop = Model(Example.shop.sketch())
+  expect assess(shop, RowId { home: :link(1), number: 0 }).stranded.map(it => it.row) == [row(1, 0)]
+  expect assess(shop, RowId { home: :link(1), number: 2 }).stranded.is_empty()
+}
+
+test "a row with two references to the picked one is counted once" {
+  chain = (end(0, "0..1"), end(0, "0..1"))
+  cleared = assess(Model(wired(["Step"], [chain, chain])), row(0, 0))
+  expect cleared.effects.size == 2 and cleared.verdict() == "1 row loses a reference."
+
+  blocking = (end(0, "0..1", :block), end(0, "0..1"))
+  blocked = assess(Model(wired(["Step"], [blocking, chain, blocking])), row(0, 0))
+  expect blocked.verdict() == "Blocked by 1 row. Nothing changes."
+}
+
+test "each row's fate is what a deletion does to it" (
+  wires: [(AnyEnd, AnyEnd)],
+  entity: Few,
+  number: Few,
+) {
+  picked = row(entity, number)
+  (before, after) = (Model(tangle(wires)), Model(tangle(wires), deleted: [picked]))
+  found = assess(before, picked)
+  expect found.is_blocked == (after == before)
+  if found.is_blocked { return }
+  for it in before.database.rows {
+    had = before.database.pointers.count(held => held.from == it)
+    has = after.database.pointers.count(held => held.from == it)
+    match found.fate(it) {
+      some(:picked | :cascade) => expect not after.database.rows.has(it)
+      some(:clear) => expect after.database.rows.has(it) and has < had
+      some(:block) => expect false
+      none => expect after.database.rows.has(it) and has == had
+    }
+  }
+}
