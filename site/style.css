@@ -19,3 +19,9 @@
 }
 
 .tinted.linking { --chroma: 0.1 }
+
+/* What a deletion does has the same colors wherever it's shown. */
+.fate-picked { --fate: light-dark(#26231f, #f1ede4) }
+.fate-cascade { --fate: light-dark(#cf2e3b, #ff7d85) }
+.fate-clear { --fate: light-dark(#a86200, #f5b544) }
+.fate-block { --fate: light-dark(#8a33cc, #cf9bff) }

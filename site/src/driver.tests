@@ -1,0 +1,20 @@
+// Steps and questions that the page's tests share.
+import test_tabs { BrowserTab, css, open_blank_tab }
+
+pub fn open_page() -> BrowserTab {
+  tab = open_blank_tab()
+  tab.resize(1500, 900)
+  tab.visit("/")
+  tab
+}
+
+pub fn pick(tab: BrowserTab, label: Str) {
+  tab.click(css(".sample [aria-label='Try deleting {label}']"))
+}
+
+pub fn verdict(tab: BrowserTab) -> Text { tab.texts(css(".verdict")).join("") }
+
+// One column of a table's sample rows, counting from 1. `rows` is a selector that narrows them.
+pub fn cells(tab: BrowserTab, name: Str, column: Int, rows: Str = "") -> List<Text> {
+  tab.texts(css(".sample[aria-label={name}] tr{rows} td:nth-child({column + 1})"))
+}

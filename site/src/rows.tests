@@ -1,0 +1,41 @@
+import test_tabs { css }
+import ./driver { cells, open_page, pick, verdict }
+
+with test_tabs
+
+test "the first screen shows what deleting a customer would do" {
+  tab = open_page()
+  expect verdict(tab)
+    == "Deleting Ada Okafor: Takes 7 other rows with it, and 1 row loses a reference."
+  expect tab.texts(css(".sample h3 small")) == ["4 rows", "6 rows", "4 rows", "6 rows", "7 rows"]
+  expect cells(tab, "customers", 1, ".gone") == ["101"]
+  expect cells(tab, "orders", 3) == ["104", "103", "101", "104", "101", "101"]
+  expect cells(tab, "orders", 1, ".gone") == ["203", "205", "206"]
+  expect cells(tab, "orders_products", 1, ".gone") == ["203", "203", "205", "206"]
+  expect cells(tab, "reviews", 3) == ["103", "104", "103", "null", "103", "101 → null"]
+  expect tab.count(css("tr.gone")) == 8
+}
+
+test "a blocked deletion marks its blockers, and strikes nothing out" {
+  tab = open_page()
+  tab.click(css("td", text: "Kettle"))
+  expect verdict(tab) == "Deleting Kettle: Blocked by 2 rows. Nothing changes."
+  expect cells(tab, "orders_products", 1, ".fate-block") == ["203", "205"]
+  expect tab.texts(css(".reference.hit")) == ["PRO-301", "PRO-301"]
+  expect tab.count(css("tr.gone")) == 0
+}
+
+test "picking a row a second time ends the preview" {
+  tab = open_page()
+  pick(tab, "Bo Lindqvist")
+  expect verdict(tab) == "Deleting Bo Lindqvist: No other row is touched."
+  pick(tab, "Bo Lindqvist")
+  expect verdict(tab) == "Pick any row to see what deleting it would do."
+}
+
+test "shuffling gives the orders other customers" {
+  tab = open_page()
+  before = cells(tab, "orders", 3)
+  tab.click("Shuffle rows")
+  expect cells(tab, "orders", 3) != before
+}

@@ -1,0 +1,44 @@
+// A dot stands for a sample row. It picks the row, and shows what a deletion does to it.
+import icons { Icon }
+import ../rules/database { RowId }
+import ../rules/impact { Fate }
+import ../state/editor
+
+pub view RowDot(row: RowId, ...button) {
+  label = editor.current.label(row)
+  fate = editor.fate_of(row)
+  outcome = if editor.preview is some(preview) and fate is some(it) {
+    preview.words_for(it)
+  } else {
+    none
+  }
+
+  <button
+    class="plain dot"
+    aria-label="Try deleting {label}"
+    aria-pressed={fate == :picked}
+    data-tip={if outcome is some(words) { "{label}: {words}" } else { "Try deleting {label}" }}
+    style.--steps="{editor.preview?.effect_on(row)?.steps_away else 0}"
+    on.click={
+      event.stop_propagation()
+      editor.toggle_pick(row)
+    }
+    ...
+  >
+    if fate is some(it) {
+      <FateSign key={editor.preview?.picked} fate={it} is_spared={editor.is_blocked}/>
+    }
+  </button>
+}
+
+// A blocked deletion spares the rows that it would have changed, so their signs are hollow.
+pub view FateSign(fate: Fate, is_spared: Bool = false) {
+  <span class="fate-sign fate-{fate.name}" class.spared={is_spared and fate is :cascade | :clear}>
+    match fate {
+      :picked => <Icon name={icons.trash}/>
+      :cascade => <Icon name={icons.x}/>
+      :clear => <Icon name={icons.slash}/>
+      :block => <Icon name={icons.minus}/>
+    }
+  </span>
+}

@@ -1,0 +1,88 @@
+// One table's made-up rows.
+import fields
+import extra/data_table
+import ../rules/database { RowId }
+import ../rules/schema { Table }
+import ../state/editor
+import ./hues { hue_of }
+import ./row_dot { RowDot }
+
+// The columns are made as the page runs, so a line has only its row's number.
+data Line { number: Int }
+pub Line is fields.Fields
+
+// A column's field is its position.
+fn columns_for(shown: Table) -> List<data_table.Column> {
+  var columns: List<data_table.Column> = [
+    data_table.Column { ..data_table.actions_column("Try deleting"), width: none },
+  ]
+  for position, column in shown.columns {
+    columns.push(data_table.column("{position}", column.name, has_data: false))
+  }
+
+  columns
+}
+
+pub view SampleTable(shown: Table) {
+  live lines = editor.current.database.rows_of(shown.id).map(row => Line { number: row.number })
+  live columns = columns_for(shown)
+  live grid = data_table.table(@lines, line => "{line.number}", @columns)
+
+  <section
+    class="sample tinted"
+    class.linking={shown.id is :link(_)}
+    aria-label={shown.name}
+    style.--hue="{hue_of(shown.id)}"
+  >
+    <h3>"{shown.name} " <small>{@lines.size.with_noun("row", "rows")}</small></h3>
+    <data_table.Table
+      table={@grid}
+      label="Rows of {shown.name}"
+      empty="No rows are left."
+      cards={false}
+    >
+      view row(index, line) {
+        id = RowId { home: shown.id, number: line.record.number }
+        fate = editor.fate_of(id)
+        <data_table.TableRow
+          table={@grid}
+          index={index}
+          row={line}
+          class={if fate is some(it) { "fate-{it.name}" } else { none }}
+          class.gone={fate is some(:picked | :cascade) and not editor.is_blocked}
+          on.click={editor.toggle_pick(id)}
+        >
+          view cell(_, field) {
+            if field.to_int() is some(position) {
+              <Cell row={id} position={position}/>
+            } else {
+              <RowDot row={id}/>
+            }
+          }
+        </data_table.TableRow>
+      }
+    </data_table.Table>
+  </section>
+}
+
+view Cell(row: RowId, position: Int) {
+  shown = editor.current.short_cell(row, position) else "null"
+
+  if editor.current.database.target(row, position) is some(target) {
+    rule = editor.preview?.rule_at(row, position)
+    is_cleared = rule == :clear and not editor.is_blocked
+    <span
+      class={
+        if rule is some(it) { "reference tinted hit fate-{it.name}" } else { "reference tinted" }
+      }
+      class.cleared={is_cleared}
+      style.--hue="{hue_of(target.home)}"
+      data-tip={editor.current.label(target)}
+    >
+      {shown}
+    </span>
+    if is_cleared { <span class="becomes">" → null"</span> }
+  } else {
+    <span class="value" class.muted={shown == "null"}>{shown}</span>
+  }
+}
