@@ -3,7 +3,7 @@ import ./database { Pointer, Preview, RowId }
 import ./model { Model }
 import ./samples
 import ./schema { ForeignKey }
-import ./sketch { Rule }
+import ./sketch { Rule, Side }
 
 // The deletion reaches the row `via.from`, which then follows the rule `via.on_delete`.
 pub data Effect { via: Pointer, steps_away: Int }
@@ -14,11 +14,18 @@ pub data Stranded { row: RowId, foreign_key: ForeignKey }
 
 pub data Impact { picked: RowId, is_blocked: Bool, effects: List<Effect>, stranded: List<Stranded> }
 
-pub table Fate | words: Str        | words_if_blocked: Str {
-  picked       | "deleted"         | "can’t go"
-  cascade      | "vanishes"        | "would vanish"
-  clear        | "loses reference" | "would lose it"
-  block        | "blocks"          | "blocks"
+pub type Fate = picked | cascade | clear | block
+
+table fate_words(fate: Fate, is_blocked: Bool, row_count: Int) -> Text {
+  :picked  | false | _ => "deleted"
+  :picked  | true  | _ => "can’t go"
+  :cascade | false | 1 => "vanishes"
+  :cascade | false | _ => "vanish"
+  :cascade | true  | _ => "would vanish"
+  :clear   | false | _ => "cleared"
+  :clear   | true  | _ => "would clear"
+  :block   | _     | 1 => "blocks"
+  :block   | _     | _ => "block"
 }
 
 pub table Fate.under(rule: Rule) -> Fate {
@@ -81,9 +88,7 @@ pub fn Impact.fate(self, row: RowId) -> Fate? {
   if row == @picked { :picked } else { Fate.under((try @effect_on(row)).via.on_delete) }
 }
 
-pub fn Impact.words_for(self, fate: Fate) -> Text {
-  if @is_blocked { fate.words_if_blocked } else { fate.words }
-}
+pub fn Impact.words_for(self, fate: Fate) -> Text { fate_words(fate, @is_blocked, 1) }
 
 // The rule by which the deletion comes through this cell, if it does.
 pub fn Impact.rule_at(self, row: RowId, column: Int) -> Rule? {
@@ -95,8 +100,20 @@ pub fn Impact.row_count(self, fate: Fate) -> Int {
   Set.of(@effects.map(it => it.via.from).filter(row => @fate(row) == fate)).size
 }
 
-pub fn Impact.count_through(self, foreign_key: ForeignKey) -> Int {
-  @effects.count(effect => is_in(effect.via, foreign_key))
+// How a deletion goes along a wire: from which end, and with words such as "3 vanish".
+pub data Crossing { from: Side, fate: Fate, words: Text }
+
+// Takes the wire's reference columns. If a linking table's two disagree, a block matters more.
+pub fn Impact.crossing(self, foreign_keys: [ForeignKey]) -> Crossing? {
+  through = @effects.map(effect => effect.via).filter(via => foreign_keys.any(it => is_in(via, it)))
+  via = through.first_where(it => it.on_delete == :block) else try through.first()
+  entered = foreign_keys.first_where(it => is_in(via, it)) else never
+  (fate, count) = (Fate.under(via.on_delete), through.count(it => it.on_delete == via.on_delete))
+  Crossing {
+    from: entered.reference.toward,
+    fate,
+    words: "{count} {fate_words(fate, @is_blocked, count)}",
+  }
 }
 
 pub fn Impact.verdict(self) -> Text {

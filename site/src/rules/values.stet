@@ -64,7 +64,7 @@ fn uuid_for(serial: Int) -> Text {
 
 pub fn field_value(entity_name: Str, column: Column, number: Int) -> Text {
   // This varies along both the row and the column.
-  spread = (number + 1) * 37 + column.name.size * 11
+  spread = (number + 1) * 37 + column.name.size * 11 + entity_name.size % 5 * 7
   date = "2026-{(1 + number % 12).zero_pad(2)}-{(1 + spread % 28).zero_pad(2)}"
   match column.data_type {
     :text => text_value(entity_name, column, number)

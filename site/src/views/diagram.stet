@@ -5,7 +5,7 @@ import ../rules/layout
 import ../state/camera
 import ../state/editor
 import ./table_box { TableBox }
-import ./wires { WireLine }
+import ./wires { WireLine, WireTag }
 
 pub view Diagram() {
   live placed = layout.arrange(editor.current.sketch, editor.current.schema)
@@ -26,6 +26,7 @@ pub view Diagram() {
           <WireLine id={id} route={route} link={@placed.frames.get(:link(id))}/>
         }
       </svg>
+      for id, route in @placed.routes { <WireTag id={id} at={route.middle()}/> }
       for shown in editor.current.schema.tables key shown.id {
         <TableBox shown={shown} frame={@placed.frames[shown.id]}/>
       }

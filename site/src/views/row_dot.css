@@ -1,5 +1,6 @@
 .dot {
-  display: grid;
+  position: relative;
+  display: block;
   flex: 0 1 18px;
   width: 18px;
   min-width: 0;
@@ -29,7 +30,7 @@
 
 .fate-sign.spared { background: var(--sheet); color: var(--fate); box-shadow: inset 0 0 0 1.2px }
 .fate-sign :global(svg) { width: 10px; height: 10px; stroke-width: 3.5 }
-.dot .fate-sign { width: 100% }
+.dot .fate-sign { position: absolute; inset: 0; width: auto }
 
 /* The deletion spreads outward from the picked row, a step at a time. */
 @media (prefers-reduced-motion: no-preference) {

@@ -43,3 +43,5 @@ li.tinted { border-radius: 5px; background: color-mix(in srgb, var(--wash) 70%, 
 .sign { display: flex; flex: none; width: 13px; color: var(--ink) }
 .name { flex: 1 }
 .type { color: var(--muted-foreground); font-size: 11px; white-space: nowrap }
+
+footer { display: flex; align-items: center; gap: 3px; height: 32px; padding: 0 10px; border-top: 1px solid var(--border) }

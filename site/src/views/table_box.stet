@@ -4,6 +4,7 @@ import ../rules/geometry { Frame }
 import ../rules/schema { Column, Table }
 import ../state/editor
 import ./hues { hue_of }
+import ./row_dot { RowDot }
 
 pub view TableBox(shown: Table, frame: Frame) {
   <article
@@ -27,6 +28,12 @@ pub view TableBox(shown: Table, frame: Frame) {
     <ul>
       for column in shown.columns key column.name { <ColumnLine column={column}/> }
     </ul>
+    // The keyboard reaches the same dots among the sample rows.
+    <footer>
+      for row in editor.current.database.rows_of(shown.id) key row.number {
+        <RowDot row={row} tabindex="-1"/>
+      }
+    </footer>
   </article>
 }
 

@@ -1,5 +1,5 @@
 // Wires, in crow's foot notation.
-import ../rules/geometry { Frame, Route }
+import ../rules/geometry { Frame, Point, Route }
 import ../rules/sketch { Mark }
 import ../state/editor
 
@@ -7,18 +7,42 @@ import ../state/editor
 pub view WireLine(id: Int, route: Route, link: Frame?) {
   wire = editor.current.sketch.wires[id]
 
-  <g class="wire">
+  crossing = editor.preview?.crossing(editor.current.schema.foreign_keys_of(id))
+
+  <g class={if crossing is some(it) { "wire fate-{it.fate.name}" } else { "wire" }}>
     if link is some(frame) {
       (from, to) = (route.middle(), frame.middle())
       <line class="tether" x1={from.x} y1={from.y} x2={to.x} y2={to.y}/>
     }
     <Curve route={route} class="line"/>
+    if crossing is some(it) and not editor.is_blocked {
+      <Curve
+        key={editor.preview?.picked}
+        route={route}
+        class="pulse"
+        class.backward={it.from == :finish}
+      />
+    }
     for at, (socket, end) in [(route.start, wire.start), (route.finish, wire.finish)] key at {
       <g transform="translate({socket.at.x} {socket.at.y}) rotate({socket.facing.degrees})">
         <MarkShape mark={end.mark()}/>
       </g>
     }
   </g>
+}
+
+// The tag gives the wire's rules, or what the previewed deletion does by way of it.
+pub view WireTag(id: Int, at: Point) {
+  foreign_keys = editor.current.schema.foreign_keys_of(id)
+
+  <div class="tag" style.left="{at.x}px" style.top="{at.y}px">
+    if editor.preview?.crossing(foreign_keys) is some(it) {
+      <span class="crossed fate-{it.fate.name}">{it.words}</span>
+    } else {
+      rules = Set.of(foreign_keys.map(it => it.reference.on_delete.name))
+      <span>{rules.keys().join(" · ")}</span>
+    }
+  </div>
 }
 
 view Curve(route: Route, ...path) {

@@ -1,9 +1,10 @@
-import test_tabs { css, open_tab }
+import test_tabs { css }
+import ./driver { open_page, pick }
 
 with test_tabs
 
 test "the shop's tables are drawn with their derived columns" {
-  tab = open_tab("/")
+  tab = open_page()
   expect tab.texts(css(".box code"))
     == ["customers", "orders", "products", "reviews", "orders_products"]
   expect tab.texts(css(".box[aria-label=reviews] li"))
@@ -12,7 +13,7 @@ test "the shop's tables are drawn with their derived columns" {
 }
 
 test "each end of a wire has its own mark, beside its own box" {
-  tab = open_tab("/")
+  tab = open_page()
   touched = ["customers", "orders", "products", "reviews"].map(name => {
     box = tab.bounding_box(css(".box[aria-label={name}]"))
     around = test_tabs.BoundingBox {
@@ -33,11 +34,25 @@ test "each end of a wire has its own mark, beside its own box" {
 }
 
 test "dragging the paper pans the diagram" {
-  tab = open_tab("/")
+  tab = open_page()
   before = tab.bounding_box(css(".box.linking"))
   tab.point_at(css(".paper"), 10.0, 10.0)
   tab.pointer_down()
   tab.point_at(css(".paper"), 60.0, 10.0)
   tab.pointer_up()
   expect (tab.bounding_box(css(".box.linking")).x - before.x).round() == 50.0
+}
+
+test "the dots and the wires show how a deletion spreads" {
+  tab = open_page()
+  expect tab.texts(css(".tag")) == ["3 vanish", "4 vanish", "1 cleared"]
+  expect tab.count(css(".box[aria-label=orders] .fate-cascade")) == 3
+  expect tab.attribute(css(".box .dot:has(.fate-clear)"), "data-tip") == "Review 406: cleared"
+
+  tab.click(css(".box [aria-label='Try deleting Wool rug']"))
+  expect tab.texts(css(".tag")) == ["cascade", "3 block", "clear"]
+  expect tab.count(css(".wire.fate-block")) == 1 and tab.count(css(".box .fate-block")) == 3
+
+  pick(tab, "Desk lamp")
+  expect tab.texts(css(".tag")) == ["cascade", "cascade · block", "clear"]
 }
