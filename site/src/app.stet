@@ -2,7 +2,9 @@ import extra/panes { Pane, Panes }
 import widgets/tooltips
 import ./state/camera
 import ./views/diagram { Diagram }
+import ./views/inspector { Inspector }
 import ./views/results { Results }
+import ./views/toolbar { Toolbar }
 
 const halves = [
   Pane { label: "Diagram", least: 200 },
@@ -11,10 +13,11 @@ const halves = [
 
 view Page() {
   <div class="app">
+    <Toolbar/>
     <main>
       <Panes panes={halves} is_stacked on.resize={camera.refit()}>
         view pane(index) {
-          if index == 0 { <Diagram/> } else { <Results/> }
+          if index == 0 { <div class="workspace"><Diagram/><Inspector/></div> } else { <Results/> }
         }
       </Panes>
     </main>

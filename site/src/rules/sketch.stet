@@ -47,7 +47,7 @@ pub table Mark | is_many: Bool | is_required: Bool | words: Str {
   exactly_one  | false         | true              | "exactly one"
   at_most_one  | false         | false             | "at most one"
   one_or_more  | true          | true              | "one or more"
-  any_number   | true          | false             | "any number of"
+  any_number   | true          | false             | "any number"
 }
 
 pub fn End.mark(self) -> Mark {

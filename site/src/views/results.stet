@@ -14,6 +14,11 @@ pub view Results() {
           <span class="muted">"Pick any row to see what deleting it would do."</span>
         }
       </p>
+      if editor.has_deleted_rows {
+        <button class="small" on.click={editor.restore_rows()}>
+          <Icon name={icons.rotate_ccw}/>"Restore rows"
+        </button>
+      }
       <button class="ghost small" on.click={editor.shuffle_rows()}>
         <Icon name={icons.shuffle}/>"Shuffle rows"
       </button>

@@ -35,3 +35,5 @@
 }
 
 .tag .crossed { background: var(--fate); color: var(--sheet); font-weight: 600 }
+
+.mark-icon { flex: none; width: 36px; height: 20px; fill: none; stroke: currentColor; stroke-width: 1.5 }

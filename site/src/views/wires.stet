@@ -51,6 +51,12 @@ view Curve(route: Route, ...path) {
   <path d="M{from.x} {from.y}L{a.x} {a.y}C{b.x} {b.y} {c.x} {c.y} {d.x} {d.y}L{to.x} {to.y}" .../>
 }
 
+pub view MarkIcon(mark: Mark) {
+  <svg class="mark-icon" viewBox="-36 -10 36 20" aria-hidden="true">
+    <g transform="rotate(180)"><path d="M0 0H36"/><MarkShape mark={mark}/></g>
+  </svg>
+}
+
 // The box is to the left of the origin. The sign nearer to it is the most, and the other the least.
 view MarkShape(mark: Mark) {
   <g class="mark">

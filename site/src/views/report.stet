@@ -1,0 +1,101 @@
+// What deleting the picked row would do, and why.
+import icons { Icon }
+import extra/tree_view
+import extra/viewers/trees
+import ../rules/database { RowId }
+import ../rules/impact { Effect, Fate, Impact, Stranded }
+import ../rules/wording
+import ../state/editor
+import ./parts { Panel }
+import ./row_dot { FateSign }
+
+pub view Report(preview: Impact) {
+  label = editor.current.label(preview.picked)
+
+  <Panel kind="What if you delete" title={label} on.close={editor.toggle_pick(preview.picked)}>
+    <Tallies preview={preview}/>
+    if preview.is_blocked {
+      <p class="refusal fate-block">
+        <strong>"The whole deletion is refused. "</strong>
+        "Delete the blocking rows first, or change their wire’s rule."
+      </p>
+    } else {
+      for at, stranded in preview.stranded key at { <StrandedNote stranded={stranded}/> }
+      <button on.click={editor.delete_picked()}>
+        <Icon name={icons.trash}/>"Delete from the sample"
+      </button>
+    }
+    if preview.effects.is_empty() {
+      <p class="muted">"No other row points at this one."</p>
+    } else {
+      <Chain key={preview} preview={preview}/>
+    }
+  </Panel>
+}
+
+view Tallies(preview: Impact) {
+  would = if preview.is_blocked { "would " } else { "" }
+
+  <dl class="tallies">
+    for (fate, words) in [
+      (Fate.cascade, "{would}vanish"),
+      (Fate.clear, "{would}lose a reference"),
+      (Fate.block, "block it"),
+    ]
+        key fate {
+      count = preview.row_count(fate)
+      <div class="fate-{fate.name}" class.zero={count == 0}><dt>{words}</dt><dd>{count}</dd></div>
+    }
+  </dl>
+}
+
+view StrandedNote(stranded: Stranded) {
+  reference = stranded.foreign_key.reference
+  drawn = editor.current.sketch
+  needed = drawn.wires[reference.wire].end(reference.toward.other())
+
+  <p class="alert warning stranded">
+    "{editor.current.label(stranded.row)} would be left with no {wording.noun(drawn, needed)}. "
+    "The sketch requires one, but no reference column can enforce that."
+  </p>
+}
+
+// Each row hangs under the one that it points at. An item's id is the position of its effect.
+view Chain(preview: Impact) {
+  live items = items_under(preview.picked, preview)
+
+  <tree_view.Tree items={@items} label="Rows that the deletion reaches" class="chain">
+    view text(row) {
+      if row.id.to_int() is some(at) and preview.effects.get(at) is some(effect) {
+        fate = Fate.under(effect.via.on_delete)
+        <FateSign fate={fate} is_spared={preview.is_blocked}/>
+        <span class="reached">"{row.label} "</span>
+        <small class="fate-{fate.name}">{row.detail}</small>
+      }
+    }
+  </tree_view.Tree>
+}
+
+fn items_under(row: RowId, preview: Impact) -> List<trees.Item> {
+  var items = List<trees.Item>()
+  for at, effect in preview.effects {
+    via = effect.via
+    if via.to != row { continue }
+    items.push(trees.Item {
+      id: "{at}",
+      label: editor.current.label(via.from),
+      detail: detail(effect, preview),
+      children: if via.on_delete == :cascade { items_under(via.from, preview) } else { [] },
+      starts_open: true,
+    })
+  }
+
+  items
+}
+
+fn detail(effect: Effect, preview: Impact) -> Text {
+  via = effect.via
+  words = preview.words_for(Fate.under(via.on_delete))
+  if via.on_delete != :clear { return words }
+  "{words} {editor.current.schema.get(via.from.home).columns[via.column].name}"
+}
