@@ -18,3 +18,10 @@ pub fn verdict(tab: BrowserTab) -> Text { tab.texts(css(".verdict")).join("") }
 pub fn cells(tab: BrowserTab, name: Str, column: Int, rows: Str = "") -> List<Text> {
   tab.texts(css(".sample[aria-label={name}] tr{rows} td:nth-child({column + 1})"))
 }
+
+pub fn table_names(tab: BrowserTab) -> List<Text> { tab.texts(css(".box code")) }
+
+// A table's columns, as its box lists them.
+pub fn columns(tab: BrowserTab, name: Str) -> List<Text> {
+  tab.texts(css(".box[aria-label={name}] li"))
+}

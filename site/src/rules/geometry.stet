@@ -20,6 +20,10 @@ pub fn Frame.contains(self, point: Point) -> Bool {
   @x <= point.x <= @right() and @y <= point.y <= @bottom()
 }
 
+pub fn Frame.surrounds(self, other: Frame) -> Bool {
+  @x <= other.x and other.right() <= @right() and @y <= other.y and other.bottom() <= @bottom()
+}
+
 // The room between two frames, across and down. It's negative where they overlap.
 pub fn Frame.gaps(self, other: Frame) -> (F64, F64) {
   (max(other.x - @right(), @x - other.right()), max(other.y - @bottom(), @y - other.bottom()))

@@ -2,7 +2,6 @@
 import page
 import extra/gestures { Motion, Placement }
 import ../rules/geometry { Frame, Point }
-import ../rules/layout
 import ./editor
 
 pub const min_scale = 0.1
@@ -39,7 +38,7 @@ pub fn zoom_by(scale: F64) {
 
 pub fn fit() {
   @is_fitted = true
-  all = layout.arrange(editor.current.sketch, editor.current.schema).bounds() else {
+  all = editor.placed.bounds() else {
     @place = Placement {}
     return
   }
@@ -53,6 +52,20 @@ pub fn fit() {
     y: seen.height / 2.0 - middle.y * scale,
     scale,
   }
+}
+
+// The point of the diagram that's under the pointer.
+pub fn point_of(event: PointerEvent) -> Point {
+  seen = viewport()
+  (x, y) = @place.point_under(event.client_x - seen.x, event.client_y - seen.y)
+  Point { x, y }
+}
+
+// The part of the diagram that can be seen.
+pub fn in_view() -> Frame {
+  seen = viewport()
+  (x, y) = @place.point_under(0.0, 0.0)
+  Frame { x, y, width: seen.width / @place.scale, height: seen.height / @place.scale }
 }
 
 pub fn refit() {

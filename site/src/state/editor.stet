@@ -3,33 +3,72 @@ import extra/undo { History }
 import ../rules/database { RowId }
 import ../rules/examples { Example }
 import ../rules/impact { Fate }
+import ../rules/layout
 import ../rules/model { Model }
 import ../rules/sketch { Sketch }
 
 // All that Undo brings back.
 data Work { drawn: Sketch, seed: Int = 0, deleted: List<RowId> = [] }
 
+pub type Selection = entity(Int) | wire(Int)
+
 var work = Work { drawn: Example.shop.sketch() }
 pub var history = History<Work>.new(200)
+
+// The text field that made the latest change. More typing there joins the same step.
+var typing_in: Text? = none
+
+pub var selection: Selection? = none
 
 // A first visit opens on a deletion, to show what the page is for.
 var picked: RowId? = RowId { home: :entity(0), number: 0 }
 
 pub live current = Model(@work.drawn, @work.seed, @work.deleted)
+pub live placed = layout.arrange(@current.sketch, @current.schema)
 pub live preview = @picked.map(row => impact.assess(@current, row))
 pub live is_blocked = @preview?.is_blocked else false
 pub live has_deleted_rows = not @work.deleted.is_empty()
 
-fn commit(take next: Work) {
+fn commit(take next: Work, field: Text? = none) {
   if next == @work { return }
-  @history.record(@work)
+  if field is none or field != @typing_in { @history.record(@work) }
   @work = next
   settle()
+  @typing_in = field
 }
 
 // This follows every change to the work.
 fn settle() {
   if @picked is some(row) and not @current.database.rows.has(row) { @picked = none }
+  if @selection is some(:entity(id)) and not @work.drawn.entities.has(id) { @selection = none }
+  if @selection is some(:wire(id)) and not @work.drawn.wires.has(id) { @selection = none }
+  @typing_in = none
+}
+
+// If the change makes the sample rows differ, they're made up afresh, with none deleted.
+pub fn change<T: Owned>(make: fn(edit Sketch) -> T, field: Text? = none) -> T {
+  var next = copy @work
+  made = make(edit next.drawn)
+  if @has_deleted_rows
+      and Model(next.drawn, next.seed).database != Model(@work.drawn, next.seed).database {
+    next.deleted = []
+  }
+
+  commit(next, field)
+  made
+}
+
+pub fn select(chosen: Selection?) {
+  @selection = chosen
+  @typing_in = none
+}
+
+pub fn remove_selected() {
+  match @selection {
+    some(:entity(id)) => change(drawn => drawn.remove_entity(id))
+    some(:wire(id)) => change(drawn => drawn.remove_wire(id))
+    none => {}
+  }
 }
 
 pub fn step_back() {
@@ -44,6 +83,7 @@ pub fn fate_of(row: RowId) -> Fate? { (try @preview).fate(row) }
 
 pub fn toggle_pick(row: RowId) {
   @picked = if @picked == row { none } else { row }
+  select(none)
 }
 
 pub fn delete_picked() {

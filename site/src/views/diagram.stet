@@ -1,14 +1,14 @@
 // The paper that the boxes and wires are drawn on.
 import extra/gestures
 import extra/zoomable/buttons
-import ../rules/layout
 import ../state/camera
+import ../state/drawing
 import ../state/editor
 import ./table_box { TableBox }
 import ./wires { WireLine, WireTag }
 
 pub view Diagram() {
-  live placed = layout.arrange(editor.current.sketch, editor.current.schema)
+  live placed = editor.placed
 
   <section
     id="diagram"
@@ -50,7 +50,8 @@ view Paper() {
     style.background-size="{grid}px {grid}px"
     on.pointerdown={if event.button != 2 { @pointers.press(event) }}
     on.pointermove={if @pointers.move(event) is some(motion) { camera.follow(motion) }}
-    on.pointerup={@pointers.lift(event)}
+    on.pointerup={if @pointers.lift(event) { editor.select(none) }}
     on.pointercancel={@pointers.cancel(event)}
+    on.dblclick={drawing.add_box(camera.point_of(event))}
   ></div>
 }

@@ -1,12 +1,19 @@
 // The panel beside the diagram.
 import ../rules/sketch { Mark }
 import ../state/editor
+import ./entity_panel { EntityPanel }
 import ./report { Report }
 import ./wires { MarkIcon }
 
 pub view Inspector() {
   <aside aria-label="Details" tabindex="-1">
-    if editor.preview is some(preview) { <Report preview={preview}/> } else { <Guide/> }
+    if editor.selection is some(:entity(id)) {
+      <EntityPanel key={id} id={id}/>
+    } else if editor.preview is some(preview) {
+      <Report preview={preview}/>
+    } else {
+      <Guide/>
+    }
   </aside>
 }
 

@@ -18,5 +18,5 @@ dd { margin: 0; color: var(--fate); font-size: 24px; font-weight: 700; line-heig
 .refusal strong { color: var(--fate) }
 
 .chain { margin-inline: -8px; border: 0; background: none }
-.reached { flex: 1; min-width: 0; overflow: hidden; text-overflow: ellipsis; white-space: nowrap }
+.reached { margin-left: 3px; flex: 1; min-width: 0; overflow: hidden; text-overflow: ellipsis; white-space: nowrap }
 small { color: var(--fate); white-space: nowrap }

@@ -8,7 +8,8 @@
 }
 
 .box.linking { outline-style: dashed; box-shadow: none }
-.box :global(svg) { width: 13px; height: 13px; flex: none }
+.box.selected { outline: 2.5px solid var(--primary) }
+:is(.heading, .sign) :global(svg) { width: 13px; height: 13px; flex: none }
 
 .heading {
   display: flex;
@@ -21,6 +22,7 @@
   background: var(--wash);
   color: var(--ink);
   font-size: 15px;
+  cursor: inherit;
 }
 
 .heading > *, .name { overflow: hidden; text-overflow: ellipsis; white-space: nowrap }

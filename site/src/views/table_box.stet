@@ -2,21 +2,29 @@
 import icons { Icon }
 import ../rules/geometry { Frame }
 import ../rules/schema { Column, Table }
-import ../state/editor
+import ../state/editor { Selection }
 import ./hues { hue_of }
 import ./row_dot { RowDot }
 
 pub view TableBox(shown: Table, frame: Frame) {
+  // A linking table isn't edited by itself, but by way of its wire.
+  selection: Selection = match shown.id {
+    :entity(id) => :entity(id)
+    :link(wire) => :wire(wire)
+  }
+
   <article
     class="box tinted"
     class.linking={shown.id is :link(_)}
+    class.selected={editor.selection == selection}
     aria-label={shown.name}
     style.--hue="{hue_of(shown.id)}"
     style.translate="{frame.x}px {frame.y}px"
     style.width="{frame.width}px"
     style.height="{frame.height}px"
+    on.click={editor.select(selection)}
   >
-    <div class="heading">
+    <button class="plain heading" aria-label="Edit {shown.name}">
       if shown.id is :entity(id) {
         <strong>{editor.current.sketch.entities[id].title()}</strong>
         <code>{shown.name}</code>
@@ -24,7 +32,7 @@ pub view TableBox(shown: Table, frame: Frame) {
         <Icon name={icons.link_2}/>
         <strong><code>{shown.name}</code></strong>
       }
-    </div>
+    </button>
     <ul>
       for column in shown.columns key column.name { <ColumnLine column={column}/> }
     </ul>

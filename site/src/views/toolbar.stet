@@ -1,10 +1,14 @@
 import icons { Icon }
+import ../state/drawing
 import ../state/editor
 import ./parts { IconButton }
 
 pub view Toolbar() {
   <header>
     <h1><img src="/icon.svg" alt="" width="26" height="26"/><span>"Data Model Sketchpad"</span></h1>
+    <button class="primary" on.click={drawing.add_box_in_view()}>
+      <Icon name={icons.plus}/>"Add box"
+    </button>
     <IconButton
       label="Undo"
       icon={icons.undo_2}

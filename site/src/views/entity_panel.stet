@@ -1,0 +1,86 @@
+// Edits a box: its name, its key and its fields.
+import icons { Icon }
+import ../rules/sketch { DataType, Entity, Field, key_types }
+import ../state/editor
+import ./parts { IconButton, Panel }
+
+fn change(id: Int, make: fn(edit Entity), field: Text? = none) {
+  editor.change(drawn => drawn.change_entity(id, make), field)
+}
+
+fn add_field(id: Int) {
+  change(id, it => it.fields.push(Field { name: "" }))
+  Window.focus("field-{editor.current.sketch.entities[id].fields.size}")
+}
+
+pub view EntityPanel(id: Int) {
+  entity = editor.current.sketch.entities.get(id) else return
+
+  <Panel kind="Box" title={entity.title()} on.close={editor.select(none)}>
+    <label>
+      "Name"
+      <input
+        id="entity-name"
+        placeholder="One record, such as Invoice"
+        maxlength="40"
+        autocomplete="off"
+        value={entity.name}
+        on.input={change(id, it => it.name = value, "name")}
+      />
+    </label>
+    <div class="fields">
+      <h3>"Key and fields"</h3>
+      <input
+        aria-label="Name of the key"
+        placeholder="id"
+        maxlength="40"
+        value={entity.primary_key.name}
+        on.input={change(id, it => it.primary_key.name = value, "key")}
+      />
+      <TypeSelect
+        label="Type of the key"
+        choices={key_types}
+        chosen={entity.primary_key.data_type}
+        on.choose={change(id, it => it.primary_key.data_type = value)}
+      />
+      <Icon name={icons.key_round} class="key"/>
+      for at, field in entity.fields key at { <FieldRow id={id} at={at} field={field}/> }
+    </div>
+    <button on.click={add_field(id)}><Icon name={icons.plus}/>"Add field"</button>
+    <button class="ghost danger" on.click={editor.remove_selected()}>
+      <Icon name={icons.trash}/>"Remove box"
+    </button>
+  </Panel>
+}
+
+view FieldRow(id: Int, at: Int, field: Field) {
+  number = at + 1
+
+  <input
+    id="field-{number}"
+    aria-label="Name of field {number}"
+    placeholder="field"
+    maxlength="40"
+    autocomplete="off"
+    value={field.name}
+    on.input={change(id, it => it.fields[at].name = value, "field {number}")}
+    on.keydown.enter={if not field.name.is_blank() { add_field(id) }}
+  />
+  <TypeSelect
+    label="Type of field {number}"
+    choices={DataType.all}
+    chosen={field.data_type}
+    on.choose={change(id, it => it.fields[at].data_type = value)}
+  />
+  <IconButton
+    label="Remove field {number}"
+    icon={icons.x}
+    on.click={change(id, it => _ = it.fields.remove(at))}
+  />
+}
+
+view TypeSelect(label: Str, choices: [DataType], chosen: DataType, on.choose: DataType) {
+  <select aria-label={label} value={chosen} on.change={on.choose(value)}>
+    for choice in choices { <option value={choice.name}>{choice.name}</option> }
+  </select>
+}
