@@ -61,6 +61,10 @@ pub fn End.mark(self) -> Mark {
   }
 }
 
+pub fn End.set_mark(edit self, mark: Mark) {
+  (@is_many, @is_required) = (mark.is_many, mark.is_required)
+}
+
 pub type Side = start | finish
 
 pub table Side.other(self) -> Side {

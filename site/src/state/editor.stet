@@ -5,7 +5,7 @@ import ../rules/examples { Example }
 import ../rules/impact { Fate }
 import ../rules/layout
 import ../rules/model { Model }
-import ../rules/sketch { Sketch }
+import ../rules/sketch { End, Side, Sketch }
 
 // All that Undo brings back.
 data Work { drawn: Sketch, seed: Int = 0, deleted: List<RowId> = [] }
@@ -56,6 +56,10 @@ pub fn change<T: Owned>(make: fn(edit Sketch) -> T, field: Text? = none) -> T {
 
   commit(next, field)
   made
+}
+
+pub fn change_end(wire: Int, side: Side, make: fn(edit End), field: Text? = none) {
+  change(drawn => drawn.change_wire(wire, it => make(edit it.end(side))), field)
 }
 
 pub fn select(chosen: Selection?) {

@@ -5,7 +5,8 @@ import ../state/camera
 import ../state/drawing
 import ../state/editor
 import ./table_box { TableBox }
-import ./wires { WireLine, WireTag }
+import ./wire_controls { WireControls }
+import ./wires { WireLine }
 
 pub view Diagram() {
   live placed = editor.placed
@@ -26,7 +27,7 @@ pub view Diagram() {
           <WireLine id={id} route={route} link={@placed.frames.get(:link(id))}/>
         }
       </svg>
-      for id, route in @placed.routes { <WireTag id={id} at={route.middle()}/> }
+      for id, route in @placed.routes { <WireControls id={id} route={route}/> }
       for shown in editor.current.schema.tables key shown.id {
         <TableBox shown={shown} frame={@placed.frames[shown.id]}/>
       }

@@ -3,12 +3,15 @@ import ../rules/sketch { Mark }
 import ../state/editor
 import ./entity_panel { EntityPanel }
 import ./report { Report }
+import ./wire_panel { WirePanel }
 import ./wires { MarkIcon }
 
 pub view Inspector() {
   <aside aria-label="Details" tabindex="-1">
     if editor.selection is some(:entity(id)) {
       <EntityPanel key={id} id={id}/>
+    } else if editor.selection is some(:wire(id)) {
+      <WirePanel key={id} id={id}/>
     } else if editor.preview is some(preview) {
       <Report preview={preview}/>
     } else {

@@ -14,6 +14,7 @@
 .heading {
   display: flex;
   align-items: center;
+  justify-content: start;
   gap: 8px;
   width: 100%;
   height: 38px;

@@ -1,4 +1,5 @@
 .wire {
+  pointer-events: none;
   fill: none;
   stroke: var(--fate, var(--wire));
   stroke-width: 1.7;
@@ -6,6 +7,9 @@
   stroke-linejoin: round;
 }
 
+.halo { stroke: var(--primary); stroke-width: 16; stroke-linecap: butt; opacity: 0; pointer-events: stroke; cursor: pointer }
+.halo:hover { opacity: 0.1 }
+.halo.selected { opacity: 0.22 }
 .tether { stroke-dasharray: 1 5 }
 .optional { fill: var(--paper) }
 
@@ -21,19 +25,5 @@
   from { opacity: 1; stroke-dashoffset: 24 }
   to { opacity: 1; stroke-dashoffset: 0 }
 }
-
-.tag { position: absolute; width: max-content; min-height: 0; padding: 0; border-radius: 99px; translate: -50% -50% }
-
-.tag span {
-  display: block;
-  padding: 1px 9px;
-  border: 1px solid var(--fate, var(--wire));
-  border-radius: 99px;
-  background: var(--sheet);
-  font-size: 12.5px;
-  line-height: 20px;
-}
-
-.tag .crossed { background: var(--fate); color: var(--sheet); font-weight: 600 }
 
 .mark-icon { flex: none; width: 36px; height: 20px; fill: none; stroke: currentColor; stroke-width: 1.5 }

@@ -1,5 +1,5 @@
 // Wires, in crow's foot notation.
-import ../rules/geometry { Frame, Point, Route }
+import ../rules/geometry { Frame, Route }
 import ../rules/sketch { Mark }
 import ../state/editor
 
@@ -14,6 +14,12 @@ pub view WireLine(id: Int, route: Route, link: Frame?) {
       (from, to) = (route.middle(), frame.middle())
       <line class="tether" x1={from.x} y1={from.y} x2={to.x} y2={to.y}/>
     }
+    <Curve
+      route={route}
+      class="halo"
+      class.selected={editor.selection == :wire(id)}
+      on.click={editor.select(:wire(id))}
+    />
     <Curve route={route} class="line"/>
     if crossing is some(it) and not editor.is_blocked {
       <Curve
@@ -29,20 +35,6 @@ pub view WireLine(id: Int, route: Route, link: Frame?) {
       </g>
     }
   </g>
-}
-
-// The tag gives the wire's rules, or what the previewed deletion does by way of it.
-pub view WireTag(id: Int, at: Point) {
-  foreign_keys = editor.current.schema.foreign_keys_of(id)
-
-  <div class="tag" style.left="{at.x}px" style.top="{at.y}px">
-    if editor.preview?.crossing(foreign_keys) is some(it) {
-      <span class="crossed fate-{it.fate.name}">{it.words}</span>
-    } else {
-      rules = Set.of(foreign_keys.map(it => it.reference.on_delete.name))
-      <span>{rules.keys().join(" · ")}</span>
-    }
-  </div>
 }
 
 view Curve(route: Route, ...path) {
