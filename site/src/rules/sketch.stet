@@ -139,10 +139,11 @@ pub fn Sketch.add_wire(edit self, take wire: Wire) -> Int? {
   id
 }
 
-// A new wire is the commonest kind: one `parent` has any number of `child` rows.
+// A new wire is the commonest kind: one `parent` has any number of `child` rows. If they're the
+// same box, the parent is optional, so that a tree can have a root.
 pub fn one_to_many(parent: Int, child: Int) -> Wire {
   Wire {
-    start: End { entity: parent, is_many: false, is_required: true },
+    start: End { entity: parent, is_many: false, is_required: parent != child },
     finish: End { entity: child, is_many: true, is_required: false },
   }
 }

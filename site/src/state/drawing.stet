@@ -7,22 +7,27 @@ import ./editor
 const grid_step = 10.0
 const room_for_a_wire = 130.0
 
-fn snapped(x: F64, y: F64) -> Spot {
+pub fn snapped(x: F64, y: F64) -> Spot {
   Spot.nearest((x / grid_step).round() * grid_step, (y / grid_step).round() * grid_step)
 }
 
-pub fn add_box(near: Point, margin: F64 = grid_step) {
+pub fn add_box(near: Point, margin: F64 = grid_step, wired_from: Int? = none) {
   fields: List<Field> = [Field { name: "name" }]
   frame = editor.placed.free_frame(near, fields.size + 1, margin)
-  id = editor.change(drawn => drawn.add_entity(Entity {
-    name: "",
-    spot: snapped(frame.x, frame.y),
-    fields,
-  }))
+  id = editor.change(drawn => {
+    added = drawn.add_entity(Entity { name: "", spot: snapped(frame.x, frame.y), fields })
+    if wired_from is some(parent) { _ = drawn.add_wire(sketch.one_to_many(parent, added)) }
+    added
+  })
 
   editor.select(:entity(id))
   if not camera.in_view().surrounds(frame) { camera.fit() }
   Window.focus("entity-name")
+}
+
+pub fn add_wire(from: Int, to: Int) {
+  id = editor.change(drawn => drawn.add_wire(sketch.one_to_many(from, to))) else return
+  editor.select(:wire(id))
 }
 
 pub fn add_box_in_view() { add_box(camera.in_view().middle(), room_for_a_wire) }

@@ -18,3 +18,4 @@
 
 .drawing { position: absolute; left: 0; top: 0; transform-origin: 0 0 }
 .drawing > svg { position: absolute; width: 1px; height: 1px; max-width: none; overflow: visible }
+.loose { stroke: var(--primary); stroke-width: 2; stroke-dasharray: 6 5; pointer-events: none }

@@ -2,6 +2,7 @@
 import extra/gestures
 import extra/zoomable/buttons
 import ../state/camera
+import ../state/dragging
 import ../state/drawing
 import ../state/editor
 import ./table_box { TableBox }
@@ -9,7 +10,7 @@ import ./wire_controls { WireControls }
 import ./wires { WireLine }
 
 pub view Diagram() {
-  live placed = editor.placed
+  live placed = dragging.placed
 
   <section
     id="diagram"
@@ -30,6 +31,11 @@ pub view Diagram() {
       for id, route in @placed.routes { <WireControls id={id} route={route}/> }
       for shown in editor.current.schema.tables key shown.id {
         <TableBox shown={shown} frame={@placed.frames[shown.id]}/>
+      }
+      if dragging.loose_wire is some(wire) {
+        <svg class="loose" aria-hidden="true">
+          <line x1={wire.from.x} y1={wire.from.y} x2={wire.to.x} y2={wire.to.y}/>
+        </svg>
       }
     </div>
     <buttons.Buttons

@@ -1,6 +1,8 @@
 // Edits a box: its name, its key and its fields.
 import icons { Icon }
+import widgets/menus
 import ../rules/sketch { DataType, Entity, Field, key_types }
+import ../state/drawing
 import ../state/editor
 import ./parts { IconButton, Panel }
 
@@ -47,6 +49,14 @@ pub view EntityPanel(id: Int) {
       for at, field in entity.fields key at { <FieldRow id={id} at={at} field={field}/> }
     </div>
     <button on.click={add_field(id)}><Icon name={icons.plus}/>"Add field"</button>
+    <menus.Menu id="wire-to">
+      view label() { <Icon name={icons.spline}/>"Wire to…" }
+      for other, target in editor.current.sketch.entities {
+        <menus.MenuItem on.click={drawing.add_wire(id, other)}>
+          if other == id { "Itself" } else { {target.title()} }
+        </menus.MenuItem>
+      }
+    </menus.Menu>
     <button class="ghost danger" on.click={editor.remove_selected()}>
       <Icon name={icons.trash}/>"Remove box"
     </button>

@@ -5,11 +5,12 @@
   background: var(--sheet);
   outline: 1.5px solid color-mix(in srgb, var(--ink) 55%, transparent);
   box-shadow: 0 6px 16px -6px #0004;
+  cursor: move;
 }
 
 .box.linking { outline-style: dashed; box-shadow: none }
 .box.selected { outline: 2.5px solid var(--primary) }
-:is(.heading, .sign) :global(svg) { width: 13px; height: 13px; flex: none }
+:is(.heading, .sign, .handle) :global(svg) { width: 13px; height: 13px; flex: none }
 
 .heading {
   display: flex;
@@ -48,3 +49,20 @@ li.tinted { border-radius: 5px; background: color-mix(in srgb, var(--wash) 70%, 
 .type { color: var(--muted-foreground); font-size: 11px; white-space: nowrap }
 
 footer { display: flex; align-items: center; gap: 3px; height: 32px; padding: 0 10px; border-top: 1px solid var(--border) }
+
+.handle {
+  position: absolute;
+  top: -11px;
+  right: -11px;
+  display: grid;
+  place-items: center;
+  width: 24px;
+  height: 24px;
+  border: 1.5px solid var(--ink);
+  border-radius: 50%;
+  background: var(--sheet);
+  color: var(--ink);
+  cursor: crosshair;
+}
+
+.handle:hover { background: var(--ink); color: var(--sheet) }

@@ -2,6 +2,7 @@
 import icons { Icon }
 import ../rules/geometry { Frame }
 import ../rules/schema { Column, Table }
+import ../state/dragging
 import ../state/editor { Selection }
 import ./hues { hue_of }
 import ./row_dot { RowDot }
@@ -13,16 +14,22 @@ pub view TableBox(shown: Table, frame: Frame) {
     :link(wire) => :wire(wire)
   }
 
+  is_wire_over = shown.id is :entity(under) and dragging.loose_wire?.over == under
+
   <article
     class="box tinted"
     class.linking={shown.id is :link(_)}
-    class.selected={editor.selection == selection}
+    class.selected={editor.selection == selection or is_wire_over}
     aria-label={shown.name}
     style.--hue="{hue_of(shown.id)}"
     style.translate="{frame.x}px {frame.y}px"
     style.width="{frame.width}px"
     style.height="{frame.height}px"
     on.click={editor.select(selection)}
+    on.pointerdown={dragging.press(:box(shown.id), event)}
+    on.pointermove={dragging.move(event)}
+    on.pointerup={dragging.release(event)}
+    on.pointercancel={dragging.cancel()}
   >
     <button class="plain heading" aria-label="Edit {shown.name}">
       if shown.id is :entity(id) {
@@ -37,12 +44,26 @@ pub view TableBox(shown: Table, frame: Frame) {
       for column in shown.columns key column.name { <ColumnLine column={column}/> }
     </ul>
     // The keyboard reaches the same dots among the sample rows.
-    <footer>
+    <footer on.pointerdown={if not event.target_is_self { event.stop_propagation() }}>
       for row in editor.current.database.rows_of(shown.id) key row.number {
         <RowDot row={row} tabindex="-1"/>
       }
     </footer>
+    if shown.id is :entity(id) { <Handle entity={id}/> }
   </article>
+}
+
+// Its empty on.pointermove makes it hold on to the pointer, whose moves then bubble to the box.
+view Handle(entity: Int) {
+  <span
+    class="handle"
+    data-tip="Drag to another box to wire them"
+    on.pointerdown={dragging.press(:handle(entity), event)}
+    on.pointermove={}
+    on.click={event.stop_propagation()}
+  >
+    <Icon name={icons.plus}/>
+  </span>
 }
 
 view ColumnLine(column: Column) {

@@ -1,0 +1,65 @@
+import test_tabs { BrowserTab, css, role }
+import ./driver { columns, open_page }
+
+with test_tabs
+
+fn box(name: Str) -> Text { css(".box[aria-label={name}]") }
+fn handle(name: Str) -> Text { css(".box[aria-label={name}] .handle") }
+
+// Presses the target, and moves the pointer to empty paper without letting go.
+fn pull(tab: BrowserTab, target: Str) {
+  tab.point_at(target, 10.0, 10.0)
+  tab.pointer_down()
+  tab.point_at(css(".paper"), 960.0, 440.0)
+}
+
+test "a box follows the pointer, and its move is one step for Undo" {
+  tab = open_page()
+  before = tab.bounding_box(box("reviews"))
+  pull(tab, box("reviews"))
+  held = tab.bounding_box(box("reviews"))
+  expect (held.x - 950.0).abs() <= 5.0
+  tab.pointer_up()
+  expect tab.bounding_box(box("reviews")) == held
+  tab.click("Undo")
+  expect tab.bounding_box(box("reviews")) == before and tab.is_disabled("Undo")
+}
+
+test "a wire is drawn to another box, or back to its own" {
+  tab = open_page()
+  tab.drag(handle("products"), box("reviews"))
+  expect columns(tab, "reviews").last() == "product_sku text"
+  expect tab.is_visible("Product – Review")
+  tab.drag(handle("orders"), box("orders"))
+  expect columns(tab, "orders").last() == "parent_order_id integer?"
+}
+
+test "a wire that's dropped on the paper gets a new box, and one that's dropped outside is lost" {
+  tab = open_page()
+  tab.drag(handle("products"), css(".verdict"))
+  expect tab.is_disabled("Undo")
+  pull(tab, handle("products"))
+  expect tab.count(css(".loose")) == 1
+  tab.pointer_up()
+  expect columns(tab, "records").last() == "product_sku text" and tab.is_focused("Name")
+  expect tab.count(css(".loose")) == 0
+}
+
+test "a click on the handle offers the boxes to wire to" {
+  tab = open_page()
+  tab.click(handle("products"))
+  tab.click(role(:menuitem, "Review"))
+  expect columns(tab, "reviews").last() == "product_sku text"
+}
+
+test "a touch that the browser cancels moves nothing" {
+  tab = test_tabs.open_blank_tab()
+  tab.add_touch_screen()
+  tab.visit("/")
+  before = tab.bounding_box(box("reviews"))
+  tab.finger_down(box("reviews"), 30.0, 10.0)
+  tab.finger_move(css(".paper"), 20.0, 20.0)
+  expect tab.bounding_box(box("reviews")) != before
+  tab.cancel_touch()
+  expect tab.bounding_box(box("reviews")) == before and tab.is_disabled("Undo")
+}

@@ -1,0 +1,93 @@
+// Dragging a box to move it, or its handle to draw a wire. The sketch only changes when the pointer
+// is let go, so a drag is one step for Undo, and one that's interrupted leaves nothing behind.
+import widgets/menus
+import ../rules/geometry { Point }
+import ../rules/layout
+import ../rules/schema { TableId }
+import ../rules/sketch { Spot }
+import ./camera
+import ./drawing
+import ./editor
+
+// A press that strays by fewer screen pixels than this is a click.
+const slack = 5.0
+
+pub type Held = box(TableId) | handle(entity: Int)
+data Drag { held: Held, pointer: Int, from: Point, to: Point, has_moved: Bool = false }
+
+// A wire that's being drawn, and the box that it's over.
+pub data LooseWire { from: Point, to: Point, over: Int? }
+
+var drag: Drag? = none
+
+// The diagram as it would be if the box that's held were put down now.
+pub live placed = if moved_box() is some((id, spot)) {
+  var drawn = copy editor.current.sketch
+  layout.move_table(edit drawn, id, spot)
+  layout.arrange(drawn, editor.current.schema)
+} else {
+  editor.placed
+}
+
+pub live loose_wire: LooseWire? = match @drag {
+  some(Drag { held: :handle(_), has_moved: true, from, to, .. }) => LooseWire {
+    from,
+    to,
+    over: editor.placed.entity_at(to),
+  }
+  else => none
+}
+
+// Undo or another tab may have taken away what's held.
+task let_go_at_a_change {
+  restart on editor.current.sketch
+
+  cancel()
+}
+
+fn moved_box() -> (TableId, Spot)? {
+  some(Drag { held: :box(id), has_moved: true, from, to, .. }) = @drag else return none
+  frame = try editor.placed.frames.get(id)
+  (id, drawing.snapped(frame.x + to.x - from.x, frame.y + to.y - from.y))
+}
+
+pub fn cancel() { @drag = none }
+
+pub fn press(held: Held, event: PointerEvent) {
+  event.stop_propagation()
+  if event.button != 0 { return }
+  point = camera.point_of(event)
+  @drag = Drag { held, pointer: event.id, from: point, to: point }
+}
+
+pub fn move(event: PointerEvent) {
+  if edit @drag is some(drag) and drag.pointer == event.id {
+    drag.to = camera.point_of(event)
+    if drag.from.distance_to(drag.to) * camera.place.scale > slack { drag.has_moved = true }
+  }
+}
+
+pub fn release(event: PointerEvent) {
+  ended = @drag else return
+  if ended.pointer != event.id { return }
+  moved = moved_box()
+  cancel()
+  if moved is some((id, spot)) {
+    editor.change(drawn => layout.move_table(edit drawn, id, spot))
+  }
+
+  if ended.held is :handle(entity) { drop_wire(entity, ended) }
+}
+
+fn drop_wire(entity: Int, ended: Drag) {
+  if not ended.has_moved {
+    editor.select(:entity(entity))
+    return menus.open_menu("wire-to")
+  }
+
+  if not camera.in_view().contains(ended.to) { return }
+  match editor.placed.entity_at(ended.to) {
+    some(other) => drawing.add_wire(entity, other)
+    none => drawing.add_box(ended.to, wired_from: entity)
+  }
+}
