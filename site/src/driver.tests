@@ -25,3 +25,8 @@ pub fn table_names(tab: BrowserTab) -> List<Text> { tab.texts(css(".box code")) 
 pub fn columns(tab: BrowserTab, name: Str) -> List<Text> {
   tab.texts(css(".box[aria-label={name}] li"))
 }
+
+pub fn sketch_menu(tab: BrowserTab, item: Str) {
+  tab.click("Sketch")
+  tab.click(item)
+}

@@ -1,5 +1,7 @@
 // The sketch that's open, the row that's picked, and what's derived from them.
+import storage
 import extra/undo { History }
+import widgets/toasts
 import ../rules/database { RowId }
 import ../rules/examples { Example }
 import ../rules/impact { Fate }
@@ -12,7 +14,8 @@ data Work { drawn: Sketch, seed: Int = 0, deleted: List<RowId> = [] }
 
 pub type Selection = entity(Int) | wire(Int)
 
-var work = Work { drawn: Example.shop.sketch() }
+live saved = storage.slot("sketch", Example.shop.sketch(), on.outside_change: follow_other_tab())
+var work = Work { drawn: @saved.value }
 pub var history = History<Work>.new(200)
 
 // The text field that made the latest change. More typing there joins the same step.
@@ -21,13 +24,26 @@ var typing_in: Text? = none
 pub var selection: Selection? = none
 
 // A first visit opens on a deletion, to show what the page is for.
-var picked: RowId? = RowId { home: :entity(0), number: 0 }
+var picked: RowId? = if @saved.found is none { RowId { home: :entity(0), number: 0 } } else { none }
 
 pub live current = Model(@work.drawn, @work.seed, @work.deleted)
 pub live placed = layout.arrange(@current.sketch, @current.schema)
 pub live preview = @picked.map(row => impact.assess(@current, row))
 pub live is_blocked = @preview?.is_blocked else false
 pub live has_deleted_rows = not @work.deleted.is_empty()
+
+task report_damage {
+  if @saved.is_unreadable {
+    toasts.show("Your saved sketch couldn’t be read, so here’s the shop.", kind: :warning)
+  }
+}
+
+// The history is dropped, since Undo would erase what the other tab did.
+fn follow_other_tab() {
+  @work = Work { drawn: @saved.value }
+  @history.clear()
+  settle()
+}
 
 fn commit(take next: Work, field: Text? = none) {
   if next == @work { return }
@@ -39,6 +55,7 @@ fn commit(take next: Work, field: Text? = none) {
 
 // This follows every change to the work.
 fn settle() {
+  if @saved.value != @work.drawn { @saved.set(@work.drawn) }
   if @picked is some(row) and not @current.database.rows.has(row) { @picked = none }
   if @selection is some(:entity(id)) and not @work.drawn.entities.has(id) { @selection = none }
   if @selection is some(:wire(id)) and not @work.drawn.wires.has(id) { @selection = none }
@@ -56,6 +73,12 @@ pub fn change<T: Owned>(make: fn(edit Sketch) -> T, field: Text? = none) -> T {
 
   commit(next, field)
   made
+}
+
+pub fn replace_sketch(take drawn: Sketch) {
+  @picked = none
+  @selection = none
+  commit(Work { drawn })
 }
 
 pub fn change_end(wire: Int, side: Side, make: fn(edit End), field: Text? = none) {

@@ -18,6 +18,7 @@ pub view Diagram() {
     on.wheel.prevent={camera.follow(gestures.wheel(event))}
   >
     <Paper/>
+    <Hint/>
     <div
       class="drawing"
       style.translate="{camera.place.x}px {camera.place.y}px"
@@ -44,6 +45,19 @@ pub view Diagram() {
       on.zoom={if value == 0.0 { camera.fit() } else { camera.zoom_by(value.sqrt()) }}
     />
   </section>
+}
+
+view Hint() {
+  if editor.current.sketch.entities.is_empty() {
+    <p class="blank">
+      <strong>"A blank sheet"</strong>
+      <span>"Press Add box, or double-click anywhere, to draw your first kind of record."</span>
+    </p>
+  } else {
+    <p class="hint wide-only">
+      "Click a box or a wire to change it. Drag a + to draw a wire. Pick a dot to try deleting that row."
+    </p>
+  }
 }
 
 view Paper() {

@@ -23,7 +23,13 @@ pub view Results() {
         <Icon name={icons.shuffle}/>"Shuffle rows"
       </button>
     </header>
-    <div class="content"><SampleRows/></div>
+    <div class="content">
+      if editor.current.schema.tables.is_empty() {
+        <p class="empty">"There are no tables yet."</p>
+      } else {
+        <SampleRows/>
+      }
+    </div>
   </section>
 }
 

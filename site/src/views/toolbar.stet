@@ -2,6 +2,7 @@ import icons { Icon }
 import ../state/drawing
 import ../state/editor
 import ./parts { IconButton }
+import ./sketch_menu { SketchMenu }
 
 pub view Toolbar() {
   <header>
@@ -9,6 +10,7 @@ pub view Toolbar() {
     <button class="primary" on.click={drawing.add_box_in_view()}>
       <Icon name={icons.plus}/>"Add box"
     </button>
+    <SketchMenu/>
     <IconButton
       label="Undo"
       icon={icons.undo_2}

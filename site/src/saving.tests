@@ -1,0 +1,56 @@
+import test_tabs { css, open_tab }
+import ./driver { open_page, sketch_menu, table_names, verdict }
+
+with test_tabs
+
+test "a blank sketch says what to do, and a reload keeps what's drawn on it" {
+  tab = open_page()
+  sketch_menu(tab, "Start a blank one")
+  expect tab.is_visible("A blank sheet") and tab.is_visible("There are no tables yet.")
+  tab.click("Add box")
+  tab.type("Name", "Ship")
+  tab.reload()
+  expect table_names(tab) == ["ships"] and not tab.is_visible("A blank sheet")
+}
+
+test "opening an example ends the preview, and can be undone for good" {
+  tab = open_page()
+  sketch_menu(tab, "Forum example")
+  expect table_names(tab) == ["users", "posts", "tags", "comments", "posts_tags"]
+  expect verdict(tab) == "Pick any row to see what deleting it would do."
+  tab.click("Undo")
+  tab.reload()
+  expect table_names(tab)[0] == "customers"
+}
+
+test "two tabs share the sketch, and Undo in one can't erase the other's work" {
+  first = open_page()
+  second = open_tab("/")
+  first.click("Edit customers")
+  first.type("Name", "Client")
+  second.click("Edit clients")
+  second.click("Remove box")
+  expect table_names(first) == ["orders", "products", "reviews", "orders_products"]
+  expect first.is_disabled("Undo") and first.count(css("#entity-name")) == 0
+}
+
+test "a saved file opens again, and one with a loose wire is refused" {
+  tab = open_page()
+  sketch_menu(tab, "Save as a file")
+  saved = tab.downloads()[0].text()
+  tab.add_file("good.json", "application/json", saved.bytes)
+  tab.add_file("bad.json", "application/json", saved.replace(`"entity":3`, `"entity":9`).bytes)
+  sketch_menu(tab, "Start a blank one")
+  tab.type("Sketch file", "bad.json")
+  expect tab.is_visible("That file isn’t a sketch, so nothing was changed.")
+  tab.type("Sketch file", "good.json")
+  expect table_names(tab).size == 5
+}
+
+test "damaged storage gives the shop, and says so" {
+  tab = open_page()
+  tab.store(:local, "sketch", "\{", is_heard: false)
+  tab.reload()
+  expect tab.is_visible("Your saved sketch couldn’t be read, so here’s the shop.")
+  expect table_names(tab)[0] == "customers"
+}
