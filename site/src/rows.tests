@@ -39,3 +39,15 @@ test "shuffling gives the orders other customers" {
   tab.click("Shuffle rows")
   expect cells(tab, "orders", 3) != before
 }
+
+test "the SQL follows the dialect, and has the rows that are left" {
+  tab = open_page()
+  tab.click("SQL")
+  expect tab.has_text(css(".results"), `ALTER TABLE "orders_products"`)
+  tab.click("SQLite")
+  tab.click("With the rows")
+  expect not tab.has_text(css(".results"), "ALTER TABLE")
+  expect tab.has_text(css(".results"), "(406, 5, 101)")
+  tab.click("Delete from the sample")
+  expect tab.has_text(css(".results"), "(406, 5, NULL)")
+}

@@ -3,3 +3,4 @@ header { display: flex; flex-wrap: wrap; align-items: center; gap: 0 16px; min-h
 .verdict { flex: 1; margin: 0 }
 .content { flex: 1; min-height: 0; margin: 0; padding: 6px 14px 14px; overflow: auto }
 .samples { display: flex; flex-wrap: wrap; align-items: start; gap: 10px }
+header :global([role="tablist"]) { flex: none; margin: 0; border: 0; box-shadow: none }

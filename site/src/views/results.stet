@@ -1,40 +1,68 @@
 // The pane below the diagram, which has what the sketch comes to.
 import icons { Icon }
+import widgets/tabs
 import ../state/editor
 import ./sample_table { SampleTable }
+import ./sql_view { SqlOptions, SqlScript }
+
+table Tab | title: Str {
+  rows    | "Sample rows"
+  sql     | "SQL"
+}
 
 pub view Results() {
+  var tab = Tab.rows
+
   <section class="results" aria-label="Tables">
     <header>
-      <p role="status" class="verdict">
-        if editor.preview is some(preview) {
-          <strong>"Deleting {editor.current.label(preview.picked)}: "</strong>
-          {preview.verdict()}
-        } else if not editor.current.database.rows.is_empty() {
-          <span class="muted">"Pick any row to see what deleting it would do."</span>
-        }
-      </p>
-      if editor.has_deleted_rows {
-        <button class="small" on.click={editor.restore_rows()}>
-          <Icon name={icons.rotate_ccw}/>"Restore rows"
-        </button>
-      }
-      <button class="ghost small" on.click={editor.shuffle_rows()}>
-        <Icon name={icons.shuffle}/>"Shuffle rows"
-      </button>
+      <tabs.Tabs
+        id="results"
+        aria-label="Show"
+        items={Tab.all}
+        selected={@tab}
+        on.select={@tab = value}
+      >
+        view label(it) { {it.title} }
+      </tabs.Tabs>
+      <Verdict/>
+      if @tab == :rows { <RowButtons/> } else { <SqlOptions/> }
     </header>
-    <div class="content">
+    <tabs.Panel id="results" class="content">
       if editor.current.schema.tables.is_empty() {
         <p class="empty">"There are no tables yet."</p>
+      } else if @tab == :rows {
+        <div class="samples">
+          for shown in editor.current.schema.tables key shown.id { <SampleTable shown={shown}/> }
+        </div>
       } else {
-        <SampleRows/>
+        <SqlScript/>
       }
-    </div>
+    </tabs.Panel>
   </section>
 }
 
-view SampleRows() {
-  <div class="samples">
-    for shown in editor.current.schema.tables key shown.id { <SampleTable shown={shown}/> }
-  </div>
+view Verdict() {
+  <p role="status" class="verdict">
+    if editor.preview is some(preview) {
+      <strong>"Deleting {editor.current.label(preview.picked)}: "</strong>
+      {preview.verdict()}
+    } else if not editor.current.database.rows.is_empty() {
+      <span class="muted">"Pick any row to see what deleting it would do."</span>
+    }
+  </p>
+}
+
+view RowButtons() {
+  if editor.has_deleted_rows {
+    <button class="small" on.click={editor.restore_rows()}>
+      <Icon name={icons.rotate_ccw}/>"Restore rows"
+    </button>
+  }
+  <button
+    class="ghost small"
+    disabled={editor.current.sketch.wires.is_empty()}
+    on.click={editor.shuffle_rows()}
+  >
+    <Icon name={icons.shuffle}/>"Shuffle rows"
+  </button>
 }

@@ -1,0 +1,91 @@
+// Writes the tables as SQL. Names are always quoted, since people call things "order" and "group".
+import ./database { RowId }
+import ./model { Model }
+import ./schema { Column, ForeignKey, Schema, Table }
+import ./sketch { DataType, Rule }
+
+pub table Dialect | title: Str {
+  postgres        | "PostgreSQL"
+  sqlite          | "SQLite"
+}
+
+table type_name(data_type: DataType, dialect: Dialect) -> Text {
+  :uuid    | :sqlite => "text"
+  :decimal | _       => "numeric"
+  _        | _       => data_type.name
+}
+
+// RESTRICT would also refuse for a row that the same deletion takes anyway, unlike the preview.
+table action_for(rule: Rule) -> Str {
+  :cascade => "CASCADE"
+  :clear   => "SET NULL"
+  :block   => "NO ACTION"
+}
+
+// PostgreSQL can't refer to a table that isn't there yet, so its foreign keys come last. SQLite
+// can, but has no way to add one to a table later.
+pub fn script(shown: Model, dialect: Dialect, with_rows: Bool = false) -> Text {
+  derived = shown.schema
+  var statements = derived.tables.map(it => create_table(derived, it, dialect))
+  if with_rows {
+    statements.append(derived.tables.filter_map(it => insert_rows(shown, it)))
+  }
+
+  if dialect == :postgres {
+    for it in derived.foreign_keys() {
+      statements.push(
+        "ALTER TABLE {quoted(derived.get(it.holder).name)}\n  ADD {constraint(derived, it)};"
+      )
+    }
+  }
+
+  setup = if dialect == :sqlite { "PRAGMA foreign_keys = ON;\n" } else { "" }
+  "{setup}BEGIN;\n\n{statements.join("\n\n")}\n\nCOMMIT;\n"
+}
+
+// A derived name never has a quote in it.
+pub fn quoted(name: Str) -> Text { "\"{name}\"" }
+
+fn create_table(derived: Schema, created: Table, dialect: Dialect) -> Text {
+  var lines = created.columns.map(column => definition(column, dialect))
+  key_names = created.columns.filter(column => column.is_key).map(column => quoted(column.name))
+  lines.push("PRIMARY KEY ({key_names.join(", ")})")
+  if dialect == :sqlite {
+    lines.append(created.foreign_keys().map(it => constraint(derived, it)))
+  }
+
+  "CREATE TABLE {quoted(created.name)} (\n  {lines.join(",\n  ")}\n);"
+}
+
+fn definition(column: Column, dialect: Dialect) -> Text {
+  var text = "{quoted(column.name)} {type_name(column.data_type, dialect)}"
+  if column.is_required { text.add(" NOT NULL") }
+  if column.is_unique { text.add(" UNIQUE") }
+  text
+}
+
+// A deferred check waits for every cascade to end, and lets rows that need each other be added.
+fn constraint(derived: Schema, foreign_key: ForeignKey) -> Text {
+  target = derived.get(foreign_key.reference.target)
+  "FOREIGN KEY ({quoted(foreign_key.column.name)}) "
+    + "REFERENCES {quoted(target.name)} ({quoted(target.key_column().name)})\n"
+    + "    ON DELETE {action_for(foreign_key.reference.on_delete)} DEFERRABLE INITIALLY DEFERRED"
+}
+
+fn insert_rows(shown: Model, filled: Table) -> Text? {
+  rows = shown.database.rows_of(filled.id).map(row => {
+    cells = List.filled_by(filled.columns.size, position => literal(shown, row, position))
+    "  ({cells.join(", ")})"
+  })
+
+  if rows.is_empty() { return none }
+  "INSERT INTO {quoted(filled.name)} VALUES\n{rows.join(",\n")};"
+}
+
+pub fn literal(shown: Model, row: RowId, position: Int) -> Text {
+  value = shown.cell(row, position) else return "NULL"
+  match shown.schema.get(row.home).columns[position].data_type {
+    :integer | :decimal | :boolean => value
+    else => "'{value.replace("'", "''")}'"
+  }
+}
