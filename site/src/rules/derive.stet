@@ -192,7 +192,12 @@ table rule_for(chosen: Rule?, is_link: Bool, is_required: Bool) -> Rule {
   _              | false | false => :clear
 }
 
-fn table_name(entity: Entity) -> Text { names.plural(names.identifier(entity.name, "record")) }
+fn table_name(entity: Entity) -> Text {
+  name = names.plural(names.identifier(entity.name, "record"))
+
+  // SQLite keeps this prefix for its own tables.
+  if name.strip_prefix("sqlite_") is some(rest) { "sqlite{rest}" } else { name }
+}
 
 fn link_name(drawn: Sketch, wire: Wire) -> Text {
   halves = [wire.start, wire.finish].map(end => table_name(drawn.entities[end.entity]))

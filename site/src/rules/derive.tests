@@ -16,6 +16,7 @@ fn pair(start: Str, finish: Str) -> Text {
 }
 
 expect outline(boxes([])) == ""
+expect outline(boxes(["SQLite file"])) == "sqlitefiles(id*)"
 
 test "the reference goes at the many end, and may be empty if the one end is optional" {
   expect pair("1", "0..*") == "teams(id*) desks(id* team_id)"
