@@ -2,7 +2,9 @@ import extra/panes { Pane, Panes }
 import widgets/toasts
 import widgets/tooltips
 import ./state/camera
+import ./state/commands
 import ./views/diagram { Diagram }
+import ./views/guide { HelpDialog }
 import ./views/inspector { Inspector }
 import ./views/results { Results }
 import ./views/toolbar { Toolbar }
@@ -13,7 +15,7 @@ const halves = [
 ]
 
 view Page() {
-  <div class="app">
+  <div class="app" on.keydown={commands.press(event)}>
     <Toolbar/>
     <main>
       <Panes panes={halves} is_stacked on.resize={camera.refit()}>
@@ -22,6 +24,7 @@ view Page() {
         }
       </Panes>
     </main>
+    if commands.is_help_open { <HelpDialog/> }
     <toasts.ToastList/>
     <tooltips.Tooltips/>
   </div>

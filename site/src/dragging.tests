@@ -63,3 +63,20 @@ test "a touch that the browser cancels moves nothing" {
   tab.cancel_touch()
   expect tab.bounding_box(box("reviews")) == before and tab.is_disabled("Undo")
 }
+
+test "Escape cancels a drag, and so does undoing the box that's held" {
+  tab = open_page()
+  for target in [box("reviews"), handle("reviews")] {
+    pull(tab, target)
+    tab.press("escape")
+    tab.pointer_up()
+    expect tab.is_disabled("Undo")
+  }
+
+  tab.click("Add box")
+  tab.click("Edit records")
+  pull(tab, handle("records"))
+  tab.press("ctrl+z")
+  tab.pointer_up()
+  expect tab.count(css(".box")) == 5 and tab.count(css(".loose")) == 0
+}

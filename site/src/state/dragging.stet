@@ -20,6 +20,8 @@ pub data LooseWire { from: Point, to: Point, over: Int? }
 
 var drag: Drag? = none
 
+pub live is_held = @drag is not none
+
 // The diagram as it would be if the box that's held were put down now.
 pub live placed = if moved_box() is some((id, spot)) {
   var drawn = copy editor.current.sketch

@@ -1,5 +1,7 @@
 // What people do on the paper.
-import ../rules/geometry { Point }
+import ../rules/geometry { Facing, Point }
+import ../rules/layout
+import ../rules/schema { TableId }
 import ../rules/sketch { Entity, Field, Spot }
 import ./camera
 import ./editor
@@ -23,6 +25,22 @@ pub fn add_box(near: Point, margin: F64 = grid_step, wired_from: Int? = none) {
   editor.select(:entity(id))
   if not camera.in_view().surrounds(frame) { camera.fit() }
   Window.focus("entity-name")
+}
+
+table arrow_direction(key_name: Str) -> Facing? {
+  "ArrowUp"    => :up
+  "ArrowDown"  => :down
+  "ArrowLeft"  => :left
+  "ArrowRight" => :right
+  else         => none
+}
+
+pub fn nudge(id: TableId, event: KeyEvent) {
+  toward = arrow_direction(event.key) else return
+  event.prevent_default()
+  frame = editor.placed.frames[id]
+  spot = snapped(frame.x + toward.dx * grid_step, frame.y + toward.dy * grid_step)
+  editor.change(drawn => layout.move_table(edit drawn, id, spot))
 }
 
 pub fn add_wire(from: Int, to: Int) {

@@ -6,6 +6,7 @@ import ../state/dragging
 import ../state/editor { Selection }
 import ./hues { hue_of }
 import ./row_dot { RowDot }
+import ../state/drawing
 
 pub view TableBox(shown: Table, frame: Frame) {
   // A linking table isn't edited by itself, but by way of its wire.
@@ -21,11 +22,13 @@ pub view TableBox(shown: Table, frame: Frame) {
     class.linking={shown.id is :link(_)}
     class.selected={editor.selection == selection or is_wire_over}
     aria-label={shown.name}
+    tabindex="-1"
     style.--hue="{hue_of(shown.id)}"
     style.translate="{frame.x}px {frame.y}px"
     style.width="{frame.width}px"
     style.height="{frame.height}px"
     on.click={editor.select(selection)}
+    on.keydown={drawing.nudge(shown.id, event)}
     on.pointerdown={dragging.press(:box(shown.id), event)}
     on.pointermove={dragging.move(event)}
     on.pointerup={dragging.release(event)}

@@ -1,4 +1,5 @@
 import icons { Icon }
+import ../state/commands
 import ../state/drawing
 import ../state/editor
 import ./parts { IconButton }
@@ -23,5 +24,6 @@ pub view Toolbar() {
       disabled={not editor.history.can_redo()}
       on.click={editor.step_forward()}
     />
+    <IconButton label="Help" icon={icons.circle_question_mark} on.click={commands.show_help(true)}/>
   </header>
 }

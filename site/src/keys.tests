@@ -1,0 +1,39 @@
+import test_tabs { css, role }
+import ./driver { open_page, table_names }
+
+with test_tabs
+
+test "keys add, remove and undo, but leave a field its own" {
+  tab = open_page()
+  tab.press("n")
+  expect tab.value("Name") == ""
+  tab.press_in("Name", "n")
+  tab.press_in("Name", "delete")
+  expect table_names(tab).size == 6
+  tab.click("Edit reviews")
+  tab.press("delete")
+  tab.press("delete")
+  expect table_names(tab) == ["customers", "orders", "products", "ns", "orders_products"]
+  tab.press("ctrl+z")
+  expect table_names(tab).has("reviews")
+}
+
+test "the arrows move the box that has the focus" {
+  tab = open_page()
+  before = tab.bounding_box("Edit reviews")
+  tab.press_in("Edit reviews", "right")
+  tab.press("up")
+  after = tab.bounding_box("Edit reviews")
+  expect ((after.x - before.x).round(), (after.y - before.y).round()) == (10.0, -10.0)
+}
+
+test "Escape closes the help, then the panel, then the preview" {
+  tab = open_page()
+  tab.click("Edit reviews")
+  tab.click("Help")
+  expect tab.has_text(role(:dialog), "Show the whole diagram")
+  for title in ["Review", "Ada Okafor", "Sketch it, then try to break it"] {
+    tab.press("escape")
+    expect tab.texts(css("aside h2")) == [title]
+  }
+}
