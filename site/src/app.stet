@@ -15,17 +15,25 @@ const halves = [
 ]
 
 view Page() {
-  <div class="app" on.keydown={commands.press(event)}>
+  <div class="app" class.narrow-window={camera.is_narrow} on.keydown={commands.press(event)}>
     <Toolbar/>
     <main>
-      <Panes panes={halves} is_stacked on.resize={camera.refit()}>
-        view pane(index) {
-          if index == 0 { <div class="workspace"><Diagram/><Inspector/></div> } else { <Results/> }
-        }
-      </Panes>
+      if camera.is_narrow {
+        <Workspace/> <Results/>
+      } else {
+        <Panes panes={halves} is_stacked on.resize={camera.refit()}>
+          view pane(index) {
+            if index == 0 { <Workspace/> } else { <Results/> }
+          }
+        </Panes>
+      }
     </main>
     if commands.is_help_open { <HelpDialog/> }
     <toasts.ToastList/>
     <tooltips.Tooltips/>
   </div>
+}
+
+view Workspace() {
+  <div class="workspace"><Diagram/><Inspector/></div>
 }

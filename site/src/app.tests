@@ -56,3 +56,11 @@ test "the dots and the wires show how a deletion spreads" {
   pick(tab, "Desk lamp")
   expect tab.texts(css(".tag")) == ["cascade", "cascade · block", "clear"]
 }
+
+test "on a phone, the whole diagram shows and nothing sticks out" {
+  tab = open_page()
+  tab.resize(390, 800)
+  tab.click("Edit orders_products")
+  expect not tab.overflows_horizontally(css("html"))
+  expect tab.bounding_boxes(css(".box")).all(box => box.x >= 0.0 and box.x + box.width <= 390.0)
+}

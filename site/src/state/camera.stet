@@ -6,6 +6,7 @@ import ./editor
 
 pub const min_scale = 0.1
 pub const max_scale = 2.0
+const small_window = "(max-width: 760px), (max-height: 520px)"
 const margin = 28.0
 
 pub var place = Placement {}
@@ -13,11 +14,15 @@ pub var place = Placement {}
 // Until someone pans or zooms, the diagram is fitted again whenever its pane changes size.
 var is_fitted = true
 
+// A small window has no room for panes, so its parts go one below another.
+pub var is_narrow = Window.matches_media(small_window)
+
 task follow_window {
-  await next_draw()
   loop {
+    await next_draw()
     refit()
     await Window.wait_for(["resize"])
+    @is_narrow = Window.matches_media(small_window)
   }
 }
 
