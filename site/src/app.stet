@@ -9,9 +9,10 @@ import ./views/inspector { Inspector }
 import ./views/results { Results }
 import ./views/toolbar { Toolbar }
 
-const halves = [
+// The tables begin with a third of the window.
+var halves = [
   Pane { label: "Diagram", least: 200 },
-  Pane { label: "Tables", size: 296, least: 120 },
+  Pane { label: "Tables", size: (Window.size().1 / 3).clamp(200, 400), least: 120 },
 ]
 
 view Page() {
@@ -21,7 +22,7 @@ view Page() {
       if camera.is_narrow {
         <Workspace/> <Results/>
       } else {
-        <Panes panes={halves} is_stacked on.resize={camera.refit()}>
+        <Panes panes={@halves} is_stacked on.resize={camera.refit()}>
           view pane(index) {
             if index == 0 { <Workspace/> } else { <Results/> }
           }

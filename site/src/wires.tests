@@ -36,7 +36,7 @@ test "the reference moves as the marks change, by way of one linking table" {
   expect table_names(tab)[4..] == ["orders_products"]
   expect columns(tab, "customers").last() == "last_order_id integer?"
   choose(tab, "at-start", "One")
-  expect columns(tab, "orders").last() == "customer_id unique integer"
+  expect columns(tab, "orders").last() == "customer_id 1:1 integer"
 }
 
 test "only an optional reference can be cleared, and the preview follows the rule" {

@@ -51,7 +51,7 @@ fn company() -> Sketch {
   team = add(edit drawn, "Team", 0, 20, [("name", :text), ("city", :text)])
   employee = add(edit drawn, "Employee", 420, 10, [("name", :text)])
   project = add(edit drawn, "Project", 840, 20, [("name", :text), ("due on", :date)])
-  desk = add(edit drawn, "Desk", 160, 300, [("is standing", :boolean)])
+  desk = add(edit drawn, "Desk", 130, 210, [("is standing", :boolean)])
   drawn.change_entity(project, it => it.primary_key.data_type = :uuid)
   join(edit drawn, end(team, :exactly_one), end(employee, :one_or_more))
   join(

@@ -7,7 +7,8 @@ import ./editor
 pub const min_scale = 0.1
 pub const max_scale = 2.0
 const small_window = "(max-width: 760px), (max-height: 520px)"
-const margin = 28.0
+const margin = 20.0
+const hint_height = 24.0
 
 pub var place = Placement {}
 
@@ -49,12 +50,13 @@ pub fn fit() {
   }
 
   seen = viewport()
-  room = min((seen.width - 2.0 * margin) / all.width, (seen.height - 2.0 * margin) / all.height)
+  height = seen.height - hint_height
+  room = min((seen.width - 2.0 * margin) / all.width, (height - 2.0 * margin) / all.height)
   scale = room.clamp(min_scale, 1.0)
   middle = all.middle()
   @place = Placement {
     x: seen.width / 2.0 - middle.x * scale,
-    y: seen.height / 2.0 - middle.y * scale,
+    y: height / 2.0 - middle.y * scale,
     scale,
   }
 }

@@ -63,7 +63,8 @@ view Hint() {
 view Paper() {
   var pointers = gestures.Pointers.new()
 
-  grid = 20.0 * max(camera.place.scale, 0.5)
+  scale = camera.place.scale
+  grid = scale * if scale > 0.7 { 20.0 } else if scale > 0.3 { 40.0 } else { 120.0 }
 
   <div
     class="paper"

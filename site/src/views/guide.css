@@ -1,3 +1,4 @@
+.help { width: 38rem }
 h2 { margin: 0; font-size: 18px }
 ol { display: grid; gap: 10px; margin: 14px 0; padding-left: 20px }
 

@@ -24,7 +24,7 @@ pub view Guide() {
 }
 
 pub view HelpDialog() {
-  <dialog.Dialog aria-label="How it works" on.close={commands.show_help(false)}>
+  <dialog.Dialog class="help" aria-label="How it works" on.close={commands.show_help(false)}>
     <div><Guide/></div>
     <shortcuts.Sheet commands={commands.all}/>
     <p class="muted">

@@ -19,10 +19,7 @@ pub view RowDot(row: RowId, ...button) {
     aria-pressed={fate == :picked}
     data-tip={if outcome is some(words) { "{label}: {words}" } else { "Try deleting {label}" }}
     style.--steps="{editor.preview?.effect_on(row)?.steps_away else 0}"
-    on.click={
-      event.stop_propagation()
-      editor.toggle_pick(row)
-    }
+    on.click={editor.toggle_pick(row)}
     ...
   >
     if fate is some(it) {

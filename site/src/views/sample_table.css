@@ -24,10 +24,10 @@ h3 small { color: inherit; font: 12px/18px var(--font-sans) }
 .sample :global(:is(th, td)) { height: 24px; padding: 0 4px 0 8px; font-size: 13px }
 .sample :global(:is(th, td):first-child) { width: 26px; padding-right: 0 }
 .sample :global(th) { font: 11.5px var(--mono) }
-.sample :global(tbody tr) { cursor: pointer }
 .sample :global(tr[class*="fate-"]) { --row-background: color-mix(in srgb, var(--fate) 11%, var(--sheet)) }
 .sample :global(tr.gone) .value { color: var(--fate); text-decoration: line-through }
 
+.cell { margin: 0 -4px 0 -8px; padding: 0 4px 0 8px; line-height: 23px; cursor: pointer }
 .reference { padding: 1px 6px; border-radius: 5px; background: var(--wash); color: var(--ink) }
 .reference.hit { background: var(--fate); color: var(--sheet) }
 .cleared { text-decoration: line-through }

@@ -50,11 +50,13 @@ pub view SampleTable(shown: Table) {
           row={line}
           class={if fate is some(it) { "fate-{it.name}" } else { none }}
           class.gone={fate is some(:picked | :cascade) and not editor.is_blocked}
-          on.click={editor.toggle_pick(id)}
         >
           view cell(_, field) {
             if field.to_int() is some(position) {
-              <Cell row={id} position={position}/>
+              // A click anywhere in the row does what its dot does.
+              <div class="cell" role="presentation" on.click={editor.toggle_pick(id)}>
+                <Cell row={id} position={position}/>
+              </div>
             } else {
               <RowDot row={id}/>
             }

@@ -60,6 +60,7 @@ pub view TableBox(shown: Table, frame: Frame) {
 view Handle(entity: Int) {
   <span
     class="handle"
+    role="presentation"
     data-tip="Drag to another box to wire them"
     on.pointerdown={dragging.press(:handle(entity), event)}
     on.pointermove={}
@@ -86,7 +87,7 @@ view ColumnLine(column: Column) {
     </span>
     <span class="name">"{column.name} "</span>
     <span class="type">
-      if column.is_unique { "unique " }
+      if column.is_unique { "1:1 " }
       {column.data_type.name}
       if target is not none and not column.is_required { "?" }
     </span>

@@ -7,7 +7,10 @@ import ./sketch_menu { SketchMenu }
 
 pub view Toolbar() {
   <header>
-    <h1><img src="/icon.svg" alt="" width="26" height="26"/><span><span class="wide-only">"Data Model "</span>"Sketchpad"</span></h1>
+    <h1>
+      <img src="/icon.svg" alt="" width="26" height="26"/>
+      <span><span class="wide-only">"Data Model "</span>"Sketchpad"</span>
+    </h1>
     <button class="primary" on.click={drawing.add_box_in_view()}>
       <Icon name={icons.plus}/>"Add box"
     </button>

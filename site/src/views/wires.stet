@@ -40,7 +40,11 @@ pub view WireLine(id: Int, route: Route, link: Frame?) {
 view Curve(route: Route, ...path) {
   [a, b, c, d] = route.curve()
   (from, to) = (route.start.at, route.finish.at)
-  <path d="M{from.x} {from.y}L{a.x} {a.y}C{b.x} {b.y} {c.x} {c.y} {d.x} {d.y}L{to.x} {to.y}" .../>
+  <path
+    d="M{from.x} {from.y}L{a.x} {a.y}C{b.x} {b.y} {c.x} {c.y} {d.x} {d.y}L{to.x} {to.y}"
+    role="presentation"
+    ...
+  />
 }
 
 pub view MarkIcon(mark: Mark) {
