@@ -64,3 +64,8 @@ test "on a phone, the whole diagram shows and nothing sticks out" {
   expect not tab.overflows_horizontally(css("html"))
   expect tab.bounding_boxes(css(".box")).all(box => box.x >= 0.0 and box.x + box.width <= 390.0)
 }
+
+test "random use never breaks the page" {
+  set_time_limit(120s)
+  open_page().run_random_steps(80)
+}

@@ -16,6 +16,9 @@ test "keys add, remove and undo, but leave a field its own" {
   expect table_names(tab) == ["customers", "orders", "products", "ns", "orders_products"]
   tab.press("ctrl+z")
   expect table_names(tab).has("reviews")
+  tab.click("Edit orders_products")
+  tab.press("backspace")
+  expect table_names(tab) == ["customers", "orders", "products", "reviews", "ns"]
 }
 
 test "the arrows move the box that has the focus" {

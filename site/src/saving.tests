@@ -54,3 +54,11 @@ test "damaged storage gives the shop, and says so" {
   expect tab.is_visible("Your saved sketch couldn’t be read, so here’s the shop.")
   expect table_names(tab)[0] == "customers"
 }
+
+test "a sketch that comes back off the screen is brought into view" {
+  tab = open_page()
+  sketch_menu(tab, "Start a blank one")
+  tab.scroll_by(css(".paper"), 0.0, 3000.0)
+  tab.click("Undo")
+  expect tab.bounding_box("Edit orders").overlaps(tab.bounding_box(css(".paper")))
+}

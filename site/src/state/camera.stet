@@ -27,6 +27,15 @@ task follow_window {
   }
 }
 
+// Undo or another tab can bring in a sketch that lies somewhere else altogether.
+task keep_in_sight {
+  restart on editor.current.sketch
+
+  await next_draw()
+  seen = in_view()
+  if not editor.placed.frames.any((_, frame) => frame.is_within(0.0, seen)) { fit() }
+}
+
 fn viewport() -> Frame {
   box = page.rect("#diagram") else return Frame { x: 0.0, y: 0.0, width: 0.0, height: 0.0 }
   Frame { x: box.x, y: box.y, width: box.width, height: box.height }
