@@ -50,7 +50,13 @@ spec fn takes_no_others(vanishing: [RowId], pointers: [Pointer]) -> Bool {
   }
 }
 
+// This never grows, so the search ends even if the references make a ring.
+spec fn most_to_find(found: [RowId], pointers: [Pointer]) -> Int {
+  found.size + pointers.count(pointer => not found.has(pointer.from))
+}
+
 fn follow_cascades(pointers: [Pointer], picked: RowId) -> List<RowId> {
+  claim terminates
   claim result.first() == picked
   claim are_followed(result, pointers, result) and takes_no_others(result, pointers)
 
@@ -60,9 +66,12 @@ fn follow_cascades(pointers: [Pointer], picked: RowId) -> List<RowId> {
       and found.first() == picked
       and takes_no_others(found, pointers)
     invariant are_followed(found[..next], pointers, found)
+    decreases most_to_find(found, pointers) - next
 
+    spec most = most_to_find(found, pointers)
     row = found[next]
     for at, pointer in pointers {
+      invariant most_to_find(found, pointers) <= most
       invariant found.get(next) == row
         and found.first() == picked
         and takes_no_others(found, pointers)

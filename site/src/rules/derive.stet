@@ -20,6 +20,14 @@ spec fn matches_its_key(column: Column, tables: [Table]) -> Bool {
   }
 }
 
+spec fn joins_both_ends(columns: [Column], wire: Wire) -> Bool {
+  [first, second] = columns else return false
+  first.is_key
+    and first.reference?.target == :entity(wire.start.entity)
+    and second.is_key
+    and second.reference?.target == :entity(wire.finish.entity)
+}
+
 // The proof goes by way of the sketch, from which a key and its references each take their type.
 spec fn refers_as_drawn(column: Column, drawn: Sketch) -> Bool {
   reference = column.reference else return true
@@ -31,7 +39,7 @@ spec fn is_as_drawn(derived: Table, drawn: Sketch) -> Bool {
   (every column in derived.columns { refers_as_drawn(column, drawn) }) and match derived.id {
     :entity(id) =>
       drawn.entities.has(id) and has_key_of_type(derived, drawn.entities[id].primary_key.data_type)
-    :link(id) => drawn.wires.has(id)
+    :link(id) => drawn.wires.has(id) and joins_both_ends(derived.columns, drawn.wires[id])
   }
 }
 
@@ -58,7 +66,7 @@ pub fn derive(drawn: Sketch) -> Schema {
   // No two tables can be taken for each other.
   claim are_distinct(result.tables)
 
-  // No box is left without a table, and no table comes from nowhere.
+  // Every box has a table, and every other table joins the two ends of a wire.
   claim every id, _ in drawn.entities {
     any it in result.tables { it.id == :entity(id) }
   }
@@ -66,7 +74,7 @@ pub fn derive(drawn: Sketch) -> Schema {
   claim every it in result.tables {
     match it.id {
       :entity(id) => drawn.entities.has(id)
-      :link(id) => drawn.wires.has(id)
+      :link(id) => drawn.wires.has(id) and joins_both_ends(it.columns, drawn.wires[id])
     }
   }
 
@@ -146,6 +154,8 @@ fn entity_columns(drawn: Sketch, id: Int, entity: Entity) -> List<Column> {
 }
 
 fn link_columns(drawn: Sketch, id: Int, wire: Wire) -> List<Column> {
+  proved require wire.is_many_to_many()
+  claim joins_both_ends(result, wire)
   claim every column in result { refers_as_drawn(column, drawn) }
 
   var columns = List<Column>()
