@@ -65,6 +65,7 @@ fn follow_cascades(pointers: [Pointer], picked: RowId) -> List<RowId> {
     invariant 0 <= next <= found.size
       and found.first() == picked
       and takes_no_others(found, pointers)
+    // The rows before `next` are done with.
     invariant are_followed(found[..next], pointers, found)
     decreases most_to_find(found, pointers) - next
 
@@ -72,9 +73,6 @@ fn follow_cascades(pointers: [Pointer], picked: RowId) -> List<RowId> {
     row = found[next]
     for at, pointer in pointers {
       invariant most_to_find(found, pointers) <= most
-      invariant found.get(next) == row
-        and found.first() == picked
-        and takes_no_others(found, pointers)
       invariant are_followed(found[..next], pointers, found)
         and are_followed([row], pointers[..at], found)
 
