@@ -65,6 +65,7 @@ fn follow_cascades(pointers: [Pointer], picked: RowId) -> List<RowId> {
     invariant 0 <= next <= found.size
       and found.first() == picked
       and takes_no_others(found, pointers)
+
     // The rows before `next` are done with.
     invariant are_followed(found[..next], pointers, found)
     decreases most_to_find(found, pointers) - next

@@ -76,8 +76,8 @@ pub data Route { start: Socket, finish: Socket }
 // The four points of the Bézier curve between the stubs.
 pub fn Route.curve(self) -> [Point; 4] {
   (from, to) = (@start.out(stub_length), @finish.out(stub_length))
-  is_loop = @start.facing == @finish.facing
-  reach = stub_length + if is_loop { 44.0 } else { min(from.distance_to(to) * 0.4, 140.0) }
+  is_arch = @start.facing == @finish.facing
+  reach = stub_length + if is_arch { 44.0 } else { min(from.distance_to(to) * 0.4, 140.0) }
   [from, @start.out(reach), @finish.out(reach), to]
 }
 

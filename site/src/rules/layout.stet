@@ -61,15 +61,36 @@ pub fn move_table(edit drawn: Sketch, id: TableId, spot: Spot) {
 fn all_exits(drawn: Sketch, frames: Map<TableId, Frame>) -> List<Exit> {
   var exits = List<Exit>()
   for wire, ends in drawn.wires {
-    for side in Side.all {
-      (entity, other) = (ends.end(side).entity, ends.end(side.other()).entity)
-      (own, far) = (frames[:entity(entity)], frames[:entity(other)])
-      facing = if entity == other { Facing.up } else { facing_toward(own, far) }
-      exits.push(Exit { wire, side, entity, facing, heading_for: far.middle() })
-    }
+    (start, finish) = (ends.start.entity, ends.finish.entity)
+    (from, to) = (frames[:entity(start)], frames[:entity(finish)])
+    (leaves, arrives) = facings(from, to, frames)
+    exits.push(Exit { wire, side: :start, entity: start, facing: leaves, heading_for: to.middle() })
+    exits.push(Exit {
+      wire,
+      side: :finish,
+      entity: finish,
+      facing: arrives,
+      heading_for: from.middle(),
+    })
   }
 
   exits
+}
+
+// A wire that would pass behind a box arches round it instead, if there's a clear way.
+fn facings(from: Frame, to: Frame, frames: Map<TableId, Frame>) -> (Facing, Facing) {
+  if from == to { return (:up, :up) }
+
+  direct = (facing_toward(from, to), facing_toward(to, from))
+  for (leaves, arrives) in [direct, (:up, :up), (:down, :down), (:left, :left), (:right, :right)] {
+    route = Route { start: from.socket(leaves, 0.5), finish: to.socket(arrives, 0.5) }
+    points = List.filled_by(21, step => route.point_at(F64(step) / 20.0))
+    if not frames.any((_, frame) => points.any(point => frame.contains(point))) {
+      return (leaves, arrives)
+    }
+  }
+
+  direct
 }
 
 // Boxes that are diagonal to each other get a wire with one bend, down and then across. Any others

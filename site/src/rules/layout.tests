@@ -22,6 +22,11 @@ test "a wire joins the edges that face each other" {
     == Route { start: socket(110.0, 102.0, :down), finish: socket(-180.0, 363.0, :right) }
 }
 
+test "a wire arches over a box that's in its way" {
+  route = laid_out(wired(["A", "B", "C"], [(end(0, "1"), end(2, "0..*"))])).routes[0]
+  expect route == Route { start: socket(110.0, 0.0, :up), finish: socket(910.0, 0.0, :up) }
+}
+
 fn expect_tidy(placed: Layout) {
   for id, frame in placed.frames {
     expect placed.frames.all((other, it) => other == id or not frame.is_within(20.0, it))
