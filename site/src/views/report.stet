@@ -20,7 +20,7 @@ pub view Report(preview: Impact) {
         "Delete the blocking rows first, or change their wire’s rule."
       </p>
     } else {
-      for at, stranded in preview.stranded key at { <StrandedNote stranded={stranded}/> }
+      if not preview.stranded.is_empty() { <StrandedNote all={preview.stranded}/> }
       <button on.click={editor.delete_picked()}>
         <Icon name={icons.trash}/>"Delete from the sample"
       </button>
@@ -49,13 +49,15 @@ view Tallies(preview: Impact) {
   </dl>
 }
 
-view StrandedNote(stranded: Stranded) {
-  reference = stranded.foreign_key.reference
+view StrandedNote(all: [Stranded]) {
   drawn = editor.current.sketch
-  needed = drawn.wires[reference.wire].end(reference.toward.other())
 
   <p class="alert warning stranded">
-    "{editor.current.label(stranded.row)} would be left with no {wording.noun(drawn, needed)}. "
+    for at, stranded in all key at {
+      reference = stranded.foreign_key.reference
+      needed = drawn.wires[reference.wire].end(reference.toward.other())
+      "{editor.current.label(stranded.row)} would be left with no {wording.noun(drawn, needed)}. "
+    }
     "The sketch requires one, but no reference column can enforce that."
   </p>
 }

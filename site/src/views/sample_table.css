@@ -1,6 +1,7 @@
 .sample {
   flex: 1 0 auto;
-  max-width: min(100%, 36rem);
+  min-width: fit-content;
+  max-width: 26rem;
   overflow: clip;
   border: 1px solid var(--border);
   border-radius: 8px;
