@@ -10,7 +10,7 @@ test "the report counts the rows, and hangs each under its cause" {
     "Order 203 vanishes",
     "Order 205 vanishes",
     "Order 206 vanishes",
-    "Review 406 cleared author_id",
+    "Review 406 loses author_id",
   ]
   expect tab.texts(css(".chain .reached"))[..4]
     == ["Order 203", "Order 203 × Kettle", "Order 203 × Wool rug", "Order 205"]

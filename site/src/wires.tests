@@ -57,3 +57,10 @@ test "a mark can be changed where it's drawn" {
   tab.click(role(:menuitemradio, "Each Review has exactly one author"))
   expect columns(tab, "reviews").last() == "author_id integer"
 }
+
+test "a new linking table is brought into view" {
+  tab = open_page()
+  tab.drag(css(".box[aria-label=customers] .handle"), css(".box[aria-label=products]"))
+  choose(tab, "at-start", "Many")
+  expect tab.bounding_box("Edit customers_products").overlaps(tab.bounding_box(css(".paper")))
+}

@@ -27,13 +27,19 @@ task follow_window {
   }
 }
 
-// Undo or another tab can bring in a sketch that lies somewhere else altogether.
+var known_tables = editor.placed.frames.keys()
+
+// A new table may have found room only off the screen, and Undo or another tab can bring in a
+// sketch that lies somewhere else altogether.
 task keep_in_sight {
   restart on editor.current.sketch
 
   await next_draw()
-  seen = in_view()
-  if not editor.placed.frames.any((_, frame) => frame.is_within(0.0, seen)) { fit() }
+  (seen, frames) = (in_view(), editor.placed.frames)
+  is_new_table_hidden =
+    frames.any((id, frame) => not @known_tables.has(id) and not seen.surrounds(frame))
+  @known_tables = frames.keys()
+  if is_new_table_hidden or not frames.any((_, frame) => frame.is_within(0.0, seen)) { fit() }
 }
 
 fn viewport() -> Frame {

@@ -23,7 +23,6 @@ pub fn add_box(near: Point, margin: F64 = grid_step, wired_from: Int? = none) {
   })
 
   editor.select(:entity(id))
-  if not camera.in_view().surrounds(frame) { camera.fit() }
   Window.focus("entity-name")
 }
 

@@ -97,7 +97,7 @@ fn items_under(row: RowId, preview: Impact) -> List<trees.Item> {
 
 fn detail(effect: Effect, preview: Impact) -> Text {
   via = effect.via
-  words = preview.words_for(Fate.under(via.on_delete))
-  if via.on_delete != :clear { return words }
-  "{words} {editor.current.schema.get(via.from.home).columns[via.column].name}"
+  if via.on_delete != :clear { return preview.words_for(Fate.under(via.on_delete)) }
+  verb = if preview.is_blocked { "would lose" } else { "loses" }
+  "{verb} {editor.current.schema.get(via.from.home).columns[via.column].name}"
 }
