@@ -33,6 +33,14 @@ test "each end of a wire has its own mark, beside its own box" {
   expect touched == [[1, 1, 0, 0], [0, 0, 0, 2], [0, 0, 1, 0], [0, 0, 0, 1]]
 }
 
+test "a linking table hangs from the middle of its wire" {
+  tab = open_page()
+
+  // The wire runs from 640 to 840, halfway down two boxes that are 150 high.
+  ends = ["x1", "y1", "x2"].map(name => tab.attribute(css(".tether"), name)?.to_float())
+  expect ends == [some(740.0), some(75.0), some(740.0)]
+}
+
 test "dragging the paper pans the diagram" {
   tab = open_page()
   before = tab.bounding_box(css(".box.linking"))

@@ -20,6 +20,7 @@ test "a wire's panel says what it means, and which columns keep it" {
   expect verdict(tab) == "Deleting Ada Okafor: Blocked by 4 rows. Nothing changes."
   expect tab.texts(css(".tag")) == ["3 would vanish", "4 block", "1 would clear"]
   expect tab.count(css("tr.gone, .cleared")) == 0
+  expect tab.count(css(".box .spared")) == 4
   tab.click("Remove wire")
   expect table_names(tab) == ["customers", "orders", "products", "reviews"]
 }
