@@ -1,7 +1,7 @@
 // A table in the diagram: the box that someone drew, with the columns that were derived for it.
 import icons { Icon }
 import ../rules/geometry { Frame }
-import ../rules/schema { Column, Table }
+import ../rules/schema { Column, Table, TableId }
 import ../state/dragging
 import ../state/editor { Selection }
 import ./hues { hue_of }
@@ -44,7 +44,9 @@ pub view TableBox(shown: Table, frame: Frame) {
       }
     </button>
     <ul>
-      for column in shown.columns key column.name { <ColumnLine column={column}/> }
+      for column in shown.columns key column.name {
+        <ColumnLine holder={shown.id} column={column}/>
+      }
     </ul>
     // The keyboard reaches the same dots among the sample rows.
     <footer on.pointerdown={if not event.target_is_self { event.stop_propagation() }}>
@@ -70,13 +72,18 @@ view Handle(entity: Int) {
   </span>
 }
 
-view ColumnLine(column: Column) {
-  target = column.reference.map(reference => editor.current.schema.get(reference.target))
+fn points_at(id: TableId) -> Text {
+  target = editor.current.schema.get(id)
+  "Points at {target.name}.{target.key_column().name}"
+}
+
+view ColumnLine(holder: TableId, column: Column) {
+  target = column.reference?.target
 
   <li
     class.tinted={target is not none}
-    style.--hue="{hue_of(target?.id else :link(0))}"
-    data-tip={target.map(it => "Points at {it.name}.{it.key_column().name}")}
+    style.--hue="{hue_of(target else holder)}"
+    data-tip={if target is some(id) { points_at(id) } else { none }}
   >
     <span class="sign">
       if column.is_key {
