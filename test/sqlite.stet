@@ -1,11 +1,11 @@
-// Checks the page's deletions against a real database. It loads the exported SQL into SQLite,
-// deletes a row there, and compares what's left with what the page says is left.
+// Checks the exported SQL in a real database. SQLite has to refuse just the changes that would
+// break a mark on the sketch, and after each deletion it has to hold what the page says is left.
 import exec
 import random
 import /site/src/rules/database { RowId }
 import /site/src/rules/examples { Example }
 import /site/src/rules/model { Model }
-import /site/src/rules/schema { Column, Table }
+import /site/src/rules/schema { Column, ForeignKey, Table }
 import /site/src/rules/sketch { End, Entity, Field, Rule, Sketch, Spot, Wire, key_types }
 import /site/src/rules/sql { quoted }
 
@@ -50,44 +50,114 @@ fn lines_on_page(shown: Model) -> List<Text> {
   })
 }
 
-fn lines_in_sqlite(shown: Model, deleted: RowId) -> List<Text> {
-  home = shown.schema.get(deleted.home)
-  tests = positions(home, column => column.is_key)
-    .map(at => "{quoted(home.columns[at].name)} = {sql.literal(shown, deleted, at)}")
-  var script = sql.script(shown, :sqlite, with_rows: true)
-  script.add("DELETE FROM {quoted(home.name)} WHERE {tests.join(" AND ")};\n")
-  for it in shown.schema.tables {
-    names = it.columns.filter(is_compared).map(column => quoted(column.name))
-    script.add("SELECT '{it.name}', {names.join(", ")} FROM {quoted(it.name)};\n")
-  }
+data Disagreement { about: Text }
+data Reply { lines: List<Text>, errors: List<Text> }
 
+// SQLite reports a statement that it refuses, and then carries on with the script.
+fn run(script: Str) -> Reply {
   // With -safe, its input can reach nothing but the database in memory.
   start = exec.Start { input_permit: exec.any_input() }
-
-  // SQLite reports a refused deletion, and then carries on with the script.
   ran = exec.run("sqlite3 -safe :memory:", start, timeout: 30s, input: script.bytes)
-  ran.unchecked_output.utf8_lossy().lines().map(line => Text(line))
+  Reply { lines: lines_of(ran.unchecked_output), errors: lines_of(ran.error) }
 }
 
-fn main() -> u8 {
-  var tried = 0, blocked = 0
-  for drawn in Example.all.map(it => it.sketch())
-      + List.filled_by(30, seed => random_sketch(seed)) {
-    before = Model(drawn)
-    for row in before.database.rows {
-      after = Model(drawn, deleted: [row])
-      if lines_in_sqlite(before, row).sorted() != lines_on_page(after).sorted() {
-        Console.print(
-          "SQLite disagrees about {before.label(row)} in:\n{sql.script(before, :sqlite, true)}"
-        )
-        return 1
-      }
+fn lines_of(output: [u8]) -> List<Text> { output.utf8_lossy().lines().map(line => Text(line)) }
 
-      tried += 1
-      if after == before { blocked += 1 }
+// Runs `statements` on a fresh database. They have to meet this one refusal, or else none at all.
+fn attempt(setup: Str, statements: Str, refusal: Text?) -> List<Text> {
+  reply = run("{setup}{statements}\n")
+  is_expected = match refusal {
+    some(words) => reply.errors is [only] and only.ends_with(": {words} (19)")
+    none => reply.errors.is_empty()
+  }
+
+  if not is_expected {
+    fail Disagreement {
+      about: "{statements}\nwanted: {refusal else "no error"}\ngot: {reply.errors.join("\n")}",
     }
   }
 
-  Console.print("SQLite agrees about {tried} deletions, of which {blocked} are blocked.")
+  reply.lines
+}
+
+fn where_is(shown: Model, row: RowId) -> Text {
+  home = shown.schema.get(row.home)
+  tests = positions(home, column => column.is_key)
+    .map(at => "{quoted(home.columns[at].name)} = {sql.literal(shown, row, at)}")
+  "WHERE {tests.join(" AND ")}"
+}
+
+// In a linking table, this links the same pair twice.
+fn check_repeated_key(shown: Model, setup: Str, home: Table) {
+  row = shown.database.rows_of(home.id)[0]
+  other = shown.database.rows_of(home.id)[1]
+  keys = positions(home, column => column.is_key)
+  changes = keys.map(at => "{quoted(home.columns[at].name)} = {sql.literal(shown, other, at)}")
+  key_names = keys.map(at => "{home.name}.{home.columns[at].name}")
+  _ = attempt(
+    setup,
+    "UPDATE {quoted(home.name)} SET {changes.join(", ")} {where_is(shown, row)};",
+    "UNIQUE constraint failed: {key_names.join(", ")}",
+  )
+}
+
+// Empties a reference, points it at a missing row, and gives it another row's target. What should
+// be refused is read from the wire's marks, and not from the column that was derived for it.
+fn check_marks(shown: Model, setup: Str, foreign_key: ForeignKey) {
+  ForeignKey { holder, position, column, reference } = foreign_key
+  wire = shown.sketch.wires[reference.wire]
+  must_be_filled = wire.is_many_to_many() or wire.end(reference.toward).is_required
+  may_be_shared = wire.end(reference.toward.other()).is_many
+
+  filled = shown.database.rows_of(holder).filter(it => shown.cell(it, position) is not none)
+  (row, other, name) = (filled[0], filled[1], shown.schema.get(holder).name)
+  full_name = "{name}.{column.name}"
+  var tries: List<(Text, Text?)> = [
+    ("NULL", if must_be_filled { "NOT NULL constraint failed: {full_name}" } else { none }),
+    ("'missing'", "FOREIGN KEY constraint failed"),
+  ]
+  if not wire.is_many_to_many() {
+    refusal: Text? = if may_be_shared { none } else { "UNIQUE constraint failed: {full_name}" }
+    tries.push((sql.literal(shown, other, position), refusal))
+  }
+
+  for (value, refusal) in tries {
+    change = "UPDATE {quoted(name)} SET {quoted(column.name)} = {value} {where_is(shown, row)};"
+    _ = attempt(setup, change, refusal)
+  }
+}
+
+fn check_deletion(before: Model, setup: Str, row: RowId) {
+  after = Model(before.sketch, deleted: [row])
+  var script = "DELETE FROM {quoted(before.schema.get(row.home).name)} {where_is(before, row)};"
+  for it in before.schema.tables {
+    names = it.columns.filter(is_compared).map(column => quoted(column.name))
+    script.add("\nSELECT '{it.name}', {names.join(", ")} FROM {quoted(it.name)};")
+  }
+
+  refusal: Text? = if after == before { "FOREIGN KEY constraint failed" } else { none }
+  if attempt(setup, script, refusal).sorted() != lines_on_page(after).sorted() {
+    fail Disagreement { about: "what deleting {before.label(row)} leaves" }
+  }
+}
+
+fn check_all(shown: Model, setup: Str) {
+  for it in shown.schema.tables { check_repeated_key(shown, setup, it) }
+  for it in shown.schema.foreign_keys() { check_marks(shown, setup, it) }
+  for row in shown.database.rows { check_deletion(shown, setup, row) }
+}
+
+fn main() -> u8 {
+  sketches = Example.all.map(it => it.sketch()) + List.filled_by(30, seed => random_sketch(seed))
+  for drawn in sketches {
+    shown = Model(drawn)
+    setup = sql.script(shown, :sqlite, with_rows: true)
+    check_all(shown, setup) catch Disagreement(found) {
+      Console.print("{setup}\nSQLite disagrees about {found.about}")
+      return 1
+    }
+  }
+
+  Console.print("SQLite agrees about {sketches.size} sketches.")
   0
 }
