@@ -7,7 +7,7 @@ import /site/src/rules/examples { Example }
 import /site/src/rules/model { Model }
 import /site/src/rules/schema { Column, ForeignKey, Table }
 import /site/src/rules/sketch { End, Entity, Field, Rule, Sketch, Spot, Wire, key_types }
-import /site/src/rules/sql { quoted }
+import /site/src/rules/sql { Dialect, quoted }
 
 fn random_sketch(seed: Int) -> Sketch {
   var rng = random.new(seed), drawn = Sketch()
@@ -141,7 +141,44 @@ fn check_deletion(before: Model, setup: Str, row: RowId) {
   }
 }
 
-fn check_all(shown: Model, setup: Str) {
+// This lets SQLite run PostgreSQL's script, by moving each foreign key into its table's CREATE. As
+// in PostgreSQL, both of its tables have to have been created by the time that it's added.
+fn with_foreign_keys_moved(script: Str) -> Text {
+  var statements = List<Text>()
+  for statement in script.split_text("\n\n") {
+    if not statement.contains("REFERENCES") {
+      statements.push(statement)
+      continue
+    }
+
+    [
+      "ALTER",
+      "TABLE",
+      holder,
+      "ADD",
+      "FOREIGN",
+      "KEY",
+      _,
+      "REFERENCES",
+      target,
+      ..,
+    ] = statement.words().list() else fail Disagreement { about: statement }
+    _ = find_creation(statements, target)
+    at = find_creation(statements, holder)
+    constraint = statement.words().list()[4..].join(" ").replace(";", "")
+    statements[at] = statements[at].replace("\n);", ",\n  {constraint}\n);")
+  }
+
+  "PRAGMA foreign_keys = ON;\n{statements.join("\n\n")}"
+}
+
+fn find_creation(statements: [Text], quoted_name: Str) -> Int {
+  statements.find_where(it => it.starts_with("CREATE TABLE {quoted_name} ("))
+    else fail Disagreement { about: "{quoted_name}, which hasn't been created yet" }
+}
+
+fn check_script(shown: Model, script: Str, dialect: Dialect) {
+  setup: Text = if dialect == :postgres { with_foreign_keys_moved(script) } else { script }
   for it in shown.schema.tables { check_repeated_key(shown, setup, it) }
   for it in shown.schema.foreign_keys() { check_marks(shown, setup, it) }
   for row in shown.database.rows { check_deletion(shown, setup, row) }
@@ -151,13 +188,15 @@ fn main() -> u8 {
   sketches = Example.all.map(it => it.sketch()) + List.filled_by(30, seed => random_sketch(seed))
   for drawn in sketches {
     shown = Model(drawn)
-    setup = sql.script(shown, :sqlite, with_rows: true)
-    check_all(shown, setup) catch Disagreement(found) {
-      Console.print("{setup}\nSQLite disagrees about {found.about}")
-      return 1
+    for dialect in Dialect.all {
+      script = sql.script(shown, dialect, with_rows: true)
+      check_script(shown, script, dialect) catch Disagreement(found) {
+        Console.print("{script}\nWith this {dialect.title}, SQLite disagrees about {found.about}")
+        return 1
+      }
     }
   }
 
-  Console.print("SQLite agrees about {sketches.size} sketches.")
+  Console.print("SQLite agrees about {sketches.size} sketches, in both dialects.")
   0
 }

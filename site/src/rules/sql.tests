@@ -1,4 +1,5 @@
 import ./fixtures { boxes, end, wired }
+import ./sketch { Field }
 
 test "PostgreSQL gets its tables, and then their foreign keys" {
   var drawn = wired(["Desk", "User"], [(end(1, "0..1"), end(0, "0..1"))])
@@ -43,5 +44,38 @@ test "a required end is NOT NULL, and a linking table's key is its pair" {
       "customer_id" integer NOT NULL,
       "order_id" integer NOT NULL,
       PRIMARY KEY ("customer_id", "order_id")
+    """)
+}
+
+test "PostgreSQL gets the foreign key of a box that's wired to itself" {
+  drawn = wired(["User"], [(end(0, "0..1", :cascade, "mentor"), end(0, "0..*"))])
+  expect script(Model(drawn), :postgres).contains("""
+    ALTER TABLE "users"
+      ADD FOREIGN KEY ("mentor_id") REFERENCES "users" ("id")
+        ON DELETE CASCADE DEFERRABLE INITIALLY DEFERRED;
+    """)
+}
+
+// SQLite takes any word for a type and any value for a column, so running the SQL can't show this.
+test "each type has its name, and its values are written as that type" {
+  var drawn = boxes(["O'Brien"])
+  fields = DataType.all.map(data_type => Field { name: "name", data_type })
+  drawn.change_entity(0, it => it.fields = fields)
+  (dialect, uuid_type) = each((Dialect.postgres, "uuid"), (Dialect.sqlite, "text"))
+  expect script(Model(drawn), dialect, with_rows: true).contains("""
+    CREATE TABLE "o_briens" (
+      "id" integer NOT NULL,
+      "name" text,
+      "name_2" integer,
+      "name_3" numeric,
+      "name_4" boolean,
+      "name_5" date,
+      "name_6" timestamp,
+      "name_7" {uuid_type},
+      PRIMARY KEY ("id")
+    );
+
+    INSERT INTO "o_briens" VALUES
+      (101, 'O''Brien A', 30, 35.00, false, '2026-01-06', '2026-01-06 17:57', '
     """)
 }
