@@ -39,7 +39,8 @@ And these were decided.
 - A one-to-one wire gets one unique column. It points at the required end, or in a tie at the end
   that the wire was drawn from.
 - Names become lower case with underscores, and tables get a guessed English plural. A name that
-  clashes is numbered, as in `orders_2`.
+  clashes is numbered, as in `orders_2`. A table's name never begins with `sqlite_` or `pg_`, which
+  the databases keep for their own, so it loses that underscore.
 - The sketch is kept in the browser, and shared by its tabs. A change from another tab clears Undo.
 - Sample rows aren't kept. Deleted ones come back at a reload, a shuffle, or a change to the sketch
   that alters the rows, their references or their rules.

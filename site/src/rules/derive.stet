@@ -205,8 +205,9 @@ table rule_for(chosen: Rule?, is_link: Bool, is_required: Bool) -> Rule {
 fn table_name(entity: Entity) -> Text {
   name = names.plural(names.identifier(entity.name, "record"))
 
-  // SQLite keeps this prefix for its own tables.
-  if name.strip_prefix("sqlite_") is some(rest) { "sqlite{rest}" } else { name }
+  // SQLite and PostgreSQL keep these prefixes for their own tables.
+  (first_word, rest) = name.cut('_')
+  if first_word is "sqlite" | "pg" { "{first_word}{rest else ""}" } else { name }
 }
 
 fn link_name(drawn: Sketch, wire: Wire) -> Text {

@@ -17,6 +17,7 @@ fn pair(start: Str, finish: Str) -> Text {
 
 expect outline(boxes([])) == ""
 expect outline(boxes(["SQLite file"])) == "sqlitefiles(id*)"
+expect outline(boxes(["PG setting", "PGP key"])) == "pgsettings(id*) pgp_keys(id*)"
 
 test "the reference goes at the many end, and may be empty if the one end is optional" {
   expect pair("1", "0..*") == "teams(id*) desks(id* team_id)"
@@ -89,4 +90,41 @@ test "every wire is stored once, in columns whose names differ" (wires: [(AnyEnd
       (false, false) => expect joins == [(start, finish)] or joins == [(finish, start)]
     }
   }
+}
+
+test "no column takes the name of one that PostgreSQL has in every table" {
+  name = each("tableoid", "xmin", "cmin", "xmax", "cmax", "ctid")
+  var drawn = boxes(["Map", "Tile"])
+  drawn.change_entity(0, it => it.fields = [Field { name: name.upper_ascii() }])
+  drawn.change_entity(1, it => it.primary_key.name = name)
+  expect outline(drawn) == "maps(id* {name}_2?) tiles({name}_2*)"
+}
+
+// Types this into every name and role of a sketch that has each kind of wire.
+fn expect_names_fit_sql(typed: Str) {
+  wires = ["1", "0..*", "0..*"].map(mark => (end(0, mark, role: typed), end(1, "0..*")))
+  var drawn = wired([typed, typed], wires + [(end(0, "0..*"), end(0, "0..*"))])
+  for id in 0..2 {
+    drawn.change_entity(id, it => {
+      it.primary_key.name = typed
+      it.fields = [Field { name: typed }]
+    })
+  }
+
+  for it in derive(drawn).tables {
+    expect not it.name.starts_with("sqlite_") and not it.name.starts_with("pg_")
+    for name in it.columns.map(column => column.name) + [it.name] {
+      // PostgreSQL would cut a longer name short, and SQLite ignores case.
+      expect 1 <= name.size <= 63 and name == name.lower_ascii()
+      expect name.bytes.all(byte => byte is 'a'..='z' | '0'..='9' | '_' or byte >= 128)
+    }
+  }
+}
+
+test "whatever is typed, the names can go in SQL" (typed: Text) { expect_names_fit_sql(typed) }
+
+test "so can long, quoted and reserved ones" {
+  expect_names_fit_sql(each("", `a"b'c`, "SQLite master", "PG setting", "pg"))
+  expect_names_fit_sql("{"a".repeat(51)}child and more")
+  expect_names_fit_sql("顧客".repeat(20))
 }
