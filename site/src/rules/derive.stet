@@ -28,6 +28,14 @@ spec fn joins_both_ends(columns: [Column], wire: Wire) -> Bool {
     and second.reference?.target == :entity(wire.finish.entity)
 }
 
+// This spells out PostgreSQL's own columns, so that it doesn't share a slip in `system_columns`.
+spec fn have_free_names(columns: [Column]) -> Bool {
+  every at, column in columns {
+    column.name is not "tableoid" | "xmin" | "cmin" | "xmax" | "cmax" | "ctid"
+      and every earlier in 0..at { columns[earlier].name != column.name }
+  }
+}
+
 // The proof goes by way of the sketch, from which a key and its references each take their type.
 spec fn refers_as_drawn(column: Column, drawn: Sketch) -> Bool {
   reference = column.reference else return true
@@ -65,6 +73,9 @@ pub fn derive(drawn: Sketch) -> Schema {
 
   // No two tables can be taken for each other.
   claim are_distinct(result.tables)
+
+  // Nor can two columns of one table.
+  claim every it in result.tables { have_free_names(it.columns) }
 
   // Every box has a table, and every other table joins the two ends of a wire.
   claim every id, _ in drawn.entities {
@@ -131,6 +142,7 @@ fn referenced_side(wire: Wire) -> Side? {
 }
 
 fn entity_columns(drawn: Sketch, id: Int, entity: Entity) -> List<Column> {
+  claim have_free_names(result)
   claim result.size > 0 and result[0].data_type == entity.primary_key.data_type
   claim every at, column in result {
     column.is_key == (at == 0) and refers_as_drawn(column, drawn)
@@ -155,7 +167,7 @@ fn entity_columns(drawn: Sketch, id: Int, entity: Entity) -> List<Column> {
 
 fn link_columns(drawn: Sketch, id: Int, wire: Wire) -> List<Column> {
   proved require wire.is_many_to_many()
-  claim joins_both_ends(result, wire)
+  claim joins_both_ends(result, wire) and have_free_names(result)
   claim every column in result { refers_as_drawn(column, drawn) }
 
   var columns = List<Column>()
