@@ -1,7 +1,7 @@
 // Works out the tables that a sketch needs.
 import ./names
 import ./schema { Column, Reference, Schema, Table, TableId }
-import ./sketch { DataType, Entity, Rule, Side, Sketch, Wire }
+import ./sketch { DataType, End, Entity, Rule, Side, Sketch, Wire }
 
 // PostgreSQL has these columns in every table, and refuses others of the same names.
 const system_columns: List<Text> = ["tableoid", "xmin", "cmin", "xmax", "cmax", "ctid"]
@@ -24,8 +24,41 @@ spec fn joins_both_ends(columns: [Column], wire: Wire) -> Bool {
   [first, second] = columns else return false
   first.is_key
     and first.reference?.target == :entity(wire.start.entity)
+    and first.reference?.toward == :start
     and second.is_key
     and second.reference?.target == :entity(wire.finish.entity)
+    and second.reference?.toward == :finish
+}
+
+spec fn column_count(columns: [Column], wire: Int) -> Int {
+  columns.count(column => column.reference?.wire == wire)
+}
+
+// Whether a reference column is where its wire's marks put it, and enforces them. It points at the
+// `far` end. This is written from the marks alone, and shares no helper with the code.
+spec fn is_as_marked(column: Column, holder: TableId, drawn: Sketch) -> Bool {
+  reference = column.reference else return true
+  wire = drawn.wires.get(reference.wire) else return false
+  is_toward_start = reference.toward == :start
+  (far, near) = if is_toward_start { (wire.start, wire.finish) } else { (wire.finish, wire.start) }
+  is_well_placed = match (far.is_many, near.is_many) {
+    (true, true) => holder == :link(reference.wire)
+    (true, false) => false
+    (false, true) => holder == :entity(near.entity)
+    (false, false) => holder == :entity(near.entity)
+      and if far.is_required == near.is_required { is_toward_start } else { far.is_required }
+  }
+
+  is_well_placed
+    and reference.target == :entity(far.entity)
+    and column.is_required == (far.is_required or far.is_many)
+    and column.is_unique == not near.is_many
+    and reference.on_delete == rule_at(far)
+}
+
+spec fn rule_at(end: End) -> Rule {
+  if end.on_delete is some(chosen) and chosen != :clear { return chosen }
+  if end.is_many { :cascade } else if end.is_required { :block } else { :clear }
 }
 
 // This spells out PostgreSQL's own columns, so that it doesn't share a slip in `system_columns`.
@@ -51,6 +84,8 @@ spec fn is_as_drawn(derived: Table, drawn: Sketch) -> Bool {
   }
 }
 
+spec fn holding_entity(wire: Wire) -> Int? { wire.end((try referenced_side(wire)).other()).entity }
+
 spec fn are_distinct(tables: [Table]) -> Bool {
   every later in 0..tables.size {
     every earlier in 0..later {
@@ -64,6 +99,17 @@ pub fn derive(drawn: Sketch) -> Schema {
   claim every id, wire in drawn.wires {
     result.tables.count(it => it.id == :link(id))
       == if wire.start.is_many and wire.finish.is_many { 1 } else { 0 }
+  }
+
+  // Every other wire gets exactly one reference column, in all the tables together.
+  claim every id, wire in drawn.wires {
+    result.tables.sum(it => column_count(it.columns, id))
+      == if wire.start.is_many and wire.finish.is_many { 2 } else { 1 }
+  }
+
+  // Every reference column has the table, the constraints and the rule that its wire asks for.
+  claim every holder in result.tables {
+    every column in holder.columns { is_as_marked(column, holder.id, drawn) }
   }
 
   // Every reference column matches the key that it points to.
@@ -97,6 +143,11 @@ pub fn derive(drawn: Sketch) -> Schema {
       _rest.has(done) or any it in tables { it.id == :entity(done) }
     }
 
+    invariant every wire_id, wire in drawn.wires {
+      tables.sum(it => column_count(it.columns, wire_id))
+        == if holding_entity(wire) is some(holder) and not _rest.has(holder) { 1 } else { 0 }
+    }
+
     name = names.unused(table_name(entity), tables.map(it => it.name))
     tables.push(Table { id: :entity(id), name, columns: entity_columns(drawn, id, entity) })
   }
@@ -114,6 +165,11 @@ pub fn derive(drawn: Sketch) -> Schema {
     invariant every done, other in drawn.wires {
       tables.count(it => it.id == :link(done))
         == if other.is_many_to_many() and not _rest.has(done) { 1 } else { 0 }
+    }
+
+    invariant every done, other in drawn.wires {
+      tables.sum(it => column_count(it.columns, done))
+        == if not other.is_many_to_many() { 1 } else if _rest.has(done) { 0 } else { 2 }
     }
 
     if not wire.is_many_to_many() { continue }
@@ -143,6 +199,11 @@ fn referenced_side(wire: Wire) -> Side? {
 
 fn entity_columns(drawn: Sketch, id: Int, entity: Entity) -> List<Column> {
   claim have_free_names(result)
+  claim every column in result { is_as_marked(column, :entity(id), drawn) }
+  claim every wire_id, wire in drawn.wires {
+    column_count(result, wire_id) == if holding_entity(wire) == id { 1 } else { 0 }
+  }
+
   claim result.size > 0 and result[0].data_type == entity.primary_key.data_type
   claim every at, column in result {
     column.is_key == (at == 0) and refers_as_drawn(column, drawn)
@@ -151,11 +212,18 @@ fn entity_columns(drawn: Sketch, id: Int, entity: Entity) -> List<Column> {
   var columns = List<Column>()
   add_column(edit columns, key_column(entity))
   for field in entity.fields {
+    invariant every column in columns { column.reference is none }
+
     name = names.identifier(field.name, "field")
     add_column(edit columns, Column { name, data_type: field.data_type })
   }
 
   for wire_id, wire in drawn.wires {
+    invariant every done, other in drawn.wires {
+      column_count(columns, done)
+        == if holding_entity(other) == id and not _rest.has(done) { 1 } else { 0 }
+    }
+
     toward = referenced_side(wire) else continue
     if wire.end(toward.other()).entity == id {
       add_column(edit columns, reference_column(drawn, wire_id, wire, toward))
@@ -166,7 +234,12 @@ fn entity_columns(drawn: Sketch, id: Int, entity: Entity) -> List<Column> {
 }
 
 fn link_columns(drawn: Sketch, id: Int, wire: Wire) -> List<Column> {
-  proved require wire.is_many_to_many()
+  proved require wire.is_many_to_many() and drawn.wires.get(id) == wire
+  claim every column in result { is_as_marked(column, :link(id), drawn) }
+  claim every other: Int {
+    column_count(result, other) == if other == id { 2 } else { 0 }
+  }
+
   claim joins_both_ends(result, wire) and have_free_names(result)
   claim every column in result { refers_as_drawn(column, drawn) }
 
