@@ -1,11 +1,20 @@
 // Rows and the references between them, which is all that a deletion needs to know.
-import ./schema { TableId }
+import ./schema { Schema, TableId }
 import ./sketch { Rule }
 
 pub data RowId { home: TableId, number: Int }
 
 // A filled cell in a reference column. An empty cell has no pointer.
 pub data Pointer { from: RowId, column: Int, to: RowId, on_delete: Rule }
+
+// Each pointer belongs to a reference column, and has that column's target and rule.
+pub spec fn fit_their_columns(pointers: [Pointer], derived: Schema) -> Bool {
+  every pointer in pointers {
+    derived.column_at(pointer.from.home, pointer.column)?.reference is some(reference)
+      and pointer.to.home == reference.target
+      and pointer.on_delete == reference.on_delete
+  }
+}
 
 pub type Database { pub readonly rows: List<RowId>, pub readonly pointers: List<Pointer> }
   // No row points at a missing one.

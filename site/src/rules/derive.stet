@@ -177,7 +177,7 @@ pub fn derive(drawn: Sketch) -> Schema {
     tables.push(Table { id: :link(id), name, columns: link_columns(drawn, id, wire) })
   }
 
-  Schema { tables }
+  Schema(tables)
 }
 
 // The end that a wire's one reference column points at. The column goes in the other end's table.

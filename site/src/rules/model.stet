@@ -1,5 +1,5 @@
 // A sketch together with its tables and their rows, and what those look like as text.
-import ./database { Database, RowId }
+import ./database { Database, RowId, fit_their_columns }
 import ./derive { derive }
 import ./samples
 import ./schema { Schema }
@@ -11,6 +11,8 @@ pub type Model {
   pub readonly schema: Schema,
   pub readonly database: Database,
 }
+  claim @schema == derive(@sketch)
+  claim fit_their_columns(@database.pointers, @schema)
 
 // `deleted` has the rows that someone has deleted from the made-up ones, in order.
 pub fn Model.new(take drawn: Sketch, seed: Int = 0, deleted: [RowId] = []) -> Model {

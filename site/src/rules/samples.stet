@@ -1,7 +1,7 @@
 // Makes up rows that obey every mark on the sketch. Where a mark allows it, some row is left with
 // no partner, so that the difference between "optional" and "required" can be seen.
 import random { Rng }
-import ./database { Database, Pointer, RowId }
+import ./database { Database, Pointer, RowId, fit_their_columns }
 import ./schema { ForeignKey, Schema, TableId }
 import ./sketch { Sketch }
 
@@ -14,8 +14,12 @@ data Filling { foreign_key: ForeignKey, targets: List<Int?> }
 
 // `derived` has to be the schema of `drawn`. The same seed always gives the same rows.
 pub fn make_up(drawn: Sketch, derived: Schema, seed: Int) -> Database {
+  claim fit_their_columns(result.pointers, derived)
+
   var counts = row_counts(drawn, derived), fillings = List<Filling>()
   for id, _ in drawn.wires {
+    invariant every filling in fillings { derived.has_foreign_key(filling.foreign_key) }
+
     // Each wire has its own numbers, so that drawing one doesn't reshuffle the others.
     var rng = random.new(i128(seed) * 1000 + id)
     match derived.foreign_keys_of(id) {
@@ -36,7 +40,18 @@ pub fn make_up(drawn: Sketch, derived: Schema, seed: Int) -> Database {
   assemble(counts, fillings)
 }
 
+spec fn is_made_for(pointer: Pointer, foreign_key: ForeignKey) -> Bool {
+  pointer.from.home == foreign_key.holder
+    and pointer.column == foreign_key.position
+    and pointer.to.home == foreign_key.reference.target
+    and pointer.on_delete == foreign_key.reference.on_delete
+}
+
 fn assemble(counts: Map<TableId, Int>, fillings: [Filling]) -> Database {
+  claim every pointer in result.pointers {
+    any filling in fillings { is_made_for(pointer, filling.foreign_key) }
+  }
+
   var rows = List<RowId>()
   for home, count in counts {
     rows.append(List.filled_by(count, number => RowId { home, number }))

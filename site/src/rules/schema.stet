@@ -23,7 +23,24 @@ pub data Column {
 
 pub data Table { id: TableId, name: Text, columns: List<Column> }
 
-pub data Schema { tables: List<Table> }
+pub type Schema { pub readonly tables: List<Table> }
+  claim have_their_own_ids(@tables)
+
+pub spec fn have_their_own_ids(tables: [Table]) -> Bool {
+  every later, it in tables {
+    every earlier in 0..later { tables[earlier].id != it.id }
+  }
+}
+
+pub fn Schema.new(take tables: List<Table>) -> Schema {
+  proved require have_their_own_ids(tables)
+
+  Schema { tables }
+}
+
+pub spec fn Schema.column_at(self, holder: TableId, position: Int) -> Column? {
+  (try @tables.first_where(it => it.id == holder)).columns.get(position)
+}
 
 pub fn Schema.get(self, id: TableId) -> read Table {
   @tables.first_where(other => other.id == id) else panic("the id is from another schema")
@@ -35,7 +52,18 @@ pub fn Table.key_column(self) -> read Column { @columns[0] }
 // A reference column, with its place in its table.
 pub data ForeignKey { holder: TableId, position: Int, column: Column, reference: Reference }
 
+pub spec fn Schema.has_foreign_key(self, found: ForeignKey) -> Bool {
+  @column_at(found.holder, found.position) == found.column
+    and found.column.reference == found.reference
+}
+
 pub fn Table.foreign_keys(self) -> List<ForeignKey> {
+  claim every it in result {
+    it.holder == @id
+      and @columns.get(it.position) == it.column
+      and it.column.reference == it.reference
+  }
+
   var found = List<ForeignKey>()
   for position, column in @columns {
     reference = column.reference else continue
@@ -46,6 +74,8 @@ pub fn Table.foreign_keys(self) -> List<ForeignKey> {
 }
 
 pub fn Schema.foreign_keys(self) -> List<ForeignKey> {
+  claim every it in result { @has_foreign_key(it) }
+
   @tables.flat_map(holder => holder.foreign_keys())
 }
 
