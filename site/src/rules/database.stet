@@ -19,11 +19,18 @@ pub spec fn fit_their_columns(pointers: [Pointer], derived: Schema) -> Bool {
 pub type Database { pub readonly rows: List<RowId>, pub readonly pointers: List<Pointer> }
   // No row points at a missing one.
   claim every pointer in @pointers { @rows.has(pointer.from) and @rows.has(pointer.to) }
+  // A cell holds one pointer, so none can block or cascade unseen.
+  claim every one in @pointers {
+    every other in @pointers {
+      if one.from == other.from and one.column == other.column { one == other }
+    }
+  }
 
 pub fn Database.new(take rows: List<RowId>) -> Database { Database { rows, pointers: [] } }
 
 pub fn Database.point(edit self, pointer: Pointer) {
   require @rows.has(pointer.from) and @rows.has(pointer.to)
+  proved require every it in @pointers { it.from != pointer.from or it.column != pointer.column }
 
   @pointers.push(pointer)
 }

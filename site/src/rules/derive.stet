@@ -1,24 +1,10 @@
 // Works out the tables that a sketch needs.
 import ./names
-import ./schema { Column, Reference, Schema, Table, TableId }
+import ./schema { Column, Reference, Schema, Table, TableId, has_key_of_type }
 import ./sketch { DataType, End, Entity, Rule, Side, Sketch, Wire }
 
 // PostgreSQL has these columns in every table, and refuses others of the same names.
 const system_columns: List<Text> = ["tableoid", "xmin", "cmin", "xmax", "cmax", "ctid"]
-
-// Whether this table's whole key is its first column, and holds values of the given type.
-spec fn has_key_of_type(target: Table, data_type: DataType) -> Bool {
-  target.columns.size > 0
-    and target.columns[0].data_type == data_type
-    and every at, column in target.columns { column.is_key == (at == 0) }
-}
-
-spec fn matches_its_key(column: Column, tables: [Table]) -> Bool {
-  reference = column.reference else return true
-  any target in tables {
-    target.id == reference.target and has_key_of_type(target, column.data_type)
-  }
-}
 
 spec fn joins_both_ends(columns: [Column], wire: Wire) -> Bool {
   [first, second] = columns else return false
@@ -94,6 +80,7 @@ spec fn are_distinct(tables: [Table]) -> Bool {
   }
 }
 
+// That every reference column matches its key is a claim of Schema's, which this has to prove too.
 pub fn derive(drawn: Sketch) -> Schema {
   // Every many-to-many wire yields exactly one linking table, and no other wire yields any.
   claim every id, wire in drawn.wires {
@@ -110,11 +97,6 @@ pub fn derive(drawn: Sketch) -> Schema {
   // Every reference column has the table, the constraints and the rule that its wire asks for.
   claim every holder in result.tables {
     every column in holder.columns { is_as_marked(column, holder.id, drawn) }
-  }
-
-  // Every reference column matches the key that it points to.
-  claim every holder in result.tables {
-    every column in holder.columns { matches_its_key(column, result.tables) }
   }
 
   // No two tables can be taken for each other.
@@ -205,6 +187,7 @@ fn entity_columns(drawn: Sketch, id: Int, entity: Entity) -> List<Column> {
   }
 
   claim result.size > 0 and result[0].data_type == entity.primary_key.data_type
+  claim result[0].reference is none
   claim every at, column in result {
     column.is_key == (at == 0) and refers_as_drawn(column, drawn)
   }

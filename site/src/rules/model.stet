@@ -1,8 +1,8 @@
 // A sketch together with its tables and their rows, and what those look like as text.
-import ./database { Database, RowId, fit_their_columns }
+import ./database { Database, Pointer, RowId, fit_their_columns }
 import ./derive { derive }
 import ./samples
-import ./schema { Schema }
+import ./schema { Schema, TableId }
 import ./sketch { Sketch }
 import ./values
 
@@ -11,7 +11,7 @@ pub type Model {
   pub readonly schema: Schema,
   pub readonly database: Database,
 }
-  claim @schema == derive(@sketch)
+  claim if derive(@sketch) returns derived { @schema == derived }
   claim fit_their_columns(@database.pointers, @schema)
 
 // `deleted` has the rows that someone has deleted from the made-up ones, in order.
@@ -29,6 +29,38 @@ pub fn Model.cell(self, row: RowId, position: Int) -> Text? {
   if column.is_key { return @key_of(row) }
   :entity(id) = row.home else panic("a linking table has only references")
   values.field_value(@sketch.entities[id].title(), column, row.number)
+}
+
+// What's proved of the pointers is true of what people read. Each pointer shows in its cell as its
+// target's key, and a reference cell shows nothing but the key of a row that's there.
+pub proof fn cells_show_the_pointers(shown: Model, row: RowId, position: Int) {
+  claim every pointer in shown.database.pointers {
+    if shown.cell(pointer.from, pointer.column) returns held
+        and shown.cell(pointer.to, 0) returns its_key {
+      held is not none and held == its_key
+    }
+  }
+
+  claim if shown.schema.column_at(row.home, position)?.reference is some(reference)
+      and shown.cell(row, position) returns some(held) {
+    any target in shown.database.rows {
+      target.home == reference.target
+        and if shown.cell(target, 0) returns its_key { its_key == held }
+    }
+  }
+
+  prove every pointer in shown.database.pointers { has_own_key(shown.schema, pointer.to.home) } by {
+    leads_to_a_key(shown, pointer)
+  }
+}
+
+spec fn has_own_key(derived: Schema, id: TableId) -> Bool {
+  derived.column_at(id, 0) is some(column) and column.is_key and column.reference is none
+}
+
+proof fn leads_to_a_key(shown: Model, pointer: Pointer) {
+  require shown.database.pointers.has(pointer)
+  claim has_own_key(shown.schema, pointer.to.home)
 }
 
 fn Model.key_of(self, row: RowId) -> Text {

@@ -2,7 +2,7 @@
 // no partner, so that the difference between "optional" and "required" can be seen.
 import random { Rng }
 import ./database { Database, Pointer, RowId, fit_their_columns }
-import ./schema { ForeignKey, Schema, TableId }
+import ./schema { ForeignKey, Schema, TableId, are_in_different_columns }
 import ./sketch { Sketch }
 
 const fewest_rows = 4
@@ -18,7 +18,12 @@ pub fn make_up(drawn: Sketch, derived: Schema, seed: Int) -> Database {
 
   var counts = row_counts(drawn, derived), fillings = List<Filling>()
   for id, _ in drawn.wires {
-    invariant every filling in fillings { derived.has_foreign_key(filling.foreign_key) }
+    invariant every filling in fillings {
+      derived.has_foreign_key(filling.foreign_key)
+        and not _rest.has(filling.foreign_key.reference.wire)
+    }
+
+    invariant are_in_different_columns(fillings.map(it => it.foreign_key))
 
     // Each wire has its own numbers, so that drawing one doesn't reshuffle the others.
     var rng = random.new(i128(seed) * 1000 + id)
@@ -48,6 +53,7 @@ spec fn is_made_for(pointer: Pointer, foreign_key: ForeignKey) -> Bool {
 }
 
 fn assemble(counts: Map<TableId, Int>, fillings: [Filling]) -> Database {
+  proved require are_in_different_columns(fillings.map(it => it.foreign_key))
   claim every pointer in result.pointers {
     any filling in fillings { is_made_for(pointer, filling.foreign_key) }
   }
@@ -58,9 +64,18 @@ fn assemble(counts: Map<TableId, Int>, fillings: [Filling]) -> Database {
   }
 
   var made = Database(rows)
-  for filling in fillings {
+  for at, filling in fillings {
+    invariant every pointer in made.pointers {
+      any done in 0..at { is_made_for(pointer, fillings[done].foreign_key) }
+    }
+
     ForeignKey { holder, position, reference, .. } = filling.foreign_key
     for number, target in filling.targets {
+      invariant every pointer in made.pointers {
+        (is_made_for(pointer, filling.foreign_key) and pointer.from.number < number)
+          or any done in 0..at { is_made_for(pointer, fillings[done].foreign_key) }
+      }
+
       to = RowId { home: reference.target, number: target else continue }
       from = RowId { home: holder, number }
       made.point(Pointer { from, column: position, to, on_delete: reference.on_delete })

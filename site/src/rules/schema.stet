@@ -24,7 +24,30 @@ pub data Column {
 pub data Table { id: TableId, name: Text, columns: List<Column> }
 
 pub type Schema { pub readonly tables: List<Table> }
+  // Every reference column matches the key that it points to.
+  claim match_their_keys(@tables)
   claim have_their_own_ids(@tables)
+
+// Whether this table's whole key is its first column, and holds values of the given type.
+pub spec fn has_key_of_type(target: Table, data_type: DataType) -> Bool {
+  target.columns.size > 0
+    and target.columns[0].data_type == data_type
+    and target.columns[0].reference is none
+    and every at, column in target.columns { column.is_key == (at == 0) }
+}
+
+pub spec fn matches_its_key(column: Column, tables: [Table]) -> Bool {
+  reference = column.reference else return true
+  any target in tables {
+    target.id == reference.target and has_key_of_type(target, column.data_type)
+  }
+}
+
+pub spec fn match_their_keys(tables: [Table]) -> Bool {
+  every holder in tables {
+    every column in holder.columns { matches_its_key(column, tables) }
+  }
+}
 
 pub spec fn have_their_own_ids(tables: [Table]) -> Bool {
   every later, it in tables {
@@ -33,7 +56,7 @@ pub spec fn have_their_own_ids(tables: [Table]) -> Bool {
 }
 
 pub fn Schema.new(take tables: List<Table>) -> Schema {
-  proved require have_their_own_ids(tables)
+  proved require have_their_own_ids(tables) and match_their_keys(tables)
 
   Schema { tables }
 }
@@ -57,7 +80,16 @@ pub spec fn Schema.has_foreign_key(self, found: ForeignKey) -> Bool {
     and found.column.reference == found.reference
 }
 
+pub spec fn are_in_different_columns(found: [ForeignKey]) -> Bool {
+  every later, it in found {
+    every earlier in 0..later {
+      found[earlier].holder != it.holder or found[earlier].position != it.position
+    }
+  }
+}
+
 pub fn Table.foreign_keys(self) -> List<ForeignKey> {
+  claim are_in_different_columns(result)
   claim every it in result {
     it.holder == @id
       and @columns.get(it.position) == it.column
@@ -75,10 +107,13 @@ pub fn Table.foreign_keys(self) -> List<ForeignKey> {
 
 pub fn Schema.foreign_keys(self) -> List<ForeignKey> {
   claim every it in result { @has_foreign_key(it) }
+  claim are_in_different_columns(result)
 
   @tables.flat_map(holder => holder.foreign_keys())
 }
 
 pub fn Schema.foreign_keys_of(self, wire: Int) -> List<ForeignKey> {
+  claim are_in_different_columns(result)
+
   @foreign_keys().filter(found => found.reference.wire == wire)
 }
