@@ -5,6 +5,8 @@ import ./samples
 import ./schema { ForeignKey }
 import ./sketch { Rule, Side }
 
+part proofs/impact
+
 // The deletion reaches the row `via.from`, which then follows the rule `via.on_delete`.
 pub data Effect { via: Pointer, steps_away: Int }
 
@@ -34,26 +36,90 @@ pub table Fate.under(rule: Rule) -> Fate {
   :block   => :block
 }
 
+spec fn fate_in(preview: Preview, row: RowId) -> Fate? {
+  if preview.vanishing.first() == row { return :picked }
+  if preview.vanishing.has(row) { return :cascade }
+  if preview.blockers.any(it => it.from == row) { return :block }
+  if preview.cleared.any(it => it.from == row) { :clear } else { none }
+}
+
 pub fn assess(shown: Model, picked: RowId) -> Impact {
-  preview = shown.database.preview(picked)
-  var steps = Map<RowId, Int>(), effects = List<Effect>()
-  steps[picked] = 0
-  for via in causes(shown, preview) + preview.cleared + preview.blockers {
-    steps_away = steps[via.to] + 1
-    if via.on_delete == :cascade { steps[via.from] = steps_away }
-    effects.push(Effect { via, steps_away })
+  spec plan = shown.database.preview(picked)
+  claim result.picked == picked and result.is_blocked == not plan.blockers.is_empty()
+
+  // The fates that are shown are the preview's.
+  claim every row: RowId { result.fate(row) == fate_in(plan, row) }
+
+  // So are the cells that are marked as cleared or as blocking.
+  claim every pointer in shown.database.pointers {
+    rule = result.rule_at(pointer.from, pointer.column)
+    (rule == :clear) == plan.cleared.has(pointer) and (rule == :block) == plan.blockers.has(pointer)
   }
 
-  Impact {
+  // Each cause that's given is a real reference to a row that would go.
+  claim every effect in result.effects {
+    shown.database.pointers.has(effect.via) and plan.vanishing.has(effect.via.to)
+  }
+
+  preview = shown.database.preview(picked)
+  effects = effects_of(shown, preview)
+  found = Impact {
     picked,
     is_blocked: preview.is_blocked(),
     effects,
     stranded: find_stranded(shown, preview),
   }
+
+  prove every row: RowId { found.fate(row) == fate_in(preview, row) } by {
+    has_its_fate(found, preview, row)
+  }
+
+  found
+}
+
+fn effects_of(shown: Model, preview: Preview) -> List<Effect> {
+  proved require every it in preview.cleared {
+    it.on_delete == :clear and not preview.vanishing.has(it.from)
+  }
+
+  proved require every it in preview.blockers {
+    it.on_delete == :block and not preview.vanishing.has(it.from)
+  }
+
+  claim tell_of(result, preview)
+  claim every it in result {
+    if it.via.on_delete == :cascade {
+      shown.database.pointers.has(it.via) and preview.vanishing.has(it.via.to)
+    }
+  }
+
+  with_steps(causes(shown, preview) + preview.cleared + preview.blockers, preview.vanishing[0])
+}
+
+fn with_steps(followed: [Pointer], picked: RowId) -> List<Effect> {
+  claim result.size == followed.size and every at, effect in result { effect.via == followed[at] }
+
+  var steps = Map<RowId, Int>(), effects = List<Effect>()
+  steps[picked] = 0
+  for via in followed {
+    steps_away = steps[via.to] + 1
+    if via.on_delete == :cascade { steps[via.from] = steps_away }
+    effects.push(Effect { via, steps_away })
+  }
+
+  effects
 }
 
 // One reference for each row that's taken along. Of several, it's the one nearest the picked row.
 fn causes(shown: Model, preview: Preview) -> List<Pointer> {
+  claim result.size == preview.vanishing.size - 1
+  claim every at, it in result {
+    shown.database.pointers.has(it)
+      and it.on_delete == :cascade
+      and it.from == preview.vanishing[at + 1]
+      and preview.vanishing.has(it.to)
+  }
+
   cascades =
     shown.database.pointers.filter(it => it.on_delete == :cascade and preview.vanishing.has(it.to))
   nearest_first = cascades.sorted_by(it => preview.vanishing.find(it.to) else never)
