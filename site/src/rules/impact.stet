@@ -1,10 +1,11 @@
 // Explains a previewed deletion: what happens to each row, and by way of which reference.
-import ./database { Pointer, Preview, RowId }
+import ./database { Database, Pointer, Preview, RowId }
 import ./model { Model }
 import ./samples
 import ./schema { ForeignKey }
 import ./sketch { Rule, Side }
 
+part promises
 part proofs/impact
 
 // The deletion reaches the row `via.from`, which then follows the rule `via.on_delete`.

@@ -1,0 +1,39 @@
+// What someone who reads a preview, and then deletes the row, can count on. These claims compare
+// what was shown with the rows before and after, and don't say how either is worked out.
+part of impact
+
+fn after_deleting(shown: Model, picked: RowId) -> Database {
+  var left = copy shown.database
+  _ = left.delete(picked)
+  left
+}
+
+pub proof fn deleting_does_what_was_shown(shown: Model, picked: RowId) {
+  claim if assess(shown, picked) returns said and after_deleting(shown, picked) returns left {
+    if said.is_blocked {
+      identical(left, shown.database)
+    } else {
+      // A row goes just if it was struck out, and a reference just if it was shown as cleared.
+      (every row in shown.database.rows {
+        left.rows.has(row) == (said.fate(row) is not some(:picked | :cascade))
+      })
+        and every it in shown.database.pointers {
+          if left.rows.has(it.from) {
+            left.pointers.has(it) == (said.rule_at(it.from, it.column) != :clear)
+          }
+        }
+    }
+  }
+}
+
+// An order that must have a customer is never left without one.
+pub proof fn required_references_stay_filled(shown: Model, picked: RowId) {
+  claim if after_deleting(shown, picked) returns left {
+    every it in shown.database.pointers {
+      if left.rows.has(it.from)
+          and shown.schema.column_at(it.from.home, it.column)?.is_required == true {
+        left.target(it.from, it.column) == it.to and left.rows.has(it.to)
+      }
+    }
+  }
+}
