@@ -44,6 +44,26 @@ spec fn fate_in(preview: Preview, row: RowId) -> Fate? {
   if preview.cleared.any(it => it.from == row) { :clear } else { none }
 }
 
+spec fn is_partner(pointer: Pointer, of: Stranded) -> Bool {
+  pointer.to == of.row
+    and pointer.from.home == of.foreign_key.holder
+    and pointer.column == of.foreign_key.position
+}
+
+// The row stays, its wire says that it needs a partner, and all of those that it had are `gone`.
+spec fn is_stranded(it: Stranded, shown: Model, gone: [RowId]) -> Bool {
+  reference = it.foreign_key.reference
+  wire = shown.sketch.wires.get(reference.wire) else return false
+  partners_end = if reference.toward == :start { wire.finish } else { wire.start }
+  shown.schema.has_foreign_key(it.foreign_key)
+    and partners_end.is_required
+    and not gone.has(it.row)
+    and shown.database.pointers.any(pointer => is_partner(pointer, it))
+    and shown.database.pointers.all(
+      pointer => gone.has(pointer.from) or not is_partner(pointer, it)
+    )
+}
+
 pub fn assess(shown: Model, picked: RowId) -> Impact {
   spec plan = shown.database.preview(picked)
   claim result.picked == picked and result.is_blocked == not plan.blockers.is_empty()
@@ -60,6 +80,11 @@ pub fn assess(shown: Model, picked: RowId) -> Impact {
   // Each cause that's given is a real reference to a row that would go.
   claim every effect in result.effects {
     shown.database.pointers.has(effect.via) and plan.vanishing.has(effect.via.to)
+  }
+
+  // There's a warning for every row that would be stranded, on any kind of wire, and for no other.
+  claim every it: Stranded {
+    result.stranded.has(it) == (plan.blockers.is_empty() and is_stranded(it, shown, plan.vanishing))
   }
 
   preview = shown.database.preview(picked)
@@ -132,18 +157,40 @@ fn is_in(pointer: Pointer, foreign_key: ForeignKey) -> Bool {
 }
 
 fn find_stranded(shown: Model, preview: Preview) -> List<Stranded> {
+  claim every it: Stranded {
+    result.has(it) == (preview.blockers.is_empty() and is_stranded(it, shown, preview.vanishing))
+  }
+
   if preview.is_blocked() { return [] }
+  foreign_keys = shown.schema.foreign_keys()
   var found = List<Stranded>()
-  for foreign_key in shown.schema.foreign_keys() {
-    if not samples.needs_every_target(shown.sketch, foreign_key) { continue }
-    for row in shown.database.rows_of(foreign_key.reference.target) {
-      partners = shown.database.pointers.filter(it => it.to == row and is_in(it, foreign_key))
-      loses_all = not partners.is_empty() and partners.all(it => preview.vanishing.has(it.from))
-      if loses_all and not preview.vanishing.has(row) { found.push(Stranded { row, foreign_key }) }
+  for at, foreign_key in foreign_keys {
+    invariant every it: Stranded {
+      found.has(it)
+        == (foreign_keys[..at].has(it.foreign_key) and is_stranded(it, shown, preview.vanishing))
     }
+
+    found.append(stranded_along(foreign_key, shown, preview.vanishing))
   }
 
   found
+}
+
+fn stranded_along(foreign_key: ForeignKey, shown: Model, gone: [RowId]) -> List<Stranded> {
+  proved require shown.schema.has_foreign_key(foreign_key)
+  claim every it: Stranded {
+    result.has(it) == (it.foreign_key == foreign_key and is_stranded(it, shown, gone))
+  }
+
+  if not samples.needs_every_target(shown.sketch, foreign_key) { return [] }
+  rows = shown.database.rows_of(foreign_key.reference.target)
+    .filter(row => not gone.has(row) and loses_all(row, foreign_key, shown.database.pointers, gone))
+  rows.map(row => Stranded { row, foreign_key })
+}
+
+fn loses_all(row: RowId, foreign_key: ForeignKey, pointers: [Pointer], gone: [RowId]) -> Bool {
+  pointers.any(it => it.to == row and is_in(it, foreign_key))
+    and not pointers.any(it => it.to == row and is_in(it, foreign_key) and not gone.has(it.from))
 }
 
 // A row that both blocks and would lose a reference counts as blocking, since those come last.

@@ -17,6 +17,22 @@ test "an order is stranded by losing its last product, but not one of two" {
   expect assess(shop, RowId { home: :link(1), number: 2 }).stranded.is_empty()
 }
 
+// The rows that are stranded by each deletion, as the first customer's orders go one by one.
+fn stranded_in_turn(customer_mark: Str, order_mark: Str) -> List<List<RowId>> {
+  drawn = wired(["Customer", "Order"], [(end(0, customer_mark), end(1, order_mark))])
+  orders = Model(drawn).database.pointers.filter(it => it.to == row(0, 0)).map(it => it.from)
+  List.filled_by(orders.size, at => {
+    assess(Model(drawn, deleted: orders[..at]), orders[at]).stranded.map(it => it.row)
+  })
+}
+
+test "a customer who must have an order is stranded by losing the last, and no sooner" {
+  customer_mark = each("1", "0..1")
+  expect stranded_in_turn(customer_mark, "1..*") == [[], [row(0, 0)]]
+  expect stranded_in_turn("1", "1") == [[row(0, 0)]]
+  expect stranded_in_turn("1", "0..*") == [[], [], []]
+}
+
 test "a row with two references to the picked one is counted once" {
   chain = (end(0, "0..1"), end(0, "0..1"))
   cleared = assess(Model(wired(["Step"], [chain, chain])), row(0, 0))

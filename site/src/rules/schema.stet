@@ -90,10 +90,11 @@ pub spec fn are_in_different_columns(found: [ForeignKey]) -> Bool {
 
 pub fn Table.foreign_keys(self) -> List<ForeignKey> {
   claim are_in_different_columns(result)
-  claim every it in result {
-    it.holder == @id
-      and @columns.get(it.position) == it.column
-      and it.column.reference == it.reference
+  claim every it: ForeignKey {
+    result.has(it)
+      == (it.holder == @id
+        and @columns.get(it.position) == it.column
+        and it.column.reference == it.reference)
   }
 
   var found = List<ForeignKey>()
@@ -106,7 +107,7 @@ pub fn Table.foreign_keys(self) -> List<ForeignKey> {
 }
 
 pub fn Schema.foreign_keys(self) -> List<ForeignKey> {
-  claim every it in result { @has_foreign_key(it) }
+  claim every it: ForeignKey { result.has(it) == @has_foreign_key(it) }
   claim are_in_different_columns(result)
 
   @tables.flat_map(holder => holder.foreign_keys())
