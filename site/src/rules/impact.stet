@@ -222,7 +222,10 @@ pub fn Impact.crossing(self, foreign_keys: [ForeignKey]) -> Crossing? {
   through = @effects.map(effect => effect.via).filter(via => foreign_keys.any(it => is_in(via, it)))
   via = through.first_where(it => it.on_delete == :block) else try through.first()
   entered = foreign_keys.first_where(it => is_in(via, it)) else never
-  (fate, count) = (Fate.under(via.on_delete), through.count(it => it.on_delete == via.on_delete))
+  fate = Fate.under(via.on_delete)
+
+  // A row that links something to itself is reached by both of its references.
+  count = Set.of(through.filter(it => it.on_delete == via.on_delete).map(it => it.from)).size
   Crossing {
     from: entered.reference.toward,
     fate,

@@ -64,3 +64,46 @@ test "each row's fate is what a deletion does to it" (
     }
   }
 }
+
+test "a row that links a user to herself blocks once, on the wire as in the verdict" {
+  blocking = end(0, "1..*", :block)
+  made = Model(wired(["User"], [(blocking, blocking)]))
+  found = assess(made, row(0, 1))
+  expect found.effects.size == 2 and found.verdict() == "Blocked by 1 row. Nothing changes."
+  expect found.crossing(made.schema.foreign_keys_of(0))?.words == "1 blocks"
+}
+
+test "a deletion crosses a wire from the end where it starts" {
+  made = Model(wired(["Post", "Tag"], [(end(0, "1..*"), end(1, "1..*"))]))
+  sides = [0, 1].map(id => assess(made, row(id, 0)).crossing(made.schema.foreign_keys_of(0))?.from)
+  expect sides == [some(Side.start), some(Side.finish)]
+}
+
+// Walks down from a row, as the report's tree does, and returns the effects that it meets.
+fn walk(found: Impact, from: RowId, depth: Int) -> List<Effect> {
+  var met = List<Effect>()
+  for effect in found.effects.filter(it => it.via.to == from) {
+    expect effect.steps_away == depth
+    met.push(effect)
+    if effect.via.on_delete == :cascade { met.append(walk(found, effect.via.from, depth + 1)) }
+  }
+
+  met
+}
+
+test "the counts and the tree of causes tell of each reached row once" (
+  wires: [(AnyEnd, AnyEnd)],
+  entity: Few,
+  seed: u8,
+) {
+  made = Model(tangle(wires), seed)
+  for picked in made.database.rows_of(:entity(entity)) {
+    found = assess(made, picked)
+    for fate in [Fate.cascade, :clear, :block] {
+      expect found.row_count(fate) == made.database.rows.count(it => found.fate(it) == fate)
+    }
+
+    expect walk(found, picked, 1).size == found.effects.size
+    expect found.effects.count(it => it.via.on_delete == :cascade) == found.row_count(:cascade)
+  }
+}
