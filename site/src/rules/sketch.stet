@@ -104,6 +104,7 @@ fn unused_id<T>(items: Map<Int, T>) -> Int {
 }
 
 pub fn Sketch.add_entity(edit self, take entity: Entity) -> Int {
+  claim @entities.get(result) == entity and not (old @entities).has(result)
   claim every id, other in old @entities { @entities.get(id) == other }
 
   id = unused_id(@entities)
@@ -119,7 +120,14 @@ pub fn Sketch.change_entity(edit self, id: Int, change: fn(edit Entity)) {
 // The entity's wires go with it.
 pub fn Sketch.remove_entity(edit self, id: Int) {
   claim not @entities.has(id)
-  claim every wire_id, wire in old @wires { @wires.has(wire_id) == not wire.touches(id) }
+  claim every other, entity in old @entities { other == id or @entities.get(other) == entity }
+  claim every wire_id, wire in old @wires {
+    if wire.start.entity == id or wire.finish.entity == id {
+      not @wires.has(wire_id)
+    } else {
+      @wires.get(wire_id) == wire
+    }
+  }
 
   @wires.retain((_, wire) => not wire.touches(id))
   @entities.retain((other, _) => other != id)
@@ -131,6 +139,9 @@ fn Sketch.can_hold(self, wire: Wire) -> Bool {
 
 // Returns none if one of the wire's entities is missing.
 pub fn Sketch.add_wire(edit self, take wire: Wire) -> Int? {
+  claim (result is not none)
+    == (@entities.has(wire.start.entity) and @entities.has(wire.finish.entity))
+  claim if result is some(id) { @wires.get(id) == wire and not (old @wires).has(id) }
   claim every id, other in old @wires { @wires.get(id) == other }
 
   if not @can_hold(wire) { return none }
@@ -155,4 +166,9 @@ pub fn Sketch.change_wire(edit self, id: Int, change: fn(edit Wire)) {
   if @can_hold(wire) { @wires[id] = wire }
 }
 
-pub fn Sketch.remove_wire(edit self, id: Int) { @wires.retain((other, _) => other != id) }
+pub fn Sketch.remove_wire(edit self, id: Int) {
+  claim not @wires.has(id)
+  claim every other, wire in old @wires { other == id or @wires.get(other) == wire }
+
+  @wires.retain((other, _) => other != id)
+}
