@@ -11,6 +11,10 @@ test "Ada's three orders and their four links go, and her review stays" {
   expect found.stranded.is_empty()
 }
 
+test "an order takes its two links, and clears nothing" {
+  expect assess(Model(Example.shop.sketch()), row(1, 2)).verdict() == "Takes 2 other rows with it."
+}
+
 test "an order is stranded by losing its last product, but not one of two" {
   shop = Model(Example.shop.sketch())
   expect assess(shop, RowId { home: :link(1), number: 0 }).stranded.map(it => it.row) == [row(1, 0)]
@@ -77,6 +81,14 @@ test "a deletion crosses a wire from the end where it starts" {
   made = Model(wired(["Post", "Tag"], [(end(0, "1..*"), end(1, "1..*"))]))
   sides = [0, 1].map(id => assess(made, row(id, 0)).crossing(made.schema.foreign_keys_of(0))?.from)
   expect sides == [some(Side.start), some(Side.finish)]
+}
+
+test "a wire that both cascades and blocks shows the block" {
+  made = Model(wired(["User"], [(end(0, "1..*", :cascade), end(0, "1..*", :block))]), seed: 1)
+  found = assess(made, row(0, 0))
+  expect found.effects.any(it => it.via.on_delete == :cascade)
+  expect found.crossing(made.schema.foreign_keys_of(0))
+    is some(Crossing { from: :finish, fate: :block, .. })
 }
 
 // Walks down from a row, as the report's tree does, and returns the effects that it meets.

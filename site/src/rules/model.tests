@@ -19,7 +19,10 @@ test "each type of field gets a value of that type" {
   made = Model(drawn)
   cells = List.filled_by(7, position => made.cell(row(0, 0), position) else "none")
   expect cells == ["101", "x A", "35", "78.00", "true", "2026-01-15", "2026-01-15 18:10"]
-  expect made.cell(row(0, 0), 7)?.size == 36
+  uuid = made.cell(row(0, 0), 7) else "none"
+  expect uuid.split('-').list().map(digits => Int(digits.size)) == [8, 4, 4, 4, 12]
+  expect uuid.bytes.all(byte => byte is '0'..='9' | 'a'..='f' | '-')
+  expect made.short_cell(row(0, 0), 7) == "{uuid.first_bytes(8)}…"
 }
 
 test "a filled reference holds the key of exactly one row" (wires: [(AnyEnd, AnyEnd)]) {
@@ -28,5 +31,20 @@ test "a filled reference holds the key of exactly one row" (wires: [(AnyEnd, Any
     held = made.cell(pointer.from, pointer.column)
     expect made.database.rows_of(pointer.to.home).filter(it => made.cell(it, 0) == held)
       == [pointer.to]
+  }
+}
+
+// The page deletes a row by adding it to `deleted`, and making the model again.
+test "one more deleted row is one more deletion from the rows shown" (
+  wires: [(AnyEnd, AnyEnd)],
+  picks: [u8],
+) {
+  var deleted = List<RowId>(), left = Model(tangle(wires), 3).database
+  for pick in picks[..min(picks.size, 8)] {
+    if left.rows.is_empty() { break }
+    picked = left.rows[Int(pick) % left.rows.size]
+    deleted.push(picked)
+    _ = left.delete(picked)
+    expect Model(tangle(wires), 3, deleted).database == left
   }
 }
