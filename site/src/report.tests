@@ -1,5 +1,5 @@
-import test_tabs { css }
-import ./driver { cells, open_page, pick, verdict }
+import test_tabs { css, open_tab }
+import ./driver { cells, open_page, pick, sketch_menu, verdict }
 
 with test_tabs
 
@@ -39,12 +39,61 @@ test "a blocked row can be deleted once its blockers have gone" {
   tab.click("Delete from the sample")
   pick(tab, "Kettle")
   expect verdict(tab) == "Deleting Kettle: No other row is touched."
+  tab.click("Delete from the sample")
+  expect cells(tab, "products", 2) == ["Desk lamp", "Notebook", "Wool rug"]
+  expect cells(tab, "customers", 1) == ["102", "103", "104"]
 }
 
 test "the report warns of an order that would be left empty" {
   tab = open_page()
   pick(tab, "Order 201 × Wool rug")
   expect tab.has_text(css(".stranded"), "Order 201 would be left with no Product.")
+}
+
+test "the report warns of every stranded row" {
+  tab = open_page()
+  tab.click("Edit orders_products")
+  tab.click(css(".toward-finish button", text: "cascade"))
+  pick(tab, "Wool rug")
+  expect tab.texts(css(".stranded")) == [
+    "Order 201 would be left with no Product. Order 202 would be left with no Product. "
+      + "The sketch requires one, but no reference column can enforce that.",
+  ]
+}
+
+test "a blocked deletion's report says what would have happened" {
+  tab = open_page()
+  tab.click("Edit orders_products")
+  tab.click(css(".toward-start button", text: "block"))
+  tab.press("escape")
+  expect tab.texts(css(".tallies dd")) == ["3", "1", "4"]
+  expect tab.texts(css(".chain [aria-level='1']"))[2..]
+    == ["Order 206 would vanish", "Review 406 would lose author_id"]
+}
+
+type Reset = reload | shuffle | new_rule | example | other_tab
+
+test "deleted rows come back whenever the rows are made up afresh" {
+  set_time_limit(120s)
+  tab = open_page()
+  tab.click("Delete from the sample")
+  match each(Reset.reload, :shuffle, :new_rule, :example, :other_tab) {
+    :reload => tab.reload()
+    :shuffle => tab.click("Shuffle rows")
+    :new_rule => {
+      tab.click("Edit wire Customer – Review")
+      tab.click(css(".rule button", text: "cascade"))
+    }
+    :example => sketch_menu(tab, "Shop example")
+    :other_tab => {
+      other = open_tab("/")
+      other.click("Edit reviews")
+      other.click("Remove box")
+    }
+  }
+
+  expect cells(tab, "customers", 1) == ["101", "102", "103", "104"]
+  expect not tab.is_visible("Restore rows")
 }
 
 test "redoing the deletion of the picked row ends its preview" {

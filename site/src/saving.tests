@@ -47,6 +47,15 @@ test "a saved file opens again, and one with a loose wire is refused" {
   expect table_names(tab).size == 5
 }
 
+test "a file of over a megabyte is refused, even if it holds a sketch" {
+  tab = open_page()
+  sketch_menu(tab, "Save as a file")
+  padded = tab.downloads()[0].text().pad_end(1_000_001)
+  tab.add_file("large.json", "application/json", padded.bytes)
+  tab.type("Sketch file", "large.json")
+  expect tab.is_visible("That file isn’t a sketch, so nothing was changed.")
+}
+
 test "damaged storage gives the shop, and says so" {
   tab = open_page()
   tab.store(:local, "sketch", "\{", is_heard: false)
