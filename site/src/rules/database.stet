@@ -90,6 +90,8 @@ fn follow_cascades(pointers: [Pointer], picked: RowId) -> List<RowId> {
     row = found[next]
     for at, pointer in pointers {
       invariant most_to_find(found, pointers) <= most
+
+      // `row` is done with, as far as the pointers before this one go.
       invariant are_followed(found[..next], pointers, found)
         and are_followed([row], pointers[..at], found)
 

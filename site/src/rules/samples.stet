@@ -65,10 +65,6 @@ fn assemble(counts: Map<TableId, Int>, fillings: [Filling]) -> Database {
 
   var made = Database(rows)
   for at, filling in fillings {
-    invariant every pointer in made.pointers {
-      any done in 0..at { is_made_for(pointer, fillings[done].foreign_key) }
-    }
-
     ForeignKey { holder, position, reference, .. } = filling.foreign_key
     for number, target in filling.targets {
       invariant every pointer in made.pointers {
