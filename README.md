@@ -47,15 +47,23 @@ And these were decided.
 
 ## The rules, and what's proved
 
-Proved for every sketch (`site/src/rules/derive.stet` and `sketch.stet`):
+The files named here are in `site/src/rules`.
+
+Proved for every sketch (`derive.stet`, `schema.stet` and `sketch.stet`):
 
 - Every many-to-many wire yields exactly one linking table, and no other wire yields any. That table
   has just two columns, which point at the wire's two ends and together are its key.
+- Every other wire gets exactly one reference column, in the table that its marks call for. The
+  column is required just if the end that it points at is, and unique just if the wire is one-to-one.
+- Every reference column has the rule that was chosen for it, or else the one given above.
 - Every reference column points at a table that exists and has a key of one column, and has that
   key's type.
-- Every box has a table, no two tables share a name, and no wire has a loose end.
+- Every box has a table. No two tables share a name, nor do two columns of a table, and no column is
+  named like one of PostgreSQL's own.
+- No wire has a loose end. Removing a box takes just its own wires, and removing a wire takes no
+  other.
 
-Proved for any rows and references (`site/src/rules/database.stet`):
+Proved for any rows and references (`database.stet`):
 
 - A deletion either is blocked and changes nothing, or leaves no row pointing at a missing one.
 - The rows that vanish are just the picked one and those that a chain of cascades leads to. Finding
@@ -64,14 +72,32 @@ Proved for any rows and references (`site/src/rules/database.stet`):
 - Deleting removes just the rows and references that the preview found. A row that stays only ever
   loses a reference whose rule is Clear.
 
+Proved for the sample rows, after any deletions (`model.stet`, `impact.stet` and `promises.stet`):
+
+- Each reference belongs to a reference column, and has that column's target table and rule. No cell
+  holds two.
+- Each reference shows in its cell as its target's key, and a reference cell is either empty or
+  shows the key of a row that's there.
+- Each row's fate is the preview's, and so are the cells that are marked as cleared or blocking.
+- Deleting takes just the rows whose fate is to go, and clears just the cells that were marked. It
+  never empties a required reference.
+- Unless the deletion is blocked, there's a warning for just those rows that stay and lose their last
+  required partner, on any kind of wire.
+
+The proofs stop at the values that the views are given, and cover only calls that return. That a
+made-up reference joins two rows that exist is checked on every call, by `Database.point`.
+
 Only tested:
 
-- That every other wire gets one reference column, in the right table and with the right rule, and
-  how columns are named.
-- That the made-up rows obey every mark, and that a reference cell holds its target's key.
-- Turning a preview into counts, sentences and warnings, and all that's drawn, dragged or saved.
-- The SQL. `test/sqlite.stet` loads it into SQLite for 33 sketches, tries deleting each row, and
-  compares what's left with the page's answer. PostgreSQL's is checked as text, and hasn't been run.
+- That the made-up rows obey every mark, so that a required reference is filled to begin with, and
+  that no two rows of a table have the same key.
+- How tables and columns are named, and that any name can go in SQL.
+- The counts, sentences, wire tags and tree of causes, and all that's drawn, dragged, undone or saved.
+- The SQL. `test/sqlite.stet` loads it into SQLite for 33 sketches. It tries to repeat each key, and
+  to empty, share and misdirect each reference column, and expects just the refusals that the marks
+  call for. Then it tries deleting each row, and compares what's left with the page's answer.
+- PostgreSQL's SQL goes through the same tries in SQLite, with its foreign keys moved into their
+  tables. Its types and reserved names are checked as text. It hasn't been run in PostgreSQL itself.
 
 ## The code
 
