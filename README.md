@@ -54,7 +54,8 @@ Proved for every sketch (`derive.stet`, `schema.stet` and `sketch.stet`):
 - Every many-to-many wire yields exactly one linking table, and no other wire yields any. That table
   has just two columns, which point at the wire's two ends and together are its key.
 - Every other wire gets exactly one reference column, in the table that its marks call for. The
-  column is required just if the end that it points at is, and unique just if the wire is one-to-one.
+  column is required just if the end that it points at is, and unique just if the wire is
+  one-to-one.
 - Every reference column has the rule that was chosen for it, or else the one given above.
 - Every reference column points at a table that exists and has a key of one column, and has that
   key's type.
@@ -81,8 +82,8 @@ Proved for the sample rows, after any deletions (`model.stet`, `impact.stet` and
 - Each row's fate is the preview's, and so are the cells that are marked as cleared or blocking.
 - Deleting takes just the rows whose fate is to go, and clears just the cells that were marked. It
   never empties a required reference.
-- Unless the deletion is blocked, there's a warning for just those rows that stay and lose their last
-  required partner, on any kind of wire.
+- Unless the deletion is blocked, there's a warning for just those rows that stay and lose their
+  last required partner, on any kind of wire.
 
 The proofs stop at the values that the views are given, and cover only calls that return. That a
 made-up reference joins two rows that exist is checked on every call, by `Database.point`.
@@ -92,7 +93,8 @@ Only tested:
 - That the made-up rows obey every mark, so that a required reference is filled to begin with, and
   that no two rows of a table have the same key.
 - How tables and columns are named, and that any name can go in SQL.
-- The counts, sentences, wire tags and tree of causes, and all that's drawn, dragged, undone or saved.
+- The counts, sentences, wire tags and tree of causes, how a UUID is shortened for its cell, and all
+  that's drawn, dragged, undone or saved.
 - The SQL. `test/sqlite.stet` loads it into SQLite for 33 sketches. It tries to repeat each key, and
   to empty, share and misdirect each reference column, and expects just the refusals that the marks
   call for. Then it tries deleting each row, and compares what's left with the page's answer.
