@@ -104,3 +104,11 @@ test "redoing the deletion of the picked row ends its preview" {
   tab.click("Redo")
   expect verdict(tab) == "Pick any row to see what deleting it would do."
 }
+
+test "a dot in a box opens the row's report, and Delete then leaves the box alone" {
+  tab = open_page()
+  tab.click(css(".box [aria-label='Try deleting Desk lamp']"))
+  expect tab.texts(css("aside h2")) == ["Desk lamp"] and tab.is_visible("Delete from the sample")
+  tab.press("delete")
+  expect tab.is_visible("Edit products")
+}
