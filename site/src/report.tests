@@ -112,3 +112,17 @@ test "a dot in a box opens the row's report, and Delete then leaves the box alon
   tab.press("delete")
   expect tab.is_visible("Edit products")
 }
+
+test "however a row is picked, the panel is about that row until it's picked again" {
+  set_time_limit(120s)
+  tab = open_page()
+  (name, label) = each(("orders", "Order 202"), ("orders_products", "Order 202 × Wool rug"))
+  line = ".sample[aria-label={name}] tbody tr:nth-child(2)"
+  for way in [".box[aria-label={name}] .dot:nth-child(2)", "{line} .dot", "{line} td:last-child"] {
+    tab.click("Edit reviews")
+    tab.click(css(way))
+    expect tab.texts(css("aside h2")) == [label]
+    tab.click(css(way))
+    expect tab.texts(css("aside h2")) == ["Sketch it, then try to break it"]
+  }
+}
