@@ -19,7 +19,10 @@ pub view RowDot(row: RowId, ...button) {
     aria-pressed={fate == :picked}
     data-tip={if outcome is some(words) { "{label}: {words}" } else { "Try deleting {label}" }}
     style.--steps="{editor.preview?.effect_on(row)?.steps_away else 0}"
-    on.click={editor.toggle_pick(row)}
+    on.click={
+      event.stop_propagation()  // A box would take the click as its own, and open its editor.
+      editor.toggle_pick(row)
+    }
     ...
   >
     if fate is some(it) {
