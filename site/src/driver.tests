@@ -26,6 +26,11 @@ pub fn columns(tab: BrowserTab, name: Str) -> List<Text> {
   tab.texts(css(".box[aria-label={name}] li"))
 }
 
+pub fn rename(tab: BrowserTab, table_name: Str, name: Str) {
+  tab.click("Edit {table_name}")
+  tab.type("Name", name)
+}
+
 pub fn sketch_menu(tab: BrowserTab, item: Str) {
   tab.click("Sketch")
   tab.click(item)

@@ -1,5 +1,5 @@
-import test_tabs { css, open_tab }
-import ./driver { open_page, sketch_menu, table_names, verdict }
+import test_tabs { BrowserTab, css, open_tab }
+import ./driver { open_page, rename, sketch_menu, table_names, verdict }
 
 with test_tabs
 
@@ -70,4 +70,19 @@ test "a sketch that comes back off the screen is brought into view" {
   tab.scroll_by(css(".paper"), 0.0, 3000.0)
   tab.click("Undo")
   expect tab.bounding_box("Edit orders").overlaps(tab.bounding_box(css(".paper")))
+}
+
+// Another tab renames a box, and this one doesn't hear of it.
+fn miss_a_change(tab: BrowserTab) {
+  newer = tab.stored(:local, "sketch")?.replace("Review", "Note")
+  tab.store(:local, "sketch", newer, is_heard: false)
+}
+
+test "a tab that missed another's change doesn't save over it" {
+  tab = open_page()
+  rename(tab, "customers", "Client")
+  miss_a_change(tab)
+  tab.type("Name", "Buyer")
+  tab.reload()
+  expect table_names(tab)[..4] == ["buyers", "orders", "products", "notes"]
 }
