@@ -86,3 +86,26 @@ test "a tab that missed another's change doesn't save over it" {
   tab.reload()
   expect table_names(tab)[..4] == ["buyers", "orders", "products", "notes"]
 }
+
+test "nothing that's done to a sketch or its rows erases a change that was missed" {
+  set_time_limit(120s)
+  tab = open_page()
+  for _ in 0..2 { tab.click("Add box") }
+  tab.click("Undo")
+  miss_a_change(tab)
+  tab.click(each("Add box", "Undo", "Redo", "Shuffle rows", "Delete from the sample"))
+  tab.reload()
+  expect table_names(tab).has("notes")
+}
+
+test "edits that couldn't be saved stay on the page, and are saved with the next one" {
+  tab = open_page()
+  rename(tab, "customers", "Client")
+  tab.set_storage_full(true)
+  rename(tab, "orders", "Sale")
+  expect tab.has_text(css("body"), "Your changes couldn't be saved on this device.")
+  tab.set_storage_full(false)
+  rename(tab, "reviews", "Note")
+  tab.reload()
+  expect table_names(tab)[..4] == ["clients", "sales", "products", "notes"]
+}
