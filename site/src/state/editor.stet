@@ -45,6 +45,9 @@ fn follow_other_tab() {
   settle()
 }
 
+// This comes before any change to the sketch, since a tab that was frozen can miss another's save.
+fn catch_up() { @saved.read_again() }
+
 fn commit(take next: Work, field: Text? = none) {
   if next == @work { return }
   if field is none or field != @typing_in { @history.record(@work) }
@@ -64,6 +67,7 @@ fn settle() {
 
 // If the change makes the sample rows differ, they're made up afresh, with none deleted.
 pub fn change<T: Owned>(make: fn(edit Sketch) -> T, field: Text? = none) -> T {
+  catch_up()
   var next = copy @work
   made = make(edit next.drawn)
   if @has_deleted_rows
@@ -76,6 +80,7 @@ pub fn change<T: Owned>(make: fn(edit Sketch) -> T, field: Text? = none) -> T {
 }
 
 pub fn replace_sketch(take drawn: Sketch) {
+  catch_up()
   @picked = none
   @selection = none
   commit(Work { drawn })
@@ -99,10 +104,12 @@ pub fn remove_selected() {
 }
 
 pub fn step_back() {
+  catch_up()
   if @history.undo(edit @work) { settle() }
 }
 
 pub fn step_forward() {
+  catch_up()
   if @history.redo(edit @work) { settle() }
 }
 
