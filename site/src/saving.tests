@@ -109,3 +109,26 @@ test "edits that couldn't be saved stay on the page, and are saved with the next
   tab.reload()
   expect table_names(tab)[..4] == ["clients", "sales", "products", "notes"]
 }
+
+// A test can't kill its browser. Of the storage areas, only this one is on disk after each save.
+test "the sketch is kept where it outlasts a crash" {
+  tab = open_page()
+  rename(tab, "customers", "Client")
+  expect tab.stored(:unsent, "sketch")?.contains("Client") == true
+}
+
+test "a sketch that an earlier version kept still opens, and can be worked on" {
+  tab = open_page()
+  tab.store(
+    :local,
+    "sketch",
+    `{"entities":[[5,{"name":"Ship","spot":{"x":0,"y":0}}]],"wires":[]}`,
+    is_heard: false,
+  )
+  tab.reload()
+  expect table_names(tab) == ["ships"]
+  expect verdict(tab) == "Pick any row to see what deleting it would do."
+  rename(tab, "ships", "Boat")
+  tab.reload()
+  expect table_names(tab) == ["boats"]
+}
