@@ -1,4 +1,4 @@
-import test_tabs { BrowserTab, css, open_tab }
+import test_tabs { BrowserTab, TabStorageArea, css, open_tab }
 import ./driver { open_page, rename, sketch_menu, table_names, verdict }
 
 with test_tabs
@@ -58,7 +58,7 @@ test "a file of over a megabyte is refused, even if it holds a sketch" {
 
 test "damaged storage gives the shop, and says so" {
   tab = open_page()
-  tab.store(:local, "sketch", "\{", is_heard: false)
+  tab.store(each(TabStorageArea.unsent, :local), "sketch", "\{", is_heard: false)
   tab.reload()
   expect tab.is_visible("Your saved sketch couldn’t be read, so here’s the shop.")
   expect table_names(tab)[0] == "customers"
@@ -74,8 +74,8 @@ test "a sketch that comes back off the screen is brought into view" {
 
 // Another tab renames a box, and this one doesn't hear of it.
 fn miss_a_change(tab: BrowserTab) {
-  newer = tab.stored(:local, "sketch")?.replace("Review", "Note")
-  tab.store(:local, "sketch", newer, is_heard: false)
+  newer = tab.stored(:unsent, "sketch")?.replace("Review", "Note")
+  tab.store(:unsent, "sketch", newer, is_heard: false)
 }
 
 test "a tab that missed another's change doesn't save over it" {

@@ -14,7 +14,11 @@ data Work { drawn: Sketch, seed: Int = 0, deleted: List<RowId> = [] }
 
 pub type Selection = entity(Int) | wire(Int)
 
-live saved = storage.slot("sketch", Example.shop.sketch(), on.outside_change: follow_other_tab())
+// Only the :unsent area outlasts a crash. Earlier versions of the page saved in the usual one.
+live earlier = storage.slot("sketch", Example.shop.sketch())
+live saved =
+  storage.slot("sketch", @earlier.value, area: :unsent, on.outside_change: follow_other_tab())
+live is_first_visit = @saved.found is none and @earlier.found is none
 var work = Work { drawn: @saved.value }
 pub var history = History<Work>.new(200)
 
@@ -24,7 +28,7 @@ var typing_in: Text? = none
 pub var selection: Selection? = none
 
 // A first visit opens on a deletion, to show what the page is for.
-var picked: RowId? = if @saved.found is none { RowId { home: :entity(0), number: 0 } } else { none }
+var picked: RowId? = if @is_first_visit { RowId { home: :entity(0), number: 0 } } else { none }
 
 pub live current = Model(@work.drawn, @work.seed, @work.deleted)
 pub live placed = layout.arrange(@current.sketch, @current.schema)
@@ -33,8 +37,9 @@ pub live is_blocked = @preview?.is_blocked else false
 pub live has_deleted_rows = not @work.deleted.is_empty()
 
 task report_damage {
-  if @saved.is_unreadable {
-    toasts.show("Your saved sketch couldn’t be read, so here’s the shop.", kind: :warning)
+  if @saved.is_unreadable or (@saved.found is none and @earlier.is_unreadable) {
+    stand_in = if @earlier.found is none { "the shop" } else { "an earlier one" }
+    toasts.show("Your saved sketch couldn’t be read, so here’s {stand_in}.", kind: :warning)
   }
 }
 
