@@ -132,3 +132,11 @@ test "a sketch that an earlier version kept still opens, and can be worked on" {
   tab.reload()
   expect table_names(tab) == ["boats"]
 }
+
+test "a click on an example doesn't cost people their sketch" {
+  tab = open_page()
+  rename(tab, "customers", "Client")
+  sketch_menu(tab, "Forum example")
+  tab.reload()
+  expect table_names(tab)[0] == "clients"
+}
