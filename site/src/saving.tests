@@ -1,4 +1,4 @@
-import test_tabs { BrowserTab, TabStorageArea, css, open_tab }
+import test_tabs { BrowserTab, TabStorageArea, css, open_tab, role }
 import ./driver { open_page, rename, sketch_menu, table_names, verdict }
 
 with test_tabs
@@ -139,4 +139,25 @@ test "a click on an example doesn't cost people their sketch" {
   sketch_menu(tab, "Forum example")
   tab.reload()
   expect table_names(tab)[0] == "clients"
+}
+
+test "no file, and nothing in the Sketch menu, replaces someone's own sketch unasked" {
+  set_time_limit(120s)
+  tab = open_page()
+  rename(tab, "customers", "Client")
+  own = tab.stored(:unsent, "sketch")
+  tab.click("Sketch")
+  items = tab.texts(role(:menuitem))
+  tab.press("escape")
+  expect items.has("Start a blank one")
+  for item in items {
+    sketch_menu(tab, css("[role=menuitem]", text: item))
+    tab.press("escape")
+    expect tab.stored(:unsent, "sketch") == own
+  }
+
+  tab.add_file("blank.json", "application/json", `{"entities":[],"wires":[]}`.bytes)
+  tab.type("Sketch file", "blank.json")
+  tab.click("Keep mine")
+  expect tab.stored(:unsent, "sketch") == own
 }
