@@ -161,3 +161,13 @@ test "no file, and nothing in the Sketch menu, replaces someone's own sketch una
   tab.click("Keep mine")
   expect tab.stored(:unsent, "sketch") == own
 }
+
+test "someone's own sketch is replaced once they agree, and Undo brings it back" {
+  tab = open_page()
+  rename(tab, "customers", "Client")
+  sketch_menu(tab, "Forum example")
+  tab.click("Replace it")
+  expect table_names(tab)[0] == "users"
+  tab.click("Undo")
+  expect table_names(tab)[0] == "clients"
+}

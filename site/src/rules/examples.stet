@@ -15,6 +15,11 @@ pub fn Example.sketch(self) -> Sketch {
   }
 }
 
+// Whether it's blank or an untouched example, and so has nobody's work in it.
+pub fn is_ready_made(drawn: Sketch) -> Bool {
+  drawn.entities.is_empty() or Example.all.any(it => it.sketch() == drawn)
+}
+
 fn shop() -> Sketch {
   var drawn = Sketch()
   customer = add(edit drawn, "Customer", 0, 0, [("name", :text), ("city", :text)])

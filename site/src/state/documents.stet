@@ -1,7 +1,9 @@
 // Opens other sketches, and saves this one as a file.
 import browser
 import json
+import widgets/dialog
 import widgets/toasts
+import ../rules/examples
 import ../rules/sketch { Sketch }
 import ./camera
 import ./editor
@@ -9,7 +11,26 @@ import ./editor
 // A file this large is something else, and reading it could hang the page.
 const largest_file = 1_000_000
 
-pub fn open(take drawn: Sketch) {
+pub action open(take drawn: Sketch) {
+  skip if running
+
+  await replace_with(drawn)
+}
+
+// The browser keeps only one sketch, and Undo doesn't outlast the tab. So this asks first.
+fn replace_with(take drawn: Sketch) {
+  editor.catch_up()
+  if drawn != editor.current.sketch and not examples.is_ready_made(editor.current.sketch) {
+    is_agreed = await dialog.confirm(
+      "Replace your sketch?",
+      detail: "This browser keeps only one. To come back to yours later, save it as a file first.",
+      accept: "Replace it",
+      decline: "Keep mine",
+      is_destructive: true,
+    )
+    if not is_agreed { return }
+  }
+
   if drawn != editor.current.sketch { toasts.show("Undo brings back the sketch you had.") }
   editor.replace_sketch(drawn)
   camera.fit()
@@ -21,7 +42,7 @@ pub action open_file(file: File) {
   if Files.size(file) <= largest_file
       and await Files.read_text(file) is some(text)
       and json.try_decode<Sketch>(text) is some(drawn) {
-    open(drawn)
+    await replace_with(drawn)
   } else {
     toasts.show("That file isn’t a sketch, so nothing was changed.", kind: :error)
   }

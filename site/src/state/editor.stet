@@ -51,7 +51,7 @@ fn follow_other_tab() {
 }
 
 // This comes before any change to the sketch, since a tab that was frozen can miss another's save.
-fn catch_up() { @saved.read_again() }
+pub fn catch_up() { @saved.read_again() }
 
 fn commit(take next: Work, field: Text? = none) {
   if next == @work { return }
