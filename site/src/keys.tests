@@ -1,7 +1,14 @@
-import test_tabs { css, role }
+import test_tabs { BrowserTab, css, role }
 import ./driver { open_page, table_names }
 
 with test_tabs
+
+fn hold(tab: BrowserTab, target: Str, key_name: Str, repeats: Int = 3) {
+  tab.focus(target)
+  tab.key_down(key_name)
+  for _ in 0..repeats { tab.key_repeat(key_name) }
+  tab.key_up(key_name)
+}
 
 test "keys add, remove and undo, but leave a field its own" {
   tab = open_page()
@@ -39,4 +46,13 @@ test "Escape closes the help, then the panel, then the preview" {
     tab.press("escape")
     expect tab.texts(css("aside h2")) == [title]
   }
+}
+
+test "holding an arrow doesn't push a removed box out of Undo's reach" {
+  tab = open_page()
+  tab.click("Edit reviews")
+  tab.press("delete")
+  hold(tab, "Edit orders", "down")
+  for _ in 0..2 { tab.click("Undo") }
+  expect table_names(tab).has("reviews")
 }
