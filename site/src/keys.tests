@@ -56,3 +56,24 @@ test "holding an arrow doesn't push a removed box out of Undo's reach" {
   for _ in 0..2 { tab.click("Undo") }
   expect table_names(tab).has("reviews")
 }
+
+test "whichever keys are held on a table or in a field, they make one step for Undo" {
+  set_time_limit(120s)
+  tab = open_page()
+  tab.click("Add box")
+  var versions = List<Text?>()
+  for (target, key_names) in [
+    ("Name of field 1", ["x", "y"]),
+    ("Edit records", ["left", "up"]),
+    ("Edit orders", ["right", "down"]),
+    ("Edit orders_products", ["down", "left"]),
+  ] {
+    versions.push(tab.stored(:unsent, "sketch"))
+    for key_name in key_names { hold(tab, target, key_name) }
+  }
+
+  for version in reverse versions {
+    tab.click("Undo")
+    expect tab.stored(:unsent, "sketch") == version
+  }
+}
