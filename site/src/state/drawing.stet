@@ -39,7 +39,8 @@ pub fn nudge(id: TableId, event: KeyEvent) {
   event.prevent_default()
   frame = editor.placed.frames[id]
   spot = snapped(frame.x + toward.dx * grid_step, frame.y + toward.dy * grid_step)
-  editor.change(drawn => layout.move_table(edit drawn, id, spot))
+  source = "table {editor.current.schema.get(id).name}"
+  editor.change(drawn => layout.move_table(edit drawn, id, spot), source)
 }
 
 pub fn add_wire(from: Int, to: Int) {

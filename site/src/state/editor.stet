@@ -22,8 +22,8 @@ live is_first_visit = @saved.found is none and @earlier.found is none
 var work = Work { drawn: @saved.value }
 pub var history = History<Work>.new(200)
 
-// The text field that made the latest change. More typing there joins the same step.
-var typing_in: Text? = none
+// The text field or the table in which a key made the latest change. More keys there join that step.
+var latest_source: Text? = none
 
 pub var selection: Selection? = none
 
@@ -53,12 +53,12 @@ fn follow_other_tab() {
 // This comes before any change to the sketch, since a tab that was frozen can miss another's save.
 pub fn catch_up() { @saved.read_again() }
 
-fn commit(take next: Work, field: Text? = none) {
+fn commit(take next: Work, source: Text? = none) {
   if next == @work { return }
-  if field is none or field != @typing_in { @history.record(@work) }
+  if source is none or source != @latest_source { @history.record(@work) }
   @work = next
   settle()
-  @typing_in = field
+  @latest_source = source
 }
 
 // This follows every change to the work.
@@ -67,11 +67,11 @@ fn settle() {
   if @picked is some(row) and not @current.database.rows.has(row) { @picked = none }
   if @selection is some(:entity(id)) and not @work.drawn.entities.has(id) { @selection = none }
   if @selection is some(:wire(id)) and not @work.drawn.wires.has(id) { @selection = none }
-  @typing_in = none
+  @latest_source = none
 }
 
 // If the change makes the sample rows differ, they're made up afresh, with none deleted.
-pub fn change<T: Owned>(make: fn(edit Sketch) -> T, field: Text? = none) -> T {
+pub fn change<T: Owned>(make: fn(edit Sketch) -> T, source: Text? = none) -> T {
   catch_up()
   var next = copy @work
   made = make(edit next.drawn)
@@ -80,7 +80,7 @@ pub fn change<T: Owned>(make: fn(edit Sketch) -> T, field: Text? = none) -> T {
     next.deleted = []
   }
 
-  commit(next, field)
+  commit(next, source)
   made
 }
 
@@ -91,13 +91,13 @@ pub fn replace_sketch(take drawn: Sketch) {
   commit(Work { drawn })
 }
 
-pub fn change_end(wire: Int, side: Side, make: fn(edit End), field: Text? = none) {
-  change(drawn => drawn.change_wire(wire, it => make(edit it.end(side))), field)
+pub fn change_end(wire: Int, side: Side, make: fn(edit End), source: Text? = none) {
+  change(drawn => drawn.change_wire(wire, it => make(edit it.end(side))), source)
 }
 
 pub fn select(chosen: Selection?) {
   @selection = chosen
-  @typing_in = none
+  @latest_source = none
 }
 
 pub fn remove_selected() {
