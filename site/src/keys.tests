@@ -77,3 +77,16 @@ test "whichever keys are held on a table or in a field, they make one step for U
     expect tab.stored(:unsent, "sketch") == version
   }
 }
+
+fn is_in_view(tab: BrowserTab, target: Str) -> Bool {
+  (it, paper) = (tab.bounding_box(target), tab.bounding_box(css(".paper")))
+  paper.x <= it.x <= paper.x + paper.width - it.width
+    and paper.y <= it.y <= paper.y + paper.height - it.height
+}
+
+test "after zooming in, Tab brings a box at the edge into view" {
+  tab = open_page()
+  for _ in 0..2 { tab.press_in("Zoom in", "enter") }
+  tab.press_in("Edit orders", "tab")
+  expect tab.is_focused("Edit products") and is_in_view(tab, css(".box[aria-label=products]"))
+}
