@@ -90,3 +90,35 @@ test "after zooming in, Tab brings a box at the edge into view" {
   tab.press_in("Edit orders", "tab")
   expect tab.is_focused("Edit products") and is_in_view(tab, css(".box[aria-label=products]"))
 }
+
+test "whatever the keyboard reaches or moves in the diagram is in view" {
+  set_time_limit(120s)
+  tab = open_page()
+  for _ in 0..2 { tab.press_in("Zoom in", "enter") }
+  tab.press_in("Help", "tab")
+  while tab.count(css(".drawing :focus")) == 1 {
+    expect is_in_view(tab, css(".drawing > :focus-within"))
+    tab.press("tab")
+  }
+
+  expect tab.count(css("#diagram :focus")) == 1
+  for (name, key_name) in [
+    ("customers", "left"),
+    ("orders", "up"),
+    ("products", "right"),
+    ("orders_products", "down"),
+  ] {
+    hold(tab, "Edit {name}", key_name, repeats: 8)
+    expect is_in_view(tab, css(".box[aria-label={name}]"))
+  }
+}
+
+test "a click on a box at the edge leaves the diagram where it is" {
+  tab = open_page()
+  tab.click("Zoom in")
+  before = tab.bounding_box("Edit products")
+  tab.point_at("Edit products", 10.0, 10.0)
+  tab.pointer_down()
+  tab.pointer_up()
+  expect tab.bounding_box("Edit products") == before and not is_in_view(tab, "Edit products")
+}
