@@ -57,6 +57,25 @@ pub fn zoom_by(scale: F64) {
   follow(Motion { x: seen.width / 2.0, y: seen.height / 2.0, scale })
 }
 
+// The keyboard pans by moving the focus. The pointer's focus doesn't count, since that would move a
+// box as it's being pressed.
+pub action follow_focus() {
+  restart if running
+
+  await next_draw()
+  focused = page.rect(".drawing > :is(:focus-visible, .box:has(:focus-visible))") else return
+  seen = viewport()
+  dx = shift_into(seen.width, focused.x - seen.x, focused.width)
+  dy = shift_into(seen.height, focused.y - seen.y, focused.height)
+  if dx != 0.0 or dy != 0.0 { follow(Motion { x: 0.0, y: 0.0, dx, dy }) }
+}
+
+// How far to move something so that it's between 0 and `room`. If it's too long, its start shows.
+fn shift_into(room: F64, start: F64, length: F64) -> F64 {
+  if 0.0 <= start <= room - length { return 0.0 }
+  max(margin, min(start, room - margin - length)) - start
+}
+
 pub fn fit() {
   @is_fitted = true
   all = editor.placed.bounds() else {

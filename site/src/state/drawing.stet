@@ -41,6 +41,7 @@ pub fn nudge(id: TableId, event: KeyEvent) {
   spot = snapped(frame.x + toward.dx * grid_step, frame.y + toward.dy * grid_step)
   source = "table {editor.current.schema.get(id).name}"
   editor.change(drawn => layout.move_table(edit drawn, id, spot), source)
+  camera.follow_focus()
 }
 
 pub fn add_wire(from: Int, to: Int) {

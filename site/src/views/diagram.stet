@@ -23,6 +23,7 @@ pub view Diagram() {
       class="drawing"
       style.translate="{camera.place.x}px {camera.place.y}px"
       style.scale="{camera.place.scale}"
+      on.focusin={camera.follow_focus()}
     >
       <svg aria-hidden="true">
         for id, route in @placed.routes {

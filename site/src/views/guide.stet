@@ -28,7 +28,8 @@ pub view HelpDialog() {
     <div><Guide/></div>
     <shortcuts.Sheet commands={commands.all}/>
     <p class="muted">
-      "Drag the paper or scroll to pan, and pinch or Ctrl-scroll to zoom. The arrow keys move a box."
+      "Drag the paper or scroll to pan, and pinch or Ctrl-scroll to zoom. "
+      "Tab brings each box and wire into view, and the arrow keys move a box."
     </p>
     <footer><button on.click={commands.show_help(false)}>"Done"</button></footer>
   </dialog.Dialog>
