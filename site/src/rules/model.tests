@@ -48,3 +48,14 @@ test "one more deleted row is one more deletion from the rows shown" (
     expect Model(tangle(wires), 3, deleted).database == left
   }
 }
+
+test "an order's item isn't called what a product is" {
+  var drawn = boxes(["Product", "Order item"])
+  for id in 0..2 {
+    drawn.change_entity(id, it => it.fields = [Field { name: "name" }])
+  }
+
+  made = Model(drawn)
+  expect made.label(row(0, 0)) == "Kettle (products)"
+  expect made.label(row(1, 0)) == "Kettle (order_items)"
+}
