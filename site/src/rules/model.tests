@@ -1,5 +1,5 @@
 import ./examples { Example }
-import ./fixtures { AnyEnd, boxes, tangle }
+import ./fixtures { AnyEnd, Few, boxes, tangle }
 import ./sketch { DataType, Field }
 
 fn row(entity: Int, number: Int) -> RowId { RowId { home: :entity(entity), number } }
@@ -58,4 +58,15 @@ test "an order's item isn't called what a product is" {
   made = Model(drawn)
   expect made.label(row(0, 0)) == "Kettle (products)"
   expect made.label(row(1, 0)) == "Kettle (order_items)"
+}
+
+test "no two rows are called the same" (wires: [(AnyEnd, AnyEnd)], names: [(Few, Text)]) {
+  var drawn = tangle(wires)
+  for id in 0..3 {
+    drawn.change_entity(id, it => it.fields.push(Field { name: "name" }))
+  }
+
+  for (id, name) in names { drawn.change_entity(id, it => it.name = name) }
+  made = Model(drawn)
+  expect Set.of(made.database.rows.map(it => made.label(it))).size == made.database.rows.size
 }
