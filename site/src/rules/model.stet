@@ -10,6 +10,7 @@ pub type Model {
   pub readonly sketch: Sketch,
   pub readonly schema: Schema,
   pub readonly database: Database,
+  shared_names: Set<Text> = Set(),  // Each `row_name` that more than one row has.
 }
   claim if derive(@sketch) returns derived { @schema == derived }
   claim fit_their_columns(@database.pointers, @schema)
@@ -19,7 +20,9 @@ pub fn Model.new(take drawn: Sketch, seed: Int = 0, deleted: [RowId] = []) -> Mo
   derived = derive(drawn)
   var rows = samples.make_up(drawn, derived, seed)
   for row in deleted { _ = rows.delete(row) }
-  Model { sketch: drawn, schema: derived, database: rows }
+  var made = Model { sketch: drawn, schema: derived, database: rows }
+  made.shared_names = made.find_shared_names()
+  made
 }
 
 // It's none for a reference that's empty.
@@ -79,11 +82,23 @@ pub fn Model.short_cell(self, row: RowId, position: Int) -> Text? {
   }
 }
 
-// What to call a row in a sentence: "Ada Okafor", "Order 203" or "Order 203 × Kettle".
+// What to call a row in a sentence. If another has the same name, this adds its table's.
 pub fn Model.label(self, row: RowId) -> Text {
+  name = @row_name(row)
+  if @shared_names.has(name) { "{name} ({@schema.get(row.home).name})" } else { name }
+}
+
+fn Model.find_shared_names(self) -> Set<Text> {
+  var counts = Map<Text, Int>()
+  for row in @database.rows { counts.get_or_insert(@row_name(row), 0) += 1 }
+  Set.of(counts.keys().filter(name => counts[name] > 1))
+}
+
+// "Ada Okafor", "Order 203" or "Order 203 × Kettle".
+fn Model.row_name(self, row: RowId) -> Text {
   :entity(id) = row.home else {
     linked = @database.pointers.filter(pointer => pointer.from == row)
-    return linked.map(pointer => @label(pointer.to)).join(" × ")
+    return linked.map(pointer => @row_name(pointer.to)).join(" × ")
   }
 
   title = @sketch.entities[id].title()
