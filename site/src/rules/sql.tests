@@ -79,3 +79,17 @@ test "each type has its name, and its values are written as that type" {
       (101, 'O''Brien A', 30, 35.00, false, '2026-01-06', '2026-01-06 17:57', '
     """)
 }
+
+fn script_for_box(name: Str, dialect: Dialect) -> Text {
+  var drawn = boxes([name])
+  drawn.change_entity(0, it => {
+    it.primary_key = Field { name }
+    it.fields = [Field { name: "name" }, Field { name }]
+  })
+
+  script(Model(drawn), dialect, with_rows: true)
+}
+
+test "a NUL in a name from a file doesn't reach the SQL" {
+  expect script_for_box("a\0b", :sqlite).contains("'ab A'")
+}
