@@ -1,5 +1,6 @@
 // Checks the exported SQL in a real database. SQLite has to refuse just the changes that would
 // break a mark on the sketch, and after each deletion it has to hold what the page says is left.
+import codec
 import exec
 import random
 import /site/src/rules/database { RowId }
@@ -184,7 +185,31 @@ fn check_script(shown: Model, script: Str, dialect: Dialect) {
   for row in shown.database.rows { check_deletion(shown, setup, row) }
 }
 
+// A box's name goes into its made-up values, which have to come back whole, but for any NUL.
+fn check_name(name: Str, dialect: Dialect) {
+  var drawn = Sketch()
+  _ = drawn.add_entity(Entity { name, spot: Spot { x: 0, y: 0 }, fields: [Field { name: "name" }] })
+  shown = Model(drawn)
+  wanted = shown.database.rows
+    .filter_map(row => shown.cell(row, 1))
+    .map(value => codec.hex(value.bytes.filter(byte => byte != 0)))
+  query = "SELECT lower(hex(name)) FROM {quoted(shown.schema.tables[0].name)};"
+  if attempt(sql.script(shown, dialect, with_rows: true), query, none) != wanted {
+    fail Disagreement { about: "its values" }
+  }
+}
+
 fn main() -> u8 {
+  for code in 0..256 {
+    odd = Char(u8(code))
+    for dialect in Dialect.all {
+      check_name("{odd}a{odd}b{odd}", dialect) catch Disagreement(found) {
+        Console.print("With character {code} in a box's name, SQLite disagrees about {found.about}")
+        return 1
+      }
+    }
+  }
+
   sketches = Example.all.map(it => it.sketch()) + List.filled_by(30, seed => random_sketch(seed))
   for drawn in sketches {
     shown = Model(drawn)
