@@ -86,6 +86,7 @@ pub fn literal(shown: Model, row: RowId, position: Int) -> Text {
   value = shown.cell(row, position) else return "NULL"
   match shown.schema.get(row.home).columns[position].data_type {
     :integer | :decimal | :boolean => value
-    else => "'{value.replace("'", "''")}'"
+    // A name from a file may have a NUL, which SQL's text can't.
+    else => "'{value.replace("\0", "").replace("'", "''")}'"
   }
 }

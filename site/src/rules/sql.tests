@@ -80,16 +80,8 @@ test "each type has its name, and its values are written as that type" {
     """)
 }
 
-fn script_for_box(name: Str, dialect: Dialect) -> Text {
-  var drawn = boxes([name])
-  drawn.change_entity(0, it => {
-    it.primary_key = Field { name }
-    it.fields = [Field { name: "name" }, Field { name }]
-  })
-
-  script(Model(drawn), dialect, with_rows: true)
-}
-
 test "a NUL in a name from a file doesn't reach the SQL" {
-  expect script_for_box("a\0b", :sqlite).contains("'ab A'")
+  var drawn = boxes(["a\0b"])
+  drawn.change_entity(0, it => it.fields = [Field { name: "name" }])
+  expect script(Model(drawn), :sqlite, with_rows: true).contains("(101, 'ab A')")
 }
