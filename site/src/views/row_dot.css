@@ -37,7 +37,8 @@
   .dot .fate-sign { animation: arrive 260ms calc(var(--steps) * 160ms) backwards }
 }
 
+/* Animating `scale` would give each sign a layer, and hundreds of those freeze the page. */
 @keyframes arrive {
-  0% { scale: 0 }
-  65% { scale: 1.4 }
+  0% { inset: 20%; visibility: hidden }
+  65% { inset: -20% }
 }

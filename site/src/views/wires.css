@@ -14,7 +14,7 @@
 .optional { fill: var(--paper) }
 
 /* Beads run the way that the deletion goes, and stop after a few seconds. */
-.pulse { stroke-width: 6; stroke-dasharray: 0 24; opacity: 0 }
+.pulse { stroke-width: 6; stroke-dasharray: 0 24; stroke-opacity: 0 }
 
 @media (prefers-reduced-motion: no-preference) {
   .pulse { animation: run 600ms linear 7 }
@@ -22,8 +22,8 @@
 }
 
 @keyframes run {
-  from { opacity: 1; stroke-dashoffset: 24 }
-  to { opacity: 1; stroke-dashoffset: 0 }
+  from { stroke-opacity: 1; stroke-dashoffset: 24 }
+  to { stroke-opacity: 1; stroke-dashoffset: 0 }
 }
 
 .mark-icon { flex: none; width: 36px; height: 20px; fill: none; stroke: currentColor; stroke-width: 1.5 }
