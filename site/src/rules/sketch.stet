@@ -62,6 +62,8 @@ pub fn End.mark(self) -> Mark {
 }
 
 pub fn End.set_mark(edit self, mark: Mark) {
+  claim self == End { ..old self, is_many: mark.is_many, is_required: mark.is_required }
+
   (@is_many, @is_required) = (mark.is_many, mark.is_required)
 }
 
@@ -106,6 +108,7 @@ fn unused_id<T>(items: Map<Int, T>) -> Int {
 pub fn Sketch.add_entity(edit self, take entity: Entity) -> Int {
   claim @entities.get(result) == entity and not (old @entities).has(result)
   claim every id, other in old @entities { @entities.get(id) == other }
+  claim identical(@wires, old @wires)
 
   id = unused_id(@entities)
   @entities[id] = entity
@@ -114,6 +117,9 @@ pub fn Sketch.add_entity(edit self, take entity: Entity) -> Int {
 
 // Does nothing if there's no such entity.
 pub fn Sketch.change_entity(edit self, id: Int, change: fn(edit Entity)) {
+  claim every other, entity in old @entities { other == id or @entities.get(other) == entity }
+  claim identical(@wires, old @wires)
+
   if edit @entities.get(id) is some(entity) { change(edit entity) }
 }
 
@@ -143,6 +149,7 @@ pub fn Sketch.add_wire(edit self, take wire: Wire) -> Int? {
     == (@entities.has(wire.start.entity) and @entities.has(wire.finish.entity))
   claim if result is some(id) { @wires.get(id) == wire and not (old @wires).has(id) }
   claim every id, other in old @wires { @wires.get(id) == other }
+  claim identical(@entities, old @entities)
 
   if not @can_hold(wire) { return none }
   id = unused_id(@wires)
@@ -161,6 +168,9 @@ pub fn one_to_many(parent: Int, child: Int) -> Wire {
 
 // Does nothing if there's no such wire, or if the change would leave it with a loose end.
 pub fn Sketch.change_wire(edit self, id: Int, change: fn(edit Wire)) {
+  claim every other, it in old @wires { other == id or @wires.get(other) == it }
+  claim identical(@entities, old @entities)
+
   var wire = @wires.get(id) else return
   change(edit wire)
   if @can_hold(wire) { @wires[id] = wire }
@@ -169,6 +179,7 @@ pub fn Sketch.change_wire(edit self, id: Int, change: fn(edit Wire)) {
 pub fn Sketch.remove_wire(edit self, id: Int) {
   claim not @wires.has(id)
   claim every other, wire in old @wires { other == id or @wires.get(other) == wire }
+  claim identical(@entities, old @entities)
 
   @wires.retain((other, _) => other != id)
 }

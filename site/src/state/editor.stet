@@ -16,13 +16,16 @@ pub type Selection = entity(Int) | wire(Int)
 
 // Only the :unsent area outlasts a crash. Earlier versions of the page saved in the usual one.
 live earlier = storage.slot("sketch", Example.shop.sketch())
+
 live saved =
   storage.slot("sketch", @earlier.value, area: :unsent, on.outside_change: follow_other_tab())
+
 live is_first_visit = @saved.found is none and @earlier.found is none
 var work = Work { drawn: @saved.value }
 pub var history = History<Work>.new(200)
 
-// The text field or the table in which a key made the latest change. More keys there join that step.
+// The text field or the table in which a key made the latest change. More keys there join that
+// step.
 var latest_source: Text? = none
 
 pub var selection: Selection? = none
