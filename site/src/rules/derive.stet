@@ -55,6 +55,17 @@ spec fn have_free_names(columns: [Column]) -> Bool {
   }
 }
 
+// After the key comes a plain column for each field, in order, and then only references.
+spec fn hold_the_fields(columns: [Column], entity: Entity) -> Bool {
+  columns.size > entity.fields.size and columns[0].is_required and every at in 1..columns.size {
+    column = columns[at]
+    match entity.fields.get(at - 1) {
+      some(field) => column == Column { name: column.name, data_type: field.data_type }
+      none => column.reference is not none
+    }
+  }
+}
+
 // The proof goes by way of the sketch, from which a key and its references each take their type.
 spec fn refers_as_drawn(column: Column, drawn: Sketch) -> Bool {
   reference = column.reference else return true
@@ -105,7 +116,7 @@ pub fn derive(drawn: Sketch) -> Schema {
   // Nor can two columns of one table.
   claim every it in result.tables { have_free_names(it.columns) }
 
-  // Every box has a table, and every other table joins the two ends of a wire.
+  // Every box has a table with its key and fields, and every other table joins the ends of a wire.
   claim every id, _ in drawn.entities {
     any it in result.tables { it.id == :entity(id) }
   }
@@ -113,6 +124,8 @@ pub fn derive(drawn: Sketch) -> Schema {
   claim every it in result.tables {
     match it.id {
       :entity(id) => drawn.entities.has(id)
+        and has_key_of_type(it, drawn.entities[id].primary_key.data_type)
+        and hold_the_fields(it.columns, drawn.entities[id])
       :link(id) => drawn.wires.has(id) and joins_both_ends(it.columns, drawn.wires[id])
     }
   }
@@ -180,7 +193,7 @@ fn referenced_side(wire: Wire) -> Side? {
 }
 
 fn entity_columns(drawn: Sketch, id: Int, entity: Entity) -> List<Column> {
-  claim have_free_names(result)
+  claim have_free_names(result) and hold_the_fields(result, entity)
   claim every column in result { is_as_marked(column, :entity(id), drawn) }
   claim every wire_id, wire in drawn.wires {
     column_count(result, wire_id) == if holding_entity(wire) == id { 1 } else { 0 }
