@@ -1,5 +1,5 @@
 // Rows and the references between them, which is all that a deletion needs to know.
-import ./schema { Schema, TableId }
+import ./schema { ForeignKey, Schema, TableId }
 import ./sketch { Rule }
 
 pub data RowId { home: TableId, number: Int }
@@ -13,6 +13,20 @@ pub spec fn fit_their_columns(pointers: [Pointer], derived: Schema) -> Bool {
     derived.column_at(pointer.from.home, pointer.column)?.reference is some(reference)
       and pointer.to.home == reference.target
       and pointer.on_delete == reference.on_delete
+  }
+}
+
+pub spec fn fills(stored: Database, foreign_key: ForeignKey) -> Bool {
+  every row in stored.rows {
+    if row.home == foreign_key.holder {
+      any it in stored.pointers { it.from == row and it.column == foreign_key.position }
+    }
+  }
+}
+
+pub spec fn fills_required_columns(stored: Database, derived: Schema) -> Bool {
+  every it: ForeignKey {
+    if derived.has_foreign_key(it) and it.column.is_required { fills(stored, it) }
   }
 }
 

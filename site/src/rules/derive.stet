@@ -20,6 +20,14 @@ spec fn column_count(columns: [Column], wire: Int) -> Int {
   columns.count(column => column.reference?.wire == wire)
 }
 
+spec fn have_their_own_wires(columns: [Column]) -> Bool {
+  every later, column in columns {
+    every earlier in 0..later {
+      column.reference is none or columns[earlier].reference?.wire != column.reference?.wire
+    }
+  }
+}
+
 // Whether a reference column is where its wire's marks put it, and enforces them. It points at the
 // `far` end. This is written from the marks alone, and shares no helper with the code.
 spec fn is_as_marked(column: Column, holder: TableId, drawn: Sketch) -> Bool {
@@ -110,6 +118,9 @@ pub fn derive(drawn: Sketch) -> Schema {
     every column in holder.columns { is_as_marked(column, holder.id, drawn) }
   }
 
+  // Making up the rows relies on this.
+  claim result.follows(drawn)
+
   // No two tables can be taken for each other.
   claim are_distinct(result.tables)
 
@@ -172,6 +183,10 @@ pub fn derive(drawn: Sketch) -> Schema {
     tables.push(Table { id: :link(id), name, columns: link_columns(drawn, id, wire) })
   }
 
+  prove every it in tables {
+    if it.id is :entity(_) { have_their_own_wires(it.columns) }
+  }
+
   Schema(tables)
 }
 
@@ -193,7 +208,7 @@ fn referenced_side(wire: Wire) -> Side? {
 }
 
 fn entity_columns(drawn: Sketch, id: Int, entity: Entity) -> List<Column> {
-  claim have_free_names(result) and hold_the_fields(result, entity)
+  claim have_free_names(result) and hold_the_fields(result, entity) and have_their_own_wires(result)
   claim every column in result { is_as_marked(column, :entity(id), drawn) }
   claim every wire_id, wire in drawn.wires {
     column_count(result, wire_id) == if holding_entity(wire) == id { 1 } else { 0 }
@@ -218,6 +233,10 @@ fn entity_columns(drawn: Sketch, id: Int, entity: Entity) -> List<Column> {
     invariant every done, other in drawn.wires {
       column_count(columns, done)
         == if holding_entity(other) == id and not _rest.has(done) { 1 } else { 0 }
+    }
+
+    invariant have_their_own_wires(columns) and every column in columns {
+      if column.reference is some(it) { not _rest.has(it.wire) }
     }
 
     toward = referenced_side(wire) else continue

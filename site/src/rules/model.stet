@@ -1,5 +1,5 @@
 // A sketch together with its tables and their rows, and what those look like as text.
-import ./database { Database, Pointer, RowId, fit_their_columns }
+import ./database { Database, Pointer, RowId, fills_required_columns, fit_their_columns }
 import ./derive { derive }
 import ./samples
 import ./schema { Schema, TableId }
@@ -14,6 +14,9 @@ pub type Model {
 }
   claim if derive(@sketch) returns derived { @schema == derived }
   claim fit_their_columns(@database.pointers, @schema)
+  // A required reference is never empty, before or after any deletions.
+  claim fills_required_columns(@database, @schema)
+  claim every row in @database.rows { row.number >= 0 }
 
 // `deleted` has the rows that someone has deleted from the made-up ones, in order.
 pub fn Model.new(take drawn: Sketch, seed: Int = 0, deleted: [RowId] = []) -> Model {
@@ -54,6 +57,17 @@ pub proof fn cells_show_the_pointers(shown: Model, row: RowId, position: Int) {
 
   prove every pointer in shown.database.pointers { has_own_key(shown.schema, pointer.to.home) } by {
     leads_to_a_key(shown, pointer)
+  }
+}
+
+// No two rows of a box's table have the same key, so a reference can't be read as another row's.
+pub proof fn keys_are_unique(shown: Model, one: RowId, other: RowId) {
+  require shown.database.rows.has(one) and shown.database.rows.has(other)
+  claim if one.home == other.home
+      and has_own_key(shown.schema, one.home)
+      and shown.cell(one, 0) returns ones_key
+      and shown.cell(other, 0) returns others_key {
+    (ones_key == others_key) == (one == other)
   }
 }
 

@@ -1,7 +1,7 @@
 // Makes up rows that obey every mark on the sketch. Where a mark allows it, some row is left with
 // no partner, so that the difference between "optional" and "required" can be seen.
 import random { Rng }
-import ./database { Database, Pointer, RowId, fit_their_columns }
+import ./database { Database, Pointer, RowId, fills, fills_required_columns, fit_their_columns }
 import ./schema { ForeignKey, Schema, TableId, are_in_different_columns }
 import ./sketch { Sketch }
 
@@ -14,7 +14,9 @@ data Filling { foreign_key: ForeignKey, targets: List<Int?> }
 
 // `derived` has to be the schema of `drawn`. The same seed always gives the same rows.
 pub fn make_up(drawn: Sketch, derived: Schema, seed: Int) -> Database {
-  claim fit_their_columns(result.pointers, derived)
+  proved require derived.follows(drawn)
+  claim fit_their_columns(result.pointers, derived) and fills_required_columns(result, derived)
+  claim every row in result.rows { row.number >= 0 }
 
   var counts = row_counts(drawn, derived), fillings = List<Filling>()
   for id, _ in drawn.wires {
@@ -24,6 +26,17 @@ pub fn make_up(drawn: Sketch, derived: Schema, seed: Int) -> Database {
     }
 
     invariant are_in_different_columns(fillings.map(it => it.foreign_key))
+    invariant have_rows(counts) and every it in fillings {
+      if it.foreign_key.column.is_required {
+        is_full(it.targets, counts.get(it.foreign_key.holder))
+      }
+    }
+
+    invariant every it: ForeignKey {
+      if derived.has_foreign_key(it) and not _rest.has(it.reference.wire) {
+        any filling in fillings { filling.foreign_key == it }
+      }
+    }
 
     // Each wire has its own numbers, so that drawing one doesn't reshuffle the others.
     var rng = random.new(i128(seed) * 1000 + id)
@@ -45,6 +58,23 @@ pub fn make_up(drawn: Sketch, derived: Schema, seed: Int) -> Database {
   assemble(counts, fillings)
 }
 
+spec fn is_full(numbers: [Int?], row_count: Int?) -> Bool {
+  numbers.size >= (row_count else 0) and every number in numbers { number is not none }
+}
+
+// Each box has a row to point at, besides the one that may be left with no partner.
+spec fn have_rows(counts: Map<TableId, Int>) -> Bool {
+  every home, count in counts {
+    if home is :entity(_) { count >= 2 }
+  }
+}
+
+// A column that's required and unique needs a target of its own for every row.
+spec fn has_enough_targets(it: ForeignKey, counts: Map<TableId, Int>) -> Bool {
+  not (it.column.is_unique and it.column.is_required)
+    or (counts.get(it.reference.target) else 0) >= (counts.get(it.holder) else 0)
+}
+
 spec fn is_made_for(pointer: Pointer, foreign_key: ForeignKey) -> Bool {
   pointer.from.home == foreign_key.holder
     and pointer.column == foreign_key.position
@@ -54,27 +84,56 @@ spec fn is_made_for(pointer: Pointer, foreign_key: ForeignKey) -> Bool {
 
 fn assemble(counts: Map<TableId, Int>, fillings: [Filling]) -> Database {
   proved require are_in_different_columns(fillings.map(it => it.foreign_key))
+  claim every row in result.rows { row.number >= 0 }
   claim every pointer in result.pointers {
     any filling in fillings { is_made_for(pointer, filling.foreign_key) }
   }
 
+  claim every it in fillings {
+    if is_full(it.targets, counts.get(it.foreign_key.holder)) { fills(result, it.foreign_key) }
+  }
+
   var rows = List<RowId>()
   for home, count in counts {
+    invariant every row in rows { 0 <= row.number < (counts.get(row.home) else 0) }
+
     rows.append(List.filled_by(count, number => RowId { home, number }))
   }
 
   var made = Database(rows)
   for at, filling in fillings {
+    invariant every done in fillings[..at] {
+      if is_full(done.targets, counts.get(done.foreign_key.holder)) {
+        fills(made, done.foreign_key)
+      }
+    }
+
     ForeignKey { holder, position, reference, .. } = filling.foreign_key
+    spec before = made
+    prove every row in made.rows { 0 <= row.number < (counts.get(row.home) else 0) }
     for number, target in filling.targets {
+      invariant made.rows == before.rows and every it in before.pointers { made.pointers.has(it) }
       invariant every pointer in made.pointers {
         (is_made_for(pointer, filling.foreign_key) and pointer.from.number < number)
           or any done in 0..at { is_made_for(pointer, fillings[done].foreign_key) }
       }
 
+      invariant every row in made.rows {
+        if is_full(filling.targets, counts.get(holder))
+            and row.home == holder
+            and row.number < number {
+          any it in made.pointers { it.from == row and it.column == position }
+        }
+      }
+
       to = RowId { home: reference.target, number: target else continue }
       from = RowId { home: holder, number }
       made.point(Pointer { from, column: position, to, on_delete: reference.on_delete })
+    }
+
+    prove if is_full(filling.targets, counts.get(holder)) { fills(made, filling.foreign_key) }
+    prove every it: ForeignKey {
+      if fills(before, it) { fills(made, it) }
     }
   }
 
@@ -90,11 +149,23 @@ pub fn needs_every_target(drawn: Sketch, foreign_key: ForeignKey) -> Bool {
 // A table at a many end gets more rows than the one that it points at. Counts only rise, and have
 // a limit, so they settle even if the wires make a cycle.
 fn row_counts(drawn: Sketch, derived: Schema) -> Map<TableId, Int> {
+  claim have_rows(result)
+  claim every it: ForeignKey {
+    if derived.has_foreign_key(it) and it.holder is :entity(_) { has_enough_targets(it, result) }
+  }
+
   var counts = Map.of(drawn.entities.keys(), id => (TableId.entity(id), fewest_rows))
   foreign_keys = derived.foreign_keys().filter(it => it.holder is :entity(_))
   loop {
     before = copy counts
-    for it in foreign_keys {
+    for at, it in foreign_keys {
+      invariant every home, count in before { counts.get(home) is some(now) and now >= count }
+      invariant every home: TableId { counts.has(home) == before.has(home) }
+
+      // A pass that raises no count has found them all high enough.
+      invariant (any home, count in before { counts.get(home) != count })
+        or every done in 0..at { has_enough_targets(foreign_keys[done], before) }
+
       (holder, target) = (it.holder, it.reference.target)
       if not it.column.is_unique {
         parents = if holder == target { fewest_rows } else { counts[target] }
@@ -129,6 +200,10 @@ fn targets(
   counts: Map<TableId, Int>,
   edit rng: Rng,
 ) -> List<Int?> {
+  proved require have_rows(counts) and foreign_key.reference.target is :entity(_)
+  proved require has_enough_targets(foreign_key, counts)
+  claim if foreign_key.column.is_required { is_full(result, counts.get(foreign_key.holder)) }
+
   ForeignKey { holder, column, reference, .. } = foreign_key
   size = counts[holder]
   if holder == reference.target { return own_targets(drawn, foreign_key, size, edit rng) }

@@ -1,5 +1,5 @@
 // A schema is the tables, columns and keys that a sketch comes to.
-import ./sketch { DataType, Rule, Side }
+import ./sketch { DataType, Rule, Side, Sketch }
 
 // What a table was derived from: an entity, or a many-to-many wire.
 pub type TableId = entity(Int) | link(wire: Int)
@@ -78,6 +78,20 @@ pub data ForeignKey { holder: TableId, position: Int, column: Column, reference:
 pub spec fn Schema.has_foreign_key(self, found: ForeignKey) -> Bool {
   @column_at(found.holder, found.position) == found.column
     and found.column.reference == found.reference
+}
+
+// Each reference column is a drawn wire's, and only a wire's own linking table has two of them.
+pub spec fn Schema.follows(self, drawn: Sketch) -> Bool {
+  every it: ForeignKey {
+    if @has_foreign_key(it) {
+      drawn.wires.has(it.reference.wire) and it.reference.target is :entity(_) and match it.holder {
+        :link(wire) => wire == it.reference.wire and not it.column.is_unique
+        :entity(_) => every other: ForeignKey {
+          if @has_foreign_key(other) and other.reference.wire == it.reference.wire { other == it }
+        }
+      }
+    }
+  }
 }
 
 pub spec fn are_in_different_columns(found: [ForeignKey]) -> Bool {
