@@ -92,6 +92,7 @@ fn follow_cascades(pointers: [Pointer], picked: RowId) -> List<RowId> {
 
   var found: List<RowId> = [picked], next = 0
   while next < found.size {
+    // Each row found so far leads back to the picked one.
     invariant 0 <= next <= found.size
       and found.first() == picked
       and takes_no_others(found, pointers)

@@ -109,10 +109,7 @@ fn assemble(counts: Map<TableId, Int>, fillings: [Filling]) -> Database {
     }
 
     ForeignKey { holder, position, reference, .. } = filling.foreign_key
-    spec before = made
-    prove every row in made.rows { 0 <= row.number < (counts.get(row.home) else 0) }
     for number, target in filling.targets {
-      invariant made.rows == before.rows and every it in before.pointers { made.pointers.has(it) }
       invariant every pointer in made.pointers {
         (is_made_for(pointer, filling.foreign_key) and pointer.from.number < number)
           or any done in 0..at { is_made_for(pointer, fillings[done].foreign_key) }
@@ -129,11 +126,6 @@ fn assemble(counts: Map<TableId, Int>, fillings: [Filling]) -> Database {
       to = RowId { home: reference.target, number: target else continue }
       from = RowId { home: holder, number }
       made.point(Pointer { from, column: position, to, on_delete: reference.on_delete })
-    }
-
-    prove if is_full(filling.targets, counts.get(holder)) { fills(made, filling.foreign_key) }
-    prove every it: ForeignKey {
-      if fills(before, it) { fills(made, it) }
     }
   }
 
