@@ -24,13 +24,16 @@ this one has been tried only in Chromium.
 
 ## Where the brief is silent
 
-These two are open questions for the owner.
+These are open questions for the owner.
 
 - *Should losing a last required partner block a deletion?* "Each Order has one or more Products"
   can't be enforced by any reference column. So the page warns of the stranded order and allows the
   deletion, as a database would.
 - *Should a row block a deletion that takes that row anyway?* Here it doesn't, which is SQL's
-  deferred `NO ACTION`, and not `RESTRICT`.
+  deferred `NO ACTION`, and not `RESTRICT`. So a wire's panel can say that deleting a customer "is
+  refused while it has orders", and yet another wire's cascade takes those orders.
+- *Should the Delete key act on what has the focus?* It removes the selected box or wire, even when
+  the focus is on another box, a row's dot or a menu. Undo brings that back.
 
 And these were decided.
 
@@ -41,7 +44,11 @@ And these were decided.
 - Names become lower case with underscores, and tables get a guessed English plural. A name that
   clashes is numbered, as in `orders_2`. A table's name never begins with `sqlite_` or `pg_`, which
   the databases keep for their own, so it loses that underscore.
-- The sketch is kept in the browser, and shared by its tabs. A change from another tab clears Undo.
+- Rows that have the same made-up name are told apart by their tables, as in "Kettle (products)".
+- The browser keeps one sketch, which outlasts a crash and is shared by its tabs. The page asks
+  before replacing it, unless it's blank or an untouched example.
+- Undo has 200 steps, and a run of typing in one field, or of arrows on one box, is one of them. A
+  reload or a change from another tab clears it.
 - Sample rows aren't kept. Deleted ones come back at a reload, a shuffle, or a change to the sketch
   that alters the rows, their references or their rules.
 
@@ -59,10 +66,12 @@ Proved for every sketch (`derive.stet`, `schema.stet` and `sketch.stet`):
 - Every reference column has the rule that was chosen for it, or else the one given above.
 - Every reference column points at a table that exists and has a key of one column, and has that
   key's type.
-- Every box has a table. No two tables share a name, nor do two columns of a table, and no column is
-  named like one of PostgreSQL's own.
-- No wire has a loose end. Removing a box takes just its own wires, and removing a wire takes no
-  other.
+- Every box has a table, which has its key and its fields, with their types, and otherwise only
+  references.
+- No two tables share a name, nor do two columns of a table, and no column is named like one of
+  PostgreSQL's own.
+- No wire has a loose end. Adding, changing or removing a box or a wire leaves all the others alone,
+  except that removing a box takes its own wires.
 
 Proved for any rows and references (`database.stet`):
 
@@ -77,6 +86,7 @@ Proved for the sample rows, after any deletions (`model.stet`, `impact.stet` and
 
 - Each reference belongs to a reference column, and has that column's target table and rule. No cell
   holds two.
+- Every required reference is filled, and no two rows of a box's table have the same key.
 - Each reference shows in its cell as its target's key, and a reference cell is either empty or
   shows the key of a row that's there.
 - Each row's fate is the preview's, and so are the cells that are marked as cleared or blocking.
@@ -90,11 +100,12 @@ made-up reference joins two rows that exist is checked on every call, by `Databa
 
 Only tested:
 
-- That the made-up rows obey every mark, so that a required reference is filled to begin with, and
-  that no two rows of a table have the same key.
-- How tables and columns are named, and that any name can go in SQL.
+- That each table has made-up rows, and that they obey the other marks: each row has the partner
+  that it needs, no two share a one-to-one partner, and no pair is linked twice.
+- How tables, columns and rows are named, and that any name can go in SQL.
 - The counts, sentences, wire tags and tree of causes, how a UUID is shortened for its cell, and all
-  that's drawn, dragged, undone or saved.
+  that's drawn, dragged, undone or saved. That the sketch outlasts a killed browser was tried by
+  hand.
 - The SQL. `test/sqlite.stet` loads it into SQLite for 33 sketches. It tries to repeat each key, and
   to empty, share and misdirect each reference column, and expects just the refusals that the marks
   call for. Then it tries deleting each row, and compares what's left with the page's answer.
