@@ -171,3 +171,12 @@ test "someone's own sketch is replaced once they agree, and Undo brings it back"
   tab.click("Undo")
   expect table_names(tab)[0] == "clients"
 }
+
+test "editing and Undo work in a browser that has never let the page save" {
+  tab = open_page()
+  tab.set_storage_full(true)
+  rename(tab, "customers", "Client")
+  rename(tab, "orders", "Sale")
+  tab.click("Undo")
+  expect table_names(tab)[..2] == ["clients", "orders"]
+}
