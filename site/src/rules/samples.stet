@@ -38,6 +38,11 @@ pub fn make_up(drawn: Sketch, derived: Schema, seed: Int) -> Database {
       }
     }
 
+    // Adding a linking table's count leaves the boxes' counts high enough.
+    invariant every it: ForeignKey {
+      if derived.has_foreign_key(it) { has_enough_targets(it, counts) }
+    }
+
     // Each wire has its own numbers, so that drawing one doesn't reshuffle the others.
     var rng = random.new(i128(seed) * 1000 + id)
     match derived.foreign_keys_of(id) {
