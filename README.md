@@ -24,19 +24,17 @@ this one has been tried only in Chromium.
 
 ## Where the brief is silent
 
-These are open questions for the owner.
+This is an open question for the owner.
 
-- *Should losing a last required partner block a deletion?* "Each Order has one or more Products"
-  can't be enforced by any reference column. So the page warns of the stranded order and allows the
-  deletion, as a database would.
-- *Should a row block a deletion that takes that row anyway?* Here it doesn't, which is SQL's
-  deferred `NO ACTION`, and not `RESTRICT`. So a wire's panel can say that deleting a customer "is
-  refused while it has orders", and yet another wire's cascade takes those orders.
 - *Should the Delete key act on what has the focus?* It removes the selected box or wire, even when
   the focus is on another box, a row's dot or a menu. Undo brings that back.
 
 And these were decided.
 
+- Losing a last required partner warns, and doesn't block. No reference column can enforce "Each
+  Order has one or more Products", so the page allows the deletion, as a database would.
+- A row that the deletion takes anyway doesn't block it. That's SQL's deferred `NO ACTION`, and not
+  `RESTRICT`.
 - Until you choose a rule, a required reference blocks, an optional one is cleared, and a linking
   row cascades. A choice of Clear lapses while its column is required.
 - A one-to-one wire gets one unique column. It points at the required end, or in a tie at the end
