@@ -180,3 +180,20 @@ test "editing and Undo work in a browser that has never let the page save" {
   tab.click("Undo")
   expect table_names(tab)[..2] == ["clients", "orders"]
 }
+
+test "a reload asks first while an edit isn't saved, and not once a save has worked" {
+  tab = open_page()
+  tab.set_storage_full(true)
+  rename(tab, "orders", "Sale")
+  tab.reload()
+  expect tab.browser_messages() == ["Leave site?"]
+
+  // A test's tab always agrees to leave, so this gets back to where staying would have left it.
+  tab.set_storage_full(true)
+  rename(tab, "orders", "Sale")
+  tab.set_storage_full(false)
+  rename(tab, "reviews", "Note")
+  tab.reload()
+  expect tab.browser_messages() == ["Leave site?"]
+  expect table_names(tab)[..4] == ["customers", "sales", "products", "notes"]
+}
