@@ -197,3 +197,35 @@ test "a reload asks first while an edit isn't saved, and not once a save has wor
   expect tab.browser_messages() == ["Leave site?"]
   expect table_names(tab)[..4] == ["customers", "sales", "products", "notes"]
 }
+
+test "whatever was done, leaving asks just if it would lose a change to the sketch" {
+  set_time_limit(120s)
+  tab = open_page()
+  for _ in 0..2 { tab.click("Add box") }
+  tab.click("Undo")
+  tab.set_storage_full(true)
+  steps = each(
+    "Add box",
+    "Undo",
+    "Redo",
+    "Shuffle rows",
+    "Sketch, Forum example, Replace it",
+    "Edit orders, Remove box, Shuffle rows, Sketch, Shop example, Keep mine",
+  )
+  for step in steps.split_text(", ") { tab.click(step) }
+  shown = table_names(tab)
+  tab.visit("/?again")
+  expect tab.browser_messages().has("Leave site?") == (table_names(tab) != shown)
+}
+
+test "another tab's save neither takes an unsaved edit nor ends the asking" {
+  tab = open_page()
+  rename(tab, "customers", "Client")
+  newer = tab.stored(:unsent, "sketch")?.replace("Review", "Note")
+  tab.set_storage_full(true)
+  rename(tab, "orders", "Sale")
+  tab.store(:unsent, "sketch", newer)
+  expect table_names(tab).has("sales")
+  tab.reload()
+  expect tab.browser_messages() == ["Leave site?"]
+}
