@@ -45,6 +45,9 @@ And these were decided.
 - Rows that have the same made-up name are told apart by their tables, as in "Kettle (products)".
 - The browser keeps one sketch, which outlasts a crash and is shared by its tabs. The page asks
   before replacing it, unless it's blank or an untouched example.
+- After a save fails, as it does when storage is full, closing, reloading or leaving asks first,
+  until the next change is saved. The question is the browser's own. A phone's browser may not ask,
+  and none does if it crashes or discards the tab, so use **Save as a file** meanwhile.
 - Undo has 200 steps, and a run of typing in one field, or of arrows on one box, is one of them. A
   reload or a change from another tab clears it.
 - Sample rows aren't kept. Deleted ones come back at a reload, a shuffle, or a change to the sketch

@@ -1,4 +1,5 @@
 // The sketch that's open, the row that's picked, and what's derived from them.
+import router
 import storage
 import extra/undo { History }
 import widgets/toasts
@@ -44,6 +45,12 @@ task report_damage {
     stand_in = if @earlier.found is none { "the shop" } else { "an earlier one" }
     toasts.show("Your saved sketch couldn’t be read, so here’s {stand_in}.", kind: :warning)
   }
+}
+
+task guard_unsaved_changes {
+  run while @saved.has_failed
+
+  await router.ask_before_leaving("Your latest changes aren’t saved. Leave anyway?")
 }
 
 // The history is dropped, since Undo would erase what the other tab did.
