@@ -29,3 +29,63 @@ test "Delete leaves the selected box alone while the focus is elsewhere" {
   expect table_names(tab) == ["orders", "products", "reviews", "orders_products"]
   expect columns(tab, "products").last() == "price decimal"
 }
+
+fn boxes_and_wires(tab: BrowserTab) -> (Int, Int) {
+  (tab.count(css(".box:not(.linking)")), tab.count(css(".tag")))
+}
+
+test "wherever Tab goes, Delete removes nothing unless that's the selected box or wire" {
+  set_time_limit(120s)
+  tab = open_page()
+  tab.click("SQL")
+  own_stops = each("Edit customers", "Edit wire Order – Product, Edit orders_products")
+    .split_text(", ")
+    .list()
+  tab.click(own_stops[0])
+  tab.focus("Add box")
+  while not tab.is_focused("Copy code") {
+    if not own_stops.any(stop => tab.is_focused(stop)) { tab.press("delete") }
+    expect boxes_and_wires(tab) == (4, 3)
+    tab.press("tab")
+  }
+}
+
+type Aim = box | box_by_keys | box_then_paper | box_then_title | line | tag | linking_table
+
+test "from the selected box or wire, the paper or nothing, Delete removes just that" {
+  set_time_limit(120s)
+  tab = open_page()
+  for aim in Aim.all {
+    // The focus starts out in the side panel, where it mustn't stay.
+    tab.click("Edit reviews")
+    tab.focus("Name")
+    if aim is :box_then_paper | :box_then_title { tab.click("Edit customers") }
+    match aim {
+      :box => tab.click(css(".box[aria-label=customers] li:first-child"))
+      :box_by_keys => tab.press_in("Edit customers", "enter")
+      :box_then_paper => {
+        tab.focus("Name")
+        tab.point_at(css(".paper"), 10.0, 10.0)
+        tab.pointer_down()
+        tab.point_at(css(".paper"), 20.0, 20.0)
+        tab.pointer_up()
+      }
+      :box_then_title => tab.click(css("h1"))
+      :line => {
+        tab.point_at(css(".wire:nth-child(2) .halo"), 45.0, 0.0)
+        tab.pointer_down()
+        tab.pointer_up()
+      }
+      :tag => tab.click("Edit wire Order – Product")
+      :linking_table => tab.click("Edit orders_products")
+    }
+
+    tab.press("backspace")
+    expect table_names(tab) == match aim {
+      :line | :tag | :linking_table => ["customers", "orders", "products", "reviews"]
+      else => ["orders", "products", "reviews", "orders_products"]
+    }
+
+    tab.click("Undo")
+  }
+}
