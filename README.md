@@ -24,13 +24,6 @@ this one has been tried only in Chromium.
 
 ## Where the brief is silent
 
-This is an open question for the owner.
-
-- *Should the Delete key act on what has the focus?* It removes the selected box or wire, even when
-  the focus is on another box, a row's dot or a menu. Undo brings that back.
-
-And these were decided.
-
 - Losing a last required partner warns, and doesn't block. No reference column can enforce "Each
   Order has one or more Products", so the page allows the deletion, as a database would.
 - A row that the deletion takes anyway doesn't block it. That's SQL's deferred `NO ACTION`, and not
@@ -48,6 +41,9 @@ And these were decided.
 - After a save fails, as it does when storage is full, closing, reloading or leaving asks first,
   until the next change is saved. The question is the browser's own. A phone's browser may not ask,
   and none does if it crashes or discards the tab, so use **Save as a file** meanwhile.
+- Delete and Backspace remove the selected box or wire only while the focus is on it, on the bare
+  paper or on nothing. A wire's tag and its linking table count as the wire, and a wire that's
+  dragged between two boxes takes the focus. A dot, a mark's menu and the side panel don't count.
 - Undo has 200 steps, and a run of typing in one field, or of arrows on one box, is one of them. A
   reload or a change from another tab clears it.
 - Sample rows aren't kept. Deleted ones come back at a reload, a shuffle, or a change to the sketch

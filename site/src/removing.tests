@@ -44,7 +44,7 @@ test "wherever Tab goes, Delete removes nothing unless that's the selected box o
   tab.click(own_stops[0])
   tab.focus("Add box")
   while not tab.is_focused("Copy code") {
-    if not own_stops.any(stop => tab.is_focused(stop)) { tab.press("delete") }
+    if not own_stops.has(tab.name_of(css(":focus"))) { tab.press("delete") }
     expect boxes_and_wires(tab) == (4, 3)
     tab.press("tab")
   }

@@ -89,7 +89,14 @@ fn drop_wire(entity: Int, ended: Drag) {
 
   if not camera.in_view().contains(ended.to) { return }
   match editor.placed.entity_at(ended.to) {
-    some(other) => drawing.add_wire(entity, other)
+    some(other) => {
+      drawing.add_wire(entity, other)
+
+      // The press left the focus on the box that the wire was drawn from.
+      if editor.selection is some(added) {
+        Window.focus_match(".tag[data-stands-for={added.token()}]", 0)
+      }
+    }
     none => drawing.add_box(ended.to, wired_from: entity)
   }
 }

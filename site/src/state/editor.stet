@@ -15,6 +15,14 @@ data Work { drawn: Sketch, seed: Int = 0, deleted: List<RowId> = [] }
 
 pub type Selection = entity(Int) | wire(Int)
 
+// An element that stands for a box or a wire has this as its `data-stands-for`.
+pub fn Selection.token(self) -> Text {
+  match self {
+    :entity(id) => "box-{id}"
+    :wire(id) => "wire-{id}"
+  }
+}
+
 // Only the :unsent area outlasts a crash. Earlier versions of the page saved in the usual one.
 live earlier = storage.slot("sketch", Example.shop.sketch())
 

@@ -23,6 +23,7 @@ pub view TableBox(shown: Table, frame: Frame) {
     class.selected={editor.selection == selection or is_wire_over}
     aria-label={shown.name}
     tabindex="-1"
+    data-stands-for={selection.token()}
     style.--hue="{hue_of(shown.id)}"
     style.translate="{frame.x}px {frame.y}px"
     style.width="{frame.width}px"
@@ -34,7 +35,7 @@ pub view TableBox(shown: Table, frame: Frame) {
     on.pointerup={dragging.release(event)}
     on.pointercancel={dragging.cancel()}
   >
-    <button class="plain heading" aria-label="Edit {shown.name}">
+    <button class="plain heading" aria-label="Edit {shown.name}" data-stands-for={selection.token()}>
       if shown.id is :entity(id) {
         <strong>{editor.current.sketch.entities[id].title()}</strong>
         <code>{shown.name}</code>

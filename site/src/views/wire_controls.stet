@@ -21,6 +21,7 @@ view Tag(id: Int, wire: Wire, at: Point) {
   <button
     class="plain tag"
     aria-label="Edit wire {wording.title(editor.current.sketch, wire)}"
+    data-stands-for={editor.Selection.wire(id).token()}
     style.left="{at.x}px"
     style.top="{at.y}px"
     on.click={editor.select(:wire(id))}
