@@ -89,3 +89,14 @@ test "from the selected box or wire, the paper or nothing, Delete removes just t
     tab.click("Undo")
   }
 }
+
+test "a double click on a field's X removes just that field, and two clicks remove two" {
+  tab = open_page()
+  tab.click("Edit customers")
+  tab.double_click("Remove field 1")
+  expect columns(tab, "customers") == ["id integer", "city text"]
+  tab.click("Undo")
+  expect columns(tab, "customers") == ["id integer", "name text", "city text"]
+  for _ in 0..2 { tab.click("Remove field 1") }
+  expect columns(tab, "customers") == ["id integer"]
+}
