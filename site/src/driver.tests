@@ -35,3 +35,10 @@ pub fn sketch_menu(tab: BrowserTab, item: Str) {
   tab.click("Sketch")
   tab.click(item)
 }
+
+pub fn hold(tab: BrowserTab, target: Str, key_name: Str, repeats: Int = 3) {
+  tab.focus(target)
+  tab.key_down(key_name)
+  for _ in 0..repeats { tab.key_repeat(key_name) }
+  tab.key_up(key_name)
+}

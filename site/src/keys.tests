@@ -1,14 +1,7 @@
 import test_tabs { BrowserTab, css, role }
-import ./driver { open_page, table_names }
+import ./driver { hold, open_page, table_names }
 
 with test_tabs
-
-fn hold(tab: BrowserTab, target: Str, key_name: Str, repeats: Int = 3) {
-  tab.focus(target)
-  tab.key_down(key_name)
-  for _ in 0..repeats { tab.key_repeat(key_name) }
-  tab.key_up(key_name)
-}
 
 test "keys add, remove and undo, but leave a field its own" {
   tab = open_page()

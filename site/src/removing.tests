@@ -1,6 +1,6 @@
 // A key or a click removes only what it was aimed at.
 import test_tabs { BrowserTab, css }
-import ./driver { columns, open_page, table_names }
+import ./driver { columns, hold, open_page, table_names }
 
 with test_tabs
 
@@ -99,4 +99,29 @@ test "a double click on a field's X removes just that field, and two clicks remo
   expect columns(tab, "customers") == ["id integer", "name text", "city text"]
   for _ in 0..2 { tab.click("Remove field 1") }
   expect columns(tab, "customers") == ["id integer"]
+}
+
+test "whatever a button in the panel removes, a double click or a held Enter removes no more" {
+  set_time_limit(120s)
+  tab = open_page()
+  tab.click("Add box")
+  for _ in 0..2 { tab.click("Add field") }
+  all_there = (tab.stored(:unsent, "sketch"), tab.texts(css(".sample h3")))
+  for (opener, button) in [
+    ("Edit records", "Remove field 1"),
+    ("Edit records", "Remove field 2"),
+    ("Edit records", "Remove field 3"),
+    ("Edit records", "Remove box"),
+    ("Edit orders_products", "Remove wire"),
+    (css(".sample [aria-label='Try deleting Order 203']"), "Delete from the sample"),
+  ] {
+    for is_held in [false, true] {
+      tab.click(opener)
+      if is_held { hold(tab, button, "enter") } else { tab.double_click(button) }
+
+      // Each removal is a step for Undo, so there was just one if one step brings everything back.
+      tab.click("Undo")
+      expect (tab.stored(:unsent, "sketch"), tab.texts(css(".sample h3"))) == all_there
+    }
+  }
 }
