@@ -44,6 +44,7 @@ this one has been tried only in Chromium.
 - Delete and Backspace remove the selected box or wire only while the focus is on it, on the bare
   paper or on nothing. A wire's tag and its linking table count as the wire, and a wire that's
   dragged between two boxes takes the focus. A dot, a mark's menu and the side panel don't count.
+- A double click on a field's X removes just that field.
 - Undo has 200 steps, and a run of typing in one field, or of arrows on one box, is one of them. A
   reload or a change from another tab clears it.
 - Sample rows aren't kept. Deleted ones come back at a reload, a shuffle, or a change to the sketch

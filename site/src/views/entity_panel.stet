@@ -85,7 +85,10 @@ view FieldRow(id: Int, at: Int, field: Field) {
   <IconButton
     label="Remove field {number}"
     icon={icons.x}
-    on.click={change(id, it => _ = it.fields.remove(at))}
+    on.click={
+      // By a double click's second half, this same button belongs to the next field.
+      if event.click_count <= 1 { change(id, it => _ = it.fields.remove(at)) }
+    }
   />
 }
 
