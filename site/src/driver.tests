@@ -1,10 +1,19 @@
 // Steps and questions that the page's tests share.
+import json
 import test_tabs { BrowserTab, css, open_blank_tab }
+import ./rules/sketch { Sketch }
 
 pub fn open_page() -> BrowserTab {
   tab = open_blank_tab()
   tab.resize(1500, 900)
   tab.visit("/")
+  tab
+}
+
+pub fn open_sketch(drawn: Sketch) -> BrowserTab {
+  tab = open_page()
+  tab.store(:unsent, "sketch", json.encode(drawn), is_heard: false)
+  tab.reload()
   tab
 }
 

@@ -1,5 +1,6 @@
 import test_tabs { BrowserTab, css, role }
-import ./driver { columns, open_page, table_names, verdict }
+import ./driver { columns, open_page, open_sketch, table_names, verdict }
+import ./rules/fixtures { buyer_and_payer }
 
 with test_tabs
 
@@ -64,4 +65,22 @@ test "a new linking table is brought into view" {
   tab.drag(css(".box[aria-label=customers] .handle"), css(".box[aria-label=products]"))
   choose(tab, "at-start", "Many")
   expect tab.bounding_box("Edit customers_products").overlaps(tab.bounding_box(css(".paper")))
+}
+
+test "a wire's panel allows for a cascade that takes the same rows" {
+  tab = open_sketch(buyer_and_payer(:cascade))
+  tab.click(css(".tag", text: "block"))
+  expect tab.texts(css(".consequence"))
+    == ["Deleting one Customer is refused while it has orders, unless a cascade takes them"]
+  choose(tab, "at-start", "Optional")
+  choose(tab, "rule", "clear")
+  expect tab.texts(css(".consequence"))
+    == ["Deleting one Customer keeps its orders, with no payer_id, unless a cascade takes them"]
+}
+
+test "a cascade that leads elsewhere doesn't change what a wire's panel says" {
+  tab = open_page()
+  tab.click("Edit wire Customer – Review")
+  expect tab.texts(css(".consequence"))
+    == ["Deleting one Customer keeps its reviews, with no author_id"]
 }

@@ -21,6 +21,12 @@ pub fn wired(names: [Str], wires: [(End, End)]) -> Sketch {
   drawn
 }
 
+// Each order has a buyer, with the given rule, and a payer, which blocks.
+pub fn buyer_and_payer(buyer_rule: Rule) -> Sketch {
+  ends = [end(0, "1", buyer_rule, "buyer"), end(0, "1", :block, "payer")]
+  wired(["Customer", "Order"], ends.map(customer => (customer, end(1, "0..*"))))
+}
+
 pub type Few = Int where 0 <= it <= 3
 pub data AnyEnd { entity: Few, is_many: Bool, is_required: Bool, on_delete: Rule? }
 
