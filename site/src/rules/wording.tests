@@ -1,5 +1,7 @@
 import ./derive { derive }
-import ./fixtures { end, wired }
+import ./fixtures { AnyEnd, end, tangle, wired }
+import ./model { Model }
+import ./schema { TableId }
 import ./sketch { Rule }
 
 test "each rule has its own consequence" {
@@ -16,3 +18,47 @@ test "each rule has its own consequence" {
 }
 
 expect kind(Wire { start: end(0, "1"), finish: end(1, "0..*") }) == "one to many"
+
+fn has_exception(made: Model, foreign_key: ForeignKey) -> Bool {
+  consequence(made.sketch, made.schema, foreign_key).ends_with(", unless a cascade takes them")
+}
+
+test "a deletion does what a sentence with no exception says" (
+  wires: [(AnyEnd, AnyEnd)],
+  seed: u8,
+) {
+  made = Model(tangle(wires), seed)
+  for foreign_key in made.schema.foreign_keys().filter(it => not has_exception(made, it)) {
+    for row in made.database.rows_of(foreign_key.holder) {
+      picked = made.database.target(row, foreign_key.position) else continue
+      if picked == row { continue }
+      plan = made.database.preview(picked)
+      match foreign_key.reference.on_delete {
+        :cascade => expect plan.vanishing.has(row)
+        :clear => expect not plan.vanishing.has(row)
+        :block => expect plan.is_blocked()
+      }
+    }
+  }
+}
+
+// Tries every chain of one to `most` cascading references.
+fn has_chain(all: [ForeignKey], from: TableId, to: TableId, most: Int) -> Bool {
+  most > 0 and all.any(it => {
+    it.reference.on_delete == :cascade
+      and it.reference.target == from
+      and (it.holder == to or has_chain(all, it.holder, to, most - 1))
+  })
+}
+
+test "Block and Clear have the exception just where cascades lead to their table" (
+  wires: [(AnyEnd, AnyEnd)],
+) {
+  made = Model(tangle(wires))
+  all = made.schema.foreign_keys()
+  for it in all {
+    // No chain needs to pass through any of the four boxes twice.
+    is_reached = has_chain(all, it.reference.target, it.holder, 4)
+    expect has_exception(made, it) == (it.reference.on_delete != :cascade and is_reached)
+  }
+}
