@@ -27,7 +27,8 @@ this one has been tried only in Chromium.
 - Losing a last required partner warns, and doesn't block. No reference column can enforce "Each
   Order has one or more Products", so the page allows the deletion, as a database would.
 - A row that the deletion takes anyway doesn't block it. That's SQL's deferred `NO ACTION`, and not
-  `RESTRICT`.
+  `RESTRICT`. So where a chain of cascades leads from a box to the table that holds a reference to
+  it, the wire's sentences for Block and Clear end "unless a cascade takes them".
 - Until you choose a rule, a required reference blocks, an optional one is cleared, and a linking
   row cascades. A choice of Clear lapses while its column is required.
 - A one-to-one wire gets one unique column. It points at the required end, or in a tie at the end

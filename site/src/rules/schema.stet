@@ -132,3 +132,17 @@ pub fn Schema.foreign_keys_of(self, wire: Int) -> List<ForeignKey> {
 
   @foreign_keys().filter(found => found.reference.wire == wire)
 }
+
+// The tables that a chain of one or more cascading references leads to. They include `start` only
+// if a chain comes back to it.
+pub fn Schema.cascades_from(self, start: TableId) -> Set<TableId> {
+  cascades = @foreign_keys().filter(it => it.reference.on_delete == :cascade)
+  var reached = Set<TableId>()
+  loop {
+    next = cascades.first_where(it => {
+      (it.reference.target == start or reached.has(it.reference.target))
+        and not reached.has(it.holder)
+    }) else return reached
+    reached.add(next.holder)
+  }
+}

@@ -31,10 +31,12 @@ pub fn arrow(derived: Schema, foreign_key: ForeignKey) -> Text {
 
 pub fn consequence(drawn: Sketch, derived: Schema, foreign_key: ForeignKey) -> Text {
   holder = derived.get(foreign_key.holder).name
+  is_reached = derived.cascades_from(foreign_key.reference.target).has(foreign_key.holder)
+  exception = if is_reached { ", unless a cascade takes them" } else { "" }
   outcome = match foreign_key.reference.on_delete {
     :cascade => "takes its {holder} with it"
-    :clear => "keeps its {holder}, with no {foreign_key.column.name}"
-    :block => "is refused while it has {holder}"
+    :clear => "keeps its {holder}, with no {foreign_key.column.name}{exception}"
+    :block => "is refused while it has {holder}{exception}"
   }
 
   target = drawn.wires[foreign_key.reference.wire].end(foreign_key.reference.toward)
