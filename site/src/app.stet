@@ -17,18 +17,14 @@ var halves = [
 ]
 
 view Page() {
-  <div class="app" class.narrow-window={camera.is_narrow} on.keydown={commands.press(event)}>
+  <div class="app" on.keydown={commands.press(event)}>
     <Toolbar/>
     <main>
-      if camera.is_narrow {
-        <Workspace/> <Results/>
-      } else {
-        <Panes panes={@halves} is_stacked on.resize={camera.refit()}>
-          view pane(index) {
-            if index == 0 { <Workspace/> } else { <Results/> }
-          }
-        </Panes>
-      }
+      <Panes panes={@halves} is_stacked class="halves" on.resize={camera.refit()}>
+        view pane(index) {
+          if index == 0 { <Workspace/> } else { <Results/> }
+        }
+      </Panes>
     </main>
     if commands.is_help_open { <HelpDialog/> }
     <dialog.ConfirmDialog/>

@@ -6,7 +6,6 @@ import ./editor
 
 pub const min_scale = 0.1
 pub const max_scale = 2.0
-const small_window = "(max-width: 760px), (max-height: 520px)"
 const margin = 20.0
 const hint_height = 24.0
 
@@ -15,15 +14,11 @@ pub var place = Placement {}
 // Until someone pans or zooms, the diagram is fitted again whenever its pane changes size.
 var is_fitted = true
 
-// A small window has no room for panes, so its parts go one below another.
-pub var is_narrow = Window.matches_media(small_window)
-
 task follow_window {
   loop {
     await next_draw()
     refit()
     await Window.wait_for(["resize"])
-    @is_narrow = Window.matches_media(small_window)
   }
 }
 
