@@ -1,5 +1,6 @@
 import test_tabs { css, open_tab }
-import ./driver { cells, open_page, pick, sketch_menu, verdict }
+import ./driver { cells, open_page, open_sketch, pick, sketch_menu, verdict }
+import ./rules/fixtures { buyer_and_payer }
 
 with test_tabs
 
@@ -125,4 +126,17 @@ test "however a row is picked, the panel is about that row until it's picked aga
     tab.click(css(way))
     expect tab.texts(css("aside h2")) == ["Sketch it, then try to break it"]
   }
+}
+
+test "each blocking line names its column, and a row that blocks twice counts once" {
+  tab = open_sketch(buyer_and_payer(:block))
+  pick(tab, "Customer 101")
+  expect tab.texts(css(".chain [aria-level='1']")) == [
+    "Order 203 blocks by buyer_id",
+    "Order 205 blocks by buyer_id",
+    "Order 206 blocks by buyer_id",
+    "Order 204 blocks by payer_id",
+    "Order 205 blocks by payer_id",
+  ]
+  expect tab.texts(css(".tallies dd")) == ["0", "0", "4"]
 }
