@@ -2,7 +2,7 @@
 import ./database { Database, Pointer, Preview, RowId }
 import ./model { Model }
 import ./samples
-import ./schema { ForeignKey }
+import ./schema { ForeignKey, Schema }
 import ./sketch { Rule, Side }
 
 part promises
@@ -203,6 +203,14 @@ pub fn Impact.fate(self, row: RowId) -> Fate? {
 }
 
 pub fn Impact.words_for(self, fate: Fate) -> Text { fate_words(fate, @is_blocked, 1) }
+
+// What the report says of a row that's reached, after its name.
+pub fn Impact.detail(self, effect: Effect, derived: Schema) -> Text {
+  via = effect.via
+  if via.on_delete != :clear { return @words_for(Fate.under(via.on_delete)) }
+  verb = if @is_blocked { "would lose" } else { "loses" }
+  "{verb} {derived.get(via.from.home).columns[via.column].name}"
+}
 
 // The rule by which the deletion comes through this cell, if it does.
 pub fn Impact.rule_at(self, row: RowId, column: Int) -> Rule? {

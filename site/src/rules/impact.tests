@@ -119,3 +119,24 @@ test "the counts and the tree of causes tell of each reached row once" (
     expect found.effects.count(it => it.via.on_delete == :cascade) == found.row_count(:cascade)
   }
 }
+
+test "no two lines of a report are alike, and each row that stays is given with its column" (
+  wires: [(AnyEnd, AnyEnd)],
+  entity: Few,
+  seed: u8,
+) {
+  made = Model(tangle(wires), seed)
+  for picked in made.database.rows_of(:entity(entity)) {
+    found = assess(made, picked)
+    var lines = Set<(RowId, Text)>()
+    for effect in found.effects {
+      (row, detail) = (effect.via.from, found.detail(effect, made.schema))
+      lines.add((row, detail))
+      if found.fate(row) == :cascade { continue }
+      named = made.schema.get(row.home).columns.find_where(it => detail.ends_with(" {it.name}"))
+      expect named is some(position) and made.database.target(row, position) == effect.via.to
+    }
+
+    expect lines.size == found.effects.size
+  }
+}

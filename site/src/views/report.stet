@@ -3,7 +3,7 @@ import icons { Icon }
 import extra/tree_view
 import extra/viewers/trees
 import ../rules/database { RowId }
-import ../rules/impact { Effect, Fate, Impact, Stranded }
+import ../rules/impact { Fate, Impact, Stranded }
 import ../rules/wording
 import ../state/editor
 import ./parts { Panel }
@@ -86,18 +86,11 @@ fn items_under(row: RowId, preview: Impact) -> List<trees.Item> {
     items.push(trees.Item {
       id: "{at}",
       label: editor.current.label(via.from),
-      detail: detail(effect, preview),
+      detail: preview.detail(effect, editor.current.schema),
       children: if via.on_delete == :cascade { items_under(via.from, preview) } else { [] },
       starts_open: true,
     })
   }
 
   items
-}
-
-fn detail(effect: Effect, preview: Impact) -> Text {
-  via = effect.via
-  if via.on_delete != :clear { return preview.words_for(Fate.under(via.on_delete)) }
-  verb = if preview.is_blocked { "would lose" } else { "loses" }
-  "{verb} {editor.current.schema.get(via.from.home).columns[via.column].name}"
 }
