@@ -37,6 +37,7 @@ this one has been tried only in Chromium.
   clashes is numbered, as in `orders_2`. A table's name never begins with `sqlite_` or `pg_`, which
   the databases keep for their own, so it loses that underscore.
 - Rows that have the same made-up name are told apart by their tables, as in "Kettle (products)".
+- The report has a line for each column by which a row blocks, but its counts count rows.
 - The browser keeps one sketch, which outlasts a crash and is shared by its tabs. The page asks
   before replacing it, unless it's blank or an untouched example.
 - After a save fails, as it does when storage is full, closing, reloading or leaving asks first,

@@ -140,3 +140,13 @@ test "each blocking line names its column, and a row that blocks twice counts on
   ]
   expect tab.texts(css(".tallies dd")) == ["0", "0", "4"]
 }
+
+test "a long column's name leaves room for the name of the row that blocks" {
+  tab = open_page()
+  tab.click("Edit orders_products")
+  tab.type(css(".at-finish input"), "the product as it was first ordered")
+  pick(tab, "Kettle")
+  expect tab.bounding_boxes(css(".reached")).all(name => name.width > 60.0)
+  expect tab.attribute(css(".chain [aria-posinset='1'] small"), "data-tip")
+    == "blocks by the_product_as_it_was_first_ordered_sku"
+}

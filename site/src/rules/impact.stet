@@ -207,9 +207,12 @@ pub fn Impact.words_for(self, fate: Fate) -> Text { fate_words(fate, @is_blocked
 // What the report says of a row that's reached, after its name.
 pub fn Impact.detail(self, effect: Effect, derived: Schema) -> Text {
   via = effect.via
-  if via.on_delete != :clear { return @words_for(Fate.under(via.on_delete)) }
-  verb = if @is_blocked { "would lose" } else { "loses" }
-  "{verb} {derived.get(via.from.home).columns[via.column].name}"
+  column = derived.get(via.from.home).columns[via.column].name
+  match via.on_delete {
+    :cascade => @words_for(:cascade)
+    :clear => if @is_blocked { "would lose {column}" } else { "loses {column}" }
+    :block => "blocks by {column}"
+  }
 }
 
 // The rule by which the deletion comes through this cell, if it does.

@@ -19,4 +19,4 @@ dd { margin: 0; color: var(--fate); font-size: 24px; font-weight: 700; line-heig
 
 .chain { margin-inline: -8px; border: 0; background: none }
 .reached { margin-left: 3px; flex: 1; min-width: 0; overflow: hidden; text-overflow: ellipsis; white-space: nowrap }
-small { color: var(--fate); white-space: nowrap }
+small { max-width: 60%; overflow: hidden; color: var(--fate); text-overflow: ellipsis; white-space: nowrap }

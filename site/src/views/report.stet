@@ -72,7 +72,7 @@ view Chain(preview: Impact) {
         fate = Fate.under(effect.via.on_delete)
         <FateSign fate={fate} is_spared={preview.is_blocked}/>
         <span class="reached">"{row.label} "</span>
-        <small class="fate-{fate.name}">{row.detail}</small>
+        <small class="fate-{fate.name}" data-tip={row.detail}>{row.detail}</small>
       }
     }
   </tree_view.Tree>
