@@ -36,6 +36,8 @@ this one has been tried only in Chromium.
 - Names become lower case with underscores, and tables get a guessed English plural. A name that
   clashes is numbered, as in `orders_2`. A table's name never begins with `sqlite_` or `pg_`, which
   the databases keep for their own, so it loses that underscore.
+- A field keeps its name even if a wire makes a column of that name, and the reference is numbered.
+  A note under the field then says what the reference is called.
 - Rows that have the same made-up name are told apart by their tables, as in "Kettle (products)".
 - The report has a line for each column by which a row blocks, but its counts count rows.
 - The browser keeps one sketch, which outlasts a crash and is shared by its tabs. The page asks

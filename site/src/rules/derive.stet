@@ -248,6 +248,16 @@ fn entity_columns(drawn: Sketch, id: Int, entity: Entity) -> List<Column> {
   columns
 }
 
+// For each of a box's fields, the present name of the reference whose name it has taken, if any. A
+// reference's own name is the one that it would have if the box had no fields.
+pub fn displaced_references(drawn: Sketch, id: Int) -> List<Text?> {
+  entity = drawn.entities[id]
+  columns = entity_columns(drawn, id, entity)
+  (fields, references) = (columns[1..=entity.fields.size], columns[entity.fields.size + 1..])
+  own_names = entity_columns(drawn, id, Entity { ..entity, fields: [] })[1..].map(it => it.name)
+  fields.map(field => own_names.find(field.name).map(at => references[at].name))
+}
+
 fn link_columns(drawn: Sketch, id: Int, wire: Wire) -> List<Column> {
   proved require wire.is_many_to_many() and drawn.wires.get(id) == wire
   claim every column in result { is_as_marked(column, :link(id), drawn) }

@@ -128,3 +128,45 @@ test "so can long, quoted and reserved ones" {
   expect_names_fit_sql("{"a".repeat(51)}child and more")
   expect_names_fit_sql("顧客".repeat(20))
 }
+
+// Desk has these fields, and two wires from Team, whose own names are team_id and team_id_2.
+fn displaced_by(key_name: Str, field_names: [Str]) -> List<Text> {
+  wire = (end(0, "1"), end(1, "0..*"))
+  var drawn = wired(["Team", "Desk"], [wire, wire])
+  drawn.change_entity(1, it => {
+    it.primary_key.name = key_name
+    it.fields = field_names.map(name => Field { name })
+  })
+
+  displaced_references(drawn, 1).map(name => name else "-")
+}
+
+test displaced_by {
+  "id", ["name", "id", "team_id_3"] => ["-", "-", "-"]
+  "id", ["name", "Team ID"]         => ["-", "team_id_2"]
+  "id", ["team_id_2"]               => ["team_id_3"]
+  "id", ["team_id", "team_id"]      => ["team_id_3", "team_id_4"]
+  "team_id", ["name"]               => ["-"]
+}
+
+test "a field has a note just if it has a reference's name, and the note names that reference" (
+  wires: [(AnyEnd, AnyEnd)],
+) {
+  drawn = tangle(wires)
+  for id, entity in drawn.entities {
+    var bare = copy drawn
+    bare.change_entity(id, it => it.fields = [])
+    (before, after) = (derive(bare).get(:entity(id)), derive(drawn).get(:entity(id)))
+    notes = displaced_references(drawn, id)
+    expect notes.size == entity.fields.size
+    for at, note in notes {
+      taken = before.foreign_keys().first_where(it => it.column.name == after.columns[at + 1].name)
+      renamed = after.foreign_keys().first_where(it => it.reference == taken?.reference)
+      expect note == renamed?.column.name
+    }
+
+    // No reference is renamed without a word.
+    is_unchanged = after.foreign_keys().map(it => it.column) == before.columns[1..]
+    expect notes.all(note => note is none) == is_unchanged
+  }
+}

@@ -1,6 +1,7 @@
 // Edits a box: its name, its key and its fields.
 import icons { Icon }
 import widgets/menus
+import ../rules/derive
 import ../rules/sketch { DataType, Entity, Field, key_types }
 import ../state/drawing
 import ../state/editor
@@ -17,6 +18,7 @@ fn add_field(id: Int) {
 
 pub view EntityPanel(id: Int) {
   entity = editor.current.sketch.entities.get(id) else return
+  displaced = derive.displaced_references(editor.current.sketch, id)
 
   <Panel kind="Box" title={entity.title()} on.close={editor.select(none)}>
     <label>
@@ -46,7 +48,7 @@ pub view EntityPanel(id: Int) {
         on.choose={change(id, it => it.primary_key.data_type = value)}
       />
       <Icon name={icons.key_round} class="key"/>
-      for at, field in entity.fields key at { <FieldRow id={id} at={at} field={field}/> }
+      for at, field in entity.fields key at { <FieldRow id={id} at={at} field={field} displaced={displaced[at]}/> }
     </div>
     <button on.click={add_field(id)}><Icon name={icons.plus}/>"Add field"</button>
     <menus.Menu id="wire-to">
@@ -63,12 +65,14 @@ pub view EntityPanel(id: Int) {
   </Panel>
 }
 
-view FieldRow(id: Int, at: Int, field: Field) {
+// `displaced` is what a reference is called now that this field has its name.
+view FieldRow(id: Int, at: Int, field: Field, displaced: Text?) {
   number = at + 1
 
   <input
     id="field-{number}"
     aria-label="Name of field {number}"
+    aria-describedby={if displaced is none { none } else { "clash-{number}" }}
     placeholder="field"
     maxlength="40"
     autocomplete="off"
@@ -90,6 +94,12 @@ view FieldRow(id: Int, at: Int, field: Field) {
       if event.click_count <= 1 { change(id, it => _ = it.fields.remove(at)) }
     }
   />
+  if displaced is some(name) {
+    <p id="clash-{number}" class="clash muted">
+      "A wire already makes this column, now called " <code>{name}</code>
+      ". You can remove this field."
+    </p>
+  }
 }
 
 view TypeSelect(label: Str, choices: [DataType], chosen: DataType, on.choose: DataType) {
