@@ -1,5 +1,6 @@
 import test_tabs { css }
-import ./driver { cells, open_page, pick, verdict }
+import ./driver { cells, open_page, open_sketch, pick, verdict }
+import ./rules/fixtures { end, wired }
 
 with test_tabs
 
@@ -50,4 +51,17 @@ test "the SQL follows the dialect, and has the rows that are left" {
   expect tab.has_text(css(".results"), "(406, 5, 101)")
   tab.click("Delete from the sample")
   expect tab.has_text(css(".results"), "(406, 5, NULL)")
+}
+
+test "of people who are linked to each other, at most one is linked to themselves" {
+  set_time_limit(120s)
+  tab = open_sketch(wired(["Person"], [(end(0, "1..*"), end(0, "1..*"))]))
+  for _ in 0..=20 {
+    (ones, others) = (cells(tab, "people_people", 1), cells(tab, "people_people", 2))
+    pairs = List.filled_by(ones.size, at => (ones[at], others[at]))
+    expect pairs.count(((one, other)) => one == other) <= 1
+    expect Set.of(pairs).size == pairs.size
+    expect cells(tab, "people", 1).all(person => ones.has(person) and others.has(person))
+    tab.click("Shuffle rows")
+  }
 }
