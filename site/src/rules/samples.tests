@@ -54,6 +54,31 @@ test "a linking table never has the same pair twice" {
   expect Set.of(pairs).size == pairs.size
 }
 
+fn expect_links_varied(drawn: Sketch, seed: Int) {
+  made = make_up(drawn, derive(drawn), seed)
+  for id, _ in drawn.wires {
+    pairs = made.rows_of(:link(id)).map(row => (made.target(row, 0), made.target(row, 1)))
+    expect pairs.count(((one, other)) => one == other) <= 1 and Set.of(pairs).size == pairs.size
+  }
+}
+
+test "no linking table joins two rows to themselves, or has a pair twice" (
+  wires: [(AnyEnd, AnyEnd)],
+  seed: u8,
+) {
+  expect_links_varied(tangle(wires), seed)
+}
+
+test "that holds, with the marks, for a box of any size that's linked to itself" {
+  (start, finish) = (end(each(0..3), each("0..*", "1..*")), each("0..*", "1..*"))
+  chain = [(end(0, "1"), end(1, "0..*")), (end(1, "1"), end(2, "0..*"))]
+  drawn = wired(["A", "B", "C"], chain + [(start, end(start.entity, finish))])
+  for seed in 0..100 {
+    expect_links_varied(drawn, seed)
+    expect_marks_obeyed(drawn, seed)
+  }
+}
+
 test "changing a rule leaves the rows as they were" {
   made = Rule.all.map(rule => {
     drawn = wired(["Team", "Desk"], [(end(0, "0..1", rule), end(1, "0..*"))])
