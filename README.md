@@ -39,6 +39,7 @@ this one has been tried only in Chromium.
 - A field keeps its name even if a wire makes a column of that name, and the reference is numbered.
   A note under the field then says what the reference is called.
 - Rows that have the same made-up name are told apart by their tables, as in "Kettle (products)".
+- At most one row of a linking table joins a row to itself.
 - The report has a line for each column by which a row blocks, but its counts count rows.
 - The browser keeps one sketch, which outlasts a crash and is shared by its tabs. The page asks
   before replacing it, unless it's blank or an untouched example.

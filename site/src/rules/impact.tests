@@ -71,8 +71,8 @@ test "each row's fate is what a deletion does to it" (
 
 test "a row that links a user to herself blocks once, on the wire as in the verdict" {
   blocking = end(0, "1..*", :block)
-  made = Model(wired(["User"], [(blocking, blocking)]))
-  found = assess(made, row(0, 1))
+  made = Model(wired(["User"], [(blocking, blocking)]), seed: 3)
+  found = assess(made, row(0, 0))
   expect found.effects.size == 2 and found.verdict() == "Blocked by 1 row. Nothing changes."
   expect found.crossing(made.schema.foreign_keys_of(0))?.words == "1 blocks"
 }

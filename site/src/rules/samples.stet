@@ -243,15 +243,32 @@ fn linked_pairs(
   edit rng: Rng,
 ) -> List<(Int, Int)> {
   lefts = candidates(drawn, left, counts[left.reference.target], 0, edit rng)
-  rights = candidates(drawn, right, counts[right.reference.target], 0, edit rng)
-  var pairs = List.filled_by(
-    max(lefts.size, rights.size),
-    at => (lefts[at % lefts.size], rights[at % rights.size]),
-  )
+  var rights = candidates(drawn, right, counts[right.reference.target], 0, edit rng)
+  is_loop = left.reference.target == right.reference.target
+
+  // In a full turn of `rights`, each pair joins a row to itself at most once. There are under twice
+  // as many pairs as steps in the turn, so some step has no more than one that does.
+  while is_loop and self_link_count(paired(lefts, rights)) > 1 {
+    first = rights.remove(0)
+    rights.push(first)
+  }
+
+  var pairs = paired(lefts, rights)
   for _ in 0..extra_links {
     pair = (lefts[rng.below(lefts.size)], rights[rng.below(rights.size)])
-    if not pairs.has(pair) { pairs.push(pair) }
+    is_second_self_link = is_loop and pair.0 == pair.1 and self_link_count(pairs) > 0
+    if not pairs.has(pair) and not is_second_self_link { pairs.push(pair) }
   }
 
   pairs.sorted()
 }
+
+// Uses every number of both lists, by going round the shorter one again.
+fn paired(lefts: [Int], rights: [Int]) -> List<(Int, Int)> {
+  List.filled_by(
+    max(lefts.size, rights.size),
+    at => (lefts[at % lefts.size], rights[at % rights.size]),
+  )
+}
+
+fn self_link_count(pairs: [(Int, Int)]) -> Int { pairs.count(pair => pair.0 == pair.1) }
