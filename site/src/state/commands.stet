@@ -10,7 +10,11 @@ pub type Action = add_box | remove | remove_backward | undo | redo | fit | dismi
 
 pub const all: List<Command<Action>> = [
   Command { id: Action.add_box, label: "Add a box", keys: "n" },
-  Command { id: Action.remove, label: "Remove the selected box or wire, while on it", keys: "delete" },
+  Command {
+    id: Action.remove,
+    label: "Remove the selected box or wire that you’re on",
+    keys: "delete",
+  },
   Command { id: Action.remove_backward, label: "The same, on a Mac’s keyboard", keys: "backspace" },
   Command { id: Action.undo, label: "Undo", keys: "mod+z" },
   Command { id: Action.redo, label: "Redo", keys: "mod+shift+z" },

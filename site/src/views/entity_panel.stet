@@ -48,7 +48,9 @@ pub view EntityPanel(id: Int) {
         on.choose={change(id, it => it.primary_key.data_type = value)}
       />
       <Icon name={icons.key_round} class="key"/>
-      for at, field in entity.fields key at { <FieldRow id={id} at={at} field={field} displaced={displaced[at]}/> }
+      for at, field in entity.fields key at {
+        <FieldRow id={id} at={at} field={field} displaced={displaced[at]}/>
+      }
     </div>
     <button on.click={add_field(id)}><Icon name={icons.plus}/>"Add field"</button>
     <menus.Menu id="wire-to">

@@ -35,7 +35,11 @@ pub view TableBox(shown: Table, frame: Frame) {
     on.pointerup={dragging.release(event)}
     on.pointercancel={dragging.cancel()}
   >
-    <button class="plain heading" aria-label="Edit {shown.name}" data-stands-for={selection.token()}>
+    <button
+      class="plain heading"
+      aria-label="Edit {shown.name}"
+      data-stands-for={selection.token()}
+    >
       if shown.id is :entity(id) {
         <strong>{editor.current.sketch.entities[id].title()}</strong>
         <code>{shown.name}</code>
