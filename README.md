@@ -97,6 +97,9 @@ Proved for the sample rows, after any deletions (`model.stet`, `impact.stet` and
   never empties a required reference.
 - Unless the deletion is blocked, there's a warning for just those rows that stay and lose their
   last required partner, on any kind of wire.
+- A deletion takes other rows only from the tables that the page finds cascades to lead to. Those
+  are the tables whose Block and Clear sentences get their exception. That it finds no others, and
+  the sentences themselves, are only tested.
 
 The proofs stop at the values that the views are given, and cover only calls that return. That a
 made-up reference joins two rows that exist is checked on every call, by `Database.point`.
@@ -104,8 +107,10 @@ made-up reference joins two rows that exist is checked on every call, by `Databa
 Only tested:
 
 - That each table has made-up rows, and that they obey the other marks: each row has the partner
-  that it needs, no two share a one-to-one partner, and no pair is linked twice.
-- How tables, columns and rows are named, and that any name can go in SQL.
+  that it needs, no two share a one-to-one partner, and no pair is linked twice. That at most one
+  linking row joins a row to itself is proved of the pairs as they're chosen (`samples.stet`), and
+  tested of the rows.
+- How tables, columns and rows are named, which fields get a note, and that any name can go in SQL.
 - The counts, sentences, wire tags and tree of causes, how a UUID is shortened for its cell, and all
   that's drawn, dragged, undone or saved. That the sketch outlasts a killed browser was tried by
   hand.

@@ -70,7 +70,7 @@ spec fn are_followed(rows: [RowId], pointers: [Pointer], vanishing: [RowId]) -> 
 }
 
 // Each row but the first cascades from an earlier one, so a chain leads from it back to the first.
-spec fn takes_no_others(vanishing: [RowId], pointers: [Pointer]) -> Bool {
+pub spec fn takes_no_others(vanishing: [RowId], pointers: [Pointer]) -> Bool {
   every at in 1..vanishing.size {
     any pointer in pointers {
       pointer.on_delete == :cascade

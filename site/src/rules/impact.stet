@@ -1,8 +1,8 @@
 // Explains a previewed deletion: what happens to each row, and by way of which reference.
-import ./database { Database, Pointer, Preview, RowId }
+import ./database { Database, Pointer, Preview, RowId, takes_no_others }
 import ./model { Model }
 import ./samples
-import ./schema { ForeignKey, Schema }
+import ./schema { ForeignKey, Schema, TableId }
 import ./sketch { Rule, Side }
 
 part promises

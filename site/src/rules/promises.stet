@@ -37,3 +37,26 @@ pub proof fn required_references_stay_filled(shown: Model, picked: RowId) {
     }
   }
 }
+
+// A wire's panel promises to block or to clear, with no exception, where no cascade leads to the
+// table that has its column. No deletion takes a row of such a table along.
+pub proof fn cascades_take_no_other_tables_rows(shown: Model, picked: RowId) {
+  claim if shown.schema.cascades_from(picked.home) returns reached
+      and assess(shown, picked) returns said {
+    every row: RowId {
+      if said.fate(row) == :cascade { reached.has(row.home) }
+    }
+  }
+
+  reached_tables = shown.schema.cascades_from(picked.home)
+  prove every it in shown.database.pointers {
+    if it.on_delete == :cascade and (it.to.home == picked.home or reached_tables.has(it.to.home)) {
+      reached_tables.has(it.from.home)
+    }
+  } by {
+    has_a_foreign_key(shown, it)
+  }
+
+  plan = shown.database.preview(picked)
+  stay_in_their_tables(shown, plan.vanishing, reached_tables, plan.vanishing.size)
+}

@@ -242,6 +242,10 @@ fn linked_pairs(
   counts: Map<TableId, Int>,
   edit rng: Rng,
 ) -> List<(Int, Int)> {
+  claim if left.reference.target == right.reference.target {
+    result.count(((one, other)) => one == other) <= 1
+  }
+
   lefts = candidates(drawn, left, counts[left.reference.target], 0, edit rng)
   var rights = candidates(drawn, right, counts[right.reference.target], 0, edit rng)
   is_loop = left.reference.target == right.reference.target

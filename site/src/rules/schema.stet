@@ -136,6 +136,14 @@ pub fn Schema.foreign_keys_of(self, wire: Int) -> List<ForeignKey> {
 // The tables that a chain of one or more cascading references leads to. They include `start` only
 // if a chain comes back to it.
 pub fn Schema.cascades_from(self, start: TableId) -> Set<TableId> {
+  claim every it: ForeignKey {
+    if @has_foreign_key(it)
+        and it.reference.on_delete == :cascade
+        and (it.reference.target == start or result.has(it.reference.target)) {
+      result.has(it.holder)
+    }
+  }
+
   cascades = @foreign_keys().filter(it => it.reference.on_delete == :cascade)
   var reached = Set<TableId>()
   loop {
@@ -143,6 +151,7 @@ pub fn Schema.cascades_from(self, start: TableId) -> Set<TableId> {
       (it.reference.target == start or reached.has(it.reference.target))
         and not reached.has(it.holder)
     }) else return reached
+
     reached.add(next.holder)
   }
 }
