@@ -107,6 +107,7 @@ fn assemble(counts: Map<TableId, Int>, fillings: [Filling]) -> Database {
 
   var made = Database(rows)
   for at, filling in fillings {
+    // Filling this column leaves the earlier ones filled.
     invariant every done in fillings[..at] {
       if is_full(done.targets, counts.get(done.foreign_key.holder)) {
         fills(made, done.foreign_key)
