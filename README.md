@@ -49,7 +49,10 @@ this one has been tried only in Chromium.
 - Delete and Backspace remove the selected box or wire only while the focus is on it, on the bare
   paper or on nothing. A wire's tag and its linking table count as the wire, and a wire that's
   dragged between two boxes takes the focus. A dot, a mark's menu and the side panel don't count.
-- A double click on a field's X removes just that field.
+- A key or a click removes only what it's aimed at, so a double click on a field's X removes just
+  that field.
+- Resizing the window keeps the open tab and the focus, unless that's on the divider between the
+  panes, which a small window doesn't have.
 - Undo has 200 steps, and a run of typing in one field, or of arrows on one box, is one of them. A
   reload or a change from another tab clears it.
 - Sample rows aren't kept. Deleted ones come back at a reload, a shuffle, or a change to the sketch
@@ -110,10 +113,11 @@ Only tested:
   that it needs, no two share a one-to-one partner, and no pair is linked twice. That at most one
   linking row joins a row to itself is proved of the pairs as they're chosen (`samples.stet`), and
   tested of the rows.
-- How tables, columns and rows are named, which fields get a note, and that any name can go in SQL.
+- How tables, columns and rows are named, which fields get a note, and that any name can go in
+  SQL.
 - The counts, sentences, wire tags and tree of causes, how a UUID is shortened for its cell, and all
   that's drawn, dragged, undone or saved. That the sketch outlasts a killed browser was tried by
-  hand.
+  hand, and so was choosing to stay when the browser asks.
 - The SQL. `test/sqlite.stet` loads it into SQLite for 33 sketches. It tries to repeat each key, and
   to empty, share and misdirect each reference column, and expects just the refusals that the marks
   call for. Then it tries deleting each row, and compares what's left with the page's answer.
