@@ -185,6 +185,12 @@ fn stranded_along(foreign_key: ForeignKey, shown: Model, gone: [RowId]) -> List<
   if not samples.needs_every_target(shown.sketch, foreign_key) { return [] }
   rows = shown.database.rows_of(foreign_key.reference.target)
     .filter(row => not gone.has(row) and loses_all(row, foreign_key, shown.database.pointers, gone))
+
+  // A stranded row had a partner, so it's a row of the table that the partner points at.
+  prove every row: RowId {
+    if is_stranded(Stranded { row, foreign_key }, shown, gone) { rows.has(row) }
+  }
+
   rows.map(row => Stranded { row, foreign_key })
 }
 
