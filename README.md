@@ -13,10 +13,13 @@ this one has been tried only in Chromium.
 
 ## Using it
 
-- **Add box**, or double-click the paper. Click a box to set its name, key and fields.
+- **Add box**, or double-click the paper. Click a box to set its name, key and fields. Any field
+  can be **Required**, **Unique** or both. The diagram ends an optional one's type with "?".
 - **Drag a box's +** to another box, to itself, or to empty paper to draw a wire.
 - **Click a wire** to mark each end one or many and required or optional, and to choose whether a
   deletion cascades along it, clears the reference or is blocked.
+- **Click a linking table** to give it a name and fields. **Make it a box** turns it into an
+  ordinary box with two wires, so that others can point at its rows. A pair may then occur twice.
 - **Pick a row**, in the tables or by its dot in a box, to preview deleting it. The preview follows
   your edits. **Delete from the sample** carries it out, so that you can try the next one.
 - **SQL** has the tables for PostgreSQL or SQLite. **Sketch** has three examples, and saves or opens
@@ -38,6 +41,26 @@ this one has been tried only in Chromium.
   the databases keep for their own, so it loses that underscore.
 - A field keeps its name even if a wire makes a column of that name, and the reference is numbered.
   A note under the field then says what the reference is called.
+- A linking table's name is made as a box's is, or from both its ends if it's blank. In a clash, a
+  box's table keeps its name. The fields come after the two references, which alone are the key.
+  While the wire isn't many-to-many, the name and fields are kept, and make nothing.
+- Making a box keeps each reference's name, type and rule. A rule that was only the default becomes
+  a chosen one, and the second end of a box that was linked to itself stays "other", as in
+  `other_person_id`, until it's given a role. A field called `id` is numbered, since the key has
+  that name. The new box's rows are made up afresh.
+- A boolean can't be unique, so that choice lapses while the field is boolean.
+- A unique field has its usual made-up values, except that one which would repeat is changed: text
+  is numbered, as in "paid 2", and an integer is raised, even past five stars.
+- A field from **Add field** takes its type from its name. A last word of quantity, count or stars
+  makes it integer; price, total or amount, decimal; on or date, date; and at, timestamp. Otherwise
+  a first word of "is" or "has" makes it boolean, and else it's text. That ends when you click or
+  change its type, when the panel closes or shows something else, or when another tab changes the
+  sketch. The `name` field that a new box comes with doesn't follow its name.
+- **Add box** fills the paper in view a row at a time. When that's full, the box goes where the
+  diagram has to shrink least.
+- In a small window, which is up to 760 pixels wide or 520 high, a sketch opens at no less than 70%,
+  with its first box in view. That goes for an example or a file too. Fitting the diagram shows
+  everything, and so does narrowing a window in which it was fitted.
 - Rows that have the same made-up name are told apart by their tables, as in "Kettle (products)".
 - At most one row of a linking table joins a row to itself.
 - The report has a line for each column by which a row blocks, but its counts count rows.
