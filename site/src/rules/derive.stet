@@ -1,7 +1,7 @@
 // Works out the tables that a sketch needs.
 import ./names
 import ./schema { Column, Reference, Schema, Table, TableId, has_key_of_type }
-import ./sketch { DataType, End, Entity, Rule, Side, Sketch, Wire }
+import ./sketch { DataType, End, Entity, Field, Rule, Side, Sketch, Wire }
 
 // PostgreSQL has these columns in every table, and refuses others of the same names.
 const system_columns: List<Text> = ["tableoid", "xmin", "cmin", "xmax", "cmax", "ctid"]
@@ -63,12 +63,22 @@ spec fn have_free_names(columns: [Column]) -> Bool {
   }
 }
 
+// The column has the field's type and marks, but a boolean is never unique.
+spec fn holds_field(column: Column, field: Field) -> Bool {
+  column == Column {
+    name: column.name,
+    data_type: field.data_type,
+    is_required: field.is_required,
+    is_unique: field.is_unique and field.data_type != :boolean,
+  }
+}
+
 // After the key comes a plain column for each field, in order, and then only references.
 spec fn hold_the_fields(columns: [Column], entity: Entity) -> Bool {
   columns.size > entity.fields.size and columns[0].is_required and every at in 1..columns.size {
     column = columns[at]
     match entity.fields.get(at - 1) {
-      some(field) => column == Column { name: column.name, data_type: field.data_type }
+      some(field) => holds_field(column, field)
       none => column.reference is not none
     }
   }
@@ -225,8 +235,7 @@ fn entity_columns(drawn: Sketch, id: Int, entity: Entity) -> List<Column> {
   for field in entity.fields {
     invariant every column in columns { column.reference is none }
 
-    name = names.identifier(field.name, "field")
-    add_column(edit columns, Column { name, data_type: field.data_type })
+    add_column(edit columns, field_column(field))
   }
 
   for wire_id, wire in drawn.wires {
@@ -285,6 +294,15 @@ fn key_column(entity: Entity) -> Column {
     data_type: entity.primary_key.data_type,
     is_key: true,
     is_required: true,
+  }
+}
+
+fn field_column(field: Field) -> Column {
+  Column {
+    name: names.identifier(field.name, "field"),
+    data_type: field.data_type,
+    is_required: field.is_required,
+    is_unique: field.is_unique and field.can_be_unique(),
   }
 }
 

@@ -61,6 +61,18 @@ test "a reference follows the name and the type of its key" {
   expect derive(drawn).tables[1].columns[1] is Column { name: "product_sku", data_type: :text, .. }
 }
 
+test "a field's column has its marks, but a boolean's is never unique" {
+  var drawn = boxes(["Order"])
+  drawn.change_entity(0, it => it.fields = [
+    Field { name: "note" },
+    Field { name: "city", is_required: true },
+    Field { name: "code", is_unique: true },
+    Field { name: "status", is_required: true, is_unique: true },
+    Field { name: "flag", data_type: :boolean, is_required: true, is_unique: true },
+  ])
+  expect outline(drawn) == "orders(id* note? city code?! status! flag)"
+}
+
 fn rule_of(mark: Str, chosen: Rule?) -> Rule {
   drawn = wired(["Team", "Desk"], [(end(0, mark, chosen), end(1, "0..*"))])
   derive(drawn).foreign_keys()[0].reference.on_delete

@@ -9,6 +9,9 @@ const fewest_rows = 4
 const most_rows = 8
 const extra_links = 3
 
+// No table has more rows than a linking table may.
+pub const row_limit = most_rows + extra_links
+
 // The rows that each row of a table points at, by their numbers, for one of its reference columns.
 data Filling { foreign_key: ForeignKey, targets: List<Int?> }
 

@@ -17,7 +17,16 @@ pub fn Spot.nearest(x: F64, y: F64) -> Spot {
 pub type DataType = text | integer | decimal | boolean | date | timestamp | uuid
 pub const key_types: List<DataType> = [:integer, :uuid, :text]
 
-pub data Field is Json { name: Text, data_type: DataType = :text }
+// A key is always required and unique, so its marks aren't read.
+pub data Field is Json {
+  name: Text,
+  data_type: DataType = :text,
+  is_required: Bool = false,
+  is_unique: Bool = false,
+}
+
+// While it can't, a choice of Unique is kept, but lapses.
+pub fn Field.can_be_unique(self) -> Bool { @data_type != :boolean }
 
 pub data Entity is Json {
   name: Text,

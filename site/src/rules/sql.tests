@@ -85,3 +85,19 @@ test "a NUL in a name from a file doesn't reach the SQL" {
   drawn.change_entity(0, it => it.fields = [Field { name: "name" }])
   expect script(Model(drawn), :sqlite, with_rows: true).contains("(101, 'ab A')")
 }
+
+test "both dialects enforce a field's marks" {
+  var drawn = boxes(["Order"])
+  drawn.change_entity(0, it => it.fields = [
+    Field { name: "city", is_required: true },
+    Field { name: "code", is_unique: true },
+    Field { name: "status", is_required: true, is_unique: true },
+    Field { name: "flag", data_type: :boolean, is_unique: true },
+  ])
+  expect script(Model(drawn), each(Dialect.postgres, :sqlite)).contains("""
+      "city" text NOT NULL,
+      "code" text UNIQUE,
+      "status" text NOT NULL UNIQUE,
+      "flag" boolean,
+    """)
+}

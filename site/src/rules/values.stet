@@ -1,11 +1,14 @@
 // Invents a believable value for a cell, from the names of its table and its column.
 import random
 import ./names
+import ./samples { row_limit }
 import ./schema { Column }
 import ./sketch { DataType }
 
 const people =
   "Ada Okafor|Bo Lindqvist|Cleo Marsh|Dev Patel|Elif Kaya|Finn Walsh|Gia Romano|Hana Sato"
+
+const mail_domain = "@example.com"
 
 // What a column called "name" or "title" holds, by the last word of its entity's name.
 table names_for(entity_word: Str) -> Text? {
@@ -63,6 +66,44 @@ fn uuid_for(serial: Int) -> Text {
 }
 
 pub fn field_value(entity_name: Str, column: Column, number: Int) -> Text {
+  if column.is_unique { return unique_values(entity_name, column)[number] }
+  usual_value(entity_name, column, number)
+}
+
+// Each row keeps its usual value, unless an earlier row has that.
+fn unique_values(entity_name: Str, column: Column) -> List<Text> {
+  claim every later, value in result {
+    every earlier in 0..later { result[earlier] != value }
+  }
+
+  var found = List<Text>()
+  for number in 0..row_limit {
+    usual = usual_value(entity_name, column, number)
+    var value = copy usual, turn = 1
+    while found.has(value) {
+      turn += 1
+      value = match column.data_type {
+        :text => numbered(usual, turn)
+        :integer => "{(usual.to_int() else panic("an integer's value is digits")) + turn - 1}"
+        else => usual_value(entity_name, column, number + turn)
+      }
+    }
+
+    found.push(value)
+  }
+
+  found
+}
+
+// "paid 2", or "ada2@example.com".
+fn numbered(text: Str, number: Int) -> Text {
+  match text.strip_suffix(mail_domain) {
+    some(user) => "{user}{number}{mail_domain}"
+    none => "{text} {number}"
+  }
+}
+
+fn usual_value(entity_name: Str, column: Column, number: Int) -> Text {
   // This varies along both the row and the column.
   spread = (number + 1) * 37 + column.name.size * 11 + entity_name.size % 5 * 7
   date = "2026-{(1 + number % 12).zero_pad(2)}-{(1 + spread % 28).zero_pad(2)}"
@@ -86,7 +127,7 @@ fn text_value(entity_name: Str, column: Column, number: Int) -> Text {
   }
 
   match last_word(column.name) {
-    "email" => "{nth(known_names else people, number).cut(' ').0.lower_ascii()}@example.com"
+    "email" => "{nth(known_names else people, number).cut(' ').0.lower_ascii()}{mail_domain}"
     "phone" => "555-01{(10 + number * 7).zero_pad(2)}"
     word => nth(texts_for(word) else return "{word} {letter}", number)
   }
