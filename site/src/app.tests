@@ -8,7 +8,7 @@ test "the shop's tables are drawn with their derived columns" {
   expect tab.texts(css(".box code"))
     == ["customers", "orders", "products", "reviews", "orders_products"]
   expect tab.texts(css(".box[aria-label=reviews] li"))
-    == ["id integer", "stars integer", "author_id integer?"]
+    == ["id integer", "stars integer?", "author_id integer?"]
   expect tab.attribute(css(".box[aria-label=reviews] li.tinted"), "data-tip")
     == "Points at customers.id"
   expect tab.texts(css(".box.linking li")) == ["order_id integer", "product_sku text"]

@@ -14,7 +14,7 @@ test "a new box can be named and given fields straight away" {
   tab.type("Type of field 2", "date")
   tab.click("Add field")
   expect columns(tab, "gift_categories")
-    == ["id integer", "name text", "added_on date", "field text"]
+    == ["id integer", "name text?", "added_on date?", "field text?"]
   tab.click("Remove field 1")
   expect tab.value("Name of field 1") == "Added on" and tab.value("Type of field 1") == "date"
 }
@@ -58,7 +58,7 @@ test "removing a box takes its linking table, the references to it and its picke
   }
 
   expect table_names(tab) == ["orders", "reviews"]
-  expect columns(tab, "orders") == ["id integer", "total decimal"]
+  expect columns(tab, "orders") == ["id integer", "total decimal?"]
   expect verdict(tab) == "Pick any row to see what deleting it would do."
 }
 
@@ -77,7 +77,7 @@ test "a field that has taken a reference's name says so, until it's removed" {
   tab.click("Edit orders")
   tab.click("Add field")
   tab.type("Name of field 2", "customer_id")
-  expect columns(tab, "orders")[2..] == ["customer_id text", "customer_id_2 integer"]
+  expect columns(tab, "orders")[2..] == ["customer_id text?", "customer_id_2 integer"]
   expect tab.texts(css(".clash"))
     == ["A wire already makes this column, now called customer_id_2. You can remove this field."]
   expect tab.bounding_box(css(".clash")).y > tab.bounding_box("Name of field 2").y

@@ -40,6 +40,17 @@ pub fn rename(tab: BrowserTab, table_name: Str, name: Str) {
   tab.type("Name", name)
 }
 
+// Adds it to the table whose panel is open.
+pub fn add_field(tab: BrowserTab, name: Str) {
+  tab.click("Add field")
+  tab.type(css("input:focus"), name)
+}
+
+pub fn sql_text(tab: BrowserTab) -> Text {
+  tab.click("SQL")
+  tab.texts(css(".results .content")).join("")
+}
+
 pub fn sketch_menu(tab: BrowserTab, item: Str) {
   tab.click("Sketch")
   tab.click(item)

@@ -27,7 +27,7 @@ test "Delete leaves the selected box alone while the focus is elsewhere" {
   expect columns(tab, "products").last() == "review_id integer"
   tab.press("delete")
   expect table_names(tab) == ["orders", "products", "reviews", "orders_products"]
-  expect columns(tab, "products").last() == "price decimal"
+  expect columns(tab, "products").last() == "price decimal?"
 }
 
 fn boxes_and_wires(tab: BrowserTab) -> (Int, Int) {
@@ -94,9 +94,9 @@ test "a double click on a field's X removes just that field, and two clicks remo
   tab = open_page()
   tab.click("Edit customers")
   tab.double_click("Remove field 1")
-  expect columns(tab, "customers") == ["id integer", "city text"]
+  expect columns(tab, "customers") == ["id integer", "city text?"]
   tab.click("Undo")
-  expect columns(tab, "customers") == ["id integer", "name text", "city text"]
+  expect columns(tab, "customers") == ["id integer", "name text?", "city text?"]
   for _ in 0..2 { tab.click("Remove field 1") }
   expect columns(tab, "customers") == ["id integer"]
 }

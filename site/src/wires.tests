@@ -32,7 +32,7 @@ test "the reference moves as the marks change, by way of one linking table" {
   choose(tab, "at-start", "Many")
   choose(tab, "at-start", "Many")
   expect table_names(tab)[4..] == ["customers_orders", "orders_products"]
-  expect columns(tab, "orders") == ["id integer", "total decimal"]
+  expect columns(tab, "orders") == ["id integer", "total decimal?"]
   choose(tab, "at-finish", "One")
   tab.type(css(".at-finish input"), "Last order")
   expect table_names(tab)[4..] == ["orders_products"]

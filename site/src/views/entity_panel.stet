@@ -96,6 +96,33 @@ view FieldRow(id: Int, at: Int, field: Field, displaced: Text?) {
       if event.click_count <= 1 { change(id, it => _ = it.fields.remove(at)) }
     }
   />
+  <div class="marks">
+    <label>
+      <input
+        type="checkbox"
+        aria-label="Field {number} is required"
+        checked={field.is_required}
+        on.change={change(id, it => it.fields[at].is_required = checked)}
+      />
+      "Required"
+    </label>
+    <label>
+      <input
+        type="checkbox"
+        aria-label="Field {number} is unique"
+        aria-describedby={if field.can_be_unique() { none } else { "lapsed-{number}" }}
+        disabled={not field.can_be_unique()}
+        checked={field.is_unique and field.can_be_unique()}
+        on.change={change(id, it => it.fields[at].is_unique = checked)}
+      />
+      "Unique"
+    </label>
+  </div>
+  if not field.can_be_unique() {
+    <p id="lapsed-{number}" class="lapsed muted">
+      "A boolean has only two values, so it can’t be unique."
+    </p>
+  }
   if displaced is some(name) {
     <p id="clash-{number}" class="clash muted">
       "A wire already makes this column, now called " <code>{name}</code>

@@ -99,9 +99,9 @@ view ColumnLine(holder: TableId, column: Column) {
     </span>
     <span class="name">"{column.name} "</span>
     <span class="type">
-      if column.is_unique { "1:1 " }
+      if column.is_unique { if target is none { "unique " } else { "1:1 " } }
       {column.data_type.name}
-      if target is not none and not column.is_required { "?" }
+      if not column.is_required { "?" }
     </span>
   </li>
 }

@@ -1,0 +1,35 @@
+// Fields that are required or unique.
+import test_tabs { css }
+import ./driver { add_field, cells, columns, open_page, sql_text }
+
+with test_tabs
+
+test "a field starts with no marks, and each one shows in the diagram, the rows and the SQL" {
+  tab = open_page()
+  tab.click("Edit orders")
+  add_field(tab, "status")
+  expect columns(tab, "orders")[1..3] == ["total decimal?", "status text?"]
+  expect tab.count(css(".marks :checked")) == 0
+  tab.click("Field 2 is required")
+  expect columns(tab, "orders")[2] == "status text" and cells(tab, "orders", 3)[3] == "paid"
+  tab.click("Field 2 is unique")
+  tab.reload()
+  expect columns(tab, "orders")[1..3] == ["total decimal?", "status unique text"]
+  expect cells(tab, "orders", 3)
+    == ["paid", "shipped", "pending", "paid 2", "shipped 2", "pending 2"]
+  expect sql_text(tab).contains(`"status" text NOT NULL UNIQUE,`)
+}
+
+test "Unique lapses while a field is boolean, and the panel says why" {
+  tab = open_page()
+  tab.click("Edit orders")
+  add_field(tab, "flag")
+  tab.click("Field 2 is unique")
+  tab.type("Type of field 2", "boolean")
+  expect columns(tab, "orders")[2] == "flag boolean?" and sql_text(tab).contains(`"flag" boolean,`)
+  expect tab.texts(css(".lapsed")) == ["A boolean has only two values, so it can’t be unique."]
+  expect tab.is_disabled("Field 2 is unique") and not tab.is_checked("Field 2 is unique")
+  tab.type("Type of field 2", "text")
+  expect columns(tab, "orders")[2] == "flag unique text?" and tab.is_checked("Field 2 is unique")
+  expect sql_text(tab).contains(`"flag" text UNIQUE,`) and tab.count(css(".lapsed")) == 0
+}
