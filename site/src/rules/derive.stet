@@ -2,13 +2,17 @@
 import ./names
 import ./schema { Column, Reference, Schema, Table, TableId, has_key_of_type }
 import ./sketch { DataType, End, Entity, Field, Rule, Side, Sketch, Wire }
+import ./table_fields
 
 // PostgreSQL has these columns in every table, and refuses others of the same names.
 const system_columns: List<Text> = ["tableoid", "xmin", "cmin", "xmax", "cmax", "ctid"]
 
+// The two references are the whole key, and after them comes just a plain column for each field.
 spec fn joins_both_ends(columns: [Column], wire: Wire) -> Bool {
-  [first, second] = columns else return false
-  first.is_key
+  [first, second, ..] = columns else return false
+  columns.size == 2 + wire.link_fields.size
+    and (every at in 2..columns.size { holds_field(columns[at], wire.link_fields[at - 2]) })
+    and first.is_key
     and first.reference?.target == :entity(wire.start.entity)
     and first.reference?.toward == :start
     and second.is_key
@@ -164,7 +168,7 @@ pub fn derive(drawn: Sketch) -> Schema {
         == if holding_entity(wire) is some(holder) and not _rest.has(holder) { 1 } else { 0 }
     }
 
-    name = names.unused(table_name(entity), tables.map(it => it.name))
+    name = names.unused(table_name(entity.name), tables.map(it => it.name))
     tables.push(Table { id: :entity(id), name, columns: entity_columns(drawn, id, entity) })
   }
 
@@ -257,14 +261,24 @@ fn entity_columns(drawn: Sketch, id: Int, entity: Entity) -> List<Column> {
   columns
 }
 
-// For each of a box's fields, the present name of the reference whose name it has taken, if any. A
-// reference's own name is the one that it would have if the box had no fields.
-pub fn displaced_references(drawn: Sketch, id: Int) -> List<Text?> {
-  entity = drawn.entities[id]
-  columns = entity_columns(drawn, id, entity)
-  (fields, references) = (columns[1..=entity.fields.size], columns[entity.fields.size + 1..])
-  own_names = entity_columns(drawn, id, Entity { ..entity, fields: [] })[1..].map(it => it.name)
+// For each of a table's fields, the present name of the reference whose name it has taken, if any.
+// A reference's own name is the one that it would have if the table had no fields.
+pub fn displaced_references(drawn: Sketch, home: TableId) -> List<Text?> {
+  var bare = copy drawn
+  table_fields.change(edit bare, home, fields => fields.clear())
+  columns = columns_of(drawn, home)
+  references = columns.filter(it => it.reference is not none)
+  own_names = columns_of(bare, home).filter(it => it.reference is not none).map(it => it.name)
+  fields = columns.filter(it => it.is_field())
   fields.map(field => own_names.find(field.name).map(at => references[at].name))
+}
+
+fn columns_of(drawn: Sketch, home: TableId) -> List<Column> {
+  match home {
+    :entity(id) => entity_columns(drawn, id, drawn.entities[id])
+    :link(id) if drawn.wires[id].is_many_to_many() => link_columns(drawn, id, drawn.wires[id])
+    :link(_) => []
+  }
 }
 
 fn link_columns(drawn: Sketch, id: Int, wire: Wire) -> List<Column> {
@@ -277,10 +291,12 @@ fn link_columns(drawn: Sketch, id: Int, wire: Wire) -> List<Column> {
   claim joins_both_ends(result, wire) and have_free_names(result)
   claim every column in result { refers_as_drawn(column, drawn) }
 
+  // The references come first, but are named last, since a field keeps its name in a clash.
   var columns = List<Column>()
+  for field in wire.link_fields { add_column(edit columns, field_column(field)) }
   add_column(edit columns, reference_column(drawn, id, wire, :start))
   add_column(edit columns, reference_column(drawn, id, wire, :finish))
-  columns
+  columns[wire.link_fields.size..] + columns[..wire.link_fields.size]
 }
 
 fn add_column(edit columns: List<Column>, column: Column) {
@@ -330,8 +346,8 @@ table rule_for(chosen: Rule?, is_link: Bool, is_required: Bool) -> Rule {
   _              | false | false => :clear
 }
 
-fn table_name(entity: Entity) -> Text {
-  name = names.plural(names.identifier(entity.name, "record"))
+fn table_name(typed: Str) -> Text {
+  name = names.plural(names.identifier(typed, "record"))
 
   // SQLite and PostgreSQL keep these prefixes for their own tables.
   (first_word, rest) = name.cut('_')
@@ -339,7 +355,8 @@ fn table_name(entity: Entity) -> Text {
 }
 
 fn link_name(drawn: Sketch, wire: Wire) -> Text {
-  halves = [wire.start, wire.finish].map(end => table_name(drawn.entities[end.entity]))
+  if not wire.link_name.is_blank() { return table_name(wire.link_name) }
+  halves = [wire.start, wire.finish].map(end => table_name(drawn.entities[end.entity].name))
   names.identifier(halves.join("_"), "links")
 }
 

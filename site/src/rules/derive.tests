@@ -123,6 +123,11 @@ fn expect_names_fit_sql(typed: Str) {
     })
   }
 
+  drawn.change_wire(1, it => {
+    it.link_name = typed
+    it.link_fields = [Field { name: typed }]
+  })
+
   for it in derive(drawn).tables {
     expect not it.name.starts_with("sqlite_") and not it.name.starts_with("pg_")
     for name in it.columns.map(column => column.name) + [it.name] {
@@ -150,7 +155,7 @@ fn displaced_by(key_name: Str, field_names: [Str]) -> List<Text> {
     it.fields = field_names.map(name => Field { name })
   })
 
-  displaced_references(drawn, 1).map(name => name else "-")
+  displaced_references(drawn, :entity(1)).map(name => name else "-")
 }
 
 test displaced_by {
@@ -169,7 +174,7 @@ test "a field has a note just if it has a reference's name, and the note names t
     var bare = copy drawn
     bare.change_entity(id, it => it.fields = [])
     (before, after) = (derive(bare).get(:entity(id)), derive(drawn).get(:entity(id)))
-    notes = displaced_references(drawn, id)
+    notes = displaced_references(drawn, :entity(id))
     expect notes.size == entity.fields.size
     for at, note in notes {
       taken = before.foreign_keys().first_where(it => it.column.name == after.columns[at + 1].name)
@@ -181,4 +186,32 @@ test "a field has a note just if it has a reference's name, and the note names t
     is_unchanged = after.foreign_keys().map(it => it.column) == before.columns[1..]
     expect notes.all(note => note is none) == is_unchanged
   }
+}
+
+fn linked(name: Str, field_names: [Str], finish: Str = "0..*") -> Sketch {
+  var drawn = wired(["Team", "Desk"], [(end(0, "0..*"), end(1, finish))])
+  drawn.change_wire(0, it => {
+    it.link_name = name
+    it.link_fields = field_names.map(field_name => Field { name: field_name })
+  })
+
+  drawn
+}
+
+test "a linking table is named as a box's table is, which keeps its name in a clash" {
+  named = ["Desk booking", "Team", " ", "?", "PG seat"].map(name => derive(linked(name, [])))
+  expect named.map(it => it.tables[2].name)
+    == ["desk_bookings", "teams_2", "teams_desks", "records", "pgseats"]
+  expect named.all(it => it.tables[0].name == "teams")
+}
+
+test "a linking table's fields follow its key, and keep their names" {
+  drawn = linked("Seat", ["since", "Team ID", "xmin"])
+  expect outline(drawn)
+    == "teams(id*) desks(id*) seats(team_id_2* desk_id* since? team_id? xmin_2?)"
+  expect displaced_references(drawn, :link(0)) == [none, some("team_id_2"), none]
+}
+
+test "a wire's name and fields make nothing unless it's many-to-many" {
+  expect outline(linked("Seat", ["since", "desk id"], finish: "1")) == pair("0..*", "1")
 }

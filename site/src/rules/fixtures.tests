@@ -31,7 +31,8 @@ pub type Few = Int where 0 <= it <= 3
 pub data AnyEnd { entity: Few, is_many: Bool, is_required: Bool, on_delete: Rule? }
 
 // With only four boxes, generated wires often make loops and cycles, and run side by side. The
-// boxes' names clash, and their keys have different types.
+// boxes' names clash, and their keys have different types. Every other wire has a name and fields
+// for its linking table, which clash too.
 pub fn tangle(wires: [(AnyEnd, AnyEnd)]) -> Sketch {
   ends = wires[..min(wires.size, 12)].map(((start, finish)) => (start.end(), finish.end()))
   var drawn = wired(["Item", "item", "Items items", ""], ends)
@@ -39,6 +40,17 @@ pub fn tangle(wires: [(AnyEnd, AnyEnd)]) -> Sketch {
     drawn.change_entity(id, entity => {
       entity.primary_key.data_type = key_types[id % 3]
       entity.fields = [Field { name: "item id" }, Field { name: "ID" }]
+    })
+  }
+
+  for id in 0..ends.size by 2 {
+    drawn.change_wire(id, wire => {
+      wire.link_name = "Item"
+      wire.link_fields = [
+        Field { name: "item id", is_unique: true },
+        Field { name: "quantity", data_type: :integer, is_required: true, is_unique: true },
+        Field { name: "id", is_required: true },
+      ]
     })
   }
 

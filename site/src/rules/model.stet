@@ -33,8 +33,12 @@ pub fn Model.cell(self, row: RowId, position: Int) -> Text? {
   column = @schema.get(row.home).columns[position]
   if column.reference is not none { return @key_of(try @database.target(row, position)) }
   if column.is_key { return @key_of(row) }
-  :entity(id) = row.home else panic("a linking table has only references")
-  values.field_value(@sketch.entities[id].title(), column, row.number)
+  title: Text = match row.home {
+    :entity(id) => @sketch.entities[id].title()
+    :link(wire) => @sketch.link_title(@sketch.wires[wire])
+  }
+
+  values.field_value(title, column, row.number)
 }
 
 // What's proved of the pointers is true of what people read. Each pointer shows in its cell as its

@@ -70,3 +70,35 @@ test "no two rows are called the same" (wires: [(AnyEnd, AnyEnd)], names: [(Few,
   made = Model(drawn)
   expect Set.of(made.database.rows.map(it => made.label(it))).size == made.database.rows.size
 }
+
+test "after any shuffle or deletions, every field is filled, and no unique one repeats" (
+  wires: [(AnyEnd, AnyEnd)],
+  seed: u8,
+  picks: [(Few, Few)],
+) {
+  var drawn = tangle(wires)
+  for id in 0..4 {
+    drawn.change_entity(id, it => it.fields.push(Field { name: "status", is_unique: true }))
+  }
+
+  made = Model(drawn, seed, picks.map(((entity, number)) => row(entity, number)))
+  for home in made.schema.tables {
+    rows = made.database.rows_of(home.id)
+    for position, column in home.columns {
+      if not column.is_field() { continue }
+      cells = rows.filter_map(it => made.cell(it, position))
+      expect cells.size == rows.size and (not column.is_unique or Set.of(cells).size == rows.size)
+    }
+  }
+}
+
+test "a linking table's values are made up from its name, as a box's are" {
+  var drawn = Example.shop.sketch()
+  (name, value) = each(("Order line", "Order line A"), ("", "Kettle"))
+  drawn.change_wire(1, it => {
+    it.link_name = name
+    it.link_fields = [Field { name: "name" }]
+  })
+
+  expect Model(drawn).cell(RowId { home: :link(1), number: 0 }, 2) == value
+}

@@ -21,6 +21,8 @@ pub data Column {
   reference: Reference? = none,
 } where not (is_required and reference is some(Reference { on_delete: :clear, .. }))
 
+pub fn Column.is_field(self) -> Bool { not @is_key and @reference is none }
+
 pub data Table { id: TableId, name: Text, columns: List<Column> }
 
 pub type Schema { pub readonly tables: List<Table> }

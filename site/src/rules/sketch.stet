@@ -83,8 +83,14 @@ pub table Side.other(self) -> Side {
   :finish => :start
 }
 
-// `link_spot` is where the wire's linking table has been dragged to.
-pub data Wire is Json { start: End, finish: End, link_spot: Spot? = none }
+// A wire keeps what it has for its linking table even while it isn't many-to-many.
+pub data Wire is Json {
+  start: End,
+  finish: End,
+  link_spot: Spot? = none,  // Where the table has been dragged to.
+  link_name: Text = "",
+  link_fields: List<Field> = [],
+}
 
 pub fn Wire.end(self, side: Side) -> edit End {
   if side == :start { @start } else { @finish }
@@ -105,6 +111,12 @@ pub type Sketch { pub readonly entities: Map<Int, Entity>, pub readonly wires: M
 pub Sketch is Json
 
 pub fn Sketch.new() -> Sketch { Sketch { entities: Map(), wires: Map() } }
+
+// What one row of a wire's linking table is called, such as "Order line" or else "Order Product".
+pub fn Sketch.link_title(self, wire: Wire) -> Text {
+  if not wire.link_name.is_blank() { return wire.link_name.trim() }
+  "{@entities[wire.start.entity].title()} {@entities[wire.finish.entity].title()}"
+}
 
 fn unused_id<T>(items: Map<Int, T>) -> Int {
   claim not items.has(result)
@@ -180,7 +192,7 @@ pub fn Sketch.change_wire(edit self, id: Int, change: fn(edit Wire)) {
   claim every other, it in old @wires { other == id or @wires.get(other) == it }
   claim identical(@entities, old @entities)
 
-  var wire = @wires.get(id) else return
+  var wire = copy @wires.get(id) else return
   change(edit wire)
   if @can_hold(wire) { @wires[id] = wire }
 }

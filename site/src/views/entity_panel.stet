@@ -18,7 +18,7 @@ fn add_field(id: Int) {
 
 pub view EntityPanel(id: Int) {
   entity = editor.current.sketch.entities.get(id) else return
-  displaced = derive.displaced_references(editor.current.sketch, id)
+  displaced = derive.displaced_references(editor.current.sketch, :entity(id))
 
   <Panel kind="Box" title={entity.title()} on.close={editor.select(none)}>
     <label>

@@ -99,7 +99,9 @@ view ColumnLine(holder: TableId, column: Column) {
     </span>
     <span class="name">"{column.name} "</span>
     <span class="type">
-      if column.is_unique { if target is none { "unique " } else { "1:1 " } }
+      if column.is_unique {
+        if target is none { "unique " } else { "1:1 " }
+      }
       {column.data_type.name}
       if not column.is_required { "?" }
     </span>

@@ -52,7 +52,7 @@ view MarkMenu(id: Int, wire: Wire, side: Side, at: Point) {
         on.click={editor.change_end(id, side, it => it.set_mark(mark))}
       >
         <MarkIcon mark={mark}/>
-        {wording.sentence(drawn, marked(wire, side, mark), side)}
+        {wording.sentence(drawn, marked(copy wire, side, mark), side)}
       </menus.RadioItem>
     }
   </menus.Menu>
