@@ -46,6 +46,18 @@ pub fn add_field(tab: BrowserTab, name: Str) {
   tab.type(css("input:focus"), name)
 }
 
+// Names the shop's linking table, gives it two fields, and leaves its panel open.
+pub fn open_order_lines() -> BrowserTab {
+  tab = open_page()
+  rename(tab, "orders_products", "Order line")
+  add_field(tab, "quantity")
+  add_field(tab, "unit price")
+  tab.type("Type of field 1", "integer")
+  tab.type("Type of field 2", "decimal")
+  tab.click("Field 1 is required")
+  tab
+}
+
 pub fn sql_text(tab: BrowserTab) -> Text {
   tab.click("SQL")
   tab.texts(css(".results .content")).join("")

@@ -2,6 +2,13 @@
 import ./schema { TableId }
 import ./sketch { Field, Sketch }
 
+pub fn of(drawn: Sketch, home: TableId) -> [Field] {
+  match home {
+    :entity(id) => drawn.entities[id].fields
+    :link(wire) => drawn.wires[wire].link_fields
+  }
+}
+
 pub fn change(edit drawn: Sketch, home: TableId, make: fn(edit List<Field>)) {
   match home {
     :entity(id) => drawn.change_entity(id, it => make(edit it.fields))

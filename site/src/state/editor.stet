@@ -114,6 +114,8 @@ pub fn change_end(wire: Int, side: Side, make: fn(edit End), source: Text? = non
 }
 
 pub fn select(chosen: Selection?) {
+  // The panel may have been scrolled down to a linking table.
+  if @selection is some(:wire(_)) { Window.scroll("details", 0, 0) }
   @selection = chosen
   @latest_source = none
 }

@@ -6,7 +6,7 @@ import ./report { Report }
 import ./wire_panel { WirePanel }
 
 pub view Inspector() {
-  <aside aria-label="Details" tabindex="-1">
+  <aside id="details" aria-label="Details" tabindex="-1">
     if editor.selection is some(:entity(id)) {
       <EntityPanel key={id} id={id}/>
     } else if editor.selection is some(:wire(id)) {

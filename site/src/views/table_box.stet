@@ -28,7 +28,10 @@ pub view TableBox(shown: Table, frame: Frame) {
     style.translate="{frame.x}px {frame.y}px"
     style.width="{frame.width}px"
     style.height="{frame.height}px"
-    on.click={editor.select(selection)}
+    on.click={
+      editor.select(selection)
+      if shown.id is :link(_) { Window.scroll_into_view("linking-table") }
+    }
     on.keydown={drawing.nudge(shown.id, event)}
     on.pointerdown={dragging.press(:box(shown.id), event)}
     on.pointermove={dragging.move(event)}

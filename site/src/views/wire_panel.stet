@@ -1,9 +1,10 @@
-// Edits a wire: the marks at its ends, and what a deletion does along it.
+// Edits a wire: the marks at its ends, what a deletion does along it, and any linking table.
 import icons { Icon }
 import ../rules/schema { ForeignKey }
 import ../rules/sketch { Rule, Side, Wire }
 import ../rules/wording
 import ../state/editor
+import ./link_panel { LinkPanel }
 import ./parts { Panel }
 import ./wires { MarkIcon }
 
@@ -20,6 +21,7 @@ pub view WirePanel(id: Int) {
     for foreign_key in editor.current.schema.foreign_keys_of(id) key foreign_key.reference.toward {
       <RuleFields foreign_key={foreign_key}/>
     }
+    <LinkPanel id={id} wire={wire}/>
     <button class="ghost danger" on.click={editor.remove_selected()}>
       <Icon name={icons.trash}/>"Remove wire"
     </button>
