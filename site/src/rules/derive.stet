@@ -338,7 +338,7 @@ fn reference_column(drawn: Sketch, id: Int, wire: Wire, toward: Side) -> Column 
 
 // Until someone chooses, the rule is one that loses no records. A choice to clear the reference
 // only counts while the column may be empty.
-table rule_for(chosen: Rule?, is_link: Bool, is_required: Bool) -> Rule {
+pub table rule_for(chosen: Rule?, is_link: Bool, is_required: Bool) -> Rule {
   some(:cascade) | _     | _     => :cascade
   some(:block)   | _     | _     => :block
   _              | true  | _     => :cascade
@@ -373,6 +373,7 @@ fn reference_name(drawn: Sketch, wire: Wire, toward: Side) -> Text {
 
 // In the table of categories, "category_id" would read as the row's own id.
 fn loop_prefix(wire: Wire, toward: Side) -> Str {
+  if wire.end(toward).is_other { return "other_" }
   if wire.start.entity != wire.finish.entity { return "" }
   if wire.start.is_many != wire.finish.is_many { return "parent_" }
   if wire.is_many_to_many() and toward == :start { "" } else { "other_" }

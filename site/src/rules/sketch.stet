@@ -49,6 +49,7 @@ pub data End is Json {
   is_required: Bool,
   role: Text = "",          // What the other end calls this one, such as "manager".
   on_delete: Rule? = none,  // The rule for references to this end, if someone has chosen one.
+  is_other: Bool = false,   // It was the second end of a box's link to itself: the "other" Person.
 }
 
 // The four ways to mark an end.

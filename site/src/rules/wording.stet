@@ -4,7 +4,8 @@ import ./schema { ForeignKey, Schema }
 import ./sketch { End, Side, Sketch, Wire }
 
 pub fn noun(drawn: Sketch, end: End) -> Text {
-  if end.role.is_blank() { drawn.entities[end.entity].title() } else { end.role.trim() }
+  if not end.role.is_blank() { return end.role.trim() }
+  "{if end.is_other { "other " } else { "" }}{drawn.entities[end.entity].title()}"
 }
 
 pub fn title(drawn: Sketch, wire: Wire) -> Text {
