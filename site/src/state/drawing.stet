@@ -1,4 +1,5 @@
 // What people do on the paper.
+import ../rules/boxing
 import ../rules/geometry { Facing, Point }
 import ../rules/layout
 import ../rules/schema { TableId }
@@ -47,6 +48,13 @@ pub fn nudge(id: TableId, event: KeyEvent) {
 pub fn add_wire(from: Int, to: Int) {
   id = editor.change(drawn => drawn.add_wire(sketch.one_to_many(from, to))) else return
   editor.select(:wire(id))
+}
+
+pub fn make_box(wire: Int) {
+  frame = editor.placed.frames[:link(wire)]
+  spot = Spot.nearest(frame.x, frame.y)
+  id = editor.change(drawn => boxing.make_box(edit drawn, wire, spot)) else return
+  editor.select(:entity(id))
 }
 
 pub fn add_box_in_view() { add_box(camera.in_view().middle(), room_for_a_wire) }

@@ -1,5 +1,7 @@
 // The part of a wire's panel that edits its linking table.
+import icons { Icon }
 import ../rules/sketch { Wire }
+import ../state/drawing
 import ../state/editor
 import ./field_list { FieldList }
 
@@ -22,6 +24,12 @@ pub view LinkPanel(id: Int, wire: Wire) {
         />
       </label>
       <FieldList home={:link(id)} fields={wire.link_fields}><h3>"Fields"</h3></FieldList>
+      <button aria-describedby="box-warning" on.click={drawing.make_box(id)}>
+        <Icon name={icons.box}/>"Make it a box"
+      </button>
+      <p id="box-warning" class="muted">
+        "A box can be wired to others. It has a key of its own, so the same pair may then occur twice."
+      </p>
     </div>
   } else if not wire.link_name.is_blank() or not wire.link_fields.is_empty() {
     <p class="kept muted">

@@ -54,7 +54,7 @@ view EndFields(id: Int, wire: Wire, side: Side) {
     <label>
       "Known as"
       <input
-        placeholder={name}
+        placeholder={wording.noun(editor.current.sketch, end)}
         maxlength="40"
         autocomplete="off"
         value={end.role}
