@@ -52,8 +52,6 @@ pub fn open_order_lines() -> BrowserTab {
   rename(tab, "orders_products", "Order line")
   add_field(tab, "quantity")
   add_field(tab, "unit price")
-  tab.type("Type of field 1", "integer")
-  tab.type("Type of field 2", "decimal")
   tab.click("Field 1 is required")
   tab
 }

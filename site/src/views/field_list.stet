@@ -7,12 +7,35 @@ import ../rules/table_fields
 import ../state/editor
 import ./parts { IconButton }
 
-fn change(home: TableId, make: fn(edit List<Field>), source: Text? = none) {
-  editor.change(drawn => table_fields.change(edit drawn, home, make), source)
+fn change(home: TableId, at: Int, make: fn(edit Field)) {
+  editor.change_fields(home, (fields, _) => make(edit fields[at]))
+}
+
+fn rename(home: TableId, at: Int, name: Str) {
+  editor.change_fields(home, (fields, guessed) => {
+    fields[at].name = name
+    if guessed.has(at) { fields[at].data_type = table_fields.guess_type(name) }
+  }, "field {at + 1}")
+}
+
+fn choose_type(home: TableId, at: Int, chosen: DataType) {
+  editor.stop_guessing(at)
+  change(home, at, it => it.data_type = chosen)
+}
+
+fn remove(home: TableId, at: Int) {
+  editor.change_fields(home, (fields, guessed) => {
+    _ = fields.remove(at)
+    guessed = guessed.filter(it => it != at).map(it => if it > at { it - 1 } else { it })
+  })
 }
 
 fn add_field(home: TableId) {
-  change(home, fields => fields.push(Field { name: "" }))
+  editor.change_fields(home, (fields, guessed) => {
+    guessed.push(fields.size)
+    fields.push(Field { name: "" })
+  })
+
   Window.focus("field-{table_fields.of(editor.current.sketch, home).size}")
 
   // This shows the new field's marks too, which are just above the button.
@@ -44,21 +67,22 @@ view FieldRow(home: TableId, at: Int, field: Field, displaced: Text?) {
     maxlength="40"
     autocomplete="off"
     value={field.name}
-    on.input={change(home, fields => fields[at].name = value, "field {number}")}
+    on.input={rename(home, at, value)}
     on.keydown.enter={if not field.name.is_blank() { add_field(home) }}
   />
   <TypeSelect
     label="Type of field {number}"
     choices={DataType.all}
     chosen={field.data_type}
-    on.choose={change(home, fields => fields[at].data_type = value)}
+    on.choose={choose_type(home, at, value)}
+    on.open={editor.stop_guessing(at)}
   />
   <IconButton
     label="Remove field {number}"
     icon={icons.x}
     on.click={
       // By a double click's second half, this same button belongs to the next field.
-      if event.click_count <= 1 { change(home, fields => _ = fields.remove(at)) }
+      if event.click_count <= 1 { remove(home, at) }
     }
   />
   <div class="marks">
@@ -67,7 +91,7 @@ view FieldRow(home: TableId, at: Int, field: Field, displaced: Text?) {
         type="checkbox"
         aria-label="Field {number} is required"
         checked={field.is_required}
-        on.change={change(home, fields => fields[at].is_required = checked)}
+        on.change={change(home, at, it => it.is_required = checked)}
       />
       "Required"
     </label>
@@ -78,7 +102,7 @@ view FieldRow(home: TableId, at: Int, field: Field, displaced: Text?) {
         aria-describedby={if field.can_be_unique() { none } else { "lapsed-{number}" }}
         disabled={not field.can_be_unique()}
         checked={field.is_unique and field.can_be_unique()}
-        on.change={change(home, fields => fields[at].is_unique = checked)}
+        on.change={change(home, at, it => it.is_unique = checked)}
       />
       "Unique"
     </label>
@@ -96,8 +120,21 @@ view FieldRow(home: TableId, at: Int, field: Field, displaced: Text?) {
   }
 }
 
-pub view TypeSelect(label: Str, choices: [DataType], chosen: DataType, on.choose: DataType) {
-  <select aria-label={label} value={chosen} on.change={on.choose(value)}>
+// A browser reports no change if the same type is chosen again, so `on.open` may be the only sign.
+pub view TypeSelect(
+  label: Str,
+  choices: [DataType],
+  chosen: DataType,
+  on.choose: DataType,
+  on.open,
+) {
+  <select
+    aria-label={label}
+    value={chosen}
+    on.change={on.choose(value)}
+    on.mousedown={on.open()}
+    on.keydown={if event.key is "Enter" | " " { on.open() }}
+  >
     for choice in choices { <option value={choice.name}>{choice.name}</option> }
   </select>
 }
