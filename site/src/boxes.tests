@@ -1,5 +1,5 @@
 import test_tabs { css }
-import ./driver { cells, columns, open_page, table_names, verdict }
+import ./driver { cells, columns, is_in_view, open_page, sketch_menu, table_names, verdict }
 
 with test_tabs
 
@@ -24,6 +24,21 @@ test "a double click on the paper adds a box that covers no other" {
   tab.double_click(css(".paper"))
   frames = tab.bounding_boxes(css(".box"))
   expect frames.size == 6 and frames.all(frame => frames.count(it => it.overlaps(frame)) == 1)
+}
+
+test "six new boxes use the paper's width, at full size" {
+  set_time_limit(120s)
+  tab = open_page()
+  tab.resize(1440, 900)
+  sketch_menu(tab, "Start a blank one")
+  for _ in 0..6 { tab.click("Add box") }
+  frames = tab.bounding_boxes(css(".box"))
+  expect frames.size == 6 and frames.all(frame => frame.width.round() == 220.0)
+  expect table_names(tab).all(name => is_in_view(tab, css(".box[aria-label={name}]")))
+  for frame in frames {
+    expect frames.count(it => it.overlaps(frame)) == 1
+    expect frames.count(it => (it.x - frame.x).abs() < frame.width) == 2
+  }
 }
 
 test "reference columns and their values follow a change of key" {

@@ -35,6 +35,12 @@ pub fn columns(tab: BrowserTab, name: Str) -> List<Text> {
   tab.texts(css(".box[aria-label={name}] li"))
 }
 
+pub fn is_in_view(tab: BrowserTab, target: Str) -> Bool {
+  (it, paper) = (tab.bounding_box(target), tab.bounding_box(css(".paper")))
+  paper.x <= it.x <= paper.x + paper.width - it.width
+    and paper.y <= it.y <= paper.y + paper.height - it.height
+}
+
 pub fn rename(tab: BrowserTab, table_name: Str, name: Str) {
   tab.click("Edit {table_name}")
   tab.type("Name", name)

@@ -1,5 +1,5 @@
-import test_tabs { BrowserTab, css, role }
-import ./driver { hold, open_page, table_names }
+import test_tabs { css, role }
+import ./driver { hold, is_in_view, open_page, table_names }
 
 with test_tabs
 
@@ -69,12 +69,6 @@ test "whichever keys are held on a table or in a field, they make one step for U
     tab.click("Undo")
     expect tab.stored(:unsent, "sketch") == version
   }
-}
-
-fn is_in_view(tab: BrowserTab, target: Str) -> Bool {
-  (it, paper) = (tab.bounding_box(target), tab.bounding_box(css(".paper")))
-  paper.x <= it.x <= paper.x + paper.width - it.width
-    and paper.y <= it.y <= paper.y + paper.height - it.height
 }
 
 test "after zooming in, Tab brings a box at the edge into view" {

@@ -34,14 +34,21 @@ pub fn Frame.is_within(self, distance: F64, other: Frame) -> Bool {
   across < distance and down < distance
 }
 
+// The scale at which the frame fits in this much room, without being enlarged.
+pub fn Frame.scale_to_fit(self, width: F64, height: F64) -> F64 {
+  min(min(width / @width, height / @height), 1.0)
+}
+
+// The least frame that surrounds both.
+pub fn Frame.joined(self, other: Frame) -> Frame {
+  (x, y) = (min(@x, other.x), min(@y, other.y))
+  (right, bottom) = (max(@right(), other.right()), max(@bottom(), other.bottom()))
+  Frame { x, y, width: right - x, height: bottom - y }
+}
+
 pub fn bounds(frames: [Frame]) -> Frame? {
   var all = try frames.first()
-  for frame in frames {
-    (x, y) = (min(all.x, frame.x), min(all.y, frame.y))
-    (right, bottom) = (max(all.right(), frame.right()), max(all.bottom(), frame.bottom()))
-    all = Frame { x, y, width: right - x, height: bottom - y }
-  }
-
+  for frame in frames { all = all.joined(frame) }
   all
 }
 

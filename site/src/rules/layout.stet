@@ -145,6 +145,36 @@ pub fn Layout.free_frame(self, near: Point, column_count: Int, margin: F64 = cle
   }
 }
 
+// Finds room for another box, in the middle of what's `seen` or else in line with one that's there.
+// It fills what's seen a row at a time. After that it goes wherever the whole diagram would have to
+// shrink least, to fit in a pane that has this much `room`.
+pub fn Layout.next_frame(
+  self,
+  seen: Frame,
+  room: (F64, F64),
+  column_count: Int,
+  margin: F64,
+) -> Frame {
+  (occupied, middle) = (@occupied(), seen.middle())
+  nearest = @free_frame(middle, column_count, margin)
+  all = @bounds() else return nearest
+  in_line = @frames.values().flat_map(it => {
+    [
+      (it.right() + margin, it.y),
+      (it.x - margin - nearest.width, it.y),
+      (it.x, it.bottom() + margin),
+      (it.x, it.y - margin - nearest.height),
+    ].map(((x, y)) => Frame { ..nearest, x, y })
+  })
+
+  free = in_line.filter(frame => not occupied.any(other => frame.is_within(margin, other)))
+  (free + [nearest]).min_by(frame => {
+    is_hidden = not seen.surrounds(frame)
+    scale = if is_hidden { all.joined(frame).scale_to_fit(room.0, room.1) } else { 1.0 }
+    (is_hidden, -scale, (frame.middle().y - middle.y).abs(), frame.middle().distance_to(middle))
+  }) else never
+}
+
 // Where boxes overlap, it's the one that's drawn on top.
 pub fn Layout.entity_at(self, point: Point) -> Int? {
   var found: Int? = none

@@ -51,3 +51,21 @@ test "the bounds hold every box, and a point finds the box that it's in" {
   expect placed.entity_at(Point { x: 300.0, y: 10.0 }) is none
   expect laid_out(boxes([])).bounds() is none
 }
+
+test "a new box keeps its distance from every table" (wires: [(AnyEnd, AnyEnd)], x: i16, y: i16) {
+  placed = laid_out(tangle(wires))
+  seen = Frame { x: F64(x), y: F64(y), width: 1090.0, height: 590.0 }
+  frame = placed.next_frame(seen, (1050.0, 526.0), 2, 130.0)
+  expect placed.frames.all((_, it) => not frame.is_within(130.0, it))
+}
+
+test "a new box goes across before it goes down, and stays in view if it can" {
+  placed = laid_out(boxes(["A"]))
+  spots = [(1200.0, 1200.0), (400.0, 1200.0)].map(((width, height)) => {
+    seen = Frame.around(Point { x: 110.0, y: 51.0 }, width, height)
+    frame = placed.next_frame(seen, (width, height), 1, 130.0)
+    (frame.x, frame.y)
+  })
+
+  expect spots == [(350.0, 0.0), (0.0, 232.0)]
+}

@@ -71,6 +71,12 @@ fn shift_into(room: F64, start: F64, length: F64) -> F64 {
   max(margin, min(start, room - margin - length)) - start
 }
 
+// The width and the height that a fitted diagram may take up.
+pub fn room() -> (F64, F64) {
+  seen = viewport()
+  (seen.width - 2.0 * margin, seen.height - hint_height - 2.0 * margin)
+}
+
 pub fn fit() {
   @is_fitted = true
   all = editor.placed.bounds() else {
@@ -80,8 +86,7 @@ pub fn fit() {
 
   seen = viewport()
   height = seen.height - hint_height
-  room = min((seen.width - 2.0 * margin) / all.width, (height - 2.0 * margin) / all.height)
-  scale = room.clamp(min_scale, 1.0)
+  scale = max(all.scale_to_fit(room().0, room().1), min_scale)
   middle = all.middle()
   @place = Placement {
     x: seen.width / 2.0 - middle.x * scale,

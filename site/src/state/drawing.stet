@@ -1,6 +1,6 @@
 // What people do on the paper.
 import ../rules/boxing
-import ../rules/geometry { Facing, Point }
+import ../rules/geometry { Facing, Frame, Point }
 import ../rules/layout
 import ../rules/schema { TableId }
 import ../rules/sketch { Entity, Field, Spot }
@@ -9,16 +9,20 @@ import ./editor
 
 const grid_step = 10.0
 const room_for_a_wire = 130.0
+const first_fields: List<Field> = [Field { name: "name" }]
 
 pub fn snapped(x: F64, y: F64) -> Spot {
   Spot.nearest((x / grid_step).round() * grid_step, (y / grid_step).round() * grid_step)
 }
 
-pub fn add_box(near: Point, margin: F64 = grid_step, wired_from: Int? = none) {
-  fields: List<Field> = [Field { name: "name" }]
-  frame = editor.placed.free_frame(near, fields.size + 1, margin)
+pub fn add_box(near: Point, wired_from: Int? = none) {
+  add_box_at(editor.placed.free_frame(near, first_fields.size + 1, grid_step), wired_from)
+}
+
+fn add_box_at(frame: Frame, wired_from: Int? = none) {
   id = editor.change(drawn => {
-    added = drawn.add_entity(Entity { name: "", spot: snapped(frame.x, frame.y), fields })
+    added =
+      drawn.add_entity(Entity { name: "", spot: snapped(frame.x, frame.y), fields: first_fields })
     if wired_from is some(parent) { _ = drawn.add_wire(sketch.one_to_many(parent, added)) }
     added
   })
@@ -57,4 +61,7 @@ pub fn make_box(wire: Int) {
   editor.select(:entity(id))
 }
 
-pub fn add_box_in_view() { add_box(camera.in_view().middle(), room_for_a_wire) }
+pub fn add_box_in_view() {
+  (seen, room) = (camera.in_view(), camera.room())
+  add_box_at(editor.placed.next_frame(seen, room, first_fields.size + 1, room_for_a_wire))
+}
