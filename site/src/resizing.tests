@@ -1,5 +1,8 @@
-import test_tabs { css }
-import ./driver { open_page }
+import json
+import test_tabs { BrowserTab, css, open_blank_tab }
+import ./driver { is_in_view, open_page, sketch_menu, table_names }
+import ./rules/fixtures { boxes }
+import ./rules/sketch { Spot }
 
 with test_tabs
 
@@ -47,4 +50,49 @@ test "the caret stays where it was in a name" {
   }
 
   expect tab.value("Name") == "Odr"
+}
+
+fn open_on_phone() -> BrowserTab {
+  tab = open_blank_tab()
+  tab.resize(390, 800)
+  tab.visit("/")
+  tab
+}
+
+// A box is 220 pixels wide at full size, and 154 at 70%.
+fn expect_legible(tab: BrowserTab, first_table: Str, width: F64 = 154.0) {
+  first = css(".box[aria-label={first_table}]")
+  expect tab.bounding_box(first).width.round() == width and is_in_view(tab, first)
+}
+
+test "on a phone the shop opens at 70% on its first box, and fitting it shows every table" {
+  tab = open_on_phone()
+  expect_legible(tab, "customers")
+  for (width, height) in [(390, 500), (800, 390), (390, 800)] {
+    tab.resize(width, height)
+    expect_legible(tab, "customers")
+  }
+
+  tab.click("Show all")
+  tab.resize(390, 760)
+  expect table_names(tab).count(name => is_in_view(tab, css(".box[aria-label={name}]"))) == 5
+}
+
+test "so does an example or a file, wherever its first box is" {
+  tab = open_on_phone()
+  sketch_menu(tab, "Company example")
+  expect_legible(tab, "teams")
+
+  var drawn = boxes(["Ship", "Port"])
+  drawn.change_entity(0, it => it.spot = Spot { x: 3000, y: 2000 })
+  tab.add_file("far.json", "application/json", json.encode(drawn).bytes)
+  tab.type("Sketch file", "far.json")
+  expect_legible(tab, "ships")
+}
+
+test "a sketch that fits a phone opens at full size" {
+  tab = open_on_phone()
+  tab.store(:unsent, "sketch", json.encode(boxes(["Ship"])), is_heard: false)
+  tab.reload()
+  expect_legible(tab, "ships", width: 220.0)
 }

@@ -6,13 +6,19 @@ import ./editor
 
 pub const min_scale = 0.1
 pub const max_scale = 2.0
+const legible_scale = 0.7
 const margin = 20.0
 const hint_height = 24.0
 
 pub var place = Placement {}
 
-// Until someone pans or zooms, the diagram is fitted again whenever its pane changes size.
-var is_fitted = true
+// It's the same as in app.css.
+const small_window = "(max-width: 760px), (max-height: 520px)"
+
+// Until someone pans or zooms, the diagram is opened or fitted again whenever its pane changes
+// size.
+type Framing = opened | fitted | by_hand
+var framing = Framing.opened
 
 task follow_window {
   loop {
@@ -44,7 +50,7 @@ fn viewport() -> Frame {
 
 pub fn follow(motion: Motion) {
   @place.follow(motion, min_scale, max_scale)
-  @is_fitted = false
+  @framing = :by_hand
 }
 
 pub fn zoom_by(scale: F64) {
@@ -78,19 +84,39 @@ pub fn room() -> (F64, F64) {
 }
 
 pub fn fit() {
-  @is_fitted = true
+  @framing = :fitted
+  center(min_scale)
+}
+
+// The tables of a sketch that has just been opened aren't new ones, to be kept in sight.
+pub fn open() {
+  @known_tables = editor.placed.frames.keys()
+  show_opening()
+}
+
+// In a small window, a whole sketch may be too small to read. So it opens on its first box.
+fn show_opening() {
+  if not Window.matches_media(small_window) { return fit() }
+  @framing = :opened
+  center(legible_scale)
+  first = editor.placed.frames.values().first() else return
+  (seen, scale) = (viewport(), @place.scale)
+  @place.x += shift_into(seen.width, @place.x + first.x * scale, first.width * scale)
+  @place.y += shift_into(seen.height, @place.y + first.y * scale, first.height * scale)
+}
+
+fn center(least_scale: F64) {
   all = editor.placed.bounds() else {
     @place = Placement {}
     return
   }
 
-  seen = viewport()
-  height = seen.height - hint_height
-  scale = max(all.scale_to_fit(room().0, room().1), min_scale)
+  (seen, (width, height)) = (viewport(), room())
+  scale = max(all.scale_to_fit(width, height), least_scale)
   middle = all.middle()
   @place = Placement {
     x: seen.width / 2.0 - middle.x * scale,
-    y: height / 2.0 - middle.y * scale,
+    y: (seen.height - hint_height) / 2.0 - middle.y * scale,
     scale,
   }
 }
@@ -110,5 +136,9 @@ pub fn in_view() -> Frame {
 }
 
 pub fn refit() {
-  if @is_fitted { fit() }
+  match @framing {
+    :opened => show_opening()
+    :fitted => fit()
+    :by_hand => {}
+  }
 }

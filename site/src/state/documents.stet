@@ -33,7 +33,7 @@ fn replace_with(take drawn: Sketch) {
 
   if drawn != editor.current.sketch { toasts.show("Undo brings back the sketch you had.") }
   editor.replace_sketch(drawn)
-  camera.fit()
+  camera.open()
 }
 
 pub action open_file(file: File) {
