@@ -3,12 +3,14 @@
 import codec
 import exec
 import random
+import /site/src/rules/boxing
 import /site/src/rules/database { RowId }
 import /site/src/rules/examples { Example }
 import /site/src/rules/model { Model }
 import /site/src/rules/schema { Column, ForeignKey, Table }
-import /site/src/rules/sketch { End, Entity, Field, Rule, Sketch, Spot, Wire, key_types }
+import /site/src/rules/sketch { DataType, End, Entity, Field, Rule, Sketch, Spot, Wire, key_types }
 import /site/src/rules/sql { Dialect, quoted }
+import /site/src/rules/table_fields
 
 fn random_sketch(seed: Int) -> Sketch {
   var rng = random.new(seed), drawn = Sketch()
@@ -25,6 +27,52 @@ fn random_sketch(seed: Int) -> Sketch {
     _ = drawn.add_wire(Wire { start: random_end(edit rng), finish: random_end(edit rng) })
   }
 
+  for id in drawn.entities.keys() {
+    drawn.change_entity(id, it => it.fields.push(random_field(edit rng)))
+  }
+
+  for id in drawn.wires.keys() {
+    drawn.change_wire(id, it => {
+      it.link_name = ["", "Order"][rng.below(2)]
+      it.link_fields = List.filled_by(rng.below(4), _ => random_field(edit rng))
+    })
+  }
+
+  drawn
+}
+
+fn random_field(edit rng: random.Rng) -> Field {
+  Field {
+    name: ["status", "quantity", "email", "order select"][rng.below(4)],
+    data_type: DataType.all[rng.below(DataType.all.size)],
+    is_required: rng.chance(0.5),
+    is_unique: rng.chance(0.7),
+  }
+}
+
+// The shop, with fields of both marks in its orders and their lines.
+fn marked_shop() -> Sketch {
+  var drawn = Example.shop.sketch()
+  drawn.change_entity(
+    1,
+    it => it.fields += [
+      Field { name: "status", is_required: true, is_unique: true },
+      Field { name: "flag", is_unique: true },
+    ],
+  )
+  drawn.change_wire(1, it => {
+    it.link_name = "Order line"
+    it.link_fields = [
+      Field { name: "quantity", data_type: :integer, is_required: true, is_unique: true },
+      Field { name: "unit price", data_type: :decimal },
+    ]
+  })
+
+  drawn
+}
+
+fn with_links_boxed(take drawn: Sketch) -> Sketch {
+  for id in drawn.wires.keys() { _ = boxing.make_box(edit drawn, id, Spot { x: 0, y: 0 }) }
   drawn
 }
 
@@ -128,6 +176,40 @@ fn check_marks(shown: Model, setup: Str, foreign_key: ForeignKey) {
   }
 }
 
+// Empties each field, and gives it another row's value. What should be refused is read from the
+// field's marks, and not from its column.
+fn check_fields(shown: Model, setup: Str, home: Table) {
+  (row, other) = (shown.database.rows_of(home.id)[0], shown.database.rows_of(home.id)[1])
+  for at, field in table_fields.of(shown.sketch, home.id) {
+    position = at + if home.id is :link(_) { 2 } else { 1 }
+    name = home.columns[position].name
+    is_unique = field.is_unique and field.data_type != :boolean
+    for (value, is_refused, constraint) in [
+      (Text("NULL"), field.is_required, "NOT NULL"),
+      (sql.literal(shown, other, position), is_unique, "UNIQUE"),
+    ] {
+      change = "UPDATE {quoted(home.name)} SET {quoted(name)} = {value} {where_is(shown, row)};"
+      refusal: Text? = if is_refused {
+        "{constraint} constraint failed: {home.name}.{name}"
+      } else {
+        none
+      }
+
+      _ = attempt(setup, change, refusal)
+    }
+  }
+}
+
+// The rows load after each shuffle, and every quantity is a whole number.
+fn check_shuffles() {
+  for seed in 0..=20 {
+    setup = sql.script(Model(marked_shop(), seed), :sqlite, with_rows: true)
+    if attempt(setup, "SELECT DISTINCT typeof(quantity) FROM order_lines;", none) != ["integer"] {
+      fail Disagreement { about: "the quantities, after {seed} shuffles" }
+    }
+  }
+}
+
 fn check_deletion(before: Model, setup: Str, row: RowId) {
   after = Model(before.sketch, deleted: [row])
   var script = "DELETE FROM {quoted(before.schema.get(row.home).name)} {where_is(before, row)};"
@@ -181,6 +263,7 @@ fn find_creation(statements: [Text], quoted_name: Str) -> Int {
 fn check_script(shown: Model, script: Str, dialect: Dialect) {
   setup: Text = if dialect == :postgres { with_foreign_keys_moved(script) } else { script }
   for it in shown.schema.tables { check_repeated_key(shown, setup, it) }
+  for it in shown.schema.tables { check_fields(shown, setup, it) }
   for it in shown.schema.foreign_keys() { check_marks(shown, setup, it) }
   for row in shown.database.rows { check_deletion(shown, setup, row) }
 }
@@ -210,7 +293,15 @@ fn main() -> u8 {
     }
   }
 
-  sketches = Example.all.map(it => it.sketch()) + List.filled_by(30, seed => random_sketch(seed))
+  check_shuffles() catch Disagreement(found) {
+    Console.print("In the shop, SQLite disagrees about {found.about}")
+    return 1
+  }
+
+  sketches = Example.all.map(it => it.sketch())
+    + [marked_shop(), with_links_boxed(marked_shop())]
+    + List.filled_by(30, seed => random_sketch(seed))
+    + List.filled_by(5, seed => with_links_boxed(random_sketch(seed)))
   for drawn in sketches {
     shown = Model(drawn)
     for dialect in Dialect.all {
