@@ -1,8 +1,10 @@
 // Works out the tables that a sketch needs.
 import ./names
-import ./schema { Column, Reference, Schema, Table, TableId, has_key_of_type }
+import ./schema { Column, ForeignKey, Reference, Schema, Table, TableId, has_key_of_type }
 import ./sketch { DataType, End, Entity, Field, Rule, Side, Sketch, Wire }
 import ./table_fields
+
+part proofs/derive
 
 // PostgreSQL has these columns in every table, and refuses others of the same names.
 const system_columns: List<Text> = ["tableoid", "xmin", "cmin", "xmax", "cmax", "ctid"]
@@ -291,17 +293,29 @@ fn link_columns(drawn: Sketch, id: Int, wire: Wire) -> List<Column> {
   claim joins_both_ends(result, wire) and have_free_names(result)
   claim every column in result { refers_as_drawn(column, drawn) }
 
+  var fields = List<Column>()
+  for at, field in wire.link_fields {
+    invariant fields.size == at and have_free_names(fields)
+    invariant every done, column in fields { holds_field(column, wire.link_fields[done]) }
+
+    add_column(edit fields, field_column(field))
+  }
+
   // The references come first, but are named last, since a field keeps its name in a clash.
-  var columns = List<Column>()
-  for field in wire.link_fields { add_column(edit columns, field_column(field)) }
-  add_column(edit columns, reference_column(drawn, id, wire, :start))
-  add_column(edit columns, reference_column(drawn, id, wire, :finish))
-  columns[wire.link_fields.size..] + columns[..wire.link_fields.size]
+  first = with_free_name(reference_column(drawn, id, wire, :start), fields)
+  second = with_free_name(reference_column(drawn, id, wire, :finish), [first] + fields)
+  [first, second] + fields
 }
 
 fn add_column(edit columns: List<Column>, column: Column) {
-  name = names.unused(column.name, system_columns + columns.map(it => it.name))
-  columns.push(Column { ..column, name })
+  columns.push(with_free_name(column, columns))
+}
+
+fn with_free_name(column: Column, others: [Column]) -> Column {
+  claim result == Column { ..column, name: result.name }
+  claim not system_columns.has(result.name) and every it in others { it.name != result.name }
+
+  Column { ..column, name: names.unused(column.name, system_columns + others.map(it => it.name)) }
 }
 
 fn key_column(entity: Entity) -> Column {

@@ -75,6 +75,19 @@ pub proof fn keys_are_unique(shown: Model, one: RowId, other: RowId) {
   }
 }
 
+// Whatever the seed and the deletions, a field is never empty, and a unique one never repeats.
+pub proof fn fields_obey_their_marks(shown: Model, one: RowId, other: RowId, position: Int) {
+  claim if one.home == other.home
+      and shown.schema.column_at(one.home, position) is some(column)
+      and not column.is_key
+      and column.reference is none
+      and shown.cell(one, position) returns ones_value
+      and shown.cell(other, position) returns others_value {
+    ones_value is not none
+      and if column.is_unique { (ones_value == others_value) == (one == other) }
+  }
+}
+
 spec fn has_own_key(derived: Schema, id: TableId) -> Bool {
   derived.column_at(id, 0) is some(column) and column.is_key and column.reference is none
 }
