@@ -4,7 +4,6 @@ proof fn has_its_column(derived: Schema, id: Int) {
   require derived.tables.sum(it => column_count(it.columns, id)) > 0
   claim any it: ForeignKey { derived.has_foreign_key(it) and it.reference.wire == id }
 
-  prove any holder in derived.tables { column_count(holder.columns, id) > 0 }
   prove every holder in derived.tables {
     every position, column in holder.columns {
       if column.reference is some(reference) {
