@@ -1,6 +1,6 @@
 // Fields that are required or unique.
 import test_tabs { css }
-import ./driver { add_field, cells, columns, open_page, sql_text }
+import ./driver { add_field, cells, columns, open_order_lines, open_page, sql_text }
 
 with test_tabs
 
@@ -32,4 +32,17 @@ test "Unique lapses while a field is boolean, and the panel says why" {
   tab.type("Type of field 2", "text")
   expect columns(tab, "orders")[2] == "flag unique text?" and tab.is_checked("Field 2 is unique")
   expect sql_text(tab).contains(`"flag" text UNIQUE,`) and tab.count(css(".lapsed")) == 0
+}
+
+test "a linking table's unique field has no repeats, after a shuffle or a deletion" {
+  set_time_limit(120s)
+  tab = open_order_lines()
+  tab.click("Field 1 is unique")
+  expect columns(tab, "order_lines")[2] == "quantity unique integer"
+  expect cells(tab, "order_lines", 3) == ["1", "3", "5", "2", "4", "6", "7"]
+  for step in ["Close", "Delete from the sample", "Shuffle rows"] {
+    tab.click(step)
+    quantities = cells(tab, "order_lines", 3)
+    expect quantities.size >= 3 and Set.of(quantities).size == quantities.size
+  }
 }
