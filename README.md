@@ -53,14 +53,14 @@ this one has been tried only in Chromium.
   is numbered, as in "paid 2", and an integer is raised, even past five stars.
 - A field from **Add field** takes its type from its name. A last word of quantity, count or stars
   makes it integer; price, total or amount, decimal; on or date, date; and at, timestamp. Otherwise
-  a first word of "is" or "has" makes it boolean, and else it's text. That ends when you click or
-  change its type, when the panel closes or shows something else, or when another tab changes the
-  sketch. The `name` field that a new box comes with doesn't follow its name.
+  a first word of "is" or "has" makes it boolean, and else it's text. That ends when you open or
+  change its menu of types, when the panel closes or shows something else, or when another tab
+  changes the sketch. The `name` field that a new box comes with doesn't follow its name.
 - **Add box** fills the paper in view a row at a time. When that's full, the box goes where the
   diagram has to shrink least.
 - In a small window, which is up to 760 pixels wide or 520 high, a sketch opens at no less than 70%,
   with its first box in view. That goes for an example or a file too. Fitting the diagram shows
-  everything, and so does narrowing a window in which it was fitted.
+  everything. So does narrowing a large window, or adding a table that would be out of view.
 - Rows that have the same made-up name are told apart by their tables, as in "Kettle (products)".
 - At most one row of a linking table joins a row to itself.
 - The report has a line for each column by which a row blocks, but its counts count rows.
@@ -87,20 +87,32 @@ The files named here are in `site/src/rules`.
 
 Proved for every sketch (`derive.stet`, `schema.stet` and `sketch.stet`):
 
-- Every many-to-many wire yields exactly one linking table, and no other wire yields any. That table
-  has just two columns, which point at the wire's two ends and together are its key.
+- Every many-to-many wire yields exactly one linking table, and no other wire yields any. Its first
+  two columns point at the wire's two ends, and together are its whole key. After them it has just
+  the wire's fields.
 - Every other wire gets exactly one reference column, in the table that its marks call for. The
   column is required just if the end that it points at is, and unique just if the wire is
   one-to-one.
 - Every reference column has the rule that was chosen for it, or else the one given above.
 - Every reference column points at a table that exists and has a key of one column, and has that
   key's type.
-- Every box has a table, which has its key and its fields, with their types, and otherwise only
-  references.
+- Every box has a table, which has its key and its fields, and otherwise only references.
+- Every field's column has its type. It's required just if the field is, and unique just if the
+  field is and isn't boolean.
 - No two tables share a name, nor do two columns of a table, and no column is named like one of
   PostgreSQL's own.
 - No wire has a loose end. Adding, changing or removing a box or a wire leaves all the others alone,
   except that removing a box takes its own wires.
+
+Proved for Make it a box (`boxing.stet`):
+
+- It acts on just the many-to-many wires. One box and two wires take that wire's place, and every
+  other box and wire stays as it was.
+- The box has an integer key `id`, and the linking table's fields with their marks.
+- Each new wire goes from exactly one of an old end's box to many of the new one, which is required
+  just if the opposite end was.
+- Each of the linking table's references has a required one in the box's table, with the same
+  target, type and rule. That the names are kept, and where the box stands, are only tested.
 
 Proved for any rows and references (`database.stet`):
 
@@ -116,6 +128,8 @@ Proved for the sample rows, after any deletions (`model.stet`, `impact.stet` and
 - Each reference belongs to a reference column, and has that column's target table and rule. No cell
   holds two.
 - Every required reference is filled, and no two rows of a box's table have the same key.
+- Whatever the shuffle, no field's cell is empty, and no two rows have the same text in a unique
+  field. That the values suit their types, and so differ to a database too, is only tested.
 - Each reference shows in its cell as its target's key, and a reference cell is either empty or
   shows the key of a row that's there.
 - Each row's fate is the preview's, and so are the cells that are marked as cleared or blocking.
@@ -128,7 +142,8 @@ Proved for the sample rows, after any deletions (`model.stet`, `impact.stet` and
   the sentences themselves, are only tested.
 
 The proofs stop at the values that the views are given, and cover only calls that return. That a
-made-up reference joins two rows that exist is checked on every call, by `Database.point`.
+made-up reference joins two rows that exist is checked on every call, by `Database.point`. So is
+the limit of 11 rows, for a table that has a unique field.
 
 Only tested:
 
@@ -136,14 +151,16 @@ Only tested:
   that it needs, no two share a one-to-one partner, and no pair is linked twice. That at most one
   linking row joins a row to itself is proved of the pairs as they're chosen (`samples.stet`), and
   tested of the rows.
-- How tables, columns and rows are named, which fields get a note, and that any name can go in
-  SQL.
+- How tables, columns and rows are named, which fields get a note, which type a new field gets, and
+  that any name can go in SQL.
+- That a sketch saved before fields had marks has the same tables, rows and SQL as it had then.
 - The counts, sentences, wire tags and tree of causes, how a UUID is shortened for its cell, and all
   that's drawn, dragged, undone or saved. That the sketch outlasts a killed browser was tried by
   hand, and so was choosing to stay when the browser asks.
-- The SQL. `test/sqlite.stet` loads it into SQLite for 33 sketches. It tries to repeat each key, and
-  to empty, share and misdirect each reference column, and expects just the refusals that the marks
-  call for. Then it tries deleting each row, and compares what's left with the page's answer.
+- The SQL. `test/sqlite.stet` loads it into SQLite for 40 sketches. It tries to repeat each key, to
+  empty and repeat each field, and to empty, share and misdirect each reference column, and expects
+  just the refusals that the marks call for. Then it tries deleting each row, and compares what's
+  left with the page's answer.
 - PostgreSQL's SQL goes through the same tries in SQLite, with its foreign keys moved into their
   tables. Its types and reserved names are checked as text. It hasn't been run in PostgreSQL itself.
 
