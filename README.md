@@ -17,7 +17,9 @@ this one has been tried only in Chromium.
   can be **Required**, **Unique** or both. The diagram ends an optional one's type with "?".
 - **Drag a box's +** to another box, to itself, or to empty paper to draw a wire.
 - **Click a wire** to mark each end one or many and required or optional, and to choose whether a
-  deletion cascades along it, clears the reference or is blocked.
+  deletion cascades along it, clears the reference or is blocked. On a one-to-many wire it can also
+  **Hand over**: the rows stay, and point at a stand-in, which is the first made-up row of the table
+  that they pointed at. In SQL, the stand-in's key is the column's default.
 - **Click a linking table** to give it a name and fields. **Make it a box** turns it into an
   ordinary box with two wires, so that others can point at its rows. A pair may then occur twice.
 - **Pick a row**, in the tables or by its dot in a box, to preview deleting it. The preview follows
@@ -31,9 +33,17 @@ this one has been tried only in Chromium.
   Order has one or more Products", so the page allows the deletion, as a database would.
 - A row that the deletion takes anyway doesn't block it. That's SQL's deferred `NO ACTION`, and not
   `RESTRICT`. So where a chain of cascades leads from a box to the table that holds a reference to
-  it, the wire's sentences for Block and Clear end "unless a cascade takes them".
+  it, the wire's sentences for Block, Clear and Hand over end "unless a cascade takes them".
 - Until you choose a rule, a required reference blocks, an optional one is cleared, and a linking
-  row cascades. A choice of Clear lapses while its column is required.
+  row cascades. A choice of Clear lapses while its column is required, and one of Hand over while
+  its wire isn't one-to-many.
+- Rows can't be handed to a stand-in that the same deletion takes, or that has been deleted. They
+  block the deletion instead, as in a database, and the report says why. No other row takes the
+  stand-in's place, and it can be deleted like any other if nothing has to be handed to it.
+- A stand-in that's handed a row has a partner, so there's no warning that it loses its last one.
+- A row with several fates shows, and is counted under, the first of blocks, cleared and handed
+  over. Each of its cells still shows its own. The report has a count of the rows that are handed
+  over only if some wire has that rule.
 - A one-to-one wire gets one unique column. It points at the required end, or in a tie at the end
   that the wire was drawn from.
 - Names become lower case with underscores, and tables get a guessed English plural. A name that
@@ -61,6 +71,8 @@ this one has been tried only in Chromium.
 - In a small window, which is up to 760 pixels wide or 520 high, a sketch opens at no less than 70%,
   with its first box in view. That goes for an example or a file too. Fitting the diagram shows
   everything. So does narrowing a large window, or adding a table that would be out of view.
+- A linking table stays in view when fields are added or removed, if its middle was in view. A
+  fitted diagram is fitted again. Any other is panned, and shrinks only if that isn't enough.
 - Rows that have the same made-up name are told apart by their tables, as in "Kettle (products)".
 - At most one row of a linking table joins a row to itself.
 - The report has a line for each column by which a row blocks, but its counts count rows.
