@@ -4,9 +4,11 @@ import codec
 import json
 import sha256
 import ./examples { Example }
+import ./impact
 import ./model { Model }
 import ./sketch { Sketch }
 import ./sql { Dialect }
+import ./wording
 
 // It has every type, values that repeat, names that clash and each kind of wire.
 const saved = `
@@ -43,4 +45,31 @@ test "a sketch that was saved then has the same tables, rows and SQL" {
 test "so do the examples" {
   expect Example.all.map(it => digest(it.sketch()))
     == ["60a80166d369602e", "c00daa9aaf646670", "14f1b41788fb2cfa"]
+}
+
+// Each wire's sentences, and all that the preview of each row says.
+fn preview_digest(drawn: Sketch) -> Text {
+  made = Model(drawn)
+  var said = made.schema.foreign_keys().map(it => wording.consequence(drawn, made.schema, it))
+  for picked in made.database.rows {
+    found = impact.assess(made, picked)
+    said.push(found.verdict())
+    for it in found.effects {
+      said.push("{made.label(it.via.from)} {found.detail(it, made.schema)} {it.steps_away}")
+    }
+
+    said.append(made.database.rows.map(row => found.fate(row)?.name else "stays"))
+    said.append(found.stranded.map(it => made.label(it.row)))
+    for id, _ in drawn.wires {
+      said.push(found.crossing(made.schema.foreign_keys_of(id))?.words else "not crossed")
+    }
+  }
+
+  codec.hex(sha256.sha256(said.join("\n").bytes)).first_bytes(16)
+}
+
+test "they have the previews that they had before there was Hand over" {
+  sketches = [json.decode<Sketch>(saved)] + Example.all.map(it => it.sketch())
+  expect sketches.map(preview_digest)
+    == ["a6be81b80b199e53", "1205038f4174d1de", "b1bec12e3cf81d68", "4561378913f8897d"]
 }
