@@ -60,7 +60,7 @@ fn half_of(wire: Wire, side: Side, box: Int) -> Wire {
       ..end,
       is_many: false,
       is_required: true,
-      on_delete: derive.rule_for(end.on_delete, true, true),
+      on_delete: derive.rule_for(wire, side),
       is_other: end.is_other or (side == :finish and wire.start.entity == wire.finish.entity),
     },
     finish: End { entity: box, is_many: true, is_required: wire.end(side.other()).is_required },

@@ -90,7 +90,8 @@ test "the references keep their names, whatever was typed" (name: Text, role: Te
 
 test "so do those of a box with a long or an empty name, under each rule" {
   name = each("", "?", "顧客".repeat(10), "aB".repeat(20))
-  rule: Rule? = each(none, some(Rule.cascade), some(Rule.clear), some(Rule.block))
+  rule: Rule? =
+    each(none, some(Rule.cascade), some(Rule.clear), some(Rule.block), some(Rule.hand_over))
   ends = (end(0, "0..*", rule), end(0, "1..*", rule, each("", "-", "friend")))
   expect_nothing_lost(wired([name], [ends]), 0)
 }

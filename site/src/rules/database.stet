@@ -7,6 +7,12 @@ pub data RowId { home: TableId, number: Int }
 // A filled cell in a reference column. An empty cell has no pointer.
 pub data Pointer { from: RowId, column: Int, to: RowId, on_delete: Rule }
 
+// The row that others are handed over to. It's the table's first made-up one, even once that has
+// been deleted, since a column's default can't move on to the next.
+pub fn stand_in(home: TableId) -> RowId { RowId { home, number: 0 } }
+
+pub fn Pointer.at_stand_in(self) -> Pointer { Pointer { ..self, to: stand_in(@to.home) } }
+
 // Each pointer belongs to a reference column, and has that column's target and rule.
 pub spec fn fit_their_columns(pointers: [Pointer], derived: Schema) -> Bool {
   every pointer in pointers {
@@ -58,7 +64,13 @@ pub fn Database.target(self, row: RowId, column: Int) -> RowId? {
 }
 
 // What deleting one row comes to. `vanishing` begins with that row, and the nearest come next.
-pub data Preview { vanishing: List<RowId>, cleared: List<Pointer>, blockers: List<Pointer> }
+// The pointers are as they stand before the deletion.
+pub data Preview {
+  vanishing: List<RowId>,
+  handed_over: List<Pointer>,
+  cleared: List<Pointer>,
+  blockers: List<Pointer>,
+}
 
 pub fn Preview.is_blocked(self) -> Bool { not @blockers.is_empty() }
 
@@ -126,12 +138,18 @@ pub fn Database.preview(self, picked: RowId) -> Preview {
   claim are_followed(result.vanishing, @pointers, result.vanishing)
   claim takes_no_others(result.vanishing, @pointers)
 
-  // A row that vanishes anyway neither blocks nor loses anything.
+  // A row that vanishes anyway doesn't block, lose anything or get handed over. One that has no
+  // stand-in to go to blocks.
   claim every pointer: Pointer {
     is_cut = @pointers.has(pointer)
       and result.vanishing.has(pointer.to)
       and not result.vanishing.has(pointer.from)
-    result.blockers.has(pointer) == (is_cut and pointer.on_delete == :block)
+    first = RowId { home: pointer.to.home, number: 0 }
+    has_stand_in = @rows.has(first) and not result.vanishing.has(first)
+    is_to_hand_over = is_cut and pointer.on_delete == :hand_over
+    result.blockers.has(pointer)
+        == ((is_cut and pointer.on_delete == :block) or (is_to_hand_over and not has_stand_in))
+      and result.handed_over.has(pointer) == (is_to_hand_over and has_stand_in)
       and result.cleared.has(pointer) == (is_cut and pointer.on_delete == :clear)
   }
 
@@ -139,9 +157,17 @@ pub fn Database.preview(self, picked: RowId) -> Preview {
   cut = @pointers.filter(pointer => vanishing.has(pointer.to) and not vanishing.has(pointer.from))
   Preview {
     vanishing,
-    cleared: cut.filter(pointer => pointer.on_delete == :clear),
-    blockers: cut.filter(pointer => pointer.on_delete == :block),
+    handed_over: cut.filter(pointer => @outcome(pointer, vanishing) == :hand_over),
+    cleared: cut.filter(pointer => @outcome(pointer, vanishing) == :clear),
+    blockers: cut.filter(pointer => @outcome(pointer, vanishing) == :block),
   }
+}
+
+// A row that was handed to a stand-in which isn't left would point at a missing one, so it blocks.
+fn Database.outcome(self, pointer: Pointer, vanishing: [RowId]) -> Rule {
+  if pointer.on_delete != :hand_over { return pointer.on_delete }
+  heir = stand_in(pointer.to.home)
+  if @rows.has(heir) and not vanishing.has(heir) { :hand_over } else { :block }
 }
 
 // Does just what the preview shows. Returns false, and changes nothing, if that's blocked.
@@ -156,22 +182,31 @@ pub fn Database.delete(edit self, picked: RowId) -> Bool {
   claim if result {
     every pointer: Pointer {
       @pointers.has(pointer)
-        == ((old @pointers).has(pointer)
-          and @rows.has(pointer.from)
-          and not shown.cleared.has(pointer))
+        == (((old @pointers).has(pointer)
+            and @rows.has(pointer.from)
+            and not shown.cleared.has(pointer)
+            and not shown.handed_over.has(pointer))
+          or any was in shown.handed_over {
+            pointer == Pointer { ..was, to: RowId { ..was.to, number: 0 } }
+          })
     }
   }
 
   // Whatever the preview says, a row that stays never loses a reference that it has to keep.
   claim every pointer in old @pointers {
-    if @rows.has(pointer.from) and pointer.on_delete != :clear { @pointers.has(pointer) }
+    if @rows.has(pointer.from) and pointer.on_delete != :clear {
+      @pointers.has(pointer)
+        or (pointer.on_delete == :hand_over
+          and not @rows.has(pointer.to)
+          and @pointers.has(pointer.at_stand_in()))
+    }
   }
 
   plan = @preview(picked)
   if plan.is_blocked() { return false }
   @rows.retain(row => not plan.vanishing.has(row))
-  @pointers.retain(
-    pointer => not plan.vanishing.has(pointer.from) and not plan.cleared.has(pointer)
-  )
+  @pointers = @pointers
+    .filter(it => not plan.vanishing.has(it.from) and not plan.cleared.has(it))
+    .map(it => if plan.handed_over.has(it) { it.at_stand_in() } else { it })
   true
 }

@@ -37,3 +37,34 @@ test "a ring of cascades takes each row once" {
   ring = six_rows([(1, :cascade, 0), (2, :cascade, 1), (0, :cascade, 2)])
   expect numbers(ring.preview(row(1)).vanishing) == [1, 2, 0]
 }
+
+test "a row is handed to the first, by that one reference, unless it vanishes anyway" {
+  var database =
+    six_rows([(3, :hand_over, 1), (3, :hand_over, 2), (4, :hand_over, 1), (4, :cascade, 1)])
+  expect database.preview(row(1)).handed_over.map(it => it.from) == [row(3)]
+  expect database.delete(row(1))
+  expect numbers(database.rows) == [0, 2, 3, 5]
+  expect database.target(row(3), 0) == row(0) and database.target(row(3), 1) == row(2)
+}
+
+test "the stand-in can be handed to itself" {
+  var database = six_rows([(0, :hand_over, 1)])
+  expect database.delete(row(1)) and database.target(row(0), 0) == row(0)
+}
+
+test "a row blocks if its stand-in is the picked row, or a cascade takes that" {
+  before =
+    six_rows(each([(3, :hand_over, 0), (0, :cascade, 1)], [(3, :hand_over, 1), (0, :cascade, 1)]))
+  for picked in [before.pointers[0].to, row(1)] {
+    var database = copy before
+    shown = database.preview(picked)
+    expect shown.blockers.map(it => it.from) == [row(3)] and shown.handed_over.is_empty()
+    expect not database.delete(picked) and database == before
+  }
+}
+
+test "a stand-in that nothing needs can go, and then no other row takes its place" {
+  var database = six_rows([(3, :hand_over, 2)])
+  expect database.delete(row(0))
+  expect not database.delete(row(2))
+}

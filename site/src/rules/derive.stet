@@ -53,12 +53,13 @@ spec fn is_as_marked(column: Column, holder: TableId, drawn: Sketch) -> Bool {
     and reference.target == :entity(far.entity)
     and column.is_required == (far.is_required or far.is_many)
     and column.is_unique == not near.is_many
-    and reference.on_delete == rule_at(far)
+    and reference.on_delete == rule_at(far, near)
 }
 
-spec fn rule_at(end: End) -> Rule {
-  if end.on_delete is some(chosen) and chosen != :clear { return chosen }
-  if end.is_many { :cascade } else if end.is_required { :block } else { :clear }
+spec fn rule_at(far: End, near: End) -> Rule {
+  if far.on_delete is some(chosen) and chosen is :cascade | :block { return chosen }
+  if far.on_delete == :hand_over and not far.is_many and near.is_many { return :hand_over }
+  if far.is_many { :cascade } else if far.is_required { :block } else { :clear }
 }
 
 // This spells out PostgreSQL's own columns, so that it doesn't share a slip in `system_columns`.
@@ -339,7 +340,7 @@ fn field_column(field: Field) -> Column {
 fn reference_column(drawn: Sketch, id: Int, wire: Wire, toward: Side) -> Column {
   end = wire.end(toward)
   is_link = wire.is_many_to_many()
-  on_delete = rule_for(end.on_delete, is_link, end.is_required)
+  on_delete = rule_for(wire, toward)
   Column {
     name: reference_name(drawn, wire, toward),
     data_type: drawn.entities[end.entity].primary_key.data_type,
@@ -351,13 +352,21 @@ fn reference_column(drawn: Sketch, id: Int, wire: Wire, toward: Side) -> Column 
 }
 
 // Until someone chooses, the rule is one that loses no records. A choice to clear the reference
-// only counts while the column may be empty.
-pub table rule_for(chosen: Rule?, is_link: Bool, is_required: Bool) -> Rule {
-  some(:cascade) | _     | _     => :cascade
-  some(:block)   | _     | _     => :block
-  _              | true  | _     => :cascade
-  _              | false | true  => :block
-  _              | false | false => :clear
+// only counts while the column may be empty, and one to hand over while the wire is one-to-many.
+pub fn rule_for(wire: Wire, toward: Side) -> Rule {
+  end = wire.end(toward)
+  match end.on_delete {
+    some(:cascade) => :cascade
+    some(:block) => :block
+    some(:hand_over) if wire.is_one_to_many() => :hand_over
+    else => if wire.is_many_to_many() {
+      :cascade
+    } else if end.is_required {
+      :block
+    } else {
+      :clear
+    }
+  }
 }
 
 fn table_name(typed: Str) -> Text {

@@ -85,6 +85,17 @@ test "the rule is the chosen one if that's possible, and otherwise loses no reco
   expect rule_of(each("1", "0..1", "0..*"), chosen) == chosen
 }
 
+test "a choice of Hand over counts just on a one-to-many wire" {
+  expect ["1", "0..1", "0..*"].map(mark => rule_of(mark, :hand_over))
+    == [:hand_over, :hand_over, :cascade]
+  one_to_one = ["1", "0..1"].map(mark => {
+    drawn = wired(["Team", "Desk"], [(end(0, mark, :hand_over), end(1, "0..1"))])
+    derive(drawn).foreign_keys()[0].reference.on_delete
+  })
+
+  expect one_to_one == [:block, :clear]
+}
+
 test "every wire is stored once, in columns whose names differ" (wires: [(AnyEnd, AnyEnd)]) {
   drawn = tangle(wires)
   derived = derive(drawn)

@@ -8,8 +8,9 @@ import ./sketch { Rule, Side }
 part promises
 part proofs/impact
 
-// The deletion reaches the row `via.from`, which then follows the rule `via.on_delete`.
-pub data Effect { via: Pointer, steps_away: Int }
+// The deletion reaches the row `via.from`, which then follows `rule`. That's the reference's own,
+// except that a row with no stand-in to be handed to blocks.
+pub data Effect { via: Pointer, rule: Rule, steps_away: Int }
 
 // A row that stays, but loses the last partner that a required end says it needs. No reference
 // column can stop that, since it's the partners that hold the references.
@@ -17,31 +18,35 @@ pub data Stranded { row: RowId, foreign_key: ForeignKey }
 
 pub data Impact { picked: RowId, is_blocked: Bool, effects: List<Effect>, stranded: List<Stranded> }
 
-pub type Fate = picked | cascade | clear | block
+pub type Fate = picked | cascade | clear | block | hand_over
 
 table fate_words(fate: Fate, is_blocked: Bool, row_count: Int) -> Text {
-  :picked  | false | _ => "deleted"
-  :picked  | true  | _ => "can’t go"
-  :cascade | false | 1 => "vanishes"
-  :cascade | false | _ => "vanish"
-  :cascade | true  | _ => "would vanish"
-  :clear   | false | _ => "cleared"
-  :clear   | true  | _ => "would clear"
-  :block   | _     | 1 => "blocks"
-  :block   | _     | _ => "block"
+  :picked    | false | _ => "deleted"
+  :picked    | true  | _ => "can’t go"
+  :cascade   | false | 1 => "vanishes"
+  :cascade   | false | _ => "vanish"
+  :cascade   | true  | _ => "would vanish"
+  :clear     | false | _ => "cleared"
+  :clear     | true  | _ => "would clear"
+  :block     | _     | 1 => "blocks"
+  :block     | _     | _ => "block"
+  :hand_over | false | _ => "handed over"
+  :hand_over | true  | _ => "would hand over"
 }
 
 pub table Fate.under(rule: Rule) -> Fate {
-  :cascade => :cascade
-  :clear   => :clear
-  :block   => :block
+  :cascade   => :cascade
+  :clear     => :clear
+  :block     => :block
+  :hand_over => :hand_over
 }
 
 spec fn fate_in(preview: Preview, row: RowId) -> Fate? {
   if preview.vanishing.first() == row { return :picked }
   if preview.vanishing.has(row) { return :cascade }
   if preview.blockers.any(it => it.from == row) { return :block }
-  if preview.cleared.any(it => it.from == row) { :clear } else { none }
+  if preview.cleared.any(it => it.from == row) { return :clear }
+  if preview.handed_over.any(it => it.from == row) { :hand_over } else { none }
 }
 
 spec fn is_partner(pointer: Pointer, of: Stranded) -> Bool {
@@ -71,10 +76,12 @@ pub fn assess(shown: Model, picked: RowId) -> Impact {
   // The fates that are shown are the preview's.
   claim every row: RowId { result.fate(row) == fate_in(plan, row) }
 
-  // So are the cells that are marked as cleared or as blocking.
+  // So are the cells that are marked as cleared, as blocking or as handed over.
   claim every pointer in shown.database.pointers {
     rule = result.rule_at(pointer.from, pointer.column)
-    (rule == :clear) == plan.cleared.has(pointer) and (rule == :block) == plan.blockers.has(pointer)
+    (rule == :clear) == plan.cleared.has(pointer)
+      and (rule == :block) == plan.blockers.has(pointer)
+      and (rule == :hand_over) == plan.handed_over.has(pointer)
   }
 
   // Each cause that's given is a real reference to a row that would go.
@@ -109,28 +116,39 @@ fn effects_of(shown: Model, preview: Preview) -> List<Effect> {
   }
 
   proved require every it in preview.blockers {
-    it.on_delete == :block and not preview.vanishing.has(it.from)
+    it.on_delete is :block | :hand_over and not preview.vanishing.has(it.from)
+  }
+
+  proved require every it in preview.handed_over {
+    it.on_delete == :hand_over
+      and not preview.vanishing.has(it.from)
+      and not preview.blockers.has(it)
   }
 
   claim tell_of(result, preview)
   claim every it in result {
-    if it.via.on_delete == :cascade {
+    if it.rule == :cascade {
       shown.database.pointers.has(it.via) and preview.vanishing.has(it.via.to)
     }
   }
 
-  with_steps(causes(shown, preview) + preview.cleared + preview.blockers, preview.vanishing[0])
+  followed = causes(shown, preview).map(it => (it, Rule.cascade))
+    + preview.handed_over.map(it => (it, Rule.hand_over))
+    + preview.cleared.map(it => (it, Rule.clear))
+    + preview.blockers.map(it => (it, Rule.block))
+  with_steps(followed, preview.vanishing[0])
 }
 
-fn with_steps(followed: [Pointer], picked: RowId) -> List<Effect> {
-  claim result.size == followed.size and every at, effect in result { effect.via == followed[at] }
+fn with_steps(followed: [(Pointer, Rule)], picked: RowId) -> List<Effect> {
+  claim result.size == followed.size
+    and every at, effect in result { (effect.via, effect.rule) == followed[at] }
 
   var steps = Map<RowId, Int>(), effects = List<Effect>()
   steps[picked] = 0
-  for via in followed {
+  for (via, rule) in followed {
     steps_away = steps[via.to] + 1
-    if via.on_delete == :cascade { steps[via.from] = steps_away }
-    effects.push(Effect { via, steps_away })
+    if rule == :cascade { steps[via.from] = steps_away }
+    effects.push(Effect { via, rule, steps_away })
   }
 
   effects
@@ -199,13 +217,13 @@ fn loses_all(row: RowId, foreign_key: ForeignKey, pointers: [Pointer], gone: [Ro
     and not pointers.any(it => it.to == row and is_in(it, foreign_key) and not gone.has(it.from))
 }
 
-// A row that both blocks and would lose a reference counts as blocking, since those come last.
+// Blocking outranks being cleared, and that outranks being handed over, since each comes later.
 pub fn Impact.effect_on(self, row: RowId) -> Effect? {
   @effects.last_where(effect => effect.via.from == row)
 }
 
 pub fn Impact.fate(self, row: RowId) -> Fate? {
-  if row == @picked { :picked } else { Fate.under((try @effect_on(row)).via.on_delete) }
+  if row == @picked { :picked } else { Fate.under((try @effect_on(row)).rule) }
 }
 
 pub fn Impact.words_for(self, fate: Fate) -> Text { fate_words(fate, @is_blocked, 1) }
@@ -214,16 +232,21 @@ pub fn Impact.words_for(self, fate: Fate) -> Text { fate_words(fate, @is_blocked
 pub fn Impact.detail(self, effect: Effect, derived: Schema) -> Text {
   via = effect.via
   column = derived.get(via.from.home).columns[via.column].name
-  match via.on_delete {
+  match effect.rule {
     :cascade => @words_for(:cascade)
     :clear => if @is_blocked { "would lose {column}" } else { "loses {column}" }
     :block => "blocks by {column}"
+    :hand_over => if @is_blocked {
+      "would be handed over by {column}"
+    } else {
+      "handed over by {column}"
+    }
   }
 }
 
 // The rule by which the deletion comes through this cell, if it does.
 pub fn Impact.rule_at(self, row: RowId, column: Int) -> Rule? {
-  @effects.first_where(it => it.via.from == row and it.via.column == column)?.via.on_delete
+  @effects.first_where(it => it.via.from == row and it.via.column == column)?.rule
 }
 
 // This counts rows, and not references, since a row may hold several.
@@ -236,13 +259,13 @@ pub data Crossing { from: Side, fate: Fate, words: Text }
 
 // Takes the wire's reference columns. If a linking table's two disagree, a block matters more.
 pub fn Impact.crossing(self, foreign_keys: [ForeignKey]) -> Crossing? {
-  through = @effects.map(effect => effect.via).filter(via => foreign_keys.any(it => is_in(via, it)))
-  via = through.first_where(it => it.on_delete == :block) else try through.first()
-  entered = foreign_keys.first_where(it => is_in(via, it)) else never
-  fate = Fate.under(via.on_delete)
+  through = @effects.filter(effect => foreign_keys.any(it => is_in(effect.via, it)))
+  chief = through.first_where(it => it.rule == :block) else try through.first()
+  entered = foreign_keys.first_where(it => is_in(chief.via, it)) else never
+  fate = Fate.under(chief.rule)
 
   // A row that links something to itself is reached by both of its references.
-  count = Set.of(through.filter(it => it.on_delete == via.on_delete).map(it => it.from)).size
+  count = Set.of(through.filter(it => it.rule == chief.rule).map(it => it.via.from)).size
   Crossing {
     from: entered.reference.toward,
     fate,
@@ -255,13 +278,20 @@ pub fn Impact.verdict(self) -> Text {
     return "Blocked by {@row_count(:block).with_noun("row", "rows")}. Nothing changes."
   }
 
-  (taken, cleared) = (@row_count(:cascade), @row_count(:clear))
-  takes = "Takes {taken.with_noun("other row", "other rows")} with it"
-  loses = "{cleared.with_noun("row loses", "rows lose")} a reference"
-  match (taken, cleared) {
-    (0, 0) => "No other row is touched."
-    (0, _) => "{loses}."
-    (_, 0) => "{takes}."
-    else => "{takes}, and {loses}."
+  (taken, cleared, handed) = (@row_count(:cascade), @row_count(:clear), @row_count(:hand_over))
+  var clauses = List<Text>()
+  if taken > 0 {
+    clauses.push("Takes {taken.with_noun("other row", "other rows")} with it")
   }
+
+  if cleared > 0 {
+    clauses.push("{cleared.with_noun("row loses", "rows lose")} a reference")
+  }
+
+  if handed > 0 {
+    clauses.push("{handed.with_noun("row is", "rows are")} handed over")
+  }
+
+  last = clauses.pop() else return "No other row is touched."
+  if clauses.is_empty() { "{last}." } else { "{clauses.join(", ")}, and {last}." }
 }

@@ -60,11 +60,14 @@ test "each row's fate is what a deletion does to it" (
   for it in before.database.rows {
     had = before.database.pointers.count(held => held.from == it)
     has = after.database.pointers.count(held => held.from == it)
+    is_as_before =
+      before.database.pointers.all(held => held.from != it or after.database.pointers.has(held))
     match found.fate(it) {
       some(:picked | :cascade) => expect not after.database.rows.has(it)
       some(:clear) => expect after.database.rows.has(it) and has < had
       some(:block) => expect false
-      none => expect after.database.rows.has(it) and has == had
+      some(:hand_over) => expect after.database.rows.has(it) and has == had and not is_as_before
+      none => expect after.database.rows.has(it) and has == had and is_as_before
     }
   }
 }
@@ -111,7 +114,7 @@ test "the counts and the tree of causes tell of each reached row once" (
   made = Model(tangle(wires), seed)
   for picked in made.database.rows_of(:entity(entity)) {
     found = assess(made, picked)
-    for fate in [Fate.cascade, :clear, :block] {
+    for fate in [Fate.cascade, :clear, :block, :hand_over] {
       expect found.row_count(fate) == made.database.rows.count(it => found.fate(it) == fate)
     }
 
@@ -139,4 +142,26 @@ test "no two lines of a report are alike, and each row that stays is given with 
 
     expect lines.size == found.effects.size
   }
+}
+
+test "a row with several fates shows the first of blocks, cleared and handed over" {
+  // Each of these wires makes the same ring, so one row points at the picked one by all of them.
+  (rules, fate) = each(
+    ([Rule.hand_over, :hand_over], Fate.hand_over),
+    ([Rule.hand_over, :clear], Fate.clear),
+    ([Rule.clear, :hand_over], Fate.clear),
+    ([Rule.block, :hand_over], Fate.block),
+  )
+  made = Model(wired(["Step"], rules.map(rule => (end(0, "0..1", rule), end(0, "1..*")))))
+  found = assess(made, row(0, 2))
+  expect found.fate(row(0, 1)) == fate and Rule.all.sum(it => found.row_count(Fate.under(it))) == 1
+  expect [1, 2].map(column => found.rule_at(row(0, 1), column)) == [some(rules[0]), some(rules[1])]
+}
+
+test "the verdict counts each fate apart" {
+  wires = [(1, Rule.cascade), (2, Rule.clear), (3, Rule.hand_over)].map(
+    ((id, rule)) => (end(0, "0..1", rule), end(id, "1..*"))
+  )
+  expect assess(Model(wired(["A", "B", "C", "D"], wires)), row(0, 1)).verdict()
+    == "Takes 1 other row with it, 1 row loses a reference, and 1 row is handed over."
 }

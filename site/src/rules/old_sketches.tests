@@ -50,7 +50,7 @@ test "so do the examples" {
 // Each wire's sentences, and all that the preview of each row says.
 fn preview_digest(drawn: Sketch) -> Text {
   made = Model(drawn)
-  var said = made.schema.foreign_keys().map(it => wording.consequence(drawn, made.schema, it))
+  var said = made.schema.foreign_keys().map(it => wording.consequence(made, it))
   for picked in made.database.rows {
     found = impact.assess(made, picked)
     said.push(found.verdict())

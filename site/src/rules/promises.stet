@@ -13,13 +13,15 @@ pub proof fn deleting_does_what_was_shown(shown: Model, picked: RowId) {
     if said.is_blocked {
       identical(left, shown.database)
     } else {
-      // A row goes just if it was struck out, and a reference just if it was shown as cleared.
+      // A row goes just if it was struck out, and a reference just if it was shown as cleared or
+      // handed over.
       (every row in shown.database.rows {
         left.rows.has(row) == (said.fate(row) is not some(:picked | :cascade))
       })
         and every it in shown.database.pointers {
           if left.rows.has(it.from) {
-            left.pointers.has(it) == (said.rule_at(it.from, it.column) != :clear)
+            left.pointers.has(it)
+              == (said.rule_at(it.from, it.column) is not some(:clear | :hand_over))
           }
         }
     }
@@ -32,14 +34,16 @@ pub proof fn required_references_stay_filled(shown: Model, picked: RowId) {
     every it in shown.database.pointers {
       if left.rows.has(it.from)
           and shown.schema.column_at(it.from.home, it.column)?.is_required == true {
-        left.target(it.from, it.column) == it.to and left.rows.has(it.to)
+        left.target(it.from, it.column) is some(now)
+          and left.rows.has(now)
+          and (now == it.to or (it.on_delete == :hand_over and not left.rows.has(it.to)))
       }
     }
   }
 }
 
-// A wire's panel promises to block or to clear, with no exception, where no cascade leads to the
-// table that has its column. No deletion takes a row of such a table along.
+// A wire's panel promises to block, clear or hand over, with no exception, where no cascade leads
+// to the table that has its column. No deletion takes a row of such a table along.
 pub proof fn cascades_take_no_other_tables_rows(shown: Model, picked: RowId) {
   claim if shown.schema.cascades_from(picked.home) returns reached
       and assess(shown, picked) returns said {

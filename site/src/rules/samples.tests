@@ -85,5 +85,5 @@ test "changing a rule leaves the rows as they were" {
     make_up(drawn, derive(drawn), 0).pointers.map(it => (it.from, it.to))
   })
 
-  expect made[0] == made[1] and made[1] == made[2]
+  expect made.all(it => it == made[0])
 }

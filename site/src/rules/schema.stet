@@ -11,7 +11,8 @@ pub data Reference {
   on_delete: Rule,
 }
 
-// A deletion is never told to empty a column that must have a value.
+// A deletion is never told to empty a column that must have a value, or to hand rows over in one
+// whose values have to differ.
 pub data Column {
   name: Text,
   data_type: DataType,
@@ -19,7 +20,9 @@ pub data Column {
   is_required: Bool = false,
   is_unique: Bool = false,
   reference: Reference? = none,
-} where not (is_required and reference is some(Reference { on_delete: :clear, .. }))
+}
+  where not (is_required and reference is some(Reference { on_delete: :clear, .. }))
+    and not ((is_unique or is_key) and reference is some(Reference { on_delete: :hand_over, .. }))
 
 pub fn Column.is_field(self) -> Bool { not @is_key and @reference is none }
 

@@ -40,7 +40,12 @@ pub fn Entity.title(self) -> Str {
 }
 
 // What happens to a row when the row that it points at is deleted.
-pub type Rule = cascade | clear | block
+pub table Rule | words: Str {
+  cascade      | "cascade"
+  clear        | "clear"
+  block        | "block"
+  hand_over    | "hand over"
+}
 
 // An end says how many rows of its own entity go with one row at the wire's other end.
 pub data End is Json {
@@ -98,6 +103,8 @@ pub fn Wire.end(self, side: Side) -> edit End {
 }
 
 pub fn Wire.is_many_to_many(self) -> Bool { @start.is_many and @finish.is_many }
+
+pub fn Wire.is_one_to_many(self) -> Bool { @start.is_many != @finish.is_many }
 
 pub fn Wire.touches(self, entity: Int) -> Bool {
   @start.entity == entity or @finish.entity == entity

@@ -17,9 +17,10 @@ table type_name(data_type: DataType, dialect: Dialect) -> Text {
 
 // RESTRICT would also refuse for a row that the same deletion takes anyway, unlike the preview.
 table action_for(rule: Rule) -> Str {
-  :cascade => "CASCADE"
-  :clear   => "SET NULL"
-  :block   => "NO ACTION"
+  :cascade   => "CASCADE"
+  :clear     => "SET NULL"
+  :block     => "NO ACTION"
+  :hand_over => "SET DEFAULT"
 }
 
 // PostgreSQL can't refer to a table that isn't there yet, so its foreign keys come last. SQLite

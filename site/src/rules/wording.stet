@@ -1,4 +1,6 @@
 // Puts a wire into plain English.
+import ./database { stand_in }
+import ./model { Model }
 import ./names
 import ./schema { ForeignKey, Schema }
 import ./sketch { End, Side, Sketch, Wire }
@@ -30,7 +32,8 @@ pub fn arrow(derived: Schema, foreign_key: ForeignKey) -> Text {
   "{holder.name}.{foreign_key.column.name} → {target.name}.{target.key_column().name}"
 }
 
-pub fn consequence(drawn: Sketch, derived: Schema, foreign_key: ForeignKey) -> Text {
+pub fn consequence(shown: Model, foreign_key: ForeignKey) -> Text {
+  (drawn, derived) = (shown.sketch, shown.schema)
   holder = derived.get(foreign_key.holder).name
   is_reached = derived.cascades_from(foreign_key.reference.target).has(foreign_key.holder)
   exception = if is_reached { ", unless a cascade takes them" } else { "" }
@@ -38,6 +41,14 @@ pub fn consequence(drawn: Sketch, derived: Schema, foreign_key: ForeignKey) -> T
     :cascade => "takes its {holder} with it"
     :clear => "keeps its {holder}, with no {foreign_key.column.name}{exception}"
     :block => "is refused while it has {holder}{exception}"
+    :hand_over => {
+      heir = stand_in(foreign_key.reference.target)
+      if shown.database.rows.has(heir) {
+        "hands its {holder} over to {shown.label(heir)}{exception}"
+      } else {
+        "can’t hand its {holder} over to the deleted {shown.label(heir)}, so they block it{exception}"
+      }
+    }
   }
 
   target = drawn.wires[foreign_key.reference.wire].end(foreign_key.reference.toward)

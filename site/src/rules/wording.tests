@@ -1,26 +1,32 @@
-import ./derive { derive }
 import ./fixtures { AnyEnd, end, tangle, wired }
-import ./model { Model }
 import ./schema { TableId }
 import ./sketch { Rule }
 
 test "each rule has its own consequence" {
   said = Rule.all.map(rule => {
     drawn = wired(["Team", "Desk"], [(end(1, "0..*"), end(0, "0..1", rule))])
-    consequence(drawn, derive(drawn), derive(drawn).foreign_keys()[0])
+    consequence(Model(drawn), Model(drawn).schema.foreign_keys()[0])
   })
 
   expect said == [
     "Deleting one Team takes its desks with it",
     "Deleting one Team keeps its desks, with no team_id",
     "Deleting one Team is refused while it has desks",
+    "Deleting one Team hands its desks over to Team 101",
   ]
+}
+
+test "the sentence says so if the stand-in has been deleted" {
+  drawn = wired(["Team", "Desk"], [(end(0, "1", :hand_over), end(1, "0..*"))])
+  made = Model(drawn, deleted: Model(drawn).database.rows_of(:entity(1)) + [stand_in(:entity(0))])
+  expect consequence(made, made.schema.foreign_keys()[0])
+    == "Deleting one Team can’t hand its desks over to the deleted Team 101, so they block it"
 }
 
 expect kind(Wire { start: end(0, "1"), finish: end(1, "0..*") }) == "one to many"
 
 fn has_exception(made: Model, foreign_key: ForeignKey) -> Bool {
-  consequence(made.sketch, made.schema, foreign_key).ends_with(", unless a cascade takes them")
+  consequence(made, foreign_key).ends_with(", unless a cascade takes them")
 }
 
 test "a deletion does what a sentence with no exception says" (
@@ -35,7 +41,7 @@ test "a deletion does what a sentence with no exception says" (
       plan = made.database.preview(picked)
       match foreign_key.reference.on_delete {
         :cascade => expect plan.vanishing.has(row)
-        :clear => expect not plan.vanishing.has(row)
+        :clear | :hand_over => expect not plan.vanishing.has(row)
         :block => expect plan.is_blocked()
       }
     }
@@ -51,7 +57,7 @@ fn has_chain(all: [ForeignKey], from: TableId, to: TableId, most: Int) -> Bool {
   })
 }
 
-test "Block and Clear have the exception just where cascades lead to their table" (
+test "Block, Clear and Hand over have the exception just where cascades lead to their table" (
   wires: [(AnyEnd, AnyEnd)],
 ) {
   made = Model(tangle(wires))

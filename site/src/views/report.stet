@@ -69,7 +69,7 @@ view Chain(preview: Impact) {
   <tree_view.Tree items={@items} label="Rows that the deletion reaches" class="chain">
     view text(row) {
       if row.id.to_int() is some(at) and preview.effects.get(at) is some(effect) {
-        fate = Fate.under(effect.via.on_delete)
+        fate = Fate.under(effect.rule)
         <FateSign fate={fate} is_spared={preview.is_blocked}/>
         <span class="reached">"{row.label} "</span>
         <small class="fate-{fate.name}" data-tip={row.detail}>{row.detail}</small>
@@ -87,7 +87,7 @@ fn items_under(row: RowId, preview: Impact) -> List<trees.Item> {
       id: "{at}",
       label: editor.current.label(via.from),
       detail: preview.detail(effect, editor.current.schema),
-      children: if via.on_delete == :cascade { items_under(via.from, preview) } else { [] },
+      children: if effect.rule == :cascade { items_under(via.from, preview) } else { [] },
       starts_open: true,
     })
   }

@@ -39,6 +39,7 @@ pub view FateSign(fate: Fate, is_spared: Bool = false) {
       :cascade => <Icon name={icons.x}/>
       :clear => <Icon name={icons.slash}/>
       :block => <Icon name={icons.minus}/>
+      :hand_over => <Icon name={icons.arrow_right}/>
     }
   </span>
 }

@@ -80,9 +80,7 @@ view RuleFields(foreign_key: ForeignKey) {
     role="group"
     aria-label={arrow}
   >
-    <p class="consequence">
-      {wording.consequence(editor.current.sketch, editor.current.schema, foreign_key)}
-    </p>
+    <p class="consequence">{wording.consequence(editor.current, foreign_key)}</p>
     <div class="segmented">
       for rule in Rule.all {
         <button

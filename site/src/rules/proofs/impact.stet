@@ -1,17 +1,21 @@
 part of impact
 
-// The effects have all that the preview found and nothing else, and the blockers come last.
+// The effects have all that the preview found and nothing else, and end with the weightiest.
 spec fn tell_of(effects: [Effect], preview: Preview) -> Bool {
   are_true = every effect in effects {
     via = effect.via
-    preview.vanishing.has(via.from) == (via.on_delete == :cascade)
-      and preview.cleared.has(via) == (via.on_delete == :clear)
-      and preview.blockers.has(via) == (via.on_delete == :block)
+    preview.vanishing.has(via.from) == (effect.rule == :cascade)
+      and preview.handed_over.has(via) == (effect.rule == :hand_over)
+      and preview.cleared.has(via) == (effect.rule == :clear)
+      and preview.blockers.has(via) == (effect.rule == :block)
   }
 
   are_complete = (every at in 1..preview.vanishing.size {
     any it in effects { it.via.from == preview.vanishing[at] }
   })
+    and (every pointer in preview.handed_over {
+      any it in effects { it.via == pointer }
+    })
     and (every pointer in preview.cleared {
       any it in effects { it.via == pointer }
     })
@@ -21,7 +25,8 @@ spec fn tell_of(effects: [Effect], preview: Preview) -> Bool {
 
   are_in_order = every later, effect in effects {
     every earlier in 0..later {
-      if effects[earlier].via.on_delete == :block { effect.via.on_delete == :block }
+      (if effects[earlier].rule == :block { effect.rule == :block })
+        and if effects[earlier].rule == :clear { effect.rule is :clear | :block }
     }
   }
 
