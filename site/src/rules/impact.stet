@@ -55,9 +55,10 @@ spec fn is_partner(pointer: Pointer, of: Stranded) -> Bool {
     and pointer.column == of.foreign_key.position
 }
 
-// The row stays, its wire says that it needs a partner, and all of those that it had are `gone`.
-spec fn is_stranded(it: Stranded, shown: Model, gone: [RowId]) -> Bool {
-  reference = it.foreign_key.reference
+// The row stays, its wire says that it needs a partner, all of those that it had are gone, and it
+// isn't handed another.
+spec fn is_stranded(it: Stranded, shown: Model, plan: Preview) -> Bool {
+  (reference, gone) = (it.foreign_key.reference, plan.vanishing)
   wire = shown.sketch.wires.get(reference.wire) else return false
   partners_end = if reference.toward == :start { wire.finish } else { wire.start }
   shown.schema.has_foreign_key(it.foreign_key)
@@ -67,6 +68,7 @@ spec fn is_stranded(it: Stranded, shown: Model, gone: [RowId]) -> Bool {
     and shown.database.pointers.all(
       pointer => gone.has(pointer.from) or not is_partner(pointer, it)
     )
+    and not plan.handed_over.any(pointer => is_partner(pointer.at_stand_in(), it))
 }
 
 pub fn assess(shown: Model, picked: RowId) -> Impact {
@@ -91,7 +93,7 @@ pub fn assess(shown: Model, picked: RowId) -> Impact {
 
   // There's a warning for every row that would be stranded, on any kind of wire, and for no other.
   claim every it: Stranded {
-    result.stranded.has(it) == (plan.blockers.is_empty() and is_stranded(it, shown, plan.vanishing))
+    result.stranded.has(it) == (plan.blockers.is_empty() and is_stranded(it, shown, plan))
   }
 
   preview = shown.database.preview(picked)
@@ -176,7 +178,7 @@ fn is_in(pointer: Pointer, foreign_key: ForeignKey) -> Bool {
 
 fn find_stranded(shown: Model, preview: Preview) -> List<Stranded> {
   claim every it: Stranded {
-    result.has(it) == (preview.blockers.is_empty() and is_stranded(it, shown, preview.vanishing))
+    result.has(it) == (preview.blockers.is_empty() and is_stranded(it, shown, preview))
   }
 
   if preview.is_blocked() { return [] }
@@ -184,29 +186,34 @@ fn find_stranded(shown: Model, preview: Preview) -> List<Stranded> {
   var found = List<Stranded>()
   for at, foreign_key in foreign_keys {
     invariant every it: Stranded {
-      found.has(it)
-        == (foreign_keys[..at].has(it.foreign_key) and is_stranded(it, shown, preview.vanishing))
+      found.has(it) == (foreign_keys[..at].has(it.foreign_key) and is_stranded(it, shown, preview))
     }
 
-    found.append(stranded_along(foreign_key, shown, preview.vanishing))
+    found.append(stranded_along(foreign_key, shown, preview))
   }
 
   found
 }
 
-fn stranded_along(foreign_key: ForeignKey, shown: Model, gone: [RowId]) -> List<Stranded> {
+fn stranded_along(foreign_key: ForeignKey, shown: Model, preview: Preview) -> List<Stranded> {
   proved require shown.schema.has_foreign_key(foreign_key)
   claim every it: Stranded {
-    result.has(it) == (it.foreign_key == foreign_key and is_stranded(it, shown, gone))
+    result.has(it) == (it.foreign_key == foreign_key and is_stranded(it, shown, preview))
   }
 
   if not samples.needs_every_target(shown.sketch, foreign_key) { return [] }
+  gone = preview.vanishing
   rows = shown.database.rows_of(foreign_key.reference.target)
     .filter(row => not gone.has(row) and loses_all(row, foreign_key, shown.database.pointers, gone))
+    .filter(
+      row => not preview.handed_over.any(
+        it => is_in(it, foreign_key) and it.at_stand_in().to == row
+      )
+    )
 
   // A stranded row had a partner, so it's a row of the table that the partner points at.
   prove every row: RowId {
-    if is_stranded(Stranded { row, foreign_key }, shown, gone) { rows.has(row) }
+    if is_stranded(Stranded { row, foreign_key }, shown, preview) { rows.has(row) }
   }
 
   rows.map(row => Stranded { row, foreign_key })

@@ -165,3 +165,21 @@ test "the verdict counts each fate apart" {
   expect assess(Model(wired(["A", "B", "C", "D"], wires)), row(0, 1)).verdict()
     == "Takes 1 other row with it, 1 row loses a reference, and 1 row is handed over."
 }
+
+test "a stand-in that loses its last partner, but is handed another, isn't stranded" {
+  // Each step points at the next, so the last is the first one's only partner. Deleting it hands
+  // over the one before.
+  stranded = [Rule.hand_over, :clear].map(rule => {
+    made = Model(wired(["Step"], [(end(0, "0..1", rule), end(0, "1..*"))]))
+    assess(made, row(0, 5)).stranded.map(it => it.row)
+  })
+
+  expect stranded == [[], [row(0, 0)]]
+}
+
+test "a stand-in that's handed nothing is stranded like any other row" {
+  made = Model(wired(["Team", "Desk"], [(end(0, "0..1", :hand_over), end(1, "1..*"))]))
+  only = made.database.pointers.filter(it => it.to == row(0, 0)).map(it => it.from)
+  left = Model(made.sketch, deleted: only[1..])
+  expect assess(left, only[0]).stranded.map(it => it.row) == [row(0, 0)]
+}
