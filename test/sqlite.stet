@@ -8,7 +8,9 @@ import /site/src/rules/database { RowId }
 import /site/src/rules/examples { Example }
 import /site/src/rules/model { Model }
 import /site/src/rules/schema { Column, ForeignKey, Table }
-import /site/src/rules/sketch { DataType, End, Entity, Field, Rule, Sketch, Spot, Wire, key_types }
+import /site/src/rules/sketch {
+  DataType, End, Entity, Field, Rule, Side, Sketch, Spot, Wire, key_types,
+}
 import /site/src/rules/sql { Dialect, quoted }
 import /site/src/rules/table_fields
 
@@ -73,6 +75,39 @@ fn marked_shop() -> Sketch {
 
 fn with_links_boxed(take drawn: Sketch) -> Sketch {
   for id in drawn.wires.keys() { _ = boxing.make_box(edit drawn, id, Spot { x: 0, y: 0 }) }
+  drawn
+}
+
+// Each end that has Block, or no rule, gets Hand over.
+fn with_hand_overs(take drawn: Sketch) -> Sketch {
+  for id in drawn.wires.keys() {
+    for side in Side.all {
+      drawn.change_wire(id, it => {
+        if it.end(side).on_delete is none | some(:block) { it.end(side).on_delete = :hand_over }
+      })
+    }
+  }
+
+  drawn
+}
+
+fn shop_with_stand_in() -> Sketch {
+  var drawn = Example.shop.sketch()
+  drawn.change_wire(0, it => it.start.on_delete = :hand_over)
+  drawn
+}
+
+// Reviews cascade to customers, so a deletion can take the stand-in along. An order may also vanish
+// by way of a second reference to a customer.
+fn shop_with_cascades() -> Sketch {
+  var drawn = shop_with_stand_in()
+  for (parent, child) in [(3, 0), (0, 1)] {
+    _ = drawn.add_wire(Wire {
+      start: End { entity: parent, is_many: false, is_required: true, on_delete: :cascade },
+      finish: End { entity: child, is_many: true, is_required: false },
+    })
+  }
+
   drawn
 }
 
@@ -210,8 +245,8 @@ fn check_shuffles() {
   }
 }
 
-fn check_deletion(before: Model, setup: Str, row: RowId) {
-  after = Model(before.sketch, deleted: [row])
+fn check_deletion(before: Model, setup: Str, row: RowId, earlier: [RowId] = []) {
+  after = Model(before.sketch, deleted: earlier + [row])
   var script = "DELETE FROM {quoted(before.schema.get(row.home).name)} {where_is(before, row)};"
   for it in before.schema.tables {
     names = it.columns.filter(is_compared).map(column => quoted(column.name))
@@ -221,6 +256,18 @@ fn check_deletion(before: Model, setup: Str, row: RowId) {
   refusal: Text? = if after == before { "FOREIGN KEY constraint failed" } else { none }
   if attempt(setup, script, refusal).sorted() != lines_on_page(after).sorted() {
     fail Disagreement { about: "what deleting {before.label(row)} leaves" }
+  }
+}
+
+// Tries each row in turn on what's left. A table's stand-in comes first, so later deletions may
+// find it gone, or have rows that were handed to it.
+fn check_deletions_in_turn(drawn: Sketch) {
+  var deleted = List<RowId>()
+  for row in Model(drawn).database.rows {
+    before = Model(copy drawn, deleted: deleted)
+    if not before.database.rows.has(row) { continue }
+    check_deletion(before, sql.script(before, :sqlite, with_rows: true), row, deleted)
+    deleted.push(row)
   }
 }
 
@@ -302,6 +349,8 @@ fn main() -> u8 {
     + [marked_shop(), with_links_boxed(marked_shop())]
     + List.filled_by(30, seed => random_sketch(seed))
     + List.filled_by(5, seed => with_links_boxed(random_sketch(seed)))
+    + [shop_with_stand_in(), shop_with_cascades(), with_hand_overs(Example.forum.sketch())]
+    + List.filled_by(12, seed => with_hand_overs(with_links_boxed(random_sketch(seed))))
   for drawn in sketches {
     shown = Model(drawn)
     for dialect in Dialect.all {
@@ -310,6 +359,12 @@ fn main() -> u8 {
         Console.print("{script}\nWith this {dialect.title}, SQLite disagrees about {found.about}")
         return 1
       }
+    }
+
+    if not shown.schema.has_rule(:hand_over) { continue }
+    check_deletions_in_turn(drawn) catch Disagreement(found) {
+      Console.print("{sql.script(shown, :sqlite)}\nIn turn, SQLite disagrees about {found.about}")
+      return 1
     }
   }
 

@@ -138,6 +138,10 @@ pub fn Schema.foreign_keys_of(self, wire: Int) -> List<ForeignKey> {
   @foreign_keys().filter(found => found.reference.wire == wire)
 }
 
+pub fn Schema.has_rule(self, rule: Rule) -> Bool {
+  @tables.any(it => it.columns.any(column => column.reference?.on_delete == rule))
+}
+
 // The tables that a chain of one or more cascading references leads to. They include `start` only
 // if a chain comes back to it.
 pub fn Schema.cascades_from(self, start: TableId) -> Set<TableId> {

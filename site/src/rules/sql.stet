@@ -1,8 +1,10 @@
 // Writes the tables as SQL. Names are always quoted, since people call things "order" and "group".
-import ./database { RowId }
+import ./database { RowId, stand_in }
 import ./model { Model }
 import ./schema { Column, ForeignKey, Schema, Table }
 import ./sketch { DataType, Rule }
+
+const made_up_note = "-- This default is a made-up key. Replace it with your own stand-in's."
 
 pub table Dialect | title: Str {
   postgres        | "PostgreSQL"
@@ -27,7 +29,7 @@ table action_for(rule: Rule) -> Str {
 // can, but has no way to add one to a table later.
 pub fn script(shown: Model, dialect: Dialect, with_rows: Bool = false) -> Text {
   derived = shown.schema
-  var statements = derived.tables.map(it => create_table(derived, it, dialect))
+  var statements = derived.tables.map(it => create_table(shown, it, dialect))
   if with_rows {
     statements.append(derived.tables.filter_map(it => insert_rows(shown, it)))
   }
@@ -47,21 +49,25 @@ pub fn script(shown: Model, dialect: Dialect, with_rows: Bool = false) -> Text {
 // A derived name never has a quote in it.
 pub fn quoted(name: Str) -> Text { "\"{name}\"" }
 
-fn create_table(derived: Schema, created: Table, dialect: Dialect) -> Text {
-  var lines = created.columns.map(column => definition(column, dialect))
+fn create_table(shown: Model, created: Table, dialect: Dialect) -> Text {
+  var lines = created.columns.map(column => definition(shown, column, dialect))
   key_names = created.columns.filter(column => column.is_key).map(column => quoted(column.name))
   lines.push("PRIMARY KEY ({key_names.join(", ")})")
   if dialect == :sqlite {
-    lines.append(created.foreign_keys().map(it => constraint(derived, it)))
+    lines.append(created.foreign_keys().map(it => constraint(shown.schema, it)))
   }
 
   "CREATE TABLE {quoted(created.name)} (\n  {lines.join(",\n  ")}\n);"
 }
 
-fn definition(column: Column, dialect: Dialect) -> Text {
+fn definition(shown: Model, column: Column, dialect: Dialect) -> Text {
   var text = "{quoted(column.name)} {type_name(column.data_type, dialect)}"
   if column.is_required { text.add(" NOT NULL") }
   if column.is_unique { text.add(" UNIQUE") }
+  if column.reference is some(it) and it.on_delete == :hand_over {
+    return "{made_up_note}\n  {text} DEFAULT {literal(shown, stand_in(it.target), 0)}"
+  }
+
   text
 }
 

@@ -101,3 +101,18 @@ test "both dialects enforce a field's marks" {
       "flag" boolean,
     """)
 }
+
+test "a column that hands over has the stand-in's key as its default, even once that's deleted" {
+  var drawn = wired(["Team", "Desk"], [(end(0, "1", :hand_over), end(1, "0..*"))])
+  (data_type, type_word, value) =
+    each((DataType.integer, "integer", "101"), (DataType.text, "text", "'TEA-101'"))
+  drawn.change_entity(0, it => it.primary_key.data_type = data_type)
+  rows = Model(drawn).database.rows
+  made = Model(drawn, deleted: if each(false, true) { rows.reversed() } else { [] })
+  text = script(made, each(Dialect.postgres, :sqlite))
+  expect text.contains("""
+      -- This default is a made-up key. Replace it with your own stand-in's.
+      "team_id" {type_word} NOT NULL DEFAULT {value},
+    """)
+  expect text.contains("ON DELETE SET DEFAULT DEFERRABLE INITIALLY DEFERRED")
+}
