@@ -25,3 +25,4 @@
 .fate-cascade { --fate: light-dark(#cf2e3b, #ff7d85) }
 .fate-clear { --fate: light-dark(#a86200, #f5b544) }
 .fate-block { --fate: light-dark(#8a33cc, #cf9bff) }
+.fate-hand_over { --fate: light-dark(#0a7a4b, #5fdba0) }

@@ -49,7 +49,7 @@ test "only an optional reference can be cleared, and the preview follows the rul
   choose(tab, "rule", "clear")
   expect verdict(tab).ends_with("lose a reference.") and tab.count(css("tr.gone")) == 1
   choose(tab, "at-start", "Required")
-  expect tab.texts(css(".rule [aria-pressed=true]")) == ["block"]
+  expect tab.texts(css(".rule [aria-pressed=true]")) == ["Block"]
   expect verdict(tab) == "Deleting Ada Okafor: Blocked by 3 rows. Nothing changes."
 }
 

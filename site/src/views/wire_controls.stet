@@ -29,7 +29,7 @@ view Tag(id: Int, wire: Wire, at: Point) {
     if editor.preview?.crossing(foreign_keys) is some(it) {
       <span class="crossed fate-{it.fate.name}">{it.words}</span>
     } else {
-      <span>{Set.of(foreign_keys.map(it => it.reference.on_delete.name)).keys().join(" · ")}</span>
+      <span>{Set.of(foreign_keys.map(it => it.reference.on_delete.words)).keys().join(" · ")}</span>
     }
   </button>
 }

@@ -5,7 +5,7 @@
 .segmented button { flex: auto }
 label { display: flex; align-items: center; gap: 8px; color: var(--muted-foreground); font-size: 12px; font-weight: 400 }
 input { flex: 1; min-width: 0; height: 26px; min-height: 0 }
-.rule button { text-transform: capitalize }
+.rule button span::first-letter { text-transform: uppercase }
 .rule button[aria-pressed="true"] { background: var(--fate); color: var(--sheet) }
 small { display: grid; color: var(--muted-foreground); font-size: 12px }
 .arrow { font-family: var(--mono) }

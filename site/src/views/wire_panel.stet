@@ -19,7 +19,7 @@ pub view WirePanel(id: Int) {
   >
     for side in Side.all { <EndFields id={id} wire={wire} side={side}/> }
     for foreign_key in editor.current.schema.foreign_keys_of(id) key foreign_key.reference.toward {
-      <RuleFields foreign_key={foreign_key}/>
+      <RuleFields wire={wire} foreign_key={foreign_key}/>
     }
     <LinkPanel id={id} wire={wire}/>
     <button class="ghost danger" on.click={editor.remove_selected()}>
@@ -71,7 +71,7 @@ view Either(first: Str, second: Str, is_first: Bool, on.choose: Bool) {
   </div>
 }
 
-view RuleFields(foreign_key: ForeignKey) {
+view RuleFields(wire: Wire, foreign_key: ForeignKey) {
   reference = foreign_key.reference
   arrow = wording.arrow(editor.current.schema, foreign_key)
 
@@ -85,10 +85,10 @@ view RuleFields(foreign_key: ForeignKey) {
       for rule in Rule.all {
         <button
           aria-pressed={rule == reference.on_delete}
-          disabled={rule == :clear and foreign_key.column.is_required}
+          disabled={(rule == :clear and foreign_key.column.is_required) or (rule == :hand_over and not wire.is_one_to_many())}
           on.click={editor.change_end(reference.wire, reference.toward, it => it.on_delete = rule)}
         >
-          {rule.name}
+          <span>{rule.words}</span>
         </button>
       }
     </div>
@@ -96,6 +96,13 @@ view RuleFields(foreign_key: ForeignKey) {
       <span class="arrow">{arrow}</span>
       if foreign_key.column.is_required {
         <span>"It must be filled, so it can’t be cleared."</span>
+      }
+      if wire.is_many_to_many() {
+        <span>"Only a one-to-many wire can hand over. Here a pair could be linked twice."</span>
+      } else if not wire.is_one_to_many() {
+        <span>"Only a one-to-many wire can hand over. Here no two rows may share a stand-in."</span>
+      } else if reference.on_delete == :hand_over {
+        <span>"If the stand-in goes too, these rows block the deletion."</span>
       }
     </small>
   </div>
