@@ -1,5 +1,5 @@
 // Explains a previewed deletion: what happens to each row, and by way of which reference.
-import ./database { Database, Pointer, Preview, RowId, takes_no_others }
+import ./database { Database, Pointer, Preview, RowId, stand_in, takes_no_others }
 import ./model { Model }
 import ./samples
 import ./schema { ForeignKey, Schema, TableId }
@@ -244,7 +244,7 @@ pub fn Impact.detail(self, effect: Effect, derived: Schema) -> Text {
     :clear => if @is_blocked { "would lose {column}" } else { "loses {column}" }
     :block => "blocks by {column}"
     :hand_over => if @is_blocked {
-      "would be handed over by {column}"
+      "would hand over {column}"
     } else {
       "handed over by {column}"
     }
@@ -254,6 +254,12 @@ pub fn Impact.detail(self, effect: Effect, derived: Schema) -> Text {
 // The rule by which the deletion comes through this cell, if it does.
 pub fn Impact.rule_at(self, row: RowId, column: Int) -> Rule? {
   @effects.first_where(it => it.via.from == row and it.via.column == column)?.rule
+}
+
+// The stand-ins that wouldn't be left, and whose rows therefore block.
+pub fn Impact.missing_stand_ins(self) -> List<RowId> {
+  unhanded = @effects.filter(it => it.rule == :block and it.via.on_delete == :hand_over)
+  Set.of(unhanded.map(it => stand_in(it.via.to.home))).keys()
 }
 
 // This counts rows, and not references, since a row may hold several.

@@ -17,6 +17,10 @@ pub view Report(preview: Impact) {
     if preview.is_blocked {
       <p class="refusal fate-block">
         <strong>"The whole deletion is refused. "</strong>
+        for heir in preview.missing_stand_ins() key heir {
+          loss = if editor.current.database.rows.has(heir) { "would be deleted" } else { "has been deleted" }
+          "{editor.current.label(heir)} is the stand-in and {loss}, so can’t be handed any rows. "
+        }
         "Delete the blocking rows first, or change their wire’s rule."
       </p>
     } else {
@@ -40,9 +44,11 @@ view Tallies(preview: Impact) {
     for (fate, words) in [
       (Fate.cascade, "{would}vanish"),
       (Fate.clear, "{would}lose a reference"),
+      (Fate.hand_over, if preview.is_blocked { "would be handed over" } else { "handed over" }),
       (Fate.block, "block it"),
     ]
         key fate {
+      if fate == :hand_over and not editor.current.schema.has_rule(:hand_over) { continue }
       count = preview.row_count(fate)
       <div class="fate-{fate.name}" class.zero={count == 0}><dt>{words}</dt><dd>{count}</dd></div>
     }

@@ -1,7 +1,7 @@
 // One table's made-up rows.
 import fields
 import extra/data_table
-import ../rules/database { RowId }
+import ../rules/database { RowId, stand_in }
 import ../rules/schema { Table }
 import ../state/editor
 import ./hues { hue_of }
@@ -72,18 +72,23 @@ view Cell(row: RowId, position: Int) {
 
   if editor.current.database.target(row, position) is some(target) {
     rule = editor.preview?.rule_at(row, position)
-    is_cleared = rule == :clear and not editor.is_blocked
+    becomes: Text? = match rule {
+      some(:clear) if not editor.is_blocked => "null"
+      some(:hand_over) if not editor.is_blocked => editor.current.short_cell(stand_in(target.home), 0)
+      else => none
+    }
+
     <span
       class={
         if rule is some(it) { "reference tinted hit fate-{it.name}" } else { "reference tinted" }
       }
-      class.cleared={is_cleared}
+      class.cleared={becomes is not none}
       style.--hue="{hue_of(target.home)}"
       data-tip={editor.current.label(target)}
     >
       {shown}
     </span>
-    if is_cleared { <span class="becomes">" → null"</span> }
+    if rule is some(it) and becomes is some(next) { <span class="becomes fate-{it.name}">" → {next}"</span> }
   } else {
     <span class="value" class.muted={shown == "null"}>{shown}</span>
   }

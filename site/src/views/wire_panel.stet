@@ -102,7 +102,7 @@ view RuleFields(wire: Wire, foreign_key: ForeignKey) {
       } else if not wire.is_one_to_many() {
         <span>"Only a one-to-many wire can hand over. Here no two rows may share a stand-in."</span>
       } else if reference.on_delete == :hand_over {
-        <span>"If the stand-in goes too, these rows block the deletion."</span>
+        <span>"The stand-in can’t be deleted while rows need it."</span>
       }
     </small>
   </div>
