@@ -2,6 +2,8 @@
 import page
 import extra/gestures { Motion, Placement }
 import ../rules/geometry { Frame, Point }
+import ../rules/schema { TableId }
+import ../rules/table_fields
 import ./editor
 
 pub const min_scale = 0.1
@@ -28,7 +30,17 @@ task follow_window {
   }
 }
 
-var known_tables = editor.placed.frames.keys()
+// A table as it was before the latest change to the sketch.
+data Known { frame: Frame, field_count: Int }
+
+var known_tables = present_tables()
+
+fn present_tables() -> Map<TableId, Known> {
+  Map.of(editor.placed.frames.keys(), id => {
+    field_count = table_fields.of(editor.current.sketch, id).size
+    (id, Known { frame: editor.placed.frames[id], field_count })
+  })
+}
 
 // A new table may have found room only off the screen, and Undo or another tab can bring in a
 // sketch that lies somewhere else altogether.
@@ -39,8 +51,41 @@ task keep_in_sight {
   (seen, frames) = (in_view(), editor.placed.frames)
   is_new_table_hidden =
     frames.any((id, frame) => not @known_tables.has(id) and not seen.surrounds(frame))
-  @known_tables = frames.keys()
-  if is_new_table_hidden or not frames.any((_, frame) => frame.is_within(0.0, seen)) { fit() }
+  before = copy @known_tables
+  @known_tables = present_tables()
+  if is_new_table_hidden {
+    fit()
+  } else if displaced_links(before, @known_tables, seen) is some(links) {
+    if @framing == :fitted { fit() }
+    if not in_view().surrounds(links) { pan_to(links) }
+  } else if not frames.any((_, frame) => frame.is_within(0.0, seen)) {
+    fit()
+  }
+}
+
+// A linking table has to find room again when a table grows or shrinks. If that has taken one out
+// of what's `seen`, this surrounds all those that were in it, so that none is lost for another.
+fn displaced_links(before: Map<TableId, Known>, now: Map<TableId, Known>, seen: Frame) -> Frame? {
+  kept = now.keys().filter(id => before.has(id))
+  if kept.all(id => now[id].field_count == before[id].field_count) { return none }
+  links = kept.filter(id => id is :link(_) and seen.contains(before[id].frame.middle()))
+  if links.all(id => now[id] == before[id] or seen.surrounds(now[id].frame)) { return none }
+  geometry.bounds(links.map(id => now[id].frame))
+}
+
+// This zooms out only if it has to.
+fn pan_to(frame: Frame) {
+  (width, height) = room()
+  scale = frame.scale_to_fit(width / @place.scale, height / @place.scale)
+  if scale < 1.0 { zoom_by(scale) }
+  shift_to(frame)
+  @framing = :by_hand
+}
+
+fn shift_to(frame: Frame) {
+  (seen, scale) = (viewport(), @place.scale)
+  @place.x += shift_into(seen.width, @place.x + frame.x * scale, frame.width * scale)
+  @place.y += shift_into(seen.height, @place.y + frame.y * scale, frame.height * scale)
 }
 
 fn viewport() -> Frame {
@@ -90,7 +135,7 @@ pub fn fit() {
 
 // The tables of a sketch that has just been opened aren't new ones, to be kept in sight.
 pub fn open() {
-  @known_tables = editor.placed.frames.keys()
+  @known_tables = present_tables()
   show_opening()
 }
 
@@ -99,10 +144,7 @@ fn show_opening() {
   if not Window.matches_media(small_window) { return fit() }
   @framing = :opened
   center(legible_scale)
-  first = editor.placed.frames.values().first() else return
-  (seen, scale) = (viewport(), @place.scale)
-  @place.x += shift_into(seen.width, @place.x + first.x * scale, first.width * scale)
-  @place.y += shift_into(seen.height, @place.y + first.y * scale, first.height * scale)
+  if editor.placed.frames.values().first() is some(first) { shift_to(first) }
 }
 
 fn center(least_scale: F64) {
