@@ -18,7 +18,11 @@ pub view Report(preview: Impact) {
       <p class="refusal fate-block">
         <strong>"The whole deletion is refused. "</strong>
         for heir in preview.missing_stand_ins() key heir {
-          loss = if editor.current.database.rows.has(heir) { "would be deleted" } else { "has been deleted" }
+          loss = if editor.current.database.rows.has(heir) {
+            "would be deleted"
+          } else {
+            "has been deleted"
+          }
           "{editor.current.label(heir)} is the stand-in and {loss}, so can’t be handed any rows. "
         }
         "Delete the blocking rows first, or change their wire’s rule."

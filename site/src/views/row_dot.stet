@@ -33,7 +33,10 @@ pub view RowDot(row: RowId, ...button) {
 
 // A blocked deletion spares the rows that it would have changed, so their signs are hollow.
 pub view FateSign(fate: Fate, is_spared: Bool = false) {
-  <span class="fate-sign fate-{fate.name}" class.spared={is_spared and fate is :cascade | :clear | :hand_over}>
+  <span
+    class="fate-sign fate-{fate.name}"
+    class.spared={is_spared and fate is :cascade | :clear | :hand_over}
+  >
     match fate {
       :picked => <Icon name={icons.trash}/>
       :cascade => <Icon name={icons.x}/>

@@ -74,7 +74,8 @@ view Cell(row: RowId, position: Int) {
     rule = editor.preview?.rule_at(row, position)
     becomes: Text? = match rule {
       some(:clear) if not editor.is_blocked => "null"
-      some(:hand_over) if not editor.is_blocked => editor.current.short_cell(stand_in(target.home), 0)
+      some(:hand_over) if not editor.is_blocked =>
+        editor.current.short_cell(stand_in(target.home), 0)
       else => none
     }
 
@@ -88,7 +89,9 @@ view Cell(row: RowId, position: Int) {
     >
       {shown}
     </span>
-    if rule is some(it) and becomes is some(next) { <span class="becomes fate-{it.name}">" → {next}"</span> }
+    if rule is some(it) and becomes is some(next) {
+      <span class="becomes fate-{it.name}">" → {next}"</span>
+    }
   } else {
     <span class="value" class.muted={shown == "null"}>{shown}</span>
   }

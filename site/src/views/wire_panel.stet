@@ -85,7 +85,10 @@ view RuleFields(wire: Wire, foreign_key: ForeignKey) {
       for rule in Rule.all {
         <button
           aria-pressed={rule == reference.on_delete}
-          disabled={(rule == :clear and foreign_key.column.is_required) or (rule == :hand_over and not wire.is_one_to_many())}
+          disabled={
+            (rule == :clear and foreign_key.column.is_required)
+              or (rule == :hand_over and not wire.is_one_to_many())
+          }
           on.click={editor.change_end(reference.wire, reference.toward, it => it.on_delete = rule)}
         >
           <span>{rule.words}</span>
