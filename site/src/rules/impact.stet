@@ -138,7 +138,11 @@ fn effects_of(shown: Model, preview: Preview) -> List<Effect> {
     + preview.handed_over.map(it => (it, Rule.hand_over))
     + preview.cleared.map(it => (it, Rule.clear))
     + preview.blockers.map(it => (it, Rule.block))
-  with_steps(followed, preview.vanishing[0])
+  effects = with_steps(followed, preview.vanishing[0])
+
+  // The rows that are taken along come first, in order.
+  prove every at in 1..preview.vanishing.size { effects[at - 1].via.from == preview.vanishing[at] }
+  effects
 }
 
 fn with_steps(followed: [(Pointer, Rule)], picked: RowId) -> List<Effect> {
@@ -243,11 +247,7 @@ pub fn Impact.detail(self, effect: Effect, derived: Schema) -> Text {
     :cascade => @words_for(:cascade)
     :clear => if @is_blocked { "would lose {column}" } else { "loses {column}" }
     :block => "blocks by {column}"
-    :hand_over => if @is_blocked {
-      "would hand over {column}"
-    } else {
-      "handed over by {column}"
-    }
+    :hand_over => if @is_blocked { "would hand over {column}" } else { "handed over by {column}" }
   }
 }
 

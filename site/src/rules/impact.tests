@@ -72,6 +72,28 @@ test "each row's fate is what a deletion does to it" (
   }
 }
 
+test "a deletion changes no cell's text but those that it marked" (
+  wires: [(AnyEnd, AnyEnd)],
+  entity: Few,
+  number: Few,
+) {
+  picked = row(entity, number)
+  (before, after) = (Model(tangle(wires)), Model(tangle(wires), deleted: [picked]))
+  found = assess(before, picked)
+  for it in after.database.rows {
+    for position, column in after.schema.get(it.home).columns {
+      rule = if found.is_blocked { none } else { found.rule_at(it, position) }
+      wanted: Text? = match (rule, column.reference?.target) {
+        (some(:clear), _) => none
+        (some(:hand_over), some(home)) => before.cell(before.database.rows_of(home)[0], 0)
+        else => before.cell(it, position)
+      }
+
+      expect after.cell(it, position) == wanted
+    }
+  }
+}
+
 test "a row that links a user to herself blocks once, on the wire as in the verdict" {
   blocking = end(0, "1..*", :block)
   made = Model(wired(["User"], [(blocking, blocking)]), seed: 3)

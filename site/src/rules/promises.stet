@@ -28,6 +28,31 @@ pub proof fn deleting_does_what_was_shown(shown: Model, picked: RowId) {
   }
 }
 
+// In a row that stays, a cell that was shown as handed over points at its table's first row, and
+// one that was shown as cleared is empty. Every other cell is as it was, even if that's empty.
+pub proof fn only_marked_cells_change(shown: Model, picked: RowId, row: RowId, column: Int) {
+  claim if assess(shown, picked) returns said
+      and after_deleting(shown, picked) returns left
+      and not said.is_blocked
+      and left.rows.has(row) {
+    (was, now) = (shown.database.target(row, column), left.target(row, column))
+    match said.rule_at(row, column) {
+      some(:hand_over) => was is some(gone) and now == RowId { home: gone.home, number: 0 }
+      some(:clear) => now is none
+      else => now == was
+    }
+  }
+}
+
+// Nobody is warned about a row that in fact still has a partner.
+pub proof fn stranded_rows_have_no_partner(shown: Model, picked: RowId) {
+  claim if assess(shown, picked) returns said and after_deleting(shown, picked) returns left {
+    every it in said.stranded {
+      every pointer in left.pointers { not is_partner(pointer, it) }
+    }
+  }
+}
+
 // An order that must have a customer is never left without one.
 pub proof fn required_references_stay_filled(shown: Model, picked: RowId) {
   claim if after_deleting(shown, picked) returns left {
