@@ -131,9 +131,12 @@ Proved for any rows and references (`database.stet`):
 - A deletion either is blocked and changes nothing, or leaves no row pointing at a missing one.
 - The rows that vanish are just the picked one and those that a chain of cascades leads to. Finding
   them always ends, even in a ring.
-- It's blocked exactly when a row that would stay has a blocking reference to one that would go.
-- Deleting removes just the rows and references that the preview found. A row that stays only ever
-  loses a reference whose rule is Clear.
+- It's blocked exactly when a row that would stay has a reference to one that would go, and its rule
+  is Block, or is Hand over with no stand-in left.
+- Just the other such references whose rule is Hand over are handed over.
+- Deleting removes or moves just the rows and references that the preview found. A row that stays
+  only ever loses a reference whose rule is Clear. A reference only ever moves if its rule is Hand
+  over and its target has gone, and then to the stand-in.
 
 Proved for the sample rows, after any deletions (`model.stet`, `impact.stet` and `promises.stet`):
 
@@ -144,14 +147,17 @@ Proved for the sample rows, after any deletions (`model.stet`, `impact.stet` and
   field. That the values suit their types, and so differ to a database too, is only tested.
 - Each reference shows in its cell as its target's key, and a reference cell is either empty or
   shows the key of a row that's there.
-- Each row's fate is the preview's, and so are the cells that are marked as cleared or blocking.
-- Deleting takes just the rows whose fate is to go, and clears just the cells that were marked. It
-  never empties a required reference.
+- Each row's fate is the preview's, and so are the cells that are marked as cleared, blocking or
+  handed over. A row with several fates has the first of blocks, cleared and handed over.
+- Deleting takes just the rows whose fate is to go. In the others, it clears or hands over just the
+  references that were marked, and leaves the rest as they were. It never empties a required one.
+  That their keys and fields read the same afterwards is only tested.
 - Unless the deletion is blocked, there's a warning for just those rows that stay and lose their
-  last required partner, on any kind of wire.
+  last required partner without being handed another, on any kind of wire. A row that's warned of
+  really has none afterwards.
 - A deletion takes other rows only from the tables that the page finds cascades to lead to. Those
-  are the tables whose Block and Clear sentences get their exception. That it finds no others, and
-  the sentences themselves, are only tested.
+  are the tables whose Block, Clear and Hand over sentences get their exception. That it finds no
+  others, and the sentences themselves, are only tested.
 
 The proofs stop at the values that the views are given, and cover only calls that return. That a
 made-up reference joins two rows that exist is checked on every call, by `Database.point`. So is
@@ -165,14 +171,15 @@ Only tested:
   tested of the rows.
 - How tables, columns and rows are named, which fields get a note, which type a new field gets, and
   that any name can go in SQL.
-- That a sketch saved before fields had marks has the same tables, rows and SQL as it had then.
+- That a sketch saved before fields had marks has the same tables, rows and SQL as it had then, and
+  the previews that it had before there was Hand over.
 - The counts, sentences, wire tags and tree of causes, how a UUID is shortened for its cell, and all
   that's drawn, dragged, undone or saved. That the sketch outlasts a killed browser was tried by
   hand, and so was choosing to stay when the browser asks.
-- The SQL. `test/sqlite.stet` loads it into SQLite for 40 sketches. It tries to repeat each key, to
+- The SQL. `test/sqlite.stet` loads it into SQLite for 55 sketches. It tries to repeat each key, to
   empty and repeat each field, and to empty, share and misdirect each reference column, and expects
   just the refusals that the marks call for. Then it tries deleting each row, and compares what's
-  left with the page's answer.
+  left with the page's answer. Where a wire hands over, it also deletes the rows one after another.
 - PostgreSQL's SQL goes through the same tries in SQLite, with its foreign keys moved into their
   tables. Its types and reserved names are checked as text. It hasn't been run in PostgreSQL itself.
 
