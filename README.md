@@ -95,7 +95,10 @@ this one has been tried only in Chromium.
 
 ## The rules, and what's proved
 
-The files named here are in `site/src/rules`.
+The proofs are about the functions in `site/src/rules`, where the files named here are, and cover
+only calls that return. That the page's buttons carry out those rules, and that it draws their
+answers, is only tested. That includes **Delete from the sample** deleting the row that was
+previewed, from the rows on show.
 
 Proved for every sketch (`derive.stet`, `schema.stet` and `sketch.stet`):
 
@@ -131,37 +134,34 @@ Proved for any rows and references (`database.stet`):
 - A deletion either is blocked and changes nothing, or leaves no row pointing at a missing one.
 - The rows that vanish are just the picked one and those that a chain of cascades leads to. Finding
   them always ends, even in a ring.
-- It's blocked exactly when a row that would stay has a reference to one that would go, and its rule
-  is Block, or is Hand over with no stand-in left.
-- Just the other such references whose rule is Hand over are handed over.
-- Deleting removes or moves just the rows and references that the preview found. A row that stays
-  only ever loses a reference whose rule is Clear. A reference only ever moves if its rule is Hand
-  over and its target has gone, and then to the stand-in.
+- Where a row that would stay points at one that would go, that reference's rule decides. Clear
+  empties it, Hand over points it at the stand-in, and Block blocks the deletion. Hand over blocks
+  too if no stand-in would be left. Nothing else blocks, and no other reference changes.
+- Deleting removes or moves just the rows and references that the preview found.
 
 Proved for the sample rows, after any deletions (`model.stet`, `impact.stet` and `promises.stet`):
 
 - Each reference belongs to a reference column, and has that column's target table and rule. No cell
   holds two.
-- Every required reference is filled, and no two rows of a box's table have the same key.
+- Every required reference is filled, and different rows of a box's table have different keys. That
+  no row is listed twice is only tested.
 - Whatever the shuffle, no field's cell is empty, and no two rows have the same text in a unique
   field. That the values suit their types, and so differ to a database too, is only tested.
 - Each reference shows in its cell as its target's key, and a reference cell is either empty or
   shows the key of a row that's there.
-- Each row's fate is the preview's, and so are the cells that are marked as cleared, blocking or
+- The preview marks each row as the rules above say, and each cell that's cleared, blocks or is
   handed over. A row with several fates has the first of blocks, cleared and handed over.
-- Deleting takes just the rows whose fate is to go. In the others, it clears or hands over just the
-  references that were marked, and leaves the rest as they were. It never empties a required one.
-  That their keys and fields read the same afterwards is only tested.
+- Deleting takes just the rows that were marked to go. In the others, it clears or hands over just
+  the references that were marked, and leaves the rest as they were. It never empties a required
+  one. That their keys and fields read the same afterwards is only tested.
 - Unless the deletion is blocked, there's a warning for just those rows that stay and lose their
   last required partner without being handed another, on any kind of wire. A row that's warned of
   really has none afterwards.
-- A deletion takes other rows only from the tables that the page finds cascades to lead to. Those
-  are the tables whose Block, Clear and Hand over sentences get their exception. That it finds no
-  others, and the sentences themselves, are only tested.
+- When the page works out which tables a deletion's cascades can reach, it never misses one. That it
+  lists no others is only tested, and so is which wires then say "unless a cascade takes them".
 
-The proofs stop at the values that the views are given, and cover only calls that return. That a
-made-up reference joins two rows that exist is checked on every call, by `Database.point`. So is
-the limit of 11 rows, for a table that has a unique field.
+Two things are checked on every call, and not proved: that a made-up reference joins two rows that
+exist, and that a table with a unique field has no more than 11 rows.
 
 Only tested:
 
@@ -181,7 +181,8 @@ Only tested:
   just the refusals that the marks call for. Then it tries deleting each row, and compares what's
   left with the page's answer. Where a wire hands over, it also deletes the rows one after another.
 - PostgreSQL's SQL goes through the same tries in SQLite, with its foreign keys moved into their
-  tables. Its types and reserved names are checked as text. It hasn't been run in PostgreSQL itself.
+  tables. Its types and reserved names are checked as text. It hasn't been run in PostgreSQL itself,
+  so nothing shows that PostgreSQL allows and refuses the same deletions as the page.
 
 ## The code
 
