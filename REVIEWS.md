@@ -1,5 +1,71 @@
 # Reviews
 
+## 2027-01-08, at f87afc1 (touch, dragging and saving)
+
+I looked where the review below didn't, and found three bugs. Each changes the sketch in a way that
+nobody asked for. I found no wrong table or preview. That review's two bugs are still open.
+
+### Bugs
+
+1. **On a touch screen, one tap on a box's + can draw a wire that nobody chose.**
+   - Input: open the shop on a phone that's held sideways, at 844 by 390. Tap Review's + once.
+   - Right answer: the menu of boxes to wire to opens, as it does for a mouse at 800 by 390, and
+     the sketch stays as it is until one is chosen.
+   - What it did: it wired Review to Customer, so `customers` got a required `review_id`. That's
+     still there after a reload. It's the same at 667 by 375, 800 by 390 and 915 by 412.
+   - On the other boxes that I tapped, and on an upright phone or a tablet, the tap draws no wire,
+     but the menu closes as soon as it opens.
+
+2. **A pinch with a finger on a box moves the box, and doesn't zoom.**
+   - Input: open the shop on a phone, at 390 by 800. Put one finger on the middle of Customer and
+     another on the middle of Review, and pinch them together.
+   - Right answer: the diagram shrinks, and the sketch stays as it is. The help says "pinch or
+     Ctrl-scroll to zoom", and that works when both fingers are on bare paper.
+   - What it did: the zoom stayed at 70%, and Review moved from 210, 220 to 150, 150. It's still
+     there after a reload. With the second finger on bare paper, Customer moved and the view panned.
+
+3. **A wire that's dropped on another box's +, or on a linking table, makes a stray box.**
+   - Input: in the shop at 1440 by 900, drag Product's + to Review's +. Let go 2 pixels above its
+     middle, or 2 to the right of it.
+   - Right answer: a wire from Product to Review, as when it's let go on the very middle. README.md
+     says to drag a + "to another box, to itself, or to empty paper", and this isn't empty paper.
+   - What it did: it added a box called Record, with a `product_sku`, and Review got no wire. Most
+     of the + does this.
+   - Dropping Review's + on the middle of `orders_products` also adds a Record, with a `review_id`.
+     It should add nothing, since only a box can be wired to.
+
+### For the owner to decide
+
+- **A new wire sends `orders_products` mostly out of view.** In the shop at 1440 by 900, drag
+  Product's + to Review. The linking table jumps above its wire, and only its dots show. The ticket
+  called that jump clumsy, but asked for a cure only when fields change.
+- **Moving a box in another tab undoes this tab's sample deletions.** Delete Order 203 from the
+  sample, and then move Review in a second tab. The order is back, with no notice and no Undo.
+  README.md's list of what brings rows back doesn't have this.
+- **A wire can run behind other boxes, which hide its tag.** With twelve boxes in three rows, the
+  wire from the end of one row to the start of the next looks as if it joins a box on the way.
+- **Some plurals are made plural again.** Boxes called People, Children and Menus get the tables
+  `peoples`, `childrens` and `menuses`. A table's name can't be set by hand.
+- **The toolbar needs 375 pixels on a touch screen.** At 360, Help is cut off.
+
+### What I tried
+
+All of it was on the built page, in Chromium. Touch was Chromium's emulation, and not a real phone.
+I didn't try PostgreSQL, for the reason given below.
+
+- Taps at nine screen sizes, pinches, a wire dragged by finger, and drops on things other than boxes.
+- Double clicks and double taps on the buttons of the box's and the wire's panels, at three sizes.
+  None removed anything extra. A double tap on Forum or Start a blank one adds the stray box of the
+  last review's first bug.
+- 511 random sketches with 1,533 wires, for things that README.md calls only tested. The rows obeyed
+  every wire's marks, and no two had the same label. Make it a box kept each reference's name and
+  rule all 700 times. In 2,044 previews, the dots and the tree agreed with the tables.
+- Killing the browser just after an edit, blocked and full storage, a frozen tab, coming back by
+  Back, and another tab's edit while "Replace your sketch?" was open. Nothing was lost unannounced.
+- Names in Hindi, Thai, Hebrew and Russian, a file with a byte order mark, and a cascade through
+  twelve tables.
+- Many wires. With 100 boxes and 160 wires, opening took 4 s, a pick 1 s and a keystroke 0.4 s.
+
 ## 2027-01-08, at d60614e (after Hand over)
 
 I found two small bugs, and no wrong table, preview, deletion or SQL.
