@@ -1,10 +1,7 @@
 import test_tabs { BrowserTab, css, role }
-import ./driver { columns, open_page }
+import ./driver { box, columns, handle, open_page }
 
 with test_tabs
-
-fn box(name: Str) -> Text { css(".box[aria-label={name}]") }
-fn handle(name: Str) -> Text { css(".box[aria-label={name}] .handle") }
 
 // Presses the target, and moves the pointer to empty paper without letting go.
 fn pull(tab: BrowserTab, target: Str) {

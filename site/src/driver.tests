@@ -3,9 +3,12 @@ import json
 import test_tabs { BrowserTab, css, open_blank_tab }
 import ./rules/sketch { Sketch }
 
-pub fn open_page() -> BrowserTab {
+pub fn open_page() -> BrowserTab { open_shop(1500, 900) }
+
+pub fn open_shop(width: Int, height: Int, has_touch: Bool = false) -> BrowserTab {
   tab = open_blank_tab()
-  tab.resize(1500, 900)
+  if has_touch { tab.add_touch_screen() }
+  tab.resize(width, height)
   tab.visit("/")
   tab
 }
@@ -15,6 +18,14 @@ pub fn open_sketch(drawn: Sketch) -> BrowserTab {
   tab.store(:unsent, "sketch", json.encode(drawn), is_heard: false)
   tab.reload()
   tab
+}
+
+pub fn box(name: Str) -> Text { css(".box[aria-label={name}]") }
+pub fn handle(name: Str) -> Text { css(".box[aria-label={name}] .handle") }
+
+// Whether nothing has been saved, and there's nothing to undo.
+pub fn is_untouched(tab: BrowserTab) -> Bool {
+  tab.stored(:unsent, "sketch") is none and tab.is_disabled("Undo")
 }
 
 pub fn pick(tab: BrowserTab, label: Str) {

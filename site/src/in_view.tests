@@ -1,18 +1,9 @@
 // A linking table stays in view when a box's fields change.
-import test_tabs { BrowserTab, css, open_blank_tab }
-import ./driver { is_in_view, open_sketch, table_names }
+import test_tabs { css }
+import ./driver { box, is_in_view, open_shop, open_sketch, table_names }
 import ./rules/fixtures { end, wired }
 
 with test_tabs
-
-fn box(name: Str) -> Text { css(".box[aria-label={name}]") }
-
-fn open_shop(width: Int, height: Int) -> BrowserTab {
-  tab = open_blank_tab()
-  tab.resize(width, height)
-  tab.visit("/")
-  tab
-}
 
 test "the shop's linking table is in view after each of six new fields, and as they're undone" {
   set_time_limit(120s)
