@@ -1,6 +1,6 @@
 // A tap or a pinch changes the sketch only in the way that it was aimed to.
-import test_tabs { css, role, wait }
-import ./driver { columns, handle, is_untouched, open_shop }
+import test_tabs { BrowserTab, css, role, wait }
+import ./driver { box, columns, handle, is_untouched, open_shop }
 
 with test_tabs
 
@@ -16,4 +16,38 @@ test "a tap on a + offers the boxes to wire to, and waits for a choice" {
   tab.tap(role(:menuitem, "Product"))
   expect columns(tab, "products").last() == "review_id integer"
   expect tab.count(css(".box li")) == before.size + 1
+}
+
+// A finger seldom lifts where it landed, and the browser still calls it a tap.
+fn tap_and_slide(tab: BrowserTab, target: Str, slide: F64) {
+  size = tab.bounding_box(target)
+  (x, y) = (size.width / 2.0, size.height / 2.0)
+  tab.finger_down(target, x, y)
+  if slide > 0.0 { tab.finger_move(target, x, y - slide) }
+  tab.finger_up()
+  wait(1s)
+}
+
+test "on any screen, a tap on anything in the diagram opens just that, and changes nothing" {
+  set_time_limit(120s)
+  (width, height) = each((844, 390), (390, 800), (820, 1180))
+  slide = each(0.0, 12.0)
+  tab = open_shop(width, height, has_touch: true)
+  tab.click("Show all")
+  for (target, title, choice_count) in [
+    (handle("customers"), "Customer", 4),
+    (handle("orders"), "Order", 4),
+    (handle("products"), "Product", 4),
+    (handle("reviews"), "Review", 4),
+    (box("orders"), "Order", 0),
+    ("Edit wire Customer – Review", "Customer – Review", 0),
+    (box("orders_products"), "Order – Product", 0),
+  ] {
+    // This scrolls back to the top.
+    tab.focus("Help")
+    tap_and_slide(tab, target, slide)
+    expect is_untouched(tab)
+    expect (tab.texts(css("aside h2")), tab.count(role(:menuitem))) == ([title], choice_count)
+    tab.press("escape")
+  }
 }
