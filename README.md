@@ -15,7 +15,8 @@ this one has been tried only in Chromium.
 
 - **Add box**, or double-click the paper. Click a box to set its name, key and fields. Any field
   can be **Required**, **Unique** or both. The diagram ends an optional one's type with "?".
-- **Drag a box's +** to another box, to itself, or to empty paper to draw a wire.
+- **Drag a box's +** to another box, to itself, or to empty paper to draw a wire. Click or tap it
+  for a menu of the boxes to wire to.
 - **Click a wire** to mark each end one or many and required or optional, and to choose whether a
   deletion cascades along it, clears the reference or is blocked. On a one-to-many wire it can also
   **Hand over**: the rows stay, and point at a stand-in, which is the first made-up row of the table
@@ -86,6 +87,7 @@ this one has been tried only in Chromium.
   dragged between two boxes takes the focus. A dot, a mark's menu and the side panel don't count.
 - A key or a click removes only what it's aimed at, so a double click on a field's X removes just
   that field.
+- A press is a click until it strays more than 5 pixels, or a tap until it strays more than 15.
 - Resizing the window keeps the open tab and the focus, unless that's on the divider between the
   panes, which a small window doesn't have.
 - Undo has 200 steps, and a run of typing in one field, or of arrows on one box, is one of them. A

@@ -9,8 +9,9 @@ import ./camera
 import ./drawing
 import ./editor
 
-// A press that strays by fewer screen pixels than this is a click.
-const slack = 5.0
+// A press that strays by no more screen pixels than this is a click, or a tap.
+const mouse_slack = 5.0
+const finger_slack = 15.0
 
 pub type Held = box(TableId) | handle(entity: Int)
 data Drag { held: Held, pointer: Int, from: Point, to: Point, has_moved: Bool = false }
@@ -19,6 +20,9 @@ data Drag { held: Held, pointer: Int, from: Point, to: Point, has_moved: Bool = 
 pub data LooseWire { from: Point, to: Point, over: Int? }
 
 var drag: Drag? = none
+
+// The browser sends a click at the end of a drag too, even one that was canceled.
+var was_click = false
 
 pub live is_held = @drag is not none
 
@@ -58,6 +62,7 @@ pub fn cancel() { @drag = none }
 pub fn press(held: Held, event: PointerEvent) {
   event.stop_propagation()
   if event.button != 0 { return }
+  @was_click = false
   point = camera.point_of(event)
   @drag = Drag { held, pointer: event.id, from: point, to: point }
 }
@@ -65,6 +70,7 @@ pub fn press(held: Held, event: PointerEvent) {
 pub fn move(event: PointerEvent) {
   if edit @drag is some(drag) and drag.pointer == event.id {
     drag.to = camera.point_of(event)
+    slack = if event.touch { finger_slack } else { mouse_slack }
     if drag.from.distance_to(drag.to) * camera.place.scale > slack { drag.has_moved = true }
   }
 }
@@ -74,19 +80,23 @@ pub fn release(event: PointerEvent) {
   if ended.pointer != event.id { return }
   moved = moved_box()
   cancel()
+  @was_click = not ended.has_moved
   if moved is some((id, spot)) {
     editor.change(drawn => layout.move_table(edit drawn, id, spot))
   }
 
-  if ended.held is :handle(entity) { drop_wire(entity, ended) }
+  if ended.has_moved and ended.held is :handle(entity) { drop_wire(entity, ended) }
+}
+
+// This waits for the click, since a finger's goes to whatever is under it after it has lifted.
+pub fn click_handle(entity: Int, event: PointerEvent) {
+  event.stop_propagation()
+  if not @was_click { return }
+  editor.select(:entity(entity))
+  menus.open_menu("wire-to")
 }
 
 fn drop_wire(entity: Int, ended: Drag) {
-  if not ended.has_moved {
-    editor.select(:entity(entity))
-    return menus.open_menu("wire-to")
-  }
-
   if not camera.in_view().contains(ended.to) { return }
   match editor.placed.entity_at(ended.to) {
     some(other) => {

@@ -63,18 +63,21 @@ view Hint() {
 
 view Paper() {
   var pointers = gestures.Pointers.new()
+  var was_click = false
 
   scale = camera.place.scale
   grid = scale * if scale > 0.7 { 20.0 } else if scale > 0.3 { 40.0 } else { 120.0 }
 
   <div
     class="paper"
+    role="presentation"
     style.background-position="{camera.place.x}px {camera.place.y}px"
     style.background-size="{grid}px {grid}px"
     on.pointerdown={if event.button != 2 { @pointers.press(event) }}
     on.pointermove={if @pointers.move(event) is some(motion) { camera.follow(motion) }}
-    on.pointerup={if @pointers.lift(event) { editor.select(none) }}
+    on.pointerup={@was_click = @pointers.lift(event)}
     on.pointercancel={@pointers.cancel(event)}
+    on.click={if @was_click { editor.select(none) }}
     on.dblclick={drawing.add_box(camera.point_of(event))}
   ></div>
 }

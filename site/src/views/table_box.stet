@@ -74,7 +74,7 @@ view Handle(entity: Int) {
     data-tip="Drag to another box to wire them"
     on.pointerdown={dragging.press(:handle(entity), event)}
     on.pointermove={}
-    on.click={event.stop_propagation()}
+    on.click={dragging.click_handle(entity, event)}
   >
     <Icon name={icons.plus}/>
   </span>
