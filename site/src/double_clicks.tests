@@ -1,0 +1,41 @@
+// A double click or tap adds a box only if both of its presses were on bare paper.
+import test_tabs { css, role }
+import ./driver { columns, open_shop, rename, sketch_menu, table_names }
+
+with test_tabs
+
+test "a double click on Keep mine or Replace it adds no box, and one on the paper does" {
+  tab = open_shop(1440, 900)
+  rename(tab, "customers", "Client")
+  own = table_names(tab)
+  expect own == ["clients", "orders", "products", "reviews", "orders_products"]
+  sketch_menu(tab, "Forum example")
+  tab.double_click("Keep mine")
+  expect table_names(tab) == own
+  sketch_menu(tab, "Start a blank one")
+  tab.double_click("Replace it")
+  expect table_names(tab).is_empty()
+  tab.click("Undo")
+  expect table_names(tab) == own
+  tab.point_at(css(".paper"), 900.0, 450.0)
+  tab.double_click(css(".paper"))
+  expect table_names(tab).size == 6
+}
+
+test "a double click in a mark's menu changes just the mark" {
+  tab = open_shop(1440, 900)
+  tab.click("Each Order has exactly one Customer")
+  tab.double_click(role(:menuitemradio, "Each Order has at most one Customer"))
+  expect columns(tab, "orders").last() == "customer_id integer?" and table_names(tab).size == 5
+}
+
+// A test's taps are never a double one to the browser, so this sends the event that would follow.
+test "a double tap on Start a blank one leaves no box, and one on the paper adds one" {
+  tab = open_shop(390, 800, has_touch: true)
+  tab.tap("Sketch")
+  for (first, count) in [("Start a blank one", 0), (css(".paper"), 1)] {
+    for target in [first, css(".paper")] { tab.tap(target) }
+    tab.fire_event(css(".paper"), "dblclick")
+    expect table_names(tab).size == count
+  }
+}
