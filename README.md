@@ -88,6 +88,7 @@ this one has been tried only in Chromium.
 - A key or a click removes only what it's aimed at, so a double click on a field's X removes just
   that field.
 - A press is a click until it strays more than 5 pixels, or a tap until it strays more than 15.
+- A double click or tap adds a box only if both of its presses were on bare paper.
 - Resizing the window keeps the open tab and the focus, unless that's on the divider between the
   panes, which a small window doesn't have.
 - Undo has 200 steps, and a run of typing in one field, or of arrows on one box, is one of them. A

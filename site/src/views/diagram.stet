@@ -63,7 +63,16 @@ view Hint() {
 
 view Paper() {
   var pointers = gestures.Pointers.new()
-  var was_click = false
+
+  // The browser sends a dblclick to whatever got the second press, wherever the first one was.
+  var clicks_in_a_row = 0
+
+  task hear_other_presses {
+    loop {
+      await Window.wait_for_press_outside(".paper")
+      @clicks_in_a_row = 0
+    }
+  }
 
   scale = camera.place.scale
   grid = scale * if scale > 0.7 { 20.0 } else if scale > 0.3 { 40.0 } else { 120.0 }
@@ -75,9 +84,9 @@ view Paper() {
     style.background-size="{grid}px {grid}px"
     on.pointerdown={if event.button != 2 { @pointers.press(event) }}
     on.pointermove={if @pointers.move(event) is some(motion) { camera.follow(motion) }}
-    on.pointerup={@was_click = @pointers.lift(event)}
+    on.pointerup={@clicks_in_a_row = if @pointers.lift(event) { @clicks_in_a_row + 1 } else { 0 }}
     on.pointercancel={@pointers.cancel(event)}
-    on.click={if @was_click { editor.select(none) }}
-    on.dblclick={drawing.add_box(camera.point_of(event))}
+    on.click={if @clicks_in_a_row >= 1 { editor.select(none) }}
+    on.dblclick={if @clicks_in_a_row >= 2 { drawing.add_box(camera.point_of(event)) }}
   ></div>
 }
