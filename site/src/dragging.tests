@@ -1,5 +1,5 @@
 import test_tabs { BrowserTab, css, role }
-import ./driver { box, columns, handle, open_page }
+import ./driver { box, columns, handle, is_untouched, open_page, open_shop, table_names }
 
 with test_tabs
 
@@ -76,4 +76,33 @@ test "Escape cancels a drag, and so does undoing the box that's held" {
   tab.press("ctrl+z")
   tab.pointer_up()
   expect tab.count(css(".box")) == 5 and tab.count(css(".loose")) == 0
+}
+
+// Draws a wire from a box's +, and holds it this far from the target's middle.
+fn hold_wire(tab: BrowserTab, from: Str, target: Str, dx: F64 = 0.0, dy: F64 = 0.0) {
+  size = tab.bounding_box(target)
+  tab.hover(handle(from))
+  tab.pointer_down()
+  tab.point_at(target, size.width / 2.0 + dx, size.height / 2.0 + dy)
+}
+
+test "a wire that's dropped just off the middle of a + goes to that box" {
+  tab = open_shop(1440, 900)
+  (dx, dy) = each((0.0, -2.0), (2.0, 0.0))
+  hold_wire(tab, "products", handle("reviews"), dx, dy)
+  tab.pointer_up()
+  expect columns(tab, "reviews").last() == "product_sku text" and table_names(tab).size == 5
+}
+
+test "a wire that's dropped on a linking table, a tag or a zoom button changes nothing" {
+  tab = open_shop(1440, 900)
+  for target in [box("orders_products"), "Edit wire Customer – Order", "Zoom in"] {
+    hold_wire(tab, "reviews", target)
+    tab.pointer_up()
+    expect is_untouched(tab)
+  }
+
+  pull(tab, handle("reviews"))
+  tab.pointer_up()
+  expect columns(tab, "records").last() == "review_id integer"
 }
