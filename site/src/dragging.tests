@@ -106,3 +106,65 @@ test "a wire that's dropped on a linking table, a tag or a zoom button changes n
   tab.pointer_up()
   expect columns(tab, "records").last() == "review_id integer"
 }
+
+// A target's middle, and then the points just inside its corners.
+fn spots_on(tab: BrowserTab, target: Str) -> List<(F64, F64)> {
+  size = tab.bounding_box(target)
+  (dx, dy) = (size.width / 2.0 - 1.0, size.height / 2.0 - 1.0)
+  [(0.0, 0.0), (-dx, -dy), (dx, -dy), (-dx, dy), (dx, dy)]
+}
+
+test "at any zoom, all of a box and its + light it up, and take the wire" {
+  set_time_limit(120s)
+  tab = open_shop(1440, 900)
+  tab.click(each("Show all", "Zoom out"))
+  for (target, name, column) in [
+    (box("reviews"), "reviews", "customer_id integer"),
+    (handle("orders"), "orders", "customer_id_2 integer"),
+  ] {
+    for (dx, dy) in spots_on(tab, target) {
+      hold_wire(tab, "customers", target, dx, dy)
+      expect tab.texts(css(".box.selected code")) == [name]
+      tab.pointer_up()
+      expect columns(tab, name).last() == column and table_names(tab).size == 5
+      tab.click("Undo")
+    }
+  }
+}
+
+test "nothing else that's drawn in the diagram takes a wire, or lets it through to the paper" {
+  set_time_limit(120s)
+  tab = open_shop(1440, 900)
+  paper = tab.bounding_box(css(".paper"))
+  controls = tab.bounding_boxes(css("#diagram button:not(.box *)"))
+  expect controls.size == 12
+  for it in controls {
+    tab.hover(handle("reviews"))
+    tab.pointer_down()
+    tab.point_at(css(".paper"), it.x + it.width / 2.0 - paper.x, it.y + it.height / 2.0 - paper.y)
+    tab.pointer_up()
+    expect is_untouched(tab)
+  }
+
+  for (dx, dy) in spots_on(tab, box("orders_products")) {
+    hold_wire(tab, "reviews", box("orders_products"), dx, dy)
+    tab.pointer_up()
+    expect is_untouched(tab)
+  }
+
+  hold_wire(tab, "reviews", css(".wire:nth-child(2) .halo"), dx: -55.0)
+  tab.pointer_up()
+  expect is_untouched(tab)
+}
+
+test "a wire goes to what's on top, so a box under a linking table or a zoom button gets none" {
+  set_time_limit(120s)
+  tab = open_shop(1440, 900)
+  cover = each(box("orders_products"), "Zoom in")
+  if cover == "Zoom in" { tab.drag(box("reviews"), cover) } else { tab.drag(cover, box("reviews")) }
+  before = tab.stored(:unsent, "sketch")
+  expect tab.bounding_box(cover).overlaps(tab.bounding_box(box("reviews")))
+  hold_wire(tab, "customers", cover)
+  tab.pointer_up()
+  expect tab.stored(:unsent, "sketch") == before
+}
