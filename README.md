@@ -89,6 +89,8 @@ this one has been tried only in Chromium.
   that field.
 - A press is a click until it strays more than 5 pixels, or a tap until it strays more than 15.
 - A double click or tap adds a box only if both of its presses were on bare paper.
+- A wire goes to what's on top where it's dropped, and a box's + counts as that box. Dropping it on
+  anything but a box or bare paper changes nothing, even on another wire's line.
 - Resizing the window keeps the open tab and the focus, unless that's on the divider between the
   panes, which a small window doesn't have.
 - Undo has 200 steps, and a run of typing in one field, or of arrows on one box, is one of them. A

@@ -174,13 +174,3 @@ pub fn Layout.next_frame(
     (is_hidden, -scale, (frame.middle().y - middle.y).abs(), frame.middle().distance_to(middle))
   }) else never
 }
-
-// Where boxes overlap, it's the one that's drawn on top.
-pub fn Layout.entity_at(self, point: Point) -> Int? {
-  var found: Int? = none
-  for id, frame in @frames {
-    if id is :entity(entity) and frame.contains(point) { found = entity }
-  }
-
-  found
-}

@@ -44,11 +44,9 @@ test "the examples are tidy" {
   for example in Example.all { expect_tidy(laid_out(example.sketch())) }
 }
 
-test "the bounds hold every box, and a point finds the box that it's in" {
+test "the bounds hold every box" {
   placed = laid_out(boxes(["A", "B"]))
   expect placed.bounds() == Frame { x: 0.0, y: 0.0, width: 620.0, height: 102.0 }
-  expect placed.entity_at(Point { x: 410.0, y: 10.0 }) == 1
-  expect placed.entity_at(Point { x: 300.0, y: 10.0 }) is none
   expect laid_out(boxes([])).bounds() is none
 }
 

@@ -1,5 +1,6 @@
 // Dragging a box to move it, or its handle to draw a wire. The sketch only changes when the pointer
 // is let go, so a drag is one step for Undo, and one that's interrupted leaves nothing behind.
+import browser
 import widgets/menus
 import ../rules/geometry { Point }
 import ../rules/layout
@@ -7,14 +8,23 @@ import ../rules/schema { TableId }
 import ../rules/sketch { Spot }
 import ./camera
 import ./drawing
-import ./editor
+import ./editor { Selection }
 
 // A press that strays by no more screen pixels than this is a click, or a tap.
 const mouse_slack = 5.0
 const finger_slack = 15.0
 
 pub type Held = box(TableId) | handle(entity: Int)
-data Drag { held: Held, pointer: Int, from: Point, to: Point, has_moved: Bool = false }
+type Landing = paper | entity(Int) | elsewhere
+
+data Drag {
+  held: Held,
+  pointer: Int,
+  from: Point,
+  to: Point,
+  over: Landing = :elsewhere,
+  has_moved: Bool = false,
+}
 
 // A wire that's being drawn, and the box that it's over.
 pub data LooseWire { from: Point, to: Point, over: Int? }
@@ -36,10 +46,10 @@ pub live placed = if moved_box() is some((id, spot)) {
 }
 
 pub live loose_wire: LooseWire? = match @drag {
-  some(Drag { held: :handle(_), has_moved: true, from, to, .. }) => LooseWire {
+  some(Drag { held: :handle(_), has_moved: true, from, to, over, .. }) => LooseWire {
     from,
     to,
-    over: editor.placed.entity_at(to),
+    over: if over is :entity(id) { id } else { none },
   }
   else => none
 }
@@ -70,6 +80,7 @@ pub fn press(held: Held, event: PointerEvent) {
 pub fn move(event: PointerEvent) {
   if edit @drag is some(drag) and drag.pointer == event.id {
     drag.to = camera.point_of(event)
+    if drag.held is :handle(_) { drag.over = landing(event) }
     slack = if event.touch { finger_slack } else { mouse_slack }
     if drag.from.distance_to(drag.to) * camera.place.scale > slack { drag.has_moved = true }
   }
@@ -85,7 +96,7 @@ pub fn release(event: PointerEvent) {
     editor.change(drawn => layout.move_table(edit drawn, id, spot))
   }
 
-  if ended.has_moved and ended.held is :handle(entity) { drop_wire(entity, ended) }
+  if ended.has_moved and ended.held is :handle(entity) { drop_wire(entity, event) }
 }
 
 // This waits for the click, since a finger's goes to whatever is under it after it has lifted.
@@ -96,10 +107,21 @@ pub fn click_handle(entity: Int, event: PointerEvent) {
   menus.open_menu("wire-to")
 }
 
-fn drop_wire(entity: Int, ended: Drag) {
-  if not camera.in_view().contains(ended.to) { return }
-  match editor.placed.entity_at(ended.to) {
-    some(other) => {
+// Only the browser knows all that's drawn at a point, and which of it is on top.
+fn landing(event: PointerEvent) -> Landing {
+  top = document.element_from_point(event.client_x, event.client_y) else return :elsewhere
+  if top.matches(".paper") { return :paper }
+  token = top.closest(".box")?.get_attribute("data-stands-for")
+  for id, _ in editor.current.sketch.entities {
+    if token == Selection.entity(id).token() { return :entity(id) }
+  }
+
+  :elsewhere
+}
+
+fn drop_wire(entity: Int, event: PointerEvent) {
+  match landing(event) {
+    :entity(other) => {
       drawing.add_wire(entity, other)
 
       // The press left the focus on the box that the wire was drawn from.
@@ -107,6 +129,7 @@ fn drop_wire(entity: Int, ended: Drag) {
         Window.focus_match(".tag[data-stands-for={added.token()}]", 0)
       }
     }
-    none => drawing.add_box(ended.to, wired_from: entity)
+    :paper => drawing.add_box(camera.point_of(event), wired_from: entity)
+    :elsewhere => {}
   }
 }

@@ -8,6 +8,9 @@
   cursor: move;
 }
 
+/* Without this, a wire that's dropped on an outline or a round corner falls through to the paper. */
+:is(.box, .handle)::before { content: ""; position: absolute; inset: -2px; z-index: -1 }
+
 .box.linking { outline-style: dashed; box-shadow: none }
 .box.selected { outline: 2.5px solid var(--primary) }
 :is(.heading, .sign, .handle) :global(svg) { width: 13px; height: 13px; flex: none }
@@ -54,6 +57,7 @@ footer { display: flex; align-items: center; gap: 3px; height: 32px; padding: 0 
   position: absolute;
   top: -11px;
   right: -11px;
+  isolation: isolate;
   display: grid;
   place-items: center;
   width: 24px;
