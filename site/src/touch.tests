@@ -1,6 +1,7 @@
 // A tap or a pinch changes the sketch only in the way that it was aimed to.
 import test_tabs { BrowserTab, css, role, wait }
 import ./driver { box, columns, handle, is_untouched, open_shop }
+import ./rules/geometry { Point }
 
 with test_tabs
 
@@ -50,4 +51,44 @@ test "on any screen, a tap on anything in the diagram opens just that, and chang
     expect (tab.texts(css("aside h2")), tab.count(role(:menuitem))) == ([title], choice_count)
     tab.press("escape")
   }
+}
+
+// A box is 220 pixels wide at full size.
+fn zoom_percent(tab: BrowserTab) -> F64 { tab.bounding_box(box("customers")).width / 2.2 }
+
+// Where a target's middle is, from the paper's corner.
+fn middle_of(tab: BrowserTab, target: Str) -> Point {
+  (it, paper) = (tab.bounding_box(target), tab.bounding_box(css(".paper")))
+  Point { x: it.x + it.width / 2.0 - paper.x, y: it.y + it.height / 2.0 - paper.y }
+}
+
+fn touch(tab: BrowserTab, target: Str, finger: Int = 1) -> Point {
+  size = tab.bounding_box(target)
+  tab.finger_down(target, size.width / 2.0, size.height / 2.0, finger)
+  middle_of(tab, target)
+}
+
+// Brings fingers 1 and 2 to half their distance, and lifts them.
+fn pinch(tab: BrowserTab, first: Point, second: Point) {
+  (dx, dy) = ((second.x - first.x) / 4.0, (second.y - first.y) / 4.0)
+  tab.finger_move(css(".paper"), first.x + dx, first.y + dy, finger: 1)
+  tab.finger_move(css(".paper"), second.x - dx, second.y - dy, finger: 2)
+  for finger in [1, 2] { tab.finger_up(finger) }
+}
+
+test "a pinch on two boxes zooms, and one finger still drags a box or a wire" {
+  tab = open_shop(390, 800, has_touch: true)
+  expect zoom_percent(tab).round() == 70.0
+  pinch(tab, touch(tab, box("customers")), touch(tab, box("reviews"), finger: 2))
+  expect zoom_percent(tab).round() == 35.0 and is_untouched(tab)
+
+  (still, from) = (middle_of(tab, box("customers")), touch(tab, box("reviews")))
+  tab.finger_move(css(".paper"), from.x, from.y + 35.0)
+  tab.finger_up()
+  expect (middle_of(tab, box("reviews")).y - from.y).round() == 35.0
+  _ = touch(tab, handle("reviews"))
+  tab.finger_move(css(".paper"), still.x, still.y)
+  tab.finger_up()
+  expect columns(tab, "customers").last() == "review_id integer"
+  expect middle_of(tab, box("customers")).x == still.x
 }
