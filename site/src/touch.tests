@@ -92,3 +92,67 @@ test "a pinch on two boxes zooms, and one finger still drags a box or a wire" {
   expect columns(tab, "customers").last() == "review_id integer"
   expect middle_of(tab, box("customers")).x == still.x
 }
+
+// One of each kind of thing in the diagram.
+fn places() -> List<Text> {
+  [
+    css(".paper"),
+    box("customers"),
+    handle("reviews"),
+    box("orders_products"),
+    css(".box [aria-label='Try deleting Kettle']"),
+    "Edit wire Customer – Review",
+    "Each Order has exactly one Customer",
+    "Show all",
+  ]
+}
+
+test "two fingers zoom and change nothing, wherever each lands" {
+  set_time_limit(120s)
+  tab = open_shop(820, 1180, has_touch: true)
+  all = places()
+  step = each(1, 4, 7)
+  for at, first in all {
+    before = zoom_percent(tab)
+    pinch(tab, touch(tab, first), touch(tab, all[(at + step) % all.size], finger: 2))
+    expect (zoom_percent(tab) * 100.0 / before).round() == 50.0
+    expect is_untouched(tab) and tab.count(role(:menu)) == 0
+    tab.click("Show all")
+  }
+}
+
+test "a second finger takes back a drag, and none starts again until all have lifted" {
+  set_time_limit(120s)
+  tab = open_shop(820, 1180, has_touch: true)
+  from = touch(tab, each(box("reviews"), handle("reviews")))
+  tab.finger_move(css(".paper"), from.x + 60.0, from.y + 90.0)
+  _ = touch(tab, box("products"), finger: 2)
+  expect tab.count(css(".loose")) == 0
+  tab.finger_up(2)
+  tab.finger_move(css(".paper"), from.x + 60.0, from.y + 130.0)
+  again = touch(tab, each(box("orders"), handle("orders")), finger: 2)
+  tab.finger_up(1)
+  tab.finger_move(css(".paper"), again.x, again.y + 200.0, finger: 2)
+  tab.finger_up(2)
+  expect is_untouched(tab)
+}
+
+test "however a finger's touch ends, the next one is a drag and no pinch" {
+  set_time_limit(120s)
+  tab = open_shop(820, 1180, has_touch: true)
+  tab.click("Add box")
+  _ = touch(tab, box("records"))
+  if each(false, true) {
+    tab.cancel_touch()
+  } else {
+    // What it was on goes, so the diagram doesn't hear it lift.
+    tab.press_in("Help", "ctrl+z")
+    tab.finger_move(css(".verdict"), 5.0, 5.0)
+    tab.finger_up()
+  }
+
+  (before, from) = (tab.stored(:unsent, "sketch"), touch(tab, box("reviews")))
+  tab.finger_move(css(".paper"), from.x, from.y + 60.0)
+  tab.finger_up()
+  expect tab.stored(:unsent, "sketch") != before
+}
