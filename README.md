@@ -91,6 +91,8 @@ this one has been tried only in Chromium.
 - A double click or tap adds a box only if both of its presses were on bare paper.
 - A wire goes to what's on top where it's dropped, and a box's + counts as that box. Dropping it on
   anything but a box or bare paper changes nothing, even on another wire's line.
+- Two fingers on the diagram zoom it, wherever they land. The second takes back a drag that the first
+  had begun, and until all have lifted they only zoom and pan.
 - Resizing the window keeps the open tab and the focus, unless that's on the divider between the
   panes, which a small window doesn't have.
 - Undo has 200 steps, and a run of typing in one field, or of arrows on one box, is one of them. A

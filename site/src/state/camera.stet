@@ -88,7 +88,7 @@ fn shift_to(frame: Frame) {
   @place.y += shift_into(seen.height, @place.y + frame.y * scale, frame.height * scale)
 }
 
-fn viewport() -> Frame {
+pub fn viewport() -> Frame {
   box = page.rect("#diagram") else return Frame { x: 0.0, y: 0.0, width: 0.0, height: 0.0 }
   Frame { x: box.x, y: box.y, width: box.width, height: box.height }
 }

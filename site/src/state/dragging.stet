@@ -9,6 +9,7 @@ import ../rules/sketch { Spot }
 import ./camera
 import ./drawing
 import ./editor { Selection }
+import ./pinching
 
 // A press that strays by no more screen pixels than this is a click, or a tap.
 const mouse_slack = 5.0
@@ -71,7 +72,7 @@ pub fn cancel() { @drag = none }
 
 pub fn press(held: Held, event: PointerEvent) {
   event.stop_propagation()
-  if event.button != 0 { return }
+  if event.button != 0 or pinching.is_pinch { return }
   @was_click = false
   point = camera.point_of(event)
   @drag = Drag { held, pointer: event.id, from: point, to: point }

@@ -1,10 +1,12 @@
 // The paper that the boxes and wires are drawn on.
+import browser
 import extra/gestures
 import extra/zoomable/buttons
 import ../state/camera
 import ../state/dragging
 import ../state/drawing
 import ../state/editor
+import ../state/pinching
 import ./table_box { TableBox }
 import ./wire_controls { WireControls }
 import ./wires { WireLine }
@@ -15,6 +17,7 @@ pub view Diagram() {
   <section
     id="diagram"
     aria-label="Diagram"
+    on.mount={pinching.listen(element)}
     on.wheel.prevent={camera.follow(gestures.wheel(event))}
   >
     <Paper/>
@@ -83,7 +86,9 @@ view Paper() {
     style.background-position="{camera.place.x}px {camera.place.y}px"
     style.background-size="{grid}px {grid}px"
     on.pointerdown={if event.button != 2 { @pointers.press(event) }}
-    on.pointermove={if @pointers.move(event) is some(motion) { camera.follow(motion) }}
+    on.pointermove={
+      if @pointers.move(event) is some(motion) and not pinching.is_pinch { camera.follow(motion) }
+    }
     on.pointerup={@clicks_in_a_row = if @pointers.lift(event) { @clicks_in_a_row + 1 } else { 0 }}
     on.pointercancel={@pointers.cancel(event)}
     on.click={if @clicks_in_a_row >= 1 { editor.select(none) }}
