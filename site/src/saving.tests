@@ -1,5 +1,5 @@
 import test_tabs { BrowserTab, TabStorageArea, css, open_tab, role }
-import ./driver { open_page, rename, sketch_menu, table_names, verdict }
+import ./driver { box, open_page, rename, sketch_menu, table_names, verdict }
 
 with test_tabs
 
@@ -228,4 +228,50 @@ test "another tab's save neither takes an unsaved edit nor ends the asking" {
   expect table_names(tab).has("sales")
   tab.reload()
   expect tab.browser_messages() == ["Leave site?"]
+}
+
+const refusal = "Another tab has saved a different sketch, so your changes here aren’t saved."
+
+fn rename_unsaved(tab: BrowserTab, name: Str) {
+  tab.set_storage_full(true)
+  rename(tab, "customers", name)
+  tab.set_storage_full(false)
+}
+
+fn move_review(tab: BrowserTab) {
+  tab.hover(box("reviews"))
+  tab.pointer_down()
+  tab.point_at(box("reviews"), 150.0, 100.0)
+  tab.pointer_up()
+}
+
+test "a tab with unsaved edits keeps them, and doesn't save them over another tab's" {
+  set_time_limit(120s)
+  first = open_page()
+  rename_unsaved(first, "Client")
+  second = open_tab("/")
+  second.click("Add box")
+  move_review(first)
+  theirs = ["customers", "orders", "products", "reviews", "records", "orders_products"].join(" ")
+  expect table_names(second).join(" ") == theirs
+  second.reload()
+  expect table_names(second).join(" ") == theirs
+
+  expect table_names(first) == ["clients", "orders", "products", "reviews", "orders_products"]
+  expect first.has_text(css("body"), refusal)
+  sketch_menu(first, "Save as a file")
+  file = first.downloads()[0].text()
+  expect file.contains("Client") and not file.contains(`"x":210,"y":220`)
+  first.reload()
+  expect first.browser_messages() == ["Leave site?"] and table_names(first).join(" ") == theirs
+}
+
+test "if no other tab has saved, its next change saves those edits too" {
+  first = open_page()
+  rename_unsaved(first, "Client")
+  second = open_tab("/")
+  move_review(first)
+  expect table_names(second)[0] == "clients" and not first.has_text(css("body"), refusal)
+  first.reload()
+  expect first.browser_messages().is_empty() and table_names(first)[0] == "clients"
 }
