@@ -1,5 +1,7 @@
-import test_tabs { BrowserTab, TabStorageArea, css, open_tab, role }
+import json
+import test_tabs { BrowserTab, TabStorageArea, css, open_tab, role, wait }
 import ./driver { box, open_page, rename, sketch_menu, table_names, verdict }
+import ./rules/fixtures { boxes }
 
 with test_tabs
 
@@ -274,4 +276,60 @@ test "if no other tab has saved, its next change saves those edits too" {
   expect table_names(second)[0] == "clients" and not first.has_text(css("body"), refusal)
   first.reload()
   expect first.browser_messages().is_empty() and table_names(first)[0] == "clients"
+}
+
+test "nothing that a tab with unsaved edits does erases another's save, heard of or not" {
+  set_time_limit(120s)
+  tab = open_page()
+  if each(false, true) { rename(tab, "orders", "Sale") }
+  rename_unsaved(tab, "Client")
+  theirs = json.encode(boxes(["Ship"]))
+  tab.store(:unsent, "sketch", theirs, is_heard: each(false, true))
+  for steps in [
+    "Undo",
+    "Redo",
+    "Add box",
+    "Shuffle rows",
+    "Edit reviews, Add field, Remove box",
+    "Sketch, Forum example, Replace it",
+    "Sketch, Start a blank one",
+  ] {
+    for step in steps.split_text(", ") { tab.click(step) }
+    expect tab.stored(:unsent, "sketch") == theirs
+    expect tab.count(css("[data-kind=error]", showing: refusal)) == 1
+    expect not table_names(tab).has("ships")
+  }
+
+  tab.reload()
+  expect tab.browser_messages() == ["Leave site?"] and table_names(tab) == ["ships"]
+}
+
+test "a save goes ahead once storage has nothing of another tab's to lose" {
+  set_time_limit(120s)
+  tab = open_page()
+  rename(tab, "orders", "Sale")
+  own = tab.stored(:unsent, "sketch")
+  rename_unsaved(tab, "Client")
+  miss_a_change(tab)
+  tab.click("Add box")
+  expect tab.has_text(css("body"), refusal)
+
+  // The other tab undoes its change, or someone empties the site's storage.
+  tab.store(:unsent, "sketch", if each(false, true) { own } else { none })
+  tab.click("Undo")
+  expect not tab.has_text(css("body"), refusal)
+  tab.reload()
+  expect tab.browser_messages().is_empty() and table_names(tab)[..2] == ["clients", "sales"]
+}
+
+test "a sketch isn't replaced if another tab has changed it unseen since the question was asked" {
+  tab = open_page()
+  rename(tab, "customers", "Client")
+  sketch_menu(tab, "Forum example")
+  miss_a_change(tab)
+  tab.click("Replace it")
+  expect table_names(tab).has("notes") and tab.is_visible("Replace your sketch?")
+  wait(1s)
+  tab.click("Replace it")
+  expect table_names(tab)[0] == "users"
 }
