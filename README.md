@@ -82,6 +82,11 @@ this one has been tried only in Chromium.
 - After a save fails, as it does when storage is full, closing, reloading or leaving asks first,
   until the next change is saved. The question is the browser's own. A phone's browser may not ask,
   and none does if it crashes or discards the tab, so use **Save as a file** meanwhile.
+- A tab with unsaved edits doesn't save over a sketch that another tab has saved since. It says so at
+  each change, keeps its edits on screen, and still asks before it's left. A reload shows the other
+  tab's sketch, and the two aren't merged.
+- If **Replace it** finds a change from another tab that this one hadn't shown, the page shows it and
+  asks again.
 - Delete and Backspace remove the selected box or wire only while the focus is on it, on the bare
   paper or on nothing. A wire's tag and its linking table count as the wire, and a wire that's
   dragged between two boxes takes the focus. A dot, a mark's menu and the side panel don't count.

@@ -2,6 +2,9 @@
 main { flex: 1; min-height: 0 }
 .workspace { display: grid; grid-template: minmax(0, 1fr) / minmax(0, 1fr) 350px; height: 100% }
 
+/* The notice of a failed save is at the foot of the window, and would cover a toast there. */
+.raised { --toasts-inset: auto 16px 84px auto }
+
 /* A small window has no room for panes, so its parts go one below another. Only their styles
    change, since drawing them afresh would lose the focus and whatever is open in them. */
 @media (max-width: 760px), (max-height: 520px) {

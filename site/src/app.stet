@@ -4,6 +4,7 @@ import widgets/toasts
 import widgets/tooltips
 import ./state/camera
 import ./state/commands
+import ./state/documents
 import ./views/diagram { Diagram }
 import ./views/guide { HelpDialog }
 import ./views/inspector { Inspector }
@@ -28,7 +29,7 @@ view Page() {
     </main>
     if commands.is_help_open { <HelpDialog/> }
     <dialog.ConfirmDialog/>
-    <toasts.ToastList/>
+    <toasts.ToastList class.raised={documents.explain_refusal.running}/>
     <tooltips.Tooltips/>
   </div>
 }

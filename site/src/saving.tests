@@ -1,6 +1,6 @@
 import json
 import test_tabs { BrowserTab, TabStorageArea, css, open_tab, role, wait }
-import ./driver { box, open_page, rename, sketch_menu, table_names, verdict }
+import ./driver { box, open_page, open_shop, rename, sketch_menu, table_names, verdict }
 import ./rules/fixtures { boxes }
 
 with test_tabs
@@ -266,6 +266,19 @@ test "a tab with unsaved edits keeps them, and doesn't save them over another ta
   expect file.contains("Client") and not file.contains(`"x":210,"y":220`)
   first.reload()
   expect first.browser_messages() == ["Leave site?"] and table_names(first).join(" ") == theirs
+}
+
+test "on a phone that's said clear of the other notice, and said again at the next change" {
+  tab = open_shop(390, 800)
+  rename_unsaved(tab, "Client")
+  tab.store(:unsent, "sketch", json.encode(boxes(["Ship"])))
+  toast = css("[data-kind=error]", showing: refusal)
+  tab.click("Add field")
+  expect not tab.bounding_box(toast).overlaps(tab.bounding_box(role(:alert)))
+  tab.click("Download mine")
+  expect tab.downloads()[0].text().contains("Client") and tab.count(toast) == 0
+  tab.click("Undo")
+  expect tab.count(toast) == 1
 }
 
 test "if no other tab has saved, its next change saves those edits too" {

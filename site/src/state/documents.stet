@@ -20,7 +20,7 @@ pub action open(take drawn: Sketch) {
 // The browser keeps only one sketch, and Undo doesn't outlast the tab. So this asks first.
 fn replace_with(take drawn: Sketch) {
   editor.catch_up()
-  if drawn != editor.current.sketch and not examples.is_ready_made(editor.current.sketch) {
+  while drawn != editor.current.sketch and not examples.is_ready_made(editor.current.sketch) {
     is_agreed = await dialog.confirm(
       "Replace your sketch?",
       detail: "This browser keeps only one. To come back to yours later, save it as a file first.",
@@ -29,6 +29,11 @@ fn replace_with(take drawn: Sketch) {
       is_destructive: true,
     )
     if not is_agreed { return }
+
+    // The answer was about what's on show, and not about a save that this tab has missed.
+    shown = copy editor.current.sketch
+    editor.catch_up()
+    if editor.current.sketch == shown { break }
   }
 
   if drawn != editor.current.sketch { toasts.show("Undo brings back the sketch you had.") }
@@ -46,6 +51,20 @@ pub action open_file(file: File) {
   } else {
     toasts.show("That file isn’t a sketch, so nothing was changed.", kind: :error)
   }
+}
+
+// It stays until it's dismissed or a save goes ahead, and comes back at the next refusal.
+pub action explain_refusal() {
+  skip if running
+
+  is_wanted = await toasts.show_with_button(
+    "Another tab has saved a different sketch, so your changes here aren’t saved. "
+      + "Download yours to keep it, and reload to see the other.",
+    "Download mine",
+    kind: :error,
+    duration: 0s,
+  )
+  if is_wanted { download() }
 }
 
 pub fn download() {

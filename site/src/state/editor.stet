@@ -11,6 +11,7 @@ import ../rules/model { Model }
 import ../rules/schema { TableId }
 import ../rules/sketch { End, Field, Side, Sketch }
 import ../rules/table_fields
+import ./documents
 
 // The positions of the fields whose types follow their names, during one visit to a panel.
 data Guesses { visit: Int = 0, positions: List<Int> = [] }
@@ -36,6 +37,11 @@ live saved =
 
 live is_first_visit = @saved.found is none and @earlier.found is none
 var work = Work { drawn: @saved.value }
+
+// What storage held just before the first of the edits that aren't saved.
+var last_shown: Text? = none
+var is_save_refused = false
+
 pub var history = History<Work>.new(200)
 
 // The text field or the table in which a key made the latest change. More keys there join that
@@ -87,9 +93,20 @@ fn commit(take next: Work, source: Text? = none) {
   @latest_source = source
 }
 
+// After a save has failed, the slot takes in nothing from other tabs, so `catch_up` doesn't help.
+// Its `change` would refuse too, but without saying why, and even if storage had only been emptied.
+fn save() {
+  stored = Storage.get(:unsent, "sketch")
+  if not @saved.has_failed { @last_shown = stored }
+  @is_save_refused = stored is not none and stored != @last_shown
+  if @is_save_refused { return documents.explain_refusal() }
+  documents.explain_refusal.stop()
+  @saved.set(@work.drawn)
+}
+
 // This follows every change to the work.
 fn settle() {
-  if @saved.value != @work.drawn { @saved.set(@work.drawn) }
+  if @saved.value != @work.drawn or @is_save_refused { save() }
   if @picked is some(row) and not @current.database.rows.has(row) { @picked = none }
   if @selection is some(:entity(id)) and not @work.drawn.entities.has(id) { @selection = none }
   if @selection is some(:wire(id)) and not @work.drawn.wires.has(id) { @selection = none }
