@@ -1,6 +1,6 @@
-// A linking table stays in view when a box's fields change.
+// A linking table stays in view when fields or wires are added or removed.
 import test_tabs { css }
-import ./driver { box, is_in_view, open_shop, open_sketch, table_names }
+import ./driver { box, handle, is_in_view, open_shop, open_sketch, table_names }
 import ./rules/fixtures { end, wired }
 
 with test_tabs
@@ -55,4 +55,10 @@ test "the diagram shrinks if that's the only way to keep two in view" {
   }
 
   expect tab.bounding_box(box("posts")).width < 220.0
+}
+
+test "wiring Product to Review leaves the shop's linking table in view" {
+  tab = open_shop(1440, 900)
+  tab.drag(handle("products"), handle("reviews"))
+  expect tab.is_visible("Product – Review") and is_in_view(tab, box("orders_products"))
 }
