@@ -1,5 +1,5 @@
 // A linking table stays in view when fields or wires are added or removed.
-import test_tabs { css }
+import test_tabs { css, role }
 import ./driver { box, handle, is_in_view, open_shop, open_sketch, table_names }
 import ./rules/fixtures { end, wired }
 
@@ -61,4 +61,45 @@ test "wiring Product to Review leaves the shop's linking table in view" {
   tab = open_shop(1440, 900)
   tab.drag(handle("products"), handle("reviews"))
   expect tab.is_visible("Product – Review") and is_in_view(tab, box("orders_products"))
+}
+
+test "so does a wire between any two boxes, as it's added, removed, undone and redone" {
+  set_time_limit(120s)
+  tab = open_shop(1440, 900)
+  if each(false, true) { tab.scroll_by(css(".paper"), 0.0, 1.0) }
+  (from, title) = each(
+    ("customers", "Customer"),
+    ("orders", "Order"),
+    ("products", "Product"),
+    ("reviews", "Review"),
+  )
+  for to in ["Customer", "Order", "Product", "Review"] {
+    tab.click("Edit {from}")
+    tab.click("Wire to…")
+    for step in [role(:menuitem, if to == title { "Itself" } else { to }), "Remove wire"] {
+      tab.click(step)
+      expect is_in_view(tab, box("orders_products"))
+    }
+  }
+
+  for step in ["Undo", "Undo", "Redo"] {
+    tab.click(step)
+    expect is_in_view(tab, box("orders_products"))
+  }
+}
+
+test "and so does removing a wire that had pushed it aside, by itself or with its box" {
+  set_time_limit(120s)
+  tab = open_shop(1440, 900)
+  tab.drag(handle("products"), box("reviews"))
+  (opener, button) =
+    each(("Edit wire Product – Review", "Remove wire"), ("Edit reviews", "Remove box"))
+  tab.click(opener)
+
+  // This leaves no room below the wire, where the table will go back to.
+  (link, paper) = (tab.bounding_box(box("orders_products")), tab.bounding_box(css(".paper")))
+  tab.scroll_by(css(".paper"), 0.0, link.y + 2.0 * link.height - paper.y - paper.height)
+  expect is_in_view(tab, box("orders_products"))
+  tab.click(button)
+  expect is_in_view(tab, box("orders_products"))
 }
