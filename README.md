@@ -72,8 +72,8 @@ this one has been tried only in Chromium.
 - In a small window, which is up to 760 pixels wide or 520 high, a sketch opens at no less than 70%,
   with its first box in view. That goes for an example or a file too. Fitting the diagram shows
   everything. So does narrowing a large window, or adding a table that would be out of view.
-- A linking table stays in view when fields are added or removed, if its middle was in view. A
-  fitted diagram is fitted again. Any other is panned, and shrinks only if that isn't enough.
+- A linking table stays in view when fields or wires are added or removed, if its middle was in
+  view. A fitted diagram is fitted again. Any other is panned, and shrinks only if that isn't enough.
 - Rows that have the same made-up name are told apart by their tables, as in "Kettle (products)".
 - At most one row of a linking table joins a row to itself.
 - The report has a line for each column by which a row blocks, but its counts count rows.

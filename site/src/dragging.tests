@@ -1,5 +1,7 @@
 import test_tabs { BrowserTab, css, role }
-import ./driver { box, columns, handle, is_untouched, open_page, open_shop, table_names }
+import ./driver {
+  box, columns, handle, is_in_view, is_untouched, open_page, open_shop, table_names,
+}
 
 with test_tabs
 
@@ -92,6 +94,7 @@ test "a wire that's dropped just off the middle of a + goes to that box" {
   hold_wire(tab, "products", handle("reviews"), dx, dy)
   tab.pointer_up()
   expect columns(tab, "reviews").last() == "product_sku text" and table_names(tab).size == 5
+  expect is_in_view(tab, box("orders_products"))
 }
 
 test "a wire that's dropped on a linking table, a tag or a zoom button changes nothing" {

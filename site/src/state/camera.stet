@@ -34,6 +34,12 @@ task follow_window {
 data Known { frame: Frame, field_count: Int }
 
 var known_tables = present_tables()
+var known_wires = editor.current.sketch.wires.keys()
+
+fn remember_sketch() {
+  @known_tables = present_tables()
+  @known_wires = editor.current.sketch.wires.keys()
+}
 
 fn present_tables() -> Map<TableId, Known> {
   Map.of(editor.placed.frames.keys(), id => {
@@ -51,11 +57,11 @@ task keep_in_sight {
   (seen, frames) = (in_view(), editor.placed.frames)
   is_new_table_hidden =
     frames.any((id, frame) => not @known_tables.has(id) and not seen.surrounds(frame))
-  before = copy @known_tables
-  @known_tables = present_tables()
+  displaced = displaced_links(seen)
+  remember_sketch()
   if is_new_table_hidden {
     fit()
-  } else if displaced_links(before, @known_tables, seen) is some(links) {
+  } else if displaced is some(links) {
     if @framing == :fitted { fit() }
     if not in_view().surrounds(links) { pan_to(links) }
   } else if not frames.any((_, frame) => frame.is_within(0.0, seen)) {
@@ -63,11 +69,13 @@ task keep_in_sight {
   }
 }
 
-// A linking table has to find room again when a table grows or shrinks. If that has taken one out
+// A linking table has to find room again when fields or wires come or go. If that has taken one out
 // of what's `seen`, this surrounds all those that were in it, so that none is lost for another.
-fn displaced_links(before: Map<TableId, Known>, now: Map<TableId, Known>, seen: Frame) -> Frame? {
+fn displaced_links(seen: Frame) -> Frame? {
+  (before, now) = (@known_tables, present_tables())
   kept = now.keys().filter(id => before.has(id))
-  if kept.all(id => now[id].field_count == before[id].field_count) { return none }
+  has_same_fields = kept.all(id => now[id].field_count == before[id].field_count)
+  if has_same_fields and editor.current.sketch.wires.keys() == @known_wires { return none }
   links = kept.filter(id => id is :link(_) and seen.contains(before[id].frame.middle()))
   if links.all(id => now[id] == before[id] or seen.surrounds(now[id].frame)) { return none }
   geometry.bounds(links.map(id => now[id].frame))
@@ -135,7 +143,7 @@ pub fn fit() {
 
 // The tables of a sketch that has just been opened aren't new ones, to be kept in sight.
 pub fn open() {
-  @known_tables = present_tables()
+  remember_sketch()
   show_opening()
 }
 
