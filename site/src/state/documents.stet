@@ -11,10 +11,19 @@ import ./editor
 // A file this large is something else, and reading it could hang the page.
 const largest_file = 1_000_000
 
-pub action open(take drawn: Sketch) {
-  skip if running
+// The sketch that's waiting to replace this one.
+var offered: Sketch? = none
 
+pub fn open(take drawn: Sketch) { @offered = drawn }
+
+// A handler can't ask, since the menu's item or the file's field has gone by then. Stet withdraws
+// such a question unless a key or a pointer was pressed, and an assistive tool may press neither.
+task consider_offer {
+  restart on @offered
+
+  drawn = copy @offered else return
   await replace_with(drawn)
+  @offered = none
 }
 
 // The browser keeps only one sketch, and Undo doesn't outlast the tab. So this asks first.
@@ -47,7 +56,7 @@ pub action open_file(file: File) {
   if Files.size(file) <= largest_file
       and await Files.read_text(file) is some(text)
       and json.try_decode<Sketch>(text) is some(drawn) {
-    await replace_with(drawn)
+    open(drawn)
   } else {
     toasts.show("That file isn’t a sketch, so nothing was changed.", kind: :error)
   }
