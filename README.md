@@ -71,14 +71,16 @@ this one has been tried only in Chromium.
   diagram has to shrink least.
 - In a small window, which is up to 760 pixels wide or 520 high, a sketch opens at no less than 70%,
   with its first box in view. That goes for an example or a file too. Fitting the diagram shows
-  everything. So does narrowing a large window, or adding a table that would be out of view.
+  everything, down to a zoom of 10%. So does narrowing a large window, or adding a table that would
+  be out of view.
 - A linking table stays in view when fields or wires are added or removed, if its middle was in
   view. A fitted diagram is fitted again. Any other is panned, and shrinks only if that isn't enough.
 - Rows that have the same made-up name are told apart by their tables, as in "Kettle (products)".
 - At most one row of a linking table joins a row to itself.
 - The report has a line for each column by which a row blocks, but its counts count rows.
 - The browser keeps one sketch, which outlasts a crash and is shared by its tabs. The page asks
-  before replacing it, unless it's blank or an untouched example.
+  before replacing it, unless it's blank or an untouched example. It asks after plain clicks too,
+  which a script or an assistive tool may send with no key or pointer press.
 - After a save fails, as it does when storage is full, closing, reloading or leaving asks first,
   until the next change is saved. The question is the browser's own. A phone's browser may not ask,
   and none does if it crashes or discards the tab, so use **Save as a file** meanwhile.
@@ -104,6 +106,15 @@ this one has been tried only in Chromium.
   reload or a change from another tab clears it.
 - Sample rows aren't kept. Deleted ones come back at a reload, a shuffle, or a change to the sketch
   that alters the rows, their references or their rules.
+
+## Limits
+
+- **Show all** stops at 10%, so some of a very wide or tall sketch stays out of view.
+- Any change from another tab brings deleted sample rows back, even one that only moves a box.
+- Hand over's default also goes to a new row that names no partner, which then points at the
+  stand-in.
+- PostgreSQL may refuse to delete a stand-in whose rows a cascade takes anyway, though the page and
+  SQLite allow it. Nobody has tried it.
 
 ## The rules, and what's proved
 
@@ -188,6 +199,10 @@ Only tested:
 - The counts, sentences, wire tags and tree of causes, how a UUID is shortened for its cell, and all
   that's drawn, dragged, undone or saved. That the sketch outlasts a killed browser was tried by
   hand, and so was choosing to stay when the browser asks.
+- That a click, tap, drag or pinch changes only what it's aimed at, and that no tab saves over
+  another's work without having shown it. Two saves within a few milliseconds can still lose one,
+  since browsers have no lock for them. Touch is Chromium's emulation, and not a real phone. The
+  tests have to send a double tap's last event themselves, so whole ones were tried by hand.
 - The SQL. `test/sqlite.stet` loads it into SQLite for 55 sketches. It tries to repeat each key, to
   empty and repeat each field, and to empty, share and misdirect each reference column, and expects
   just the refusals that the marks call for. Then it tries deleting each row, and compares what's
