@@ -1,28 +1,25 @@
 import test_tabs { css }
-import ./driver { open_page, pick }
+import ./driver { box, box_dot, columns, in_box, open_shop, pick, table_names }
 
 with test_tabs
 
 test "the shop's tables are drawn with their derived columns" {
-  tab = open_page()
-  expect tab.texts(css(".box code"))
-    == ["customers", "orders", "products", "reviews", "orders_products"]
-  expect tab.texts(css(".box[aria-label=reviews] li"))
-    == ["id integer", "stars integer?", "author_id integer?"]
-  expect tab.attribute(css(".box[aria-label=reviews] li.tinted"), "data-tip")
-    == "Points at customers.id"
+  tab = open_shop()
+  expect table_names(tab) == ["customers", "orders", "products", "reviews", "orders_products"]
+  expect columns(tab, "reviews") == ["id integer", "stars integer?", "author_id integer?"]
+  expect tab.attribute(in_box("reviews", "li.tinted"), "data-tip") == "Points at customers.id"
   expect tab.texts(css(".box.linking li")) == ["order_id integer", "product_sku text"]
 }
 
 test "each end of a wire has its own mark, beside its own box" {
-  tab = open_page()
+  tab = open_shop()
   touched = ["customers", "orders", "products", "reviews"].map(name => {
-    box = tab.bounding_box(css(".box[aria-label={name}]"))
+    frame = tab.bounding_box(box(name))
     around = test_tabs.BoundingBox {
-      x: box.x - 15.0,
-      y: box.y - 15.0,
-      width: box.width + 30.0,
-      height: box.height + 30.0,
+      x: frame.x - 15.0,
+      y: frame.y - 15.0,
+      width: frame.width + 30.0,
+      height: frame.height + 30.0,
     }
 
     [".one + .required", ".one + .optional", ".many + .required", ".many + .optional"].map(
@@ -36,7 +33,7 @@ test "each end of a wire has its own mark, beside its own box" {
 }
 
 test "a linking table hangs from the middle of its wire" {
-  tab = open_page()
+  tab = open_shop()
 
   // The wire runs from 640 to 840, halfway down two boxes that are 150 high.
   ends = ["x1", "y1", "x2"].map(name => tab.attribute(css(".tether"), name)?.to_float())
@@ -44,7 +41,7 @@ test "a linking table hangs from the middle of its wire" {
 }
 
 test "dragging the paper pans the diagram" {
-  tab = open_page()
+  tab = open_shop()
   before = tab.bounding_box(css(".box.linking"))
   tab.point_at(css(".paper"), 10.0, 10.0)
   tab.pointer_down()
@@ -54,12 +51,12 @@ test "dragging the paper pans the diagram" {
 }
 
 test "the dots and the wires show how a deletion spreads" {
-  tab = open_page()
+  tab = open_shop()
   expect tab.texts(css(".tag")) == ["3 vanish", "4 vanish", "1 cleared"]
-  expect tab.count(css(".box[aria-label=orders] .fate-cascade")) == 3
+  expect tab.count(in_box("orders", ".fate-cascade")) == 3
   expect tab.attribute(css(".box .dot:has(.fate-clear)"), "data-tip") == "Review 406: cleared"
 
-  tab.click(css(".box [aria-label='Try deleting Wool rug']"))
+  tab.click(box_dot("Wool rug"))
   expect tab.texts(css(".tag")) == ["cascade", "3 block", "clear"]
   expect tab.count(css(".wire.fate-block")) == 1 and tab.count(css(".box .fate-block")) == 3
 
@@ -68,14 +65,14 @@ test "the dots and the wires show how a deletion spreads" {
 }
 
 test "on a phone, the whole diagram shows and nothing sticks out" {
-  tab = open_page()
+  tab = open_shop()
   tab.resize(390, 800)
   tab.click("Edit orders_products")
   expect not tab.overflows_horizontally(css("html"))
-  expect tab.bounding_boxes(css(".box")).all(box => box.x >= 0.0 and box.x + box.width <= 390.0)
+  expect tab.bounding_boxes(css(".box")).all(it => it.x >= 0.0 and it.x + it.width <= 390.0)
 }
 
 test "random use never breaks the page" {
   set_time_limit(120s)
-  open_page().run_random_steps(80)
+  open_shop().run_random_steps(80)
 }

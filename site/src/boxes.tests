@@ -1,10 +1,10 @@
 import test_tabs { css }
-import ./driver { cells, columns, is_in_view, open_page, sketch_menu, table_names, verdict }
+import ./driver { box, cells, columns, is_in_view, open_shop, sketch_menu, table_names, verdict }
 
 with test_tabs
 
 test "a new box can be named and given fields straight away" {
-  tab = open_page()
+  tab = open_shop()
   tab.click("Add box")
   expect tab.is_focused("Name") and table_names(tab).has("records")
   tab.type("Name", "Gift category")
@@ -20,7 +20,7 @@ test "a new box can be named and given fields straight away" {
 }
 
 test "a double click on the paper adds a box that covers no other" {
-  tab = open_page()
+  tab = open_shop()
   tab.double_click(css(".paper"))
   frames = tab.bounding_boxes(css(".box"))
   expect frames.size == 6 and frames.all(frame => frames.count(it => it.overlaps(frame)) == 1)
@@ -28,13 +28,13 @@ test "a double click on the paper adds a box that covers no other" {
 
 test "six new boxes use the paper's width, at full size" {
   set_time_limit(120s)
-  tab = open_page()
+  tab = open_shop()
   tab.resize(1440, 900)
   sketch_menu(tab, "Start a blank one")
   for _ in 0..6 { tab.click("Add box") }
   frames = tab.bounding_boxes(css(".box"))
   expect frames.size == 6 and frames.all(frame => frame.width.round() == 220.0)
-  expect table_names(tab).all(name => is_in_view(tab, css(".box[aria-label={name}]")))
+  expect table_names(tab).all(name => is_in_view(tab, box(name)))
   for frame in frames {
     expect frames.count(it => it.overlaps(frame)) == 1
     expect frames.count(it => (it.x - frame.x).abs() < frame.width) == 2
@@ -42,7 +42,7 @@ test "six new boxes use the paper's width, at full size" {
 }
 
 test "reference columns and their values follow a change of key" {
-  tab = open_page()
+  tab = open_shop()
   tab.click("Edit customers")
   tab.type("Name of the key", "code")
   tab.type("Type of the key", "text")
@@ -52,7 +52,7 @@ test "reference columns and their values follow a change of key" {
 }
 
 test "typing in one field is one step for Undo, and the same field of another box isn't" {
-  tab = open_page()
+  tab = open_shop()
   tab.click("Edit customers")
   tab.type("Name", "")
   tab.type("Name", "Order")
@@ -66,7 +66,7 @@ test "typing in one field is one step for Undo, and the same field of another bo
 }
 
 test "removing a box takes its linking table, the references to it and its picked row" {
-  tab = open_page()
+  tab = open_shop()
   for name in ["products", "customers"] {
     tab.click("Edit {name}")
     tab.click("Remove box")
@@ -78,7 +78,7 @@ test "removing a box takes its linking table, the references to it and its picke
 }
 
 test "deleted rows stay deleted through a rename, and come back when the tables change" {
-  tab = open_page()
+  tab = open_shop()
   tab.click("Delete from the sample")
   tab.click("Edit reviews")
   tab.type("Name", "Rating")
@@ -88,7 +88,7 @@ test "deleted rows stay deleted through a rename, and come back when the tables 
 }
 
 test "a field that has taken a reference's name says so, until it's removed" {
-  tab = open_page()
+  tab = open_shop()
   tab.click("Edit orders")
   tab.click("Add field")
   tab.type("Name of field 2", "customer_id")

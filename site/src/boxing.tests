@@ -1,6 +1,8 @@
 // Make it a box.
 import test_tabs { css, role }
-import ./driver { cells, columns, hold, open_order_lines, open_sketch, pick, sql_text, verdict }
+import ./driver {
+  cells, columns, hold, open_order_lines, open_sketch, pick, saved, sql_text, verdict,
+}
 import ./rules/fixtures { end, wired }
 
 with test_tabs
@@ -9,7 +11,7 @@ test "a linking table becomes a selected box where it stood, in one step for Und
   set_time_limit(120s)
   tab = open_order_lines()
   expect tab.has_text(css("aside"), "the same pair may then occur twice")
-  (before, stood) = (tab.stored(:unsent, "sketch"), tab.bounding_box("Edit order_lines"))
+  (before, stood) = (saved(tab), tab.bounding_box("Edit order_lines"))
   tab.click("Make it a box")
   expect tab.texts(css(".box.selected strong")) == ["Order line"]
     and tab.value("Name") == "Order line"
@@ -23,11 +25,11 @@ test "a linking table becomes a selected box where it stood, in one step for Und
     "product_sku text",
   ]
 
-  after = tab.stored(:unsent, "sketch")
+  after = saved(tab)
   tab.press("ctrl+z")
-  expect tab.stored(:unsent, "sketch") == before and tab.count(css(".box.linking")) == 1
+  expect saved(tab) == before and tab.count(css(".box.linking")) == 1
   tab.click("Redo")
-  expect tab.stored(:unsent, "sketch") == after
+  expect saved(tab) == after
 
   tab.click("Edit wire Order – Order line")
   expect tab.texts(css(".sentence, .consequence")) == [
@@ -76,7 +78,7 @@ test "a box's link to itself keeps both references" {
 test "a double click or a held Enter makes the box, and does nothing to it" {
   set_time_limit(120s)
   tab = open_order_lines()
-  before = tab.stored(:unsent, "sketch")
+  before = saved(tab)
   if each(false, true) {
     hold(tab, "Make it a box", "enter")
   } else {
@@ -85,5 +87,5 @@ test "a double click or a held Enter makes the box, and does nothing to it" {
 
   expect tab.count(css(".box.linking")) == 0
   tab.click("Undo")
-  expect tab.stored(:unsent, "sketch") == before
+  expect saved(tab) == before
 }

@@ -1,7 +1,5 @@
 import test_tabs { BrowserTab, css, role }
-import ./driver {
-  box, columns, handle, is_in_view, is_untouched, open_page, open_shop, table_names,
-}
+import ./driver { box, columns, handle, is_in_view, is_untouched, open_shop, saved, table_names }
 
 with test_tabs
 
@@ -13,7 +11,7 @@ fn pull(tab: BrowserTab, target: Str) {
 }
 
 test "a box follows the pointer, and its move is one step for Undo" {
-  tab = open_page()
+  tab = open_shop()
   before = tab.bounding_box(box("reviews"))
   pull(tab, box("reviews"))
   held = tab.bounding_box(box("reviews"))
@@ -25,7 +23,7 @@ test "a box follows the pointer, and its move is one step for Undo" {
 }
 
 test "a wire is drawn to another box, or back to its own" {
-  tab = open_page()
+  tab = open_shop()
   tab.drag(handle("products"), box("reviews"))
   expect columns(tab, "reviews").last() == "product_sku text"
   expect tab.is_visible("Product – Review")
@@ -34,7 +32,7 @@ test "a wire is drawn to another box, or back to its own" {
 }
 
 test "a wire that's dropped on the paper gets a new box, and one that's dropped outside is lost" {
-  tab = open_page()
+  tab = open_shop()
   tab.drag(handle("products"), css(".verdict"))
   expect tab.is_disabled("Undo")
   pull(tab, handle("products"))
@@ -45,16 +43,14 @@ test "a wire that's dropped on the paper gets a new box, and one that's dropped 
 }
 
 test "a click on the handle offers the boxes to wire to" {
-  tab = open_page()
+  tab = open_shop()
   tab.click(handle("products"))
   tab.click(role(:menuitem, "Review"))
   expect columns(tab, "reviews").last() == "product_sku text"
 }
 
 test "a touch that the browser cancels moves nothing" {
-  tab = test_tabs.open_blank_tab()
-  tab.add_touch_screen()
-  tab.visit("/")
+  tab = open_shop(1280, 800, has_touch: true)
   before = tab.bounding_box(box("reviews"))
   tab.finger_down(box("reviews"), 30.0, 10.0)
   tab.finger_move(css(".paper"), 20.0, 20.0)
@@ -64,7 +60,7 @@ test "a touch that the browser cancels moves nothing" {
 }
 
 test "Escape cancels a drag, and so does undoing the box that's held" {
-  tab = open_page()
+  tab = open_shop()
   for target in [box("reviews"), handle("reviews")] {
     pull(tab, target)
     tab.press("escape")
@@ -165,9 +161,9 @@ test "a wire goes to what's on top, so a box under a linking table or a zoom but
   tab = open_shop(1440, 900)
   cover = each(box("orders_products"), "Zoom in")
   if cover == "Zoom in" { tab.drag(box("reviews"), cover) } else { tab.drag(cover, box("reviews")) }
-  before = tab.stored(:unsent, "sketch")
+  before = saved(tab)
   expect tab.bounding_box(cover).overlaps(tab.bounding_box(box("reviews")))
   hold_wire(tab, "customers", cover)
   tab.pointer_up()
-  expect tab.stored(:unsent, "sketch") == before
+  expect saved(tab) == before
 }

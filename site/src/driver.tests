@@ -3,9 +3,8 @@ import json
 import test_tabs { BrowserTab, css, open_blank_tab }
 import ./rules/sketch { Sketch }
 
-pub fn open_page() -> BrowserTab { open_shop(1500, 900) }
-
-pub fn open_shop(width: Int, height: Int, has_touch: Bool = false) -> BrowserTab {
+// Opens the page for the first time, so it shows the untouched shop.
+pub fn open_shop(width: Int = 1500, height: Int = 900, has_touch: Bool = false) -> BrowserTab {
   tab = open_blank_tab()
   if has_touch { tab.add_touch_screen() }
   tab.resize(width, height)
@@ -13,24 +12,34 @@ pub fn open_shop(width: Int, height: Int, has_touch: Bool = false) -> BrowserTab
   tab
 }
 
-pub fn open_sketch(drawn: Sketch) -> BrowserTab {
-  tab = open_page()
-  tab.store(:unsent, "sketch", json.encode(drawn), is_heard: false)
+pub fn open_sketch(drawn: Sketch, width: Int = 1500, height: Int = 900) -> BrowserTab {
+  tab = open_shop(width, height)
+  save_elsewhere(tab, json.encode(drawn), is_heard: false)
   tab.reload()
   tab
 }
 
+// These take a table's name.
 pub fn box(name: Str) -> Text { css(".box[aria-label={name}]") }
-pub fn handle(name: Str) -> Text { css(".box[aria-label={name}] .handle") }
+pub fn in_box(name: Str, selector: Str) -> Text { css(".box[aria-label={name}] {selector}") }
+pub fn handle(name: Str) -> Text { in_box(name, ".handle") }
+
+// A sample row has one dot in its table's rows, and another in its box.
+pub fn row_dot(label: Str) -> Text { css(".sample [aria-label='Try deleting {label}']") }
+pub fn box_dot(label: Str) -> Text { css(".box [aria-label='Try deleting {label}']") }
+
+// The sketch that the browser has kept, as JSON.
+pub fn saved(tab: BrowserTab) -> Text? { tab.stored(:unsent, "sketch") }
+
+// Writes over that, as another tab would. A tab that's frozen doesn't hear of it.
+pub fn save_elsewhere(tab: BrowserTab, text: Str?, is_heard: Bool = true) {
+  tab.store(:unsent, "sketch", text, is_heard: is_heard)
+}
 
 // Whether nothing has been saved, and there's nothing to undo.
-pub fn is_untouched(tab: BrowserTab) -> Bool {
-  tab.stored(:unsent, "sketch") is none and tab.is_disabled("Undo")
-}
+pub fn is_untouched(tab: BrowserTab) -> Bool { saved(tab) is none and tab.is_disabled("Undo") }
 
-pub fn pick(tab: BrowserTab, label: Str) {
-  tab.click(css(".sample [aria-label='Try deleting {label}']"))
-}
+pub fn pick(tab: BrowserTab, label: Str) { tab.click(row_dot(label)) }
 
 pub fn verdict(tab: BrowserTab) -> Text { tab.texts(css(".verdict")).join("") }
 
@@ -42,9 +51,7 @@ pub fn cells(tab: BrowserTab, name: Str, column: Int, rows: Str = "") -> List<Te
 pub fn table_names(tab: BrowserTab) -> List<Text> { tab.texts(css(".box code")) }
 
 // A table's columns, as its box lists them.
-pub fn columns(tab: BrowserTab, name: Str) -> List<Text> {
-  tab.texts(css(".box[aria-label={name}] li"))
-}
+pub fn columns(tab: BrowserTab, name: Str) -> List<Text> { tab.texts(in_box(name, "li")) }
 
 pub fn is_in_view(tab: BrowserTab, target: Str) -> Bool {
   (it, paper) = (tab.bounding_box(target), tab.bounding_box(css(".paper")))
@@ -65,7 +72,7 @@ pub fn add_field(tab: BrowserTab, name: Str) {
 
 // Names the shop's linking table, gives it two fields, and leaves its panel open.
 pub fn open_order_lines() -> BrowserTab {
-  tab = open_page()
+  tab = open_shop()
   rename(tab, "orders_products", "Order line")
   add_field(tab, "quantity")
   add_field(tab, "unit price")

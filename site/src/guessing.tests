@@ -1,11 +1,11 @@
 // A new field's type follows its name.
 import test_tabs { BrowserTab }
-import ./driver { add_field, columns, open_page }
+import ./driver { add_field, columns, open_shop, save_elsewhere, saved }
 
 with test_tabs
 
 fn open_customer() -> BrowserTab {
-  tab = open_page()
+  tab = open_shop()
   tab.click("Edit customers")
   tab
 }
@@ -72,7 +72,7 @@ test "removing a field, and undoing that, don't make another one follow its name
 }
 
 test "nor does a field that was added to another box, or a change from another tab" {
-  tab = open_page()
+  tab = open_shop()
   tab.click("Edit orders")
   add_field(tab, "note")
   tab.click("Edit customers")
@@ -80,9 +80,8 @@ test "nor does a field that was added to another box, or a change from another t
   expect fields(tab) == ["name text?", "total text?"]
 
   add_field(tab, "note")
-  newer =
-    tab.stored(:unsent, "sketch")?.replace(`{"name":"name"`, `{"name":"title"},{"name":"name"`)
-  tab.store(:unsent, "sketch", newer)
+  newer = saved(tab)?.replace(`{"name":"name"`, `{"name":"title"},{"name":"name"`)
+  save_elsewhere(tab, newer)
   tab.type("Name of field 3", "amount")
   expect fields(tab) == ["title text?", "name text?", "amount text?", "note text?"]
 }

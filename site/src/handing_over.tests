@@ -1,6 +1,6 @@
 // The rule Hand over.
 import test_tabs { BrowserTab, css }
-import ./driver { cells, open_page, pick, sketch_menu, sql_text, verdict }
+import ./driver { cells, in_box, open_shop, pick, sketch_menu, sql_text, verdict }
 
 with test_tabs
 
@@ -10,7 +10,7 @@ fn choose(tab: BrowserTab, wire: Str, rule: Str) {
 }
 
 fn shop_with_stand_in() -> BrowserTab {
-  tab = open_page()
+  tab = open_shop()
   choose(tab, "Customer – Order", "hand over")
   tab
 }
@@ -18,7 +18,7 @@ fn shop_with_stand_in() -> BrowserTab {
 fn chosen_rules(tab: BrowserTab) -> List<Text> { tab.texts(css(".rule [aria-pressed=true]")) }
 
 test "the wire's sentence names the stand-in, and the rows are as before" {
-  tab = open_page()
+  tab = open_shop()
   tab.press("escape")
   before = tab.texts(css(".sample td"))
   choose(tab, "Customer – Order", "hand over")
@@ -62,7 +62,7 @@ test "the choice lapses on a one-to-one wire, and outlasts a reload and a file" 
 }
 
 test "neither reference of a linking table can hand over" {
-  tab = open_page()
+  tab = open_shop()
   tab.click("Edit wire Order – Product")
   for side in ["start", "finish"] {
     expect tab.is_disabled(css(".toward-{side} button", text: "hand over"))
@@ -79,7 +79,7 @@ test "the preview shows the rows that are handed over, and counts them apart" {
   expect cells(tab, "orders", 3) == ["104 → 101", "103", "101", "104 → 101", "101", "101"]
   expect cells(tab, "reviews", 3, ".fate-clear") == ["104 → null"]
   expect tab.texts(css(".tag")) == ["2 handed over", "cascade · block", "1 cleared"]
-  expect tab.count(css(".box[aria-label=orders] .dot .fate-hand_over")) == 2
+  expect tab.count(in_box("orders", ".dot .fate-hand_over")) == 2
   expect tab.count(css(".wire.fate-hand_over")) == 1
   expect tab.texts(css(".tallies dt")) == ["vanish", "lose a reference", "handed over", "block it"]
   expect tab.texts(css(".tallies dd")) == ["0", "1", "2", "0"]
@@ -126,7 +126,7 @@ test "an optional reference is handed over too, and nothing is if another row bl
 
 test "a linking table that's made a box can hand its rows over" {
   set_time_limit(120s)
-  tab = open_page()
+  tab = open_shop()
   tab.click("Edit orders_products")
   tab.click("Make it a box")
   choose(tab, "Product – Order Product", "hand over")
@@ -138,7 +138,7 @@ test "a linking table that's made a box can hand its rows over" {
 }
 
 test "a row that the deletion takes anyway isn't handed over" {
-  tab = open_page()
+  tab = open_shop()
   sketch_menu(tab, "Forum example")
   choose(tab, "User – Comment", "hand over")
   pick(tab, "Cleo Marsh")

@@ -1,10 +1,10 @@
 import test_tabs { css, role }
-import ./driver { hold, is_in_view, open_page, table_names }
+import ./driver { box, hold, is_in_view, open_shop, saved, table_names }
 
 with test_tabs
 
 test "keys add, remove and undo, but leave a field its own" {
-  tab = open_page()
+  tab = open_shop()
   tab.press("n")
   expect tab.value("Name") == ""
   tab.press_in("Name", "n")
@@ -22,7 +22,7 @@ test "keys add, remove and undo, but leave a field its own" {
 }
 
 test "the arrows move the box that has the focus" {
-  tab = open_page()
+  tab = open_shop()
   before = tab.bounding_box("Edit reviews")
   tab.press_in("Edit reviews", "right")
   tab.press("up")
@@ -31,7 +31,7 @@ test "the arrows move the box that has the focus" {
 }
 
 test "Escape closes the help, then the panel, then the preview" {
-  tab = open_page()
+  tab = open_shop()
   tab.click("Edit reviews")
   tab.click("Help")
   expect tab.has_text(role(:dialog), "Show the whole diagram")
@@ -42,7 +42,7 @@ test "Escape closes the help, then the panel, then the preview" {
 }
 
 test "holding an arrow doesn't push a removed box out of Undo's reach" {
-  tab = open_page()
+  tab = open_shop()
   tab.click("Edit reviews")
   tab.press("delete")
   hold(tab, "Edit orders", "down")
@@ -52,7 +52,7 @@ test "holding an arrow doesn't push a removed box out of Undo's reach" {
 
 test "whichever keys are held on a table or in a field, they make one step for Undo" {
   set_time_limit(120s)
-  tab = open_page()
+  tab = open_shop()
   tab.click("Add box")
   var versions = List<Text?>()
   for (target, key_names) in [
@@ -61,26 +61,26 @@ test "whichever keys are held on a table or in a field, they make one step for U
     ("Edit orders", ["right", "down"]),
     ("Edit orders_products", ["down", "left"]),
   ] {
-    versions.push(tab.stored(:unsent, "sketch"))
+    versions.push(saved(tab))
     for key_name in key_names { hold(tab, target, key_name) }
   }
 
   for version in reverse versions {
     tab.click("Undo")
-    expect tab.stored(:unsent, "sketch") == version
+    expect saved(tab) == version
   }
 }
 
 test "after zooming in, Tab brings a box at the edge into view" {
-  tab = open_page()
+  tab = open_shop()
   for _ in 0..2 { tab.press_in("Zoom in", "enter") }
   tab.press_in("Edit orders", "tab")
-  expect tab.is_focused("Edit products") and is_in_view(tab, css(".box[aria-label=products]"))
+  expect tab.is_focused("Edit products") and is_in_view(tab, box("products"))
 }
 
 test "whatever the keyboard reaches or moves in the diagram is in view" {
   set_time_limit(120s)
-  tab = open_page()
+  tab = open_shop()
   for _ in 0..2 { tab.press_in("Zoom in", "enter") }
   tab.press_in("Help", "tab")
   while tab.count(css(".drawing :focus")) == 1 {
@@ -96,12 +96,12 @@ test "whatever the keyboard reaches or moves in the diagram is in view" {
     ("orders_products", "down"),
   ] {
     hold(tab, "Edit {name}", key_name, repeats: 8)
-    expect is_in_view(tab, css(".box[aria-label={name}]"))
+    expect is_in_view(tab, box(name))
   }
 }
 
 test "a click on a box at the edge leaves the diagram where it is" {
-  tab = open_page()
+  tab = open_shop()
   tab.click("Zoom in")
   before = tab.bounding_box("Edit products")
   tab.point_at("Edit products", 10.0, 10.0)

@@ -1,6 +1,6 @@
 import json
-import test_tabs { css }
-import ./driver { open_page, verdict }
+import test_tabs
+import ./driver { open_shop, pick, save_elsewhere, verdict }
 import ./rules/sketch { Entity, Field, Sketch, Spot, one_to_many }
 
 // Each box but the first has a parent, whose deletion cascades to it.
@@ -30,10 +30,10 @@ fn tree_of_boxes(count: Int) -> Sketch {
 
 test "a deletion that reaches sixty tables doesn't freeze the page" with test_tabs {
   set_time_limit(120s)
-  tab = open_page()
-  tab.store(:unsent, "sketch", json.encode(tree_of_boxes(60)))
+  tab = open_shop()
+  save_elsewhere(tab, json.encode(tree_of_boxes(60)))
   for letter in "BCDEFABCDEFA".chars {
-    tab.click(css(".sample [aria-label='Try deleting Box 0 {letter}']"))
+    pick(tab, "Box 0 {letter}")
     expect verdict(tab) == "Deleting Box 0 {letter}: Takes 477 other rows with it."
   }
 }

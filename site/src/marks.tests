@@ -1,11 +1,11 @@
 // Fields that are required or unique.
 import test_tabs { css }
-import ./driver { add_field, cells, columns, open_order_lines, open_page, sql_text }
+import ./driver { add_field, cells, columns, open_order_lines, open_shop, sql_text }
 
 with test_tabs
 
 test "a field starts with no marks, and each one shows in the diagram, the rows and the SQL" {
-  tab = open_page()
+  tab = open_shop()
   tab.click("Edit orders")
   add_field(tab, "status")
   expect columns(tab, "orders")[1..3] == ["total decimal?", "status text?"]
@@ -21,7 +21,7 @@ test "a field starts with no marks, and each one shows in the diagram, the rows 
 }
 
 test "Unique lapses while a field is boolean, and the panel says why" {
-  tab = open_page()
+  tab = open_shop()
   tab.click("Edit orders")
   add_field(tab, "flag")
   tab.click("Field 2 is unique")

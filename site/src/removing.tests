@@ -1,17 +1,19 @@
 // A key or a click removes only what it was aimed at.
 import test_tabs { BrowserTab, css }
-import ./driver { columns, hold, open_page, table_names }
+import ./driver {
+  box, box_dot, columns, handle, hold, in_box, open_shop, row_dot, saved, table_names,
+}
 
 with test_tabs
 
 test "Delete leaves the selected box alone while the focus is elsewhere" {
   set_time_limit(120s)
-  tab = open_page()
+  tab = open_shop()
   tab.click("Edit customers")
   for target in [
     "Edit products",
-    css(".sample [aria-label='Try deleting Kettle']"),
-    css(".box [aria-label='Try deleting Ada Okafor']"),
+    row_dot("Kettle"),
+    box_dot("Ada Okafor"),
     "Sketch",
     "SQL",
     "Remove field 1",
@@ -23,7 +25,7 @@ test "Delete leaves the selected box alone while the focus is elsewhere" {
   tab.click("Edit customers")
   tab.press("delete")
   expect table_names(tab) == ["orders", "products", "reviews", "orders_products"]
-  tab.drag(css(".box[aria-label=reviews] .handle"), css(".box[aria-label=products]"))
+  tab.drag(handle("reviews"), box("products"))
   expect columns(tab, "products").last() == "review_id integer"
   tab.press("delete")
   expect table_names(tab) == ["orders", "products", "reviews", "orders_products"]
@@ -36,7 +38,7 @@ fn boxes_and_wires(tab: BrowserTab) -> (Int, Int) {
 
 test "wherever Tab goes, Delete removes nothing unless that's the selected box or wire" {
   set_time_limit(120s)
-  tab = open_page()
+  tab = open_shop()
   tab.click("SQL")
   own_stops = each("Edit customers", "Edit wire Order – Product, Edit orders_products")
     .split_text(", ")
@@ -54,14 +56,14 @@ type Aim = box | box_by_keys | box_then_paper | box_then_title | line | tag | li
 
 test "from the selected box or wire, the paper or nothing, Delete removes just that" {
   set_time_limit(120s)
-  tab = open_page()
+  tab = open_shop()
   for aim in Aim.all {
     // The focus starts out in the side panel, where it mustn't stay.
     tab.click("Edit reviews")
     tab.focus("Name")
     if aim is :box_then_paper | :box_then_title { tab.click("Edit customers") }
     match aim {
-      :box => tab.click(css(".box[aria-label=customers] li:first-child"))
+      :box => tab.click(in_box("customers", "li:first-child"))
       :box_by_keys => tab.press_in("Edit customers", "enter")
       :box_then_paper => {
         tab.focus("Name")
@@ -91,7 +93,7 @@ test "from the selected box or wire, the paper or nothing, Delete removes just t
 }
 
 test "a double click on a field's X removes just that field, and two clicks remove two" {
-  tab = open_page()
+  tab = open_shop()
   tab.click("Edit customers")
   tab.double_click("Remove field 1")
   expect columns(tab, "customers") == ["id integer", "city text?"]
@@ -103,17 +105,17 @@ test "a double click on a field's X removes just that field, and two clicks remo
 
 test "whatever a button in the panel removes, a double click or a held Enter removes no more" {
   set_time_limit(120s)
-  tab = open_page()
+  tab = open_shop()
   tab.click("Add box")
   for _ in 0..2 { tab.click("Add field") }
-  all_there = (tab.stored(:unsent, "sketch"), tab.texts(css(".sample h3")))
+  all_there = (saved(tab), tab.texts(css(".sample h3")))
   for (opener, button) in [
     ("Edit records", "Remove field 1"),
     ("Edit records", "Remove field 2"),
     ("Edit records", "Remove field 3"),
     ("Edit records", "Remove box"),
     ("Edit orders_products", "Remove wire"),
-    (css(".sample [aria-label='Try deleting Order 203']"), "Delete from the sample"),
+    (row_dot("Order 203"), "Delete from the sample"),
   ] {
     for is_held in [false, true] {
       tab.click(opener)
@@ -121,7 +123,7 @@ test "whatever a button in the panel removes, a double click or a held Enter rem
 
       // Each removal is a step for Undo, so there was just one if one step brings everything back.
       tab.click("Undo")
-      expect (tab.stored(:unsent, "sketch"), tab.texts(css(".sample h3"))) == all_there
+      expect (saved(tab), tab.texts(css(".sample h3"))) == all_there
     }
   }
 }

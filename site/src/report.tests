@@ -1,11 +1,11 @@
 import test_tabs { css, open_tab }
-import ./driver { cells, open_page, open_sketch, pick, sketch_menu, verdict }
+import ./driver { box_dot, cells, in_box, open_shop, open_sketch, pick, sketch_menu, verdict }
 import ./rules/fixtures { buyer_and_payer }
 
 with test_tabs
 
 test "the report counts the rows, and hangs each under its cause" {
-  tab = open_page()
+  tab = open_shop()
   expect tab.texts(css(".tallies dd")) == ["7", "1", "0"]
   expect tab.texts(css(".chain [aria-level='1']")) == [
     "Order 203 vanishes",
@@ -18,7 +18,7 @@ test "the report counts the rows, and hangs each under its cause" {
 }
 
 test "deleting does what the preview showed, and can be taken back" {
-  tab = open_page()
+  tab = open_shop()
   tab.click("Delete from the sample")
   expect cells(tab, "customers", 1) == ["102", "103", "104"]
   expect cells(tab, "orders", 1) == ["201", "202", "204"]
@@ -32,7 +32,7 @@ test "deleting does what the preview showed, and can be taken back" {
 }
 
 test "a blocked row can be deleted once its blockers have gone" {
-  tab = open_page()
+  tab = open_shop()
   pick(tab, "Kettle")
   expect tab.texts(css(".tallies dd")) == ["0", "0", "2"]
   expect not tab.is_visible("Delete from the sample")
@@ -46,13 +46,13 @@ test "a blocked row can be deleted once its blockers have gone" {
 }
 
 test "the report warns of an order that would be left empty" {
-  tab = open_page()
+  tab = open_shop()
   pick(tab, "Order 201 × Wool rug")
   expect tab.has_text(css(".stranded"), "Order 201 would be left with no Product.")
 }
 
 test "the report warns of every stranded row" {
-  tab = open_page()
+  tab = open_shop()
   tab.click("Edit orders_products")
   tab.click(css(".toward-finish button", text: "cascade"))
   pick(tab, "Wool rug")
@@ -63,7 +63,7 @@ test "the report warns of every stranded row" {
 }
 
 test "a blocked deletion's report says what would have happened" {
-  tab = open_page()
+  tab = open_shop()
   tab.click("Edit orders_products")
   tab.click(css(".toward-start button", text: "block"))
   tab.press("escape")
@@ -76,7 +76,7 @@ type Reset = reload | shuffle | new_rule | example | other_tab
 
 test "deleted rows come back whenever the rows are made up afresh" {
   set_time_limit(120s)
-  tab = open_page()
+  tab = open_shop()
   tab.click("Delete from the sample")
   match each(Reset.reload, :shuffle, :new_rule, :example, :other_tab) {
     :reload => tab.reload()
@@ -98,7 +98,7 @@ test "deleted rows come back whenever the rows are made up afresh" {
 }
 
 test "redoing the deletion of the picked row ends its preview" {
-  tab = open_page()
+  tab = open_shop()
   tab.click("Delete from the sample")
   tab.click("Undo")
   pick(tab, "Order 203")
@@ -107,8 +107,8 @@ test "redoing the deletion of the picked row ends its preview" {
 }
 
 test "a dot in a box opens the row's report, and Delete then leaves the box alone" {
-  tab = open_page()
-  tab.click(css(".box [aria-label='Try deleting Desk lamp']"))
+  tab = open_shop()
+  tab.click(box_dot("Desk lamp"))
   expect tab.texts(css("aside h2")) == ["Desk lamp"] and tab.is_visible("Delete from the sample")
   tab.press("delete")
   expect tab.is_visible("Edit products")
@@ -116,14 +116,14 @@ test "a dot in a box opens the row's report, and Delete then leaves the box alon
 
 test "however a row is picked, the panel is about that row until it's picked again" {
   set_time_limit(120s)
-  tab = open_page()
+  tab = open_shop()
   (name, label) = each(("orders", "Order 202"), ("orders_products", "Order 202 × Wool rug"))
   line = ".sample[aria-label={name}] tbody tr:nth-child(2)"
-  for way in [".box[aria-label={name}] .dot:nth-child(2)", "{line} .dot", "{line} td:last-child"] {
+  for way in [in_box(name, ".dot:nth-child(2)"), css("{line} .dot"), css("{line} td:last-child")] {
     tab.click("Edit reviews")
-    tab.click(css(way))
+    tab.click(way)
     expect tab.texts(css("aside h2")) == [label]
-    tab.click(css(way))
+    tab.click(way)
     expect tab.texts(css("aside h2")) == ["Sketch it, then try to break it"]
   }
 }
@@ -142,7 +142,7 @@ test "each blocking line names its column, and a row that blocks twice counts on
 }
 
 test "a long column's name leaves room for the name of the row that blocks" {
-  tab = open_page()
+  tab = open_shop()
   tab.click("Edit orders_products")
   tab.type(css(".at-finish input"), "the product as it was first ordered")
   pick(tab, "Kettle")

@@ -1,13 +1,13 @@
 import json
-import test_tabs { BrowserTab, css, open_blank_tab }
-import ./driver { is_in_view, open_page, sketch_menu, table_names }
+import test_tabs { BrowserTab, css }
+import ./driver { box, is_in_view, open_shop, open_sketch, sketch_menu, table_names }
 import ./rules/fixtures { boxes }
 import ./rules/sketch { Spot }
 
 with test_tabs
 
 test "narrowing and widening the window keep the SQL tab and the focus" {
-  tab = open_page()
+  tab = open_shop()
   tab.resize(1440, 900)
   tab.click("SQL")
   tab.click("Edit customers")
@@ -20,7 +20,7 @@ test "narrowing and widening the window keep the SQL tab and the focus" {
 
 test "wherever the focus is, the page shows the same after each change of layout" {
   set_time_limit(120s)
-  tab = open_page()
+  tab = open_shop()
   tab.click("SQL")
   tab.press_in(css("[role=tree]"), "left")
   shown = tab.texts(css(".box, aside, .results"))
@@ -40,7 +40,7 @@ test "wherever the focus is, the page shows the same after each change of layout
 }
 
 test "the caret stays where it was in a name" {
-  tab = open_page()
+  tab = open_shop()
   tab.click("Edit orders")
   tab.press_in("Name", "end")
   for width in [600, 1500] {
@@ -52,21 +52,14 @@ test "the caret stays where it was in a name" {
   expect tab.value("Name") == "Odr"
 }
 
-fn open_on_phone() -> BrowserTab {
-  tab = open_blank_tab()
-  tab.resize(390, 800)
-  tab.visit("/")
-  tab
-}
-
 // A box is 220 pixels wide at full size, and 154 at 70%.
 fn expect_legible(tab: BrowserTab, first_table: Str, width: F64 = 154.0) {
-  first = css(".box[aria-label={first_table}]")
+  first = box(first_table)
   expect tab.bounding_box(first).width.round() == width and is_in_view(tab, first)
 }
 
 test "on a phone the shop opens at 70% on its first box, and fitting it shows every table" {
-  tab = open_on_phone()
+  tab = open_shop(390, 800)
   expect_legible(tab, "customers")
   for (width, height) in [(390, 500), (800, 390), (390, 800)] {
     tab.resize(width, height)
@@ -75,11 +68,11 @@ test "on a phone the shop opens at 70% on its first box, and fitting it shows ev
 
   tab.click("Show all")
   tab.resize(390, 760)
-  expect table_names(tab).count(name => is_in_view(tab, css(".box[aria-label={name}]"))) == 5
+  expect table_names(tab).count(name => is_in_view(tab, box(name))) == 5
 }
 
 test "so does an example or a file, wherever its first box is" {
-  tab = open_on_phone()
+  tab = open_shop(390, 800)
   sketch_menu(tab, "Company example")
   expect_legible(tab, "teams")
 
@@ -91,8 +84,6 @@ test "so does an example or a file, wherever its first box is" {
 }
 
 test "a sketch that fits a phone opens at full size" {
-  tab = open_on_phone()
-  tab.store(:unsent, "sketch", json.encode(boxes(["Ship"])), is_heard: false)
-  tab.reload()
+  tab = open_sketch(boxes(["Ship"]), 390, 800)
   expect_legible(tab, "ships", width: 220.0)
 }

@@ -1,11 +1,11 @@
 import test_tabs { css }
-import ./driver { cells, open_page, open_sketch, pick, verdict }
+import ./driver { cells, open_shop, open_sketch, pick, verdict }
 import ./rules/fixtures { end, wired }
 
 with test_tabs
 
 test "the first screen shows what deleting a customer would do" {
-  tab = open_page()
+  tab = open_shop()
   expect verdict(tab)
     == "Deleting Ada Okafor: Takes 7 other rows with it, and 1 row loses a reference."
   expect tab.texts(css(".sample h3 small")) == ["4 rows", "6 rows", "4 rows", "6 rows", "7 rows"]
@@ -18,7 +18,7 @@ test "the first screen shows what deleting a customer would do" {
 }
 
 test "a blocked deletion marks its blockers, and strikes nothing out" {
-  tab = open_page()
+  tab = open_shop()
   tab.click(css("td", text: "Kettle"))
   expect verdict(tab) == "Deleting Kettle: Blocked by 2 rows. Nothing changes."
   expect cells(tab, "orders_products", 1, ".fate-block") == ["203", "205"]
@@ -27,7 +27,7 @@ test "a blocked deletion marks its blockers, and strikes nothing out" {
 }
 
 test "picking a row a second time ends the preview" {
-  tab = open_page()
+  tab = open_shop()
   pick(tab, "Bo Lindqvist")
   expect verdict(tab) == "Deleting Bo Lindqvist: No other row is touched."
   pick(tab, "Bo Lindqvist")
@@ -35,14 +35,14 @@ test "picking a row a second time ends the preview" {
 }
 
 test "shuffling gives the orders other customers" {
-  tab = open_page()
+  tab = open_shop()
   before = cells(tab, "orders", 3)
   tab.click("Shuffle rows")
   expect cells(tab, "orders", 3) != before
 }
 
 test "the SQL follows the dialect, and has the rows that are left" {
-  tab = open_page()
+  tab = open_shop()
   tab.click("SQL")
   expect tab.has_text(css(".results"), `ALTER TABLE "orders_products"`)
   tab.click("SQLite")

@@ -1,12 +1,12 @@
 import json
 import test_tabs { BrowserTab, TabStorageArea, css, open_tab, role, wait }
-import ./driver { box, open_page, open_shop, rename, sketch_menu, table_names, verdict }
+import ./driver { box, open_shop, rename, save_elsewhere, saved, sketch_menu, table_names, verdict }
 import ./rules/fixtures { boxes }
 
 with test_tabs
 
 test "a blank sketch says what to do, and a reload keeps what's drawn on it" {
-  tab = open_page()
+  tab = open_shop()
   sketch_menu(tab, "Start a blank one")
   expect tab.is_visible("A blank sheet") and tab.is_visible("There are no tables yet.")
   tab.click("Add box")
@@ -16,7 +16,7 @@ test "a blank sketch says what to do, and a reload keeps what's drawn on it" {
 }
 
 test "opening an example ends the preview, and can be undone for good" {
-  tab = open_page()
+  tab = open_shop()
   sketch_menu(tab, "Forum example")
   expect table_names(tab) == ["users", "posts", "tags", "comments", "posts_tags"]
   expect verdict(tab) == "Pick any row to see what deleting it would do."
@@ -26,7 +26,7 @@ test "opening an example ends the preview, and can be undone for good" {
 }
 
 test "two tabs share the sketch, and Undo in one can't erase the other's work" {
-  first = open_page()
+  first = open_shop()
   second = open_tab("/")
   first.click("Edit customers")
   first.type("Name", "Client")
@@ -37,11 +37,11 @@ test "two tabs share the sketch, and Undo in one can't erase the other's work" {
 }
 
 test "a saved file opens again, and one with a loose wire is refused" {
-  tab = open_page()
+  tab = open_shop()
   sketch_menu(tab, "Save as a file")
-  saved = tab.downloads()[0].text()
-  tab.add_file("good.json", "application/json", saved.bytes)
-  tab.add_file("bad.json", "application/json", saved.replace(`"entity":3`, `"entity":9`).bytes)
+  file = tab.downloads()[0].text()
+  tab.add_file("good.json", "application/json", file.bytes)
+  tab.add_file("bad.json", "application/json", file.replace(`"entity":3`, `"entity":9`).bytes)
   sketch_menu(tab, "Start a blank one")
   tab.type("Sketch file", "bad.json")
   expect tab.is_visible("That file isn’t a sketch, so nothing was changed.")
@@ -50,7 +50,7 @@ test "a saved file opens again, and one with a loose wire is refused" {
 }
 
 test "a file of over a megabyte is refused, even if it holds a sketch" {
-  tab = open_page()
+  tab = open_shop()
   sketch_menu(tab, "Save as a file")
   padded = tab.downloads()[0].text().pad_end(1_000_001)
   tab.add_file("large.json", "application/json", padded.bytes)
@@ -59,7 +59,7 @@ test "a file of over a megabyte is refused, even if it holds a sketch" {
 }
 
 test "damaged storage gives the shop, and says so" {
-  tab = open_page()
+  tab = open_shop()
   tab.store(each(TabStorageArea.unsent, :local), "sketch", "\{", is_heard: false)
   tab.reload()
   expect tab.is_visible("Your saved sketch couldn’t be read, so here’s the shop.")
@@ -67,7 +67,7 @@ test "damaged storage gives the shop, and says so" {
 }
 
 test "a sketch that comes back off the screen is brought into view" {
-  tab = open_page()
+  tab = open_shop()
   sketch_menu(tab, "Start a blank one")
   tab.scroll_by(css(".paper"), 0.0, 3000.0)
   tab.click("Undo")
@@ -76,12 +76,12 @@ test "a sketch that comes back off the screen is brought into view" {
 
 // Another tab renames a box, and this one doesn't hear of it.
 fn miss_a_change(tab: BrowserTab) {
-  newer = tab.stored(:unsent, "sketch")?.replace("Review", "Note")
-  tab.store(:unsent, "sketch", newer, is_heard: false)
+  newer = saved(tab)?.replace("Review", "Note")
+  save_elsewhere(tab, newer, is_heard: false)
 }
 
 test "a tab that missed another's change doesn't save over it" {
-  tab = open_page()
+  tab = open_shop()
   rename(tab, "customers", "Client")
   miss_a_change(tab)
   tab.type("Name", "Buyer")
@@ -91,7 +91,7 @@ test "a tab that missed another's change doesn't save over it" {
 
 test "nothing that's done to a sketch or its rows erases a change that was missed" {
   set_time_limit(120s)
-  tab = open_page()
+  tab = open_shop()
   for _ in 0..2 { tab.click("Add box") }
   tab.click("Undo")
   miss_a_change(tab)
@@ -101,7 +101,7 @@ test "nothing that's done to a sketch or its rows erases a change that was misse
 }
 
 test "edits that couldn't be saved stay on the page, and are saved with the next one" {
-  tab = open_page()
+  tab = open_shop()
   rename(tab, "customers", "Client")
   tab.set_storage_full(true)
   rename(tab, "orders", "Sale")
@@ -114,13 +114,13 @@ test "edits that couldn't be saved stay on the page, and are saved with the next
 
 // A test can't kill its browser. Of the storage areas, only this one is on disk after each save.
 test "the sketch is kept where it outlasts a crash" {
-  tab = open_page()
+  tab = open_shop()
   rename(tab, "customers", "Client")
-  expect tab.stored(:unsent, "sketch")?.contains("Client") == true
+  expect saved(tab)?.contains("Client") == true
 }
 
 test "a sketch that an earlier version kept still opens, and can be worked on" {
-  tab = open_page()
+  tab = open_shop()
   tab.store(
     :local,
     "sketch",
@@ -136,7 +136,7 @@ test "a sketch that an earlier version kept still opens, and can be worked on" {
 }
 
 test "a click on an example doesn't cost people their sketch" {
-  tab = open_page()
+  tab = open_shop()
   rename(tab, "customers", "Client")
   sketch_menu(tab, "Forum example")
   tab.reload()
@@ -145,9 +145,9 @@ test "a click on an example doesn't cost people their sketch" {
 
 test "no file, and nothing in the Sketch menu, replaces someone's own sketch unasked" {
   set_time_limit(120s)
-  tab = open_page()
+  tab = open_shop()
   rename(tab, "customers", "Client")
-  own = tab.stored(:unsent, "sketch")
+  own = saved(tab)
   tab.click("Sketch")
   items = tab.texts(role(:menuitem))
   tab.press("escape")
@@ -155,17 +155,17 @@ test "no file, and nothing in the Sketch menu, replaces someone's own sketch una
   for item in items {
     sketch_menu(tab, css("[role=menuitem]", text: item))
     tab.press("escape")
-    expect tab.stored(:unsent, "sketch") == own
+    expect saved(tab) == own
   }
 
   tab.add_file("blank.json", "application/json", `{"entities":[],"wires":[]}`.bytes)
   tab.type("Sketch file", "blank.json")
   tab.click("Keep mine")
-  expect tab.stored(:unsent, "sketch") == own
+  expect saved(tab) == own
 }
 
 test "someone's own sketch is replaced once they agree, and Undo brings it back" {
-  tab = open_page()
+  tab = open_shop()
   rename(tab, "customers", "Client")
   sketch_menu(tab, "Forum example")
   tab.click("Replace it")
@@ -175,7 +175,7 @@ test "someone's own sketch is replaced once they agree, and Undo brings it back"
 }
 
 test "editing and Undo work in a browser that has never let the page save" {
-  tab = open_page()
+  tab = open_shop()
   tab.set_storage_full(true)
   rename(tab, "customers", "Client")
   rename(tab, "orders", "Sale")
@@ -184,7 +184,7 @@ test "editing and Undo work in a browser that has never let the page save" {
 }
 
 test "a reload asks first while an edit isn't saved, and not once a save has worked" {
-  tab = open_page()
+  tab = open_shop()
   tab.set_storage_full(true)
   rename(tab, "orders", "Sale")
   tab.reload()
@@ -202,7 +202,7 @@ test "a reload asks first while an edit isn't saved, and not once a save has wor
 
 test "whatever was done, leaving asks just if it would lose a change to the sketch" {
   set_time_limit(120s)
-  tab = open_page()
+  tab = open_shop()
   for _ in 0..2 { tab.click("Add box") }
   tab.click("Undo")
   tab.set_storage_full(true)
@@ -221,12 +221,12 @@ test "whatever was done, leaving asks just if it would lose a change to the sket
 }
 
 test "another tab's save neither takes an unsaved edit nor ends the asking" {
-  tab = open_page()
+  tab = open_shop()
   rename(tab, "customers", "Client")
-  newer = tab.stored(:unsent, "sketch")?.replace("Review", "Note")
+  newer = saved(tab)?.replace("Review", "Note")
   tab.set_storage_full(true)
   rename(tab, "orders", "Sale")
-  tab.store(:unsent, "sketch", newer)
+  save_elsewhere(tab, newer)
   expect table_names(tab).has("sales")
   tab.reload()
   expect tab.browser_messages() == ["Leave site?"]
@@ -249,7 +249,7 @@ fn move_review(tab: BrowserTab) {
 
 test "a tab with unsaved edits keeps them, and doesn't save them over another tab's" {
   set_time_limit(120s)
-  first = open_page()
+  first = open_shop()
   rename_unsaved(first, "Client")
   second = open_tab("/")
   second.click("Add box")
@@ -271,7 +271,7 @@ test "a tab with unsaved edits keeps them, and doesn't save them over another ta
 test "on a phone that's said clear of the other notice, and said again at the next change" {
   tab = open_shop(390, 800)
   rename_unsaved(tab, "Client")
-  tab.store(:unsent, "sketch", json.encode(boxes(["Ship"])))
+  save_elsewhere(tab, json.encode(boxes(["Ship"])))
   toast = css("[data-kind=error]", showing: refusal)
   tab.click("Add field")
   expect not tab.bounding_box(toast).overlaps(tab.bounding_box(role(:alert)))
@@ -282,7 +282,7 @@ test "on a phone that's said clear of the other notice, and said again at the ne
 }
 
 test "if no other tab has saved, its next change saves those edits too" {
-  first = open_page()
+  first = open_shop()
   rename_unsaved(first, "Client")
   second = open_tab("/")
   move_review(first)
@@ -293,11 +293,11 @@ test "if no other tab has saved, its next change saves those edits too" {
 
 test "nothing that a tab with unsaved edits does erases another's save, heard of or not" {
   set_time_limit(120s)
-  tab = open_page()
+  tab = open_shop()
   if each(false, true) { rename(tab, "orders", "Sale") }
   rename_unsaved(tab, "Client")
   theirs = json.encode(boxes(["Ship"]))
-  tab.store(:unsent, "sketch", theirs, is_heard: each(false, true))
+  save_elsewhere(tab, theirs, is_heard: each(false, true))
   for steps in [
     "Undo",
     "Redo",
@@ -308,7 +308,7 @@ test "nothing that a tab with unsaved edits does erases another's save, heard of
     "Sketch, Start a blank one",
   ] {
     for step in steps.split_text(", ") { tab.click(step) }
-    expect tab.stored(:unsent, "sketch") == theirs
+    expect saved(tab) == theirs
     expect tab.count(css("[data-kind=error]", showing: refusal)) == 1
     expect not table_names(tab).has("ships")
   }
@@ -319,16 +319,16 @@ test "nothing that a tab with unsaved edits does erases another's save, heard of
 
 test "a save goes ahead once storage has nothing of another tab's to lose" {
   set_time_limit(120s)
-  tab = open_page()
+  tab = open_shop()
   rename(tab, "orders", "Sale")
-  own = tab.stored(:unsent, "sketch")
+  own = saved(tab)
   rename_unsaved(tab, "Client")
   miss_a_change(tab)
   tab.click("Add box")
   expect tab.has_text(css("body"), refusal)
 
   // The other tab undoes its change, or someone empties the site's storage.
-  tab.store(:unsent, "sketch", if each(false, true) { own } else { none })
+  save_elsewhere(tab, if each(false, true) { own } else { none })
   tab.click("Undo")
   expect not tab.has_text(css("body"), refusal)
   tab.reload()
@@ -336,7 +336,7 @@ test "a save goes ahead once storage has nothing of another tab's to lose" {
 }
 
 test "a sketch isn't replaced if another tab has changed it unseen since the question was asked" {
-  tab = open_page()
+  tab = open_shop()
   rename(tab, "customers", "Client")
   sketch_menu(tab, "Forum example")
   miss_a_change(tab)

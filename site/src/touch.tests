@@ -1,6 +1,6 @@
 // A tap or a pinch changes the sketch only in the way that it was aimed to.
 import test_tabs { BrowserTab, css, role, wait }
-import ./driver { box, columns, handle, is_untouched, open_shop }
+import ./driver { box, box_dot, columns, handle, is_untouched, open_shop, saved }
 import ./rules/geometry { Point }
 
 with test_tabs
@@ -100,7 +100,7 @@ fn places() -> List<Text> {
     box("customers"),
     handle("reviews"),
     box("orders_products"),
-    css(".box [aria-label='Try deleting Kettle']"),
+    box_dot("Kettle"),
     "Edit wire Customer – Review",
     "Each Order has exactly one Customer",
     "Show all",
@@ -151,8 +151,8 @@ test "however a finger's touch ends, the next one is a drag and no pinch" {
     tab.finger_up()
   }
 
-  (before, from) = (tab.stored(:unsent, "sketch"), touch(tab, box("reviews")))
+  (before, from) = (saved(tab), touch(tab, box("reviews")))
   tab.finger_move(css(".paper"), from.x, from.y + 60.0)
   tab.finger_up()
-  expect tab.stored(:unsent, "sketch") != before
+  expect saved(tab) != before
 }

@@ -1,5 +1,5 @@
 import test_tabs { BrowserTab, css, role }
-import ./driver { columns, open_page, open_sketch, table_names, verdict }
+import ./driver { box, columns, handle, open_shop, open_sketch, table_names, verdict }
 import ./rules/fixtures { buyer_and_payer }
 
 with test_tabs
@@ -7,7 +7,7 @@ with test_tabs
 fn choose(tab: BrowserTab, part: Str, word: Str) { tab.click(css(".{part} button", text: word)) }
 
 test "a wire's panel says what it means, and which columns keep it" {
-  tab = open_page()
+  tab = open_shop()
   tab.click("Edit orders_products")
   expect tab.texts(css(".sentence"))
     == ["Each Product has any number of Orders", "Each Order has one or more Products"]
@@ -27,7 +27,7 @@ test "a wire's panel says what it means, and which columns keep it" {
 }
 
 test "the reference moves as the marks change, by way of one linking table" {
-  tab = open_page()
+  tab = open_shop()
   tab.click("Edit wire Customer – Order")
   choose(tab, "at-start", "Many")
   choose(tab, "at-start", "Many")
@@ -42,7 +42,7 @@ test "the reference moves as the marks change, by way of one linking table" {
 }
 
 test "only an optional reference can be cleared, and the preview follows the rule" {
-  tab = open_page()
+  tab = open_shop()
   tab.click("Edit wire Customer – Order")
   expect tab.is_disabled(css(".rule button", text: "clear"))
   choose(tab, "at-start", "Optional")
@@ -54,15 +54,15 @@ test "only an optional reference can be cleared, and the preview follows the rul
 }
 
 test "a mark can be changed where it's drawn" {
-  tab = open_page()
+  tab = open_shop()
   tab.click("Each Review has at most one author")
   tab.click(role(:menuitemradio, "Each Review has exactly one author"))
   expect columns(tab, "reviews").last() == "author_id integer"
 }
 
 test "a new linking table is brought into view" {
-  tab = open_page()
-  tab.drag(css(".box[aria-label=customers] .handle"), css(".box[aria-label=products]"))
+  tab = open_shop()
+  tab.drag(handle("customers"), box("products"))
   choose(tab, "at-start", "Many")
   expect tab.bounding_box("Edit customers_products").overlaps(tab.bounding_box(css(".paper")))
 }
@@ -79,7 +79,7 @@ test "a wire's panel allows for a cascade that takes the same rows" {
 }
 
 test "a cascade that leads elsewhere doesn't change what a wire's panel says" {
-  tab = open_page()
+  tab = open_shop()
   tab.click("Edit wire Customer – Review")
   expect tab.texts(css(".consequence"))
     == ["Deleting one Customer keeps its reviews, with no author_id"]
