@@ -1,5 +1,6 @@
 import test_tabs { css }
 import ./driver { box, box_dot, columns, in_box, open_shop, pick, table_names }
+import ./pointer { drag, on_paper }
 
 with test_tabs
 
@@ -43,10 +44,7 @@ test "a linking table hangs from the middle of its wire" {
 test "dragging the paper pans the diagram" {
   tab = open_shop()
   before = tab.bounding_box(css(".box.linking"))
-  tab.point_at(css(".paper"), 10.0, 10.0)
-  tab.pointer_down()
-  tab.point_at(css(".paper"), 60.0, 10.0)
-  tab.pointer_up()
+  drag(tab, on_paper(10.0, 10.0), on_paper(60.0, 10.0))
   expect (tab.bounding_box(css(".box.linking")).x - before.x).round() == 50.0
 }
 

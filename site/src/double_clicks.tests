@@ -1,6 +1,7 @@
 // A double click or tap adds a box only if both of its presses were on bare paper.
 import test_tabs { BrowserTab, css, role, wait }
 import ./driver { box, columns, open_shop, rename, sketch_menu, table_names }
+import ./pointer { click_at, drag, on_paper }
 
 with test_tabs
 
@@ -66,12 +67,8 @@ type Press = paper | pan | box | tag | zoom_button | outside
 
 fn press(tab: BrowserTab, kind: Press) {
   match kind {
-    :paper | :pan => {
-      tab.point_at(css(".paper"), 10.0, 10.0)
-      tab.pointer_down()
-      if kind == :pan { tab.point_at(css(".paper"), 30.0, 10.0) }
-      tab.pointer_up()
-    }
+    :paper => click_at(tab, on_paper(10.0, 10.0))
+    :pan => drag(tab, on_paper(10.0, 10.0), on_paper(30.0, 10.0))
     :box => tab.click(box("orders"))
     :tag => tab.click("Edit wire Customer – Order")
     :zoom_button => tab.click("Show all")

@@ -1,19 +1,17 @@
 import test_tabs { BrowserTab, css, role }
 import ./driver { box, columns, handle, is_in_view, is_untouched, open_shop, saved, table_names }
+import ./pointer { drag, middle_of, near_corner, on_paper, pull, slide }
 
 with test_tabs
 
-// Presses the target, and moves the pointer to empty paper without letting go.
-fn pull(tab: BrowserTab, target: Str) {
-  tab.point_at(target, 10.0, 10.0)
-  tab.pointer_down()
-  tab.point_at(css(".paper"), 960.0, 440.0)
+fn pull_to_bare_paper(tab: BrowserTab, target: Str) {
+  pull(tab, near_corner(target), on_paper(960.0, 440.0))
 }
 
 test "a box follows the pointer, and its move is one step for Undo" {
   tab = open_shop()
   before = tab.bounding_box(box("reviews"))
-  pull(tab, box("reviews"))
+  pull_to_bare_paper(tab, box("reviews"))
   held = tab.bounding_box(box("reviews"))
   expect (held.x - 950.0).abs() <= 5.0
   tab.pointer_up()
@@ -35,7 +33,7 @@ test "a wire that's dropped on the paper gets a new box, and one that's dropped 
   tab = open_shop()
   tab.drag(handle("products"), css(".verdict"))
   expect tab.is_disabled("Undo")
-  pull(tab, handle("products"))
+  pull_to_bare_paper(tab, handle("products"))
   expect tab.count(css(".loose")) == 1
   tab.pointer_up()
   expect columns(tab, "records").last() == "product_sku text" and tab.is_focused("Name")
@@ -53,7 +51,7 @@ test "a touch that the browser cancels moves nothing" {
   tab = open_shop(1280, 800, has_touch: true)
   before = tab.bounding_box(box("reviews"))
   tab.finger_down(box("reviews"), 30.0, 10.0)
-  tab.finger_move(css(".paper"), 20.0, 20.0)
+  slide(tab, on_paper(20.0, 20.0))
   expect tab.bounding_box(box("reviews")) != before
   tab.cancel_touch()
   expect tab.bounding_box(box("reviews")) == before and tab.is_disabled("Undo")
@@ -62,7 +60,7 @@ test "a touch that the browser cancels moves nothing" {
 test "Escape cancels a drag, and so does undoing the box that's held" {
   tab = open_shop()
   for target in [box("reviews"), handle("reviews")] {
-    pull(tab, target)
+    pull_to_bare_paper(tab, target)
     tab.press("escape")
     tab.pointer_up()
     expect tab.is_disabled("Undo")
@@ -70,7 +68,7 @@ test "Escape cancels a drag, and so does undoing the box that's held" {
 
   tab.click("Add box")
   tab.click("Edit records")
-  pull(tab, handle("records"))
+  pull_to_bare_paper(tab, handle("records"))
   tab.press("ctrl+z")
   tab.pointer_up()
   expect tab.count(css(".box")) == 5 and tab.count(css(".loose")) == 0
@@ -78,10 +76,7 @@ test "Escape cancels a drag, and so does undoing the box that's held" {
 
 // Draws a wire from a box's +, and holds it this far from the target's middle.
 fn hold_wire(tab: BrowserTab, from: Str, target: Str, dx: F64 = 0.0, dy: F64 = 0.0) {
-  size = tab.bounding_box(target)
-  tab.hover(handle(from))
-  tab.pointer_down()
-  tab.point_at(target, size.width / 2.0 + dx, size.height / 2.0 + dy)
+  pull(tab, middle_of(tab, handle(from)), middle_of(tab, target).plus(dx, dy))
 }
 
 test "a wire that's dropped just off the middle of a + goes to that box" {
@@ -101,7 +96,7 @@ test "a wire that's dropped on a linking table, a tag or a zoom button changes n
     expect is_untouched(tab)
   }
 
-  pull(tab, handle("reviews"))
+  pull_to_bare_paper(tab, handle("reviews"))
   tab.pointer_up()
   expect columns(tab, "records").last() == "review_id integer"
 }
@@ -138,10 +133,8 @@ test "nothing else that's drawn in the diagram takes a wire, or lets it through 
   controls = tab.bounding_boxes(css("#diagram button:not(.box *)"))
   expect controls.size == 12
   for it in controls {
-    tab.hover(handle("reviews"))
-    tab.pointer_down()
-    tab.point_at(css(".paper"), it.x + it.width / 2.0 - paper.x, it.y + it.height / 2.0 - paper.y)
-    tab.pointer_up()
+    control = on_paper(it.x + it.width / 2.0 - paper.x, it.y + it.height / 2.0 - paper.y)
+    drag(tab, middle_of(tab, handle("reviews")), control)
     expect is_untouched(tab)
   }
 

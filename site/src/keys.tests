@@ -1,5 +1,6 @@
 import test_tabs { css, role }
 import ./driver { box, hold, is_in_view, open_shop, saved, table_names }
+import ./pointer { click_at, near_corner }
 
 with test_tabs
 
@@ -104,8 +105,6 @@ test "a click on a box at the edge leaves the diagram where it is" {
   tab = open_shop()
   tab.click("Zoom in")
   before = tab.bounding_box("Edit products")
-  tab.point_at("Edit products", 10.0, 10.0)
-  tab.pointer_down()
-  tab.pointer_up()
+  click_at(tab, near_corner("Edit products"))
   expect tab.bounding_box("Edit products") == before and not is_in_view(tab, "Edit products")
 }

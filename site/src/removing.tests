@@ -3,6 +3,7 @@ import test_tabs { BrowserTab, css }
 import ./driver {
   box, box_dot, columns, handle, hold, in_box, open_shop, row_dot, saved, table_names,
 }
+import ./pointer { Place, Place, click_at, drag, on_paper }
 
 with test_tabs
 
@@ -67,17 +68,10 @@ test "from the selected box or wire, the paper or nothing, Delete removes just t
       :box_by_keys => tab.press_in("Edit customers", "enter")
       :box_then_paper => {
         tab.focus("Name")
-        tab.point_at(css(".paper"), 10.0, 10.0)
-        tab.pointer_down()
-        tab.point_at(css(".paper"), 20.0, 20.0)
-        tab.pointer_up()
+        drag(tab, on_paper(10.0, 10.0), on_paper(20.0, 20.0))
       }
       :box_then_title => tab.click(css("h1"))
-      :line => {
-        tab.point_at(css(".wire:nth-child(2) .halo"), 45.0, 0.0)
-        tab.pointer_down()
-        tab.pointer_up()
-      }
+      :line => click_at(tab, Place { target: css(".wire:nth-child(2) .halo"), x: 45.0, y: 0.0 })
       :tag => tab.click("Edit wire Order – Product")
       :linking_table => tab.click("Edit orders_products")
     }

@@ -1,6 +1,7 @@
 import json
 import test_tabs { BrowserTab, TabStorageArea, css, open_tab, role, wait }
 import ./driver { box, open_shop, rename, save_elsewhere, saved, sketch_menu, table_names, verdict }
+import ./pointer { Place, Place, drag, middle_of }
 import ./rules/fixtures { boxes }
 
 with test_tabs
@@ -241,10 +242,7 @@ fn rename_unsaved(tab: BrowserTab, name: Str) {
 }
 
 fn move_review(tab: BrowserTab) {
-  tab.hover(box("reviews"))
-  tab.pointer_down()
-  tab.point_at(box("reviews"), 150.0, 100.0)
-  tab.pointer_up()
+  drag(tab, middle_of(tab, box("reviews")), Place { target: box("reviews"), x: 150.0, y: 100.0 })
 }
 
 test "a tab with unsaved edits keeps them, and doesn't save them over another tab's" {

@@ -1,7 +1,7 @@
 // A tap or a pinch changes the sketch only in the way that it was aimed to.
 import test_tabs { BrowserTab, css, role, wait }
 import ./driver { box, box_dot, columns, handle, is_untouched, open_shop, saved }
-import ./rules/geometry { Point }
+import ./pointer { Place, middle_of, pinned, slide, touch }
 
 with test_tabs
 
@@ -20,11 +20,9 @@ test "a tap on a + offers the boxes to wire to, and waits for a choice" {
 }
 
 // A finger seldom lifts where it landed, and the browser still calls it a tap.
-fn tap_and_slide(tab: BrowserTab, target: Str, slide: F64) {
-  size = tab.bounding_box(target)
-  (x, y) = (size.width / 2.0, size.height / 2.0)
-  tab.finger_down(target, x, y)
-  if slide > 0.0 { tab.finger_move(target, x, y - slide) }
+fn tap_and_slide(tab: BrowserTab, target: Str, distance: F64) {
+  from = touch(tab, target)
+  if distance > 0.0 { slide(tab, from.plus(0.0, -distance)) }
   tab.finger_up()
   wait(1s)
 }
@@ -32,7 +30,7 @@ fn tap_and_slide(tab: BrowserTab, target: Str, slide: F64) {
 test "on any screen, a tap on anything in the diagram opens just that, and changes nothing" {
   set_time_limit(120s)
   (width, height) = each((844, 390), (390, 800), (820, 1180))
-  slide = each(0.0, 12.0)
+  distance = each(0.0, 12.0)
   tab = open_shop(width, height, has_touch: true)
   tab.click("Show all")
   for (target, title, choice_count) in [
@@ -46,7 +44,7 @@ test "on any screen, a tap on anything in the diagram opens just that, and chang
   ] {
     // This scrolls back to the top.
     tab.focus("Help")
-    tap_and_slide(tab, target, slide)
+    tap_and_slide(tab, target, distance)
     expect is_untouched(tab)
     expect (tab.texts(css("aside h2")), tab.count(role(:menuitem))) == ([title], choice_count)
     tab.press("escape")
@@ -56,23 +54,13 @@ test "on any screen, a tap on anything in the diagram opens just that, and chang
 // A box is 220 pixels wide at full size.
 fn zoom_percent(tab: BrowserTab) -> F64 { tab.bounding_box(box("customers")).width / 2.2 }
 
-// Where a target's middle is, from the paper's corner.
-fn middle_of(tab: BrowserTab, target: Str) -> Point {
-  (it, paper) = (tab.bounding_box(target), tab.bounding_box(css(".paper")))
-  Point { x: it.x + it.width / 2.0 - paper.x, y: it.y + it.height / 2.0 - paper.y }
-}
-
-fn touch(tab: BrowserTab, target: Str, finger: Int = 1) -> Point {
-  size = tab.bounding_box(target)
-  tab.finger_down(target, size.width / 2.0, size.height / 2.0, finger)
-  middle_of(tab, target)
-}
+fn where_is(tab: BrowserTab, name: Str) -> Place { pinned(tab, middle_of(tab, box(name))) }
 
 // Brings fingers 1 and 2 to half their distance, and lifts them.
-fn pinch(tab: BrowserTab, first: Point, second: Point) {
+fn pinch(tab: BrowserTab, first: Place, second: Place) {
   (dx, dy) = ((second.x - first.x) / 4.0, (second.y - first.y) / 4.0)
-  tab.finger_move(css(".paper"), first.x + dx, first.y + dy, finger: 1)
-  tab.finger_move(css(".paper"), second.x - dx, second.y - dy, finger: 2)
+  slide(tab, first.plus(dx, dy), finger: 1)
+  slide(tab, second.plus(-dx, -dy), finger: 2)
   for finger in [1, 2] { tab.finger_up(finger) }
 }
 
@@ -82,15 +70,15 @@ test "a pinch on two boxes zooms, and one finger still drags a box or a wire" {
   pinch(tab, touch(tab, box("customers")), touch(tab, box("reviews"), finger: 2))
   expect zoom_percent(tab).round() == 35.0 and is_untouched(tab)
 
-  (still, from) = (middle_of(tab, box("customers")), touch(tab, box("reviews")))
-  tab.finger_move(css(".paper"), from.x, from.y + 35.0)
+  (still, from) = (where_is(tab, "customers"), touch(tab, box("reviews")))
+  slide(tab, from.plus(0.0, 35.0))
   tab.finger_up()
-  expect (middle_of(tab, box("reviews")).y - from.y).round() == 35.0
+  expect (where_is(tab, "reviews").y - from.y).round() == 35.0
   _ = touch(tab, handle("reviews"))
-  tab.finger_move(css(".paper"), still.x, still.y)
+  slide(tab, still)
   tab.finger_up()
   expect columns(tab, "customers").last() == "review_id integer"
-  expect middle_of(tab, box("customers")).x == still.x
+  expect where_is(tab, "customers").x == still.x
 }
 
 // One of each kind of thing in the diagram.
@@ -125,14 +113,14 @@ test "a second finger takes back a drag, and none starts again until all have li
   set_time_limit(120s)
   tab = open_shop(820, 1180, has_touch: true)
   from = touch(tab, each(box("reviews"), handle("reviews")))
-  tab.finger_move(css(".paper"), from.x + 60.0, from.y + 90.0)
+  slide(tab, from.plus(60.0, 90.0))
   _ = touch(tab, box("products"), finger: 2)
   expect tab.count(css(".loose")) == 0
   tab.finger_up(2)
-  tab.finger_move(css(".paper"), from.x + 60.0, from.y + 130.0)
+  slide(tab, from.plus(60.0, 130.0))
   again = touch(tab, each(box("orders"), handle("orders")), finger: 2)
   tab.finger_up(1)
-  tab.finger_move(css(".paper"), again.x, again.y + 200.0, finger: 2)
+  slide(tab, again.plus(0.0, 200.0), finger: 2)
   tab.finger_up(2)
   expect is_untouched(tab)
 }
@@ -152,7 +140,7 @@ test "however a finger's touch ends, the next one is a drag and no pinch" {
   }
 
   (before, from) = (saved(tab), touch(tab, box("reviews")))
-  tab.finger_move(css(".paper"), from.x, from.y + 60.0)
+  slide(tab, from.plus(0.0, 60.0))
   tab.finger_up()
   expect saved(tab) != before
 }
