@@ -80,6 +80,11 @@ pub fn open_order_lines() -> BrowserTab {
   tab
 }
 
+// Presses a button in a part of the open wire's panel, such as "at-start" or "rule".
+pub fn choose(tab: BrowserTab, part: Str, word: Str) {
+  tab.click(css(".{part} button", text: word))
+}
+
 pub fn sql_text(tab: BrowserTab) -> Text {
   tab.click("SQL")
   tab.texts(css(".results .content")).join("")
@@ -88,6 +93,24 @@ pub fn sql_text(tab: BrowserTab) -> Text {
 pub fn sketch_menu(tab: BrowserTab, item: Str) {
   tab.click("Sketch")
   tab.click(item)
+}
+
+pub fn save_as_file(tab: BrowserTab) -> Text {
+  sketch_menu(tab, "Save as a file")
+  tab.downloads().last()?.text() else panic("nothing was downloaded")
+}
+
+pub fn open_file(tab: BrowserTab, text: Str) {
+  tab.add_file("sketch.json", "application/json", text.bytes)
+  tab.type("Sketch file", "sketch.json")
+}
+
+// Saves someone's own sketch as a file, replaces it with a blank one, and opens the file.
+pub fn reopen_from_file(tab: BrowserTab) {
+  file = save_as_file(tab)
+  sketch_menu(tab, "Start a blank one")
+  tab.click("Replace it")
+  open_file(tab, file)
 }
 
 pub fn hold(tab: BrowserTab, target: Str, key_name: Str, repeats: Int = 3) {

@@ -1,17 +1,19 @@
 // The rule Hand over.
 import test_tabs { BrowserTab, css }
-import ./driver { cells, in_box, open_shop, pick, sketch_menu, sql_text, verdict }
+import ./driver {
+  cells, choose, in_box, open_shop, pick, reopen_from_file, sketch_menu, sql_text, verdict,
+}
 
 with test_tabs
 
-fn choose(tab: BrowserTab, wire: Str, rule: Str) {
+fn set_rule(tab: BrowserTab, wire: Str, rule: Str) {
   tab.click("Edit wire {wire}")
-  tab.click(css(".rule button", text: rule))
+  choose(tab, "rule", rule)
 }
 
 fn shop_with_stand_in() -> BrowserTab {
   tab = open_shop()
-  choose(tab, "Customer – Order", "hand over")
+  set_rule(tab, "Customer – Order", "hand over")
   tab
 }
 
@@ -21,7 +23,7 @@ test "the wire's sentence names the stand-in, and the rows are as before" {
   tab = open_shop()
   tab.press("escape")
   before = tab.texts(css(".sample td"))
-  choose(tab, "Customer – Order", "hand over")
+  set_rule(tab, "Customer – Order", "hand over")
   expect tab.texts(css(".consequence"))
     == ["Deleting one Customer hands its orders over to Ada Okafor"]
   expect tab.texts(css(".tag")) == ["hand over", "cascade · block", "clear"]
@@ -43,20 +45,16 @@ test "both dialects give the column the stand-in's key as its default" {
 test "the choice lapses on a one-to-one wire, and outlasts a reload and a file" {
   set_time_limit(120s)
   tab = shop_with_stand_in()
-  tab.click(css(".at-finish button", text: "One"))
+  choose(tab, "at-finish", "One")
   expect tab.is_disabled(css(".rule button", text: "hand over")) and chosen_rules(tab) == ["Block"]
   expect tab.has_text(css(".rule"), "Only a one-to-many wire can hand over. Here no two rows may")
   expect not sql_text(tab).contains("DEFAULT")
   tab.reload()
   tab.click("Edit wire Customer – Order")
-  tab.click(css(".at-finish button", text: "Many"))
+  choose(tab, "at-finish", "Many")
   expect chosen_rules(tab) == ["Hand over"]
 
-  sketch_menu(tab, "Save as a file")
-  tab.add_file("shop.json", "application/json", tab.downloads()[0].text().bytes)
-  sketch_menu(tab, "Start a blank one")
-  tab.click("Replace it")
-  tab.type("Sketch file", "shop.json")
+  reopen_from_file(tab)
   tab.click("Edit wire Customer – Order")
   expect chosen_rules(tab) == ["Hand over"]
 }
@@ -107,13 +105,13 @@ test "deleting changes only the references that are handed over, and one Undo ta
 test "an optional reference is handed over too, and nothing is if another row blocks" {
   set_time_limit(120s)
   tab = shop_with_stand_in()
-  choose(tab, "Customer – Review", "hand over")
+  set_rule(tab, "Customer – Review", "hand over")
   pick(tab, "Cleo Marsh")
   expect verdict(tab) == "Deleting Cleo Marsh: 4 rows are handed over."
   expect cells(tab, "orders", 1, ".fate-hand_over") == ["202"]
   expect cells(tab, "reviews", 3) == ["103 → 101", "104", "103 → 101", "null", "103 → 101", "101"]
 
-  choose(tab, "Customer – Review", "block")
+  set_rule(tab, "Customer – Review", "block")
   tab.press("escape")
   expect verdict(tab) == "Deleting Cleo Marsh: Blocked by 3 rows. Nothing changes."
   expect cells(tab, "reviews", 1, ".fate-block") == ["401", "403", "405"]
@@ -129,7 +127,7 @@ test "a linking table that's made a box can hand its rows over" {
   tab = open_shop()
   tab.click("Edit orders_products")
   tab.click("Make it a box")
-  choose(tab, "Product – Order Product", "hand over")
+  set_rule(tab, "Product – Order Product", "hand over")
   pick(tab, "Wool rug")
   expect verdict(tab) == "Deleting Wool rug: 3 rows are handed over."
   expect cells(tab, "order_products", 1, ".fate-hand_over") == ["501", "502", "504"]
@@ -140,7 +138,7 @@ test "a linking table that's made a box can hand its rows over" {
 test "a row that the deletion takes anyway isn't handed over" {
   tab = open_shop()
   sketch_menu(tab, "Forum example")
-  choose(tab, "User – Comment", "hand over")
+  set_rule(tab, "User – Comment", "hand over")
   pick(tab, "Cleo Marsh")
   expect cells(tab, "posts", 2, ".gone") == ["On bread"]
   expect cells(tab, "comments", 1, ".fate-hand_over") == ["403", "406"]

@@ -1,7 +1,8 @@
 // A linking table's name and fields.
 import test_tabs { BrowserTab, css }
 import ./driver {
-  add_field, cells, columns, open_order_lines, sketch_menu, sql_text, table_names, verdict,
+  add_field, cells, choose, columns, open_order_lines, reopen_from_file, sql_text, table_names,
+  verdict,
 }
 
 with test_tabs
@@ -32,11 +33,7 @@ test "a linking table gets a name and fields, which outlast a reload and go in a
     == "Deleting Ada Okafor: Takes 7 other rows with it, and 1 row loses a reference."
   tab.reload()
   expect_order_lines(tab)
-  sketch_menu(tab, "Save as a file")
-  tab.add_file("shop.json", "application/json", tab.downloads()[0].text().bytes)
-  sketch_menu(tab, "Start a blank one")
-  tab.click("Replace it")
-  tab.type("Sketch file", "shop.json")
+  reopen_from_file(tab)
   expect_order_lines(tab)
 }
 
@@ -61,7 +58,7 @@ test "its name gives way to a box's, and its references' names to its fields'" {
 
 test "the name and fields are kept while the wire isn't many-to-many" {
   tab = open_order_lines()
-  tab.click(css(".at-finish button", text: "One"))
+  choose(tab, "at-finish", "One")
   expect table_names(tab) == ["customers", "orders", "products", "reviews"]
   expect not sql_text(tab).contains("quantity") and tab.count("Add field") == 0
   expect tab.texts(css(".kept"))
@@ -70,7 +67,7 @@ test "the name and fields are kept while the wire isn't many-to-many" {
   tab.click("Edit wire Customer – Order")
   expect tab.count(css(".kept")) == 0
   tab.click("Edit wire Order – Product")
-  tab.click(css(".at-finish button", text: "Many"))
+  choose(tab, "at-finish", "Many")
   expect_order_lines(tab)
   expect tab.count(css(".kept")) == 0
 }

@@ -1,7 +1,7 @@
 // A script or an assistive tool may send clicks with no key or pointer press.
 import json
 import test_tabs { BrowserTab, css }
-import ./driver { open_shop, table_names }
+import ./driver { open_file, open_shop, table_names }
 import ./rules/fixtures { boxes }
 
 with test_tabs
@@ -21,7 +21,6 @@ test "plain clicks on an example bring up the question, and can answer it" {
 test "each way to replace a sketch asks, and then does as it's told" {
   set_time_limit(120s)
   tab = open_shop(1440, 900)
-  tab.add_file("ship.json", "application/json", json.encode(boxes(["Ship"])).bytes)
   send_clicks(tab, ["Add box"])
   for (way, first_table) in [
     ("Sketch file", some("ships")),
@@ -32,7 +31,7 @@ test "each way to replace a sketch asks, and then does as it's told" {
     for answer in ["Keep mine", "Replace it"] {
       own = table_names(tab)
       if way == "Sketch file" {
-        tab.type(way, "ship.json")
+        open_file(tab, json.encode(boxes(["Ship"])))
       } else {
         send_clicks(tab, ["Sketch", way])
       }

@@ -3,7 +3,7 @@ import test_tabs { BrowserTab, css }
 import ./driver {
   box, box_dot, columns, handle, hold, in_box, open_shop, row_dot, saved, table_names,
 }
-import ./pointer { Place, Place, click_at, drag, on_paper }
+import ./pointer { Place, click_at, drag, on_paper }
 
 with test_tabs
 

@@ -1,5 +1,7 @@
 import test_tabs { css, open_tab }
-import ./driver { box_dot, cells, in_box, open_shop, open_sketch, pick, sketch_menu, verdict }
+import ./driver {
+  box_dot, cells, choose, in_box, open_shop, open_sketch, pick, sketch_menu, verdict,
+}
 import ./rules/fixtures { buyer_and_payer }
 
 with test_tabs
@@ -54,7 +56,7 @@ test "the report warns of an order that would be left empty" {
 test "the report warns of every stranded row" {
   tab = open_shop()
   tab.click("Edit orders_products")
-  tab.click(css(".toward-finish button", text: "cascade"))
+  choose(tab, "toward-finish", "cascade")
   pick(tab, "Wool rug")
   expect tab.texts(css(".stranded")) == [
     "Order 201 would be left with no Product. Order 202 would be left with no Product. "
@@ -65,7 +67,7 @@ test "the report warns of every stranded row" {
 test "a blocked deletion's report says what would have happened" {
   tab = open_shop()
   tab.click("Edit orders_products")
-  tab.click(css(".toward-start button", text: "block"))
+  choose(tab, "toward-start", "block")
   tab.press("escape")
   expect tab.texts(css(".tallies dd")) == ["3", "1", "4"]
   expect tab.texts(css(".chain [aria-level='1']"))[2..]
@@ -83,7 +85,7 @@ test "deleted rows come back whenever the rows are made up afresh" {
     :shuffle => tab.click("Shuffle rows")
     :new_rule => {
       tab.click("Edit wire Customer – Review")
-      tab.click(css(".rule button", text: "cascade"))
+      choose(tab, "rule", "cascade")
     }
     :example => sketch_menu(tab, "Shop example")
     :other_tab => {

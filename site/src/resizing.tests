@@ -1,6 +1,6 @@
 import json
 import test_tabs { BrowserTab, css }
-import ./driver { box, is_in_view, open_shop, open_sketch, sketch_menu, table_names }
+import ./driver { box, is_in_view, open_file, open_shop, open_sketch, sketch_menu, table_names }
 import ./rules/fixtures { boxes }
 import ./rules/sketch { Spot }
 
@@ -78,8 +78,7 @@ test "so does an example or a file, wherever its first box is" {
 
   var drawn = boxes(["Ship", "Port"])
   drawn.change_entity(0, it => it.spot = Spot { x: 3000, y: 2000 })
-  tab.add_file("far.json", "application/json", json.encode(drawn).bytes)
-  tab.type("Sketch file", "far.json")
+  open_file(tab, json.encode(drawn))
   expect_legible(tab, "ships")
 }
 

@@ -1,7 +1,10 @@
 import json
 import test_tabs { BrowserTab, TabStorageArea, css, open_tab, role, wait }
-import ./driver { box, open_shop, rename, save_elsewhere, saved, sketch_menu, table_names, verdict }
-import ./pointer { Place, Place, drag, middle_of }
+import ./driver {
+  box, open_file, open_shop, rename, save_as_file, save_elsewhere, saved, sketch_menu, table_names,
+  verdict,
+}
+import ./pointer { Place, drag, middle_of }
 import ./rules/fixtures { boxes }
 
 with test_tabs
@@ -39,23 +42,17 @@ test "two tabs share the sketch, and Undo in one can't erase the other's work" {
 
 test "a saved file opens again, and one with a loose wire is refused" {
   tab = open_shop()
-  sketch_menu(tab, "Save as a file")
-  file = tab.downloads()[0].text()
-  tab.add_file("good.json", "application/json", file.bytes)
-  tab.add_file("bad.json", "application/json", file.replace(`"entity":3`, `"entity":9`).bytes)
+  file = save_as_file(tab)
   sketch_menu(tab, "Start a blank one")
-  tab.type("Sketch file", "bad.json")
+  open_file(tab, file.replace(`"entity":3`, `"entity":9`))
   expect tab.is_visible("That file isn’t a sketch, so nothing was changed.")
-  tab.type("Sketch file", "good.json")
+  open_file(tab, file)
   expect table_names(tab).size == 5
 }
 
 test "a file of over a megabyte is refused, even if it holds a sketch" {
   tab = open_shop()
-  sketch_menu(tab, "Save as a file")
-  padded = tab.downloads()[0].text().pad_end(1_000_001)
-  tab.add_file("large.json", "application/json", padded.bytes)
-  tab.type("Sketch file", "large.json")
+  open_file(tab, save_as_file(tab).pad_end(1_000_001))
   expect tab.is_visible("That file isn’t a sketch, so nothing was changed.")
 }
 
@@ -159,8 +156,7 @@ test "no file, and nothing in the Sketch menu, replaces someone's own sketch una
     expect saved(tab) == own
   }
 
-  tab.add_file("blank.json", "application/json", `{"entities":[],"wires":[]}`.bytes)
-  tab.type("Sketch file", "blank.json")
+  open_file(tab, `{"entities":[],"wires":[]}`)
   tab.click("Keep mine")
   expect saved(tab) == own
 }
@@ -259,8 +255,7 @@ test "a tab with unsaved edits keeps them, and doesn't save them over another ta
 
   expect table_names(first) == ["clients", "orders", "products", "reviews", "orders_products"]
   expect first.has_text(css("body"), refusal)
-  sketch_menu(first, "Save as a file")
-  file = first.downloads()[0].text()
+  file = save_as_file(first)
   expect file.contains("Client") and not file.contains(`"x":210,"y":220`)
   first.reload()
   expect first.browser_messages() == ["Leave site?"] and table_names(first).join(" ") == theirs

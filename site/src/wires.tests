@@ -1,10 +1,8 @@
-import test_tabs { BrowserTab, css, role }
-import ./driver { box, columns, handle, open_shop, open_sketch, table_names, verdict }
+import test_tabs { css, role }
+import ./driver { box, choose, columns, handle, open_shop, open_sketch, table_names, verdict }
 import ./rules/fixtures { buyer_and_payer }
 
 with test_tabs
-
-fn choose(tab: BrowserTab, part: Str, word: Str) { tab.click(css(".{part} button", text: word)) }
 
 test "a wire's panel says what it means, and which columns keep it" {
   tab = open_shop()
