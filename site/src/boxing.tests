@@ -1,8 +1,6 @@
 // Make it a box.
 import test_tabs { css, role }
-import ./driver {
-  cells, columns, hold, open_order_lines, open_sketch, pick, saved, sql_text, verdict,
-}
+import ./driver { cells, columns, hold, open_order_lines, open_sketch, pick, saved, sql_text, verdict }
 import ./rules/fixtures { end, wired }
 
 with test_tabs

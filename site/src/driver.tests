@@ -36,6 +36,12 @@ pub fn save_elsewhere(tab: BrowserTab, text: Str?, is_heard: Bool = true) {
   tab.store(:unsent, "sketch", text, is_heard: is_heard)
 }
 
+// Another tab renames Review to Note, and this one doesn't hear of it.
+pub fn miss_a_change(tab: BrowserTab) {
+  newer = saved(tab)?.replace("Review", "Note")
+  save_elsewhere(tab, newer, is_heard: false)
+}
+
 // Whether nothing has been saved, and there's nothing to undo.
 pub fn is_untouched(tab: BrowserTab) -> Bool { saved(tab) is none and tab.is_disabled("Undo") }
 

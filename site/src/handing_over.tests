@@ -1,8 +1,6 @@
 // The rule Hand over.
 import test_tabs { BrowserTab, css }
-import ./driver {
-  cells, choose, in_box, open_shop, pick, reopen_from_file, sketch_menu, sql_text, verdict,
-}
+import ./driver { cells, choose, in_box, open_shop, pick, reopen_from_file, sketch_menu, sql_text, verdict }
 
 with test_tabs
 

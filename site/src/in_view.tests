@@ -1,6 +1,8 @@
-// A linking table stays in view when fields or wires are added or removed.
+// What a change to the sketch might put out of sight is kept in view.
 import test_tabs { css, role }
-import ./driver { box, handle, is_in_view, open_shop, open_sketch, table_names }
+import ./driver {
+  box, choose, handle, is_in_view, open_shop, open_sketch, sketch_menu, table_names,
+}
 import ./rules/fixtures { end, wired }
 
 with test_tabs
@@ -102,4 +104,19 @@ test "and so does removing a wire that had pushed it aside, by itself or with it
   expect is_in_view(tab, box("orders_products"))
   tab.click(button)
   expect is_in_view(tab, box("orders_products"))
+}
+
+test "a sketch that comes back off the screen is brought into view" {
+  tab = open_shop()
+  sketch_menu(tab, "Start a blank one")
+  tab.scroll_by(css(".paper"), 0.0, 3000.0)
+  tab.click("Undo")
+  expect tab.bounding_box("Edit orders").overlaps(tab.bounding_box(css(".paper")))
+}
+
+test "a new linking table is brought into view" {
+  tab = open_shop()
+  tab.drag(handle("customers"), box("products"))
+  choose(tab, "at-start", "Many")
+  expect tab.bounding_box("Edit customers_products").overlaps(tab.bounding_box(css(".paper")))
 }

@@ -1,9 +1,6 @@
 // A linking table's name and fields.
 import test_tabs { BrowserTab, css }
-import ./driver {
-  add_field, cells, choose, columns, open_order_lines, reopen_from_file, sql_text, table_names,
-  verdict,
-}
+import ./driver { add_field, cells, choose, columns, open_order_lines, reopen_from_file, sql_text, table_names, verdict }
 
 with test_tabs
 

@@ -1,5 +1,5 @@
 import test_tabs { css, role }
-import ./driver { box, choose, columns, handle, open_shop, open_sketch, table_names, verdict }
+import ./driver { choose, columns, open_shop, open_sketch, table_names, verdict }
 import ./rules/fixtures { buyer_and_payer }
 
 with test_tabs
@@ -56,13 +56,6 @@ test "a mark can be changed where it's drawn" {
   tab.click("Each Review has at most one author")
   tab.click(role(:menuitemradio, "Each Review has exactly one author"))
   expect columns(tab, "reviews").last() == "author_id integer"
-}
-
-test "a new linking table is brought into view" {
-  tab = open_shop()
-  tab.drag(handle("customers"), box("products"))
-  choose(tab, "at-start", "Many")
-  expect tab.bounding_box("Edit customers_products").overlaps(tab.bounding_box(css(".paper")))
 }
 
 test "a wire's panel allows for a cascade that takes the same rows" {
