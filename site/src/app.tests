@@ -62,14 +62,6 @@ test "the dots and the wires show how a deletion spreads" {
   expect tab.texts(css(".tag")) == ["cascade", "cascade · block", "clear"]
 }
 
-test "on a phone, the whole diagram shows and nothing sticks out" {
-  tab = open_shop()
-  tab.resize(390, 800)
-  tab.click("Edit orders_products")
-  expect not tab.overflows_horizontally(css("html"))
-  expect tab.bounding_boxes(css(".box")).all(it => it.x >= 0.0 and it.x + it.width <= 390.0)
-}
-
 test "random use never breaks the page" {
   set_time_limit(120s)
   open_shop().run_random_steps(80)

@@ -86,16 +86,3 @@ test "deleted rows stay deleted through a rename, and come back when the tables 
   tab.click("Remove box")
   expect cells(tab, "customers", 1).size == 4
 }
-
-test "a field that has taken a reference's name says so, until it's removed" {
-  tab = open_shop()
-  tab.click("Edit orders")
-  tab.click("Add field")
-  tab.type("Name of field 2", "customer_id")
-  expect columns(tab, "orders")[2..] == ["customer_id text?", "customer_id_2 integer"]
-  expect tab.texts(css(".clash"))
-    == ["A wire already makes this column, now called customer_id_2. You can remove this field."]
-  expect tab.bounding_box(css(".clash")).y > tab.bounding_box("Name of field 2").y
-  tab.click("Remove field 2")
-  expect tab.count(css(".clash")) == 0 and columns(tab, "orders")[2..] == ["customer_id integer"]
-}

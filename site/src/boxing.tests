@@ -1,6 +1,8 @@
 // Make it a box.
 import test_tabs { css, role }
-import ./driver { cells, columns, hold, open_order_lines, open_sketch, pick, saved, sql_text, verdict }
+import ./driver {
+  cells, columns, hold, open_order_lines, open_sketch, pick, saved, sql_text, verdict,
+}
 import ./rules/fixtures { end, wired }
 
 with test_tabs
@@ -43,7 +45,7 @@ test "a linking table becomes a selected box where it stood, in one step for Und
   ]
 }
 
-test "a refund can then point at an order's line, and block the order's deletion" {
+test "once an order's line is a box, a refund can point at it and block the order's deletion" {
   set_time_limit(120s)
   tab = open_order_lines()
   tab.click("Make it a box")
@@ -59,7 +61,7 @@ test "a refund can then point at an order's line, and block the order's deletion
     and tab.has_text(css("aside"), "blocks by order_line_id")
 }
 
-test "a box's link to itself keeps both references" {
+test "making a box of a box's link to itself keeps both references" {
   tab = open_sketch(wired(["Person"], [(end(0, "0..*"), end(0, "0..*"))]))
   tab.click("Edit people_people")
   tab.click("Make it a box")
@@ -73,7 +75,7 @@ test "a box's link to itself keeps both references" {
   }
 }
 
-test "a double click or a held Enter makes the box, and does nothing to it" {
+test "a double click or a held Enter on Make it a box makes the box, and does nothing to it" {
   set_time_limit(120s)
   tab = open_order_lines()
   before = saved(tab)

@@ -111,7 +111,7 @@ test "a tab with unsaved edits keeps them, and doesn't save them over another ta
   expect first.browser_messages() == ["Leave site?"] and table_names(first).join(" ") == theirs
 }
 
-test "on a phone that's said clear of the other notice, and said again at the next change" {
+test "on a phone a refused save is explained clear of the other notice, and again at a change" {
   tab = open_shop(390, 800)
   rename_unsaved(tab, "Client")
   save_elsewhere(tab, json.encode(boxes(["Ship"])))
@@ -124,7 +124,7 @@ test "on a phone that's said clear of the other notice, and said again at the ne
   expect tab.count(toast) == 1
 }
 
-test "if no other tab has saved, its next change saves those edits too" {
+test "if no other tab has saved, a tab's next change saves its unsaved edits too" {
   first = open_shop()
   rename_unsaved(first, "Client")
   second = open_tab("/")

@@ -12,7 +12,7 @@ fn open_customer() -> BrowserTab {
 
 fn fields(tab: BrowserTab) -> List<Text> { columns(tab, "customers")[1..] }
 
-test "a new field follows its name until its type is chosen, and an old one never does" {
+test "a new field's type follows its name until one is chosen, and an old field's never does" {
   set_time_limit(120s)
   tab = open_customer()
   for name in ["joined on", "seen at", "is active", "login count", "nickname", ""] {
@@ -31,7 +31,7 @@ test "a new field follows its name until its type is chosen, and an old one neve
   expect tab.value("Type of field 3") == "text"
 }
 
-test "choosing the type that it has already counts, and is no step for Undo" {
+test "choosing the type that a new field has already stops the guessing, and is no step for Undo" {
   tab = open_customer()
   add_field(tab, "")
   tab.click("Type of field 3")
@@ -42,7 +42,7 @@ test "choosing the type that it has already counts, and is no step for Undo" {
   expect fields(tab).size == 2 and tab.is_disabled("Undo")
 }
 
-test "it stops once its panel is left, and not before" {
+test "a new field's type stops following its name once its panel is left, and not before" {
   set_time_limit(120s)
   tab = open_customer()
   add_field(tab, "price")
@@ -71,7 +71,7 @@ test "removing a field, and undoing that, don't make another one follow its name
   expect fields(tab) == ["name text?", "total text?", "stars integer?"]
 }
 
-test "nor does a field that was added to another box, or a change from another tab" {
+test "a field in another box, or a change from another tab, doesn't make a type follow its name" {
   tab = open_shop()
   tab.click("Edit orders")
   add_field(tab, "note")

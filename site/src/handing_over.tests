@@ -1,6 +1,8 @@
 // The rule Hand over.
 import test_tabs { BrowserTab, css }
-import ./driver { cells, choose, in_box, open_shop, pick, reopen_from_file, sketch_menu, sql_text, verdict }
+import ./driver {
+  cells, choose, in_box, open_shop, pick, reopen_from_file, sketch_menu, sql_text, verdict,
+}
 
 with test_tabs
 
@@ -17,7 +19,7 @@ fn shop_with_stand_in() -> BrowserTab {
 
 fn chosen_rules(tab: BrowserTab) -> List<Text> { tab.texts(css(".rule [aria-pressed=true]")) }
 
-test "the wire's sentence names the stand-in, and the rows are as before" {
+test "choosing Hand over names the stand-in in the wire's sentence, and leaves the rows alone" {
   tab = open_shop()
   tab.press("escape")
   before = tab.texts(css(".sample td"))
@@ -28,7 +30,7 @@ test "the wire's sentence names the stand-in, and the rows are as before" {
   expect tab.texts(css(".sample td")) == before
 }
 
-test "both dialects give the column the stand-in's key as its default" {
+test "both dialects give a column that hands over the stand-in's key as its default" {
   tab = shop_with_stand_in()
   tab.click("SQL")
   for dialect in ["SQLite", "PostgreSQL"] {
@@ -40,7 +42,7 @@ test "both dialects give the column the stand-in's key as its default" {
   }
 }
 
-test "the choice lapses on a one-to-one wire, and outlasts a reload and a file" {
+test "a choice of Hand over lapses on a one-to-one wire, and outlasts a reload and a file" {
   set_time_limit(120s)
   tab = shop_with_stand_in()
   choose(tab, "at-finish", "One")

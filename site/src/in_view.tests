@@ -19,7 +19,7 @@ test "the shop's linking table is in view after each of six new fields, and as t
   }
 }
 
-test "a zoom that was chosen by hand, or by a small window, is kept" {
+test "keeping a linking table in view leaves a zoom that was chosen by hand or by a small window" {
   set_time_limit(120s)
   is_small = each(false, true)
   tab = if is_small { open_shop(740, 700) } else { open_shop(1440, 900) }
@@ -36,7 +36,7 @@ test "a zoom that was chosen by hand, or by a small window, is kept" {
   }
 }
 
-test "one that wasn't in view isn't fetched" {
+test "a new field doesn't fetch a linking table that wasn't in view" {
   tab = open_shop(390, 800)
   tab.click("Edit customers")
   expect not is_in_view(tab, box("orders_products"))
@@ -45,7 +45,7 @@ test "one that wasn't in view isn't fetched" {
   expect tab.bounding_box(box("customers")).x == before
 }
 
-test "the diagram shrinks if that's the only way to keep two in view" {
+test "the diagram shrinks if that's the only way to keep two linking tables in view" {
   set_time_limit(120s)
   link = (end(0, "0..*"), end(1, "0..*"))
   tab = open_sketch(wired(["Post", "Tag"], [link, link]))
@@ -65,7 +65,7 @@ test "wiring Product to Review leaves the shop's linking table in view" {
   expect tab.is_visible("Product – Review") and is_in_view(tab, box("orders_products"))
 }
 
-test "so does a wire between any two boxes, as it's added, removed, undone and redone" {
+test "a linking table stays in view as any wire is added, removed, undone and redone" {
   set_time_limit(120s)
   tab = open_shop(1440, 900)
   if each(false, true) { tab.scroll_by(css(".paper"), 0.0, 1.0) }
@@ -90,7 +90,7 @@ test "so does a wire between any two boxes, as it's added, removed, undone and r
   }
 }
 
-test "and so does removing a wire that had pushed it aside, by itself or with its box" {
+test "a linking table stays in view when a wire that pushed it aside goes, alone or with its box" {
   set_time_limit(120s)
   tab = open_shop(1440, 900)
   tab.drag(handle("products"), box("reviews"))

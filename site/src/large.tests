@@ -1,6 +1,6 @@
 import json
-import ./driver { open_shop, pick, save_elsewhere, verdict }
 import test_tabs
+import ./driver { open_shop, pick, save_elsewhere, verdict }
 import ./rules/sketch { Entity, Field, Sketch, Spot, one_to_many }
 
 // Each box but the first has a parent, whose deletion cascades to it.

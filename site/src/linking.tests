@@ -1,6 +1,9 @@
 // A linking table's name and fields.
 import test_tabs { BrowserTab, css }
-import ./driver { add_field, cells, choose, columns, open_order_lines, reopen_from_file, sql_text, table_names, verdict }
+import ./driver {
+  add_field, cells, choose, columns, open_order_lines, reopen_from_file, sql_text, table_names,
+  verdict,
+}
 
 with test_tabs
 
@@ -34,7 +37,7 @@ test "a linking table gets a name and fields, which outlast a reload and go in a
   expect_order_lines(tab)
 }
 
-test "its name gives way to a box's, and its references' names to its fields'" {
+test "a linking table's name gives way to a box's, and its references' names to its fields'" {
   tab = open_order_lines()
   tab.type("Name", "Order")
   expect table_names(tab) == ["customers", "orders", "products", "reviews", "orders_2"]
@@ -53,7 +56,7 @@ test "its name gives way to a box's, and its references' names to its fields'" {
   expect tab.attribute("Name of field 3", "aria-describedby") == "clash-3"
 }
 
-test "the name and fields are kept while the wire isn't many-to-many" {
+test "a linking table's name and fields are kept while its wire isn't many-to-many" {
   tab = open_order_lines()
   choose(tab, "at-finish", "One")
   expect table_names(tab) == ["customers", "orders", "products", "reviews"]

@@ -1,6 +1,8 @@
 // A key or a click removes only what it was aimed at.
 import test_tabs { BrowserTab, css }
-import ./driver { box, box_dot, columns, handle, hold, in_box, open_shop, row_dot, saved, table_names }
+import ./driver {
+  box, box_dot, columns, handle, hold, in_box, open_shop, row_dot, saved, table_names,
+}
 import ./pointer { Place, click_at, drag, on_paper }
 
 with test_tabs

@@ -1,5 +1,7 @@
 import test_tabs { css, open_tab }
-import ./driver { box_dot, cells, choose, in_box, open_shop, open_sketch, pick, sketch_menu, verdict }
+import ./driver {
+  box_dot, cells, choose, in_box, open_shop, open_sketch, pick, sketch_menu, verdict,
+}
 import ./rules/fixtures { buyer_and_payer }
 
 with test_tabs

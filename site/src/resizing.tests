@@ -18,6 +18,14 @@ test "narrowing and widening the window keep the SQL tab and the focus" {
   }
 }
 
+test "narrowing a large window to 390 pixels shows the whole diagram, and nothing sticks out" {
+  tab = open_shop()
+  tab.resize(390, 800)
+  tab.click("Edit orders_products")
+  expect not tab.overflows_horizontally(css("html"))
+  expect tab.bounding_boxes(css(".box")).all(it => it.x >= 0.0 and it.x + it.width <= 390.0)
+}
+
 test "wherever the focus is, the page shows the same after each change of layout" {
   set_time_limit(120s)
   tab = open_shop()
@@ -39,7 +47,7 @@ test "wherever the focus is, the page shows the same after each change of layout
   }
 }
 
-test "the caret stays where it was in a name" {
+test "resizing the window leaves the caret where it was in a name" {
   tab = open_shop()
   tab.click("Edit orders")
   tab.press_in("Name", "end")
@@ -66,12 +74,13 @@ test "on a phone the shop opens at 70% on its first box, and fitting it shows ev
     expect_legible(tab, "customers")
   }
 
+  expect not tab.overflows_horizontally(css("html"))
   tab.click("Show all")
   tab.resize(390, 760)
   expect table_names(tab).count(name => is_in_view(tab, box(name))) == 5
 }
 
-test "so does an example or a file, wherever its first box is" {
+test "on a phone an example or a file opens at 70% on its first box, wherever that is" {
   tab = open_shop(390, 800)
   sketch_menu(tab, "Company example")
   expect_legible(tab, "teams")

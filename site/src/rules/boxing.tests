@@ -41,7 +41,7 @@ test "a field called id is numbered, and isn't lost" {
     == ["id", "id_2", "a_id", "a_id_2", "b_id"]
 }
 
-test "any other wire is left as it is" {
+test "Make it a box leaves a wire that isn't many-to-many as it is" {
   before = wired(["A", "B"], [(end(0, "1"), end(1, "0..*"))])
   var drawn = copy before
   expect make_box(edit drawn, each(0, 9), spot) is none and drawn == before
@@ -83,12 +83,16 @@ test "the box has the table's fields and references, and the other tables stay t
   }
 }
 
-test "the references keep their names, whatever was typed" (name: Text, role: Text, is_loop: Bool) {
+test "making a box keeps the references' names, whatever was typed" (
+  name: Text,
+  role: Text,
+  is_loop: Bool,
+) {
   finish = end(if is_loop { 0 } else { 1 }, "0..*", role: role)
   expect_nothing_lost(wired([name, name], [(end(0, "0..*"), finish)]), 0)
 }
 
-test "so do those of a box with a long or an empty name, under each rule" {
+test "making a box keeps the references' names under each rule, even with a long or empty name" {
   name = each("", "?", "顧客".repeat(10), "aB".repeat(20))
   rule: Rule? =
     each(none, some(Rule.cascade), some(Rule.clear), some(Rule.block), some(Rule.hand_over))

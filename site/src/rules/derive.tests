@@ -151,7 +151,7 @@ fn expect_names_fit_sql(typed: Str) {
 
 test "whatever is typed, the names can go in SQL" (typed: Text) { expect_names_fit_sql(typed) }
 
-test "so can long, quoted and reserved ones" {
+test "long, quoted and reserved names can go in SQL" {
   expect_names_fit_sql(each("", `a"b'c`, "SQLite master", "PG setting", "pg"))
   expect_names_fit_sql("{"a".repeat(51)}child and more")
   expect_names_fit_sql("顧客".repeat(20))

@@ -38,11 +38,11 @@ fn digest(drawn: Sketch) -> Text {
   codec.hex(sha256.sha256(scripts.join("").bytes)).first_bytes(16)
 }
 
-test "a sketch that was saved then has the same tables, rows and SQL" {
+test "a sketch that an earlier version saved has the same tables, rows and SQL" {
   expect digest(json.decode<Sketch>(saved)) == "777df606cdd3d1da"
 }
 
-test "so do the examples" {
+test "the examples have the tables, rows and SQL that they had in earlier versions" {
   expect Example.all.map(it => digest(it.sketch()))
     == ["60a80166d369602e", "c00daa9aaf646670", "14f1b41788fb2cfa"]
 }
@@ -68,7 +68,7 @@ fn preview_digest(drawn: Sketch) -> Text {
   codec.hex(sha256.sha256(said.join("\n").bytes)).first_bytes(16)
 }
 
-test "they have the previews that they had before there was Hand over" {
+test "an old sketch and the examples have the previews that they had before there was Hand over" {
   sketches = [json.decode<Sketch>(saved)] + Example.all.map(it => it.sketch())
   expect sketches.map(preview_digest)
     == ["a6be81b80b199e53", "1205038f4174d1de", "b1bec12e3cf81d68", "4561378913f8897d"]

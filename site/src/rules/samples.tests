@@ -33,7 +33,7 @@ test "made-up rows obey both ends of every wire" (wires: [(AnyEnd, AnyEnd)], see
   expect_marks_obeyed(tangle(wires), seed)
 }
 
-test "they obey each kind of wire between tables of different sizes" {
+test "made-up rows obey each kind of wire between tables of different sizes" {
   marks = ["1", "0..1", "1..*", "0..*"]
   tried = (end(each(0..3), marks[each(0..4)]), end(each(0..3), marks[each(0..4)]))
   chain = [(end(0, "1"), end(1, "0..*")), (end(1, "1"), end(2, "0..*")), tried]
@@ -69,7 +69,7 @@ test "no linking table joins two rows to themselves, or has a pair twice" (
   expect_links_varied(tangle(wires), seed)
 }
 
-test "that holds, with the marks, for a box of any size that's linked to itself" {
+test "a box's link to itself obeys its marks at any size, with no pair twice and at most one loop" {
   (start, finish) = (end(each(0..3), each("0..*", "1..*")), each("0..*", "1..*"))
   chain = [(end(0, "1"), end(1, "0..*")), (end(1, "1"), end(2, "0..*"))]
   drawn = wired(["A", "B", "C"], chain + [(start, end(start.entity, finish))])

@@ -45,7 +45,7 @@ test "a unique field's values never repeat, and suit its type" (entity_name: Tex
   expect_unique_and_suited(entity_name, names.identifier(name, "field"))
 }
 
-test "that holds for the names that have values of their own" {
+test "a unique field's values differ and suit its type, for each name with values of its own" {
   expect_unique_and_suited(
     each("Customer", "Product", "Order line"),
     each(

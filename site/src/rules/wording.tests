@@ -16,7 +16,7 @@ test "each rule has its own consequence" {
   ]
 }
 
-test "the sentence says so if the stand-in has been deleted" {
+test "a wire's sentence says so if its stand-in has been deleted" {
   drawn = wired(["Team", "Desk"], [(end(0, "1", :hand_over), end(1, "0..*"))])
   made = Model(drawn, deleted: Model(drawn).database.rows_of(:entity(1)) + [stand_in(:entity(0))])
   expect consequence(made, made.schema.foreign_keys()[0])

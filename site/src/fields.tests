@@ -1,10 +1,10 @@
-// Fields that are required or unique.
+// A table's fields: adding them, their names, and Required and Unique.
 import test_tabs { css }
 import ./driver { add_field, cells, columns, open_order_lines, open_shop, sql_text }
 
 with test_tabs
 
-test "a field starts with no marks, and each one shows in the diagram, the rows and the SQL" {
+test "Required and Unique start out off, and each shows in the diagram, the rows and the SQL" {
   tab = open_shop()
   tab.click("Edit orders")
   add_field(tab, "status")
@@ -45,4 +45,17 @@ test "a linking table's unique field has no repeats, after a shuffle or a deleti
     quantities = cells(tab, "order_lines", 3)
     expect quantities.size >= 3 and Set.of(quantities).size == quantities.size
   }
+}
+
+test "a field that has taken a reference's name says so, until it's removed" {
+  tab = open_shop()
+  tab.click("Edit orders")
+  tab.click("Add field")
+  tab.type("Name of field 2", "customer_id")
+  expect columns(tab, "orders")[2..] == ["customer_id text?", "customer_id_2 integer"]
+  expect tab.texts(css(".clash"))
+    == ["A wire already makes this column, now called customer_id_2. You can remove this field."]
+  expect tab.bounding_box(css(".clash")).y > tab.bounding_box("Name of field 2").y
+  tab.click("Remove field 2")
+  expect tab.count(css(".clash")) == 0 and columns(tab, "orders")[2..] == ["customer_id integer"]
 }
