@@ -1,6 +1,6 @@
 import test_tabs { BrowserTab, css, role }
 import ./driver { box, columns, handle, is_in_view, is_untouched, open_shop, saved, table_names }
-import ./pointer { drag, middle_of, near_corner, on_paper, pull, slide }
+import ./pointer { click_at, drag, middle_of, near_corner, on_paper, pull, slide }
 
 with test_tabs
 
@@ -18,6 +18,31 @@ test "a box follows the pointer, and its move is one step for Undo" {
   expect tab.bounding_box(box("reviews")) == held
   tab.click("Undo")
   expect tab.bounding_box(box("reviews")) == before and tab.is_disabled("Undo")
+}
+
+test "a mouse that strays 5 pixels clicks a box, and one that strays 6 moves it" {
+  tab = open_shop(1440, 900)
+  (before, middle) = (tab.bounding_box(box("reviews")), middle_of(tab, box("reviews")))
+  drag(tab, middle, middle.plus(5.0, 0.0))
+  expect tab.texts(css("aside h2")) == ["Review"]
+  expect tab.bounding_box(box("reviews")) == before and is_untouched(tab)
+
+  tab.reload()
+  drag(tab, middle, middle.plus(6.0, 0.0))
+  after = tab.bounding_box(box("reviews"))
+  expect ((after.x - before.x).round(), after.y) == (10.0, before.y)
+  expect saved(tab)?.contains(`"x":220,"y":220`) == true
+  tab.click("Undo")
+  expect tab.bounding_box(box("reviews")) == before and tab.is_disabled("Undo")
+}
+
+test "dragging the bare paper leaves a panel open, and a click on it closes the panel" {
+  tab = open_shop(1440, 900)
+  tab.click("Edit customers")
+  drag(tab, on_paper(10.0, 10.0), on_paper(60.0, 10.0))
+  expect tab.texts(css("aside h2")) == ["Customer"]
+  click_at(tab, on_paper(10.0, 10.0))
+  expect tab.texts(css("aside h2")) == ["Ada Okafor"] and is_untouched(tab)
 }
 
 test "a wire is drawn to another box, or back to its own" {

@@ -65,6 +65,9 @@ pub fn is_in_view(tab: BrowserTab, target: Str) -> Bool {
     and paper.y <= it.y <= paper.y + paper.height - it.height
 }
 
+// A box is 220 pixels wide at full size.
+pub fn zoom_percent(tab: BrowserTab) -> F64 { tab.bounding_box(box("customers")).width / 2.2 }
+
 pub fn rename(tab: BrowserTab, table_name: Str, name: Str) {
   tab.click("Edit {table_name}")
   tab.type("Name", name)

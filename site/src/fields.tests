@@ -59,3 +59,16 @@ test "a field that has taken a reference's name says so, until it's removed" {
   tab.click("Remove field 2")
   expect tab.count(css(".clash")) == 0 and columns(tab, "orders")[2..] == ["customer_id integer"]
 }
+
+test "Enter in a field's name adds another field, unless that name is blank" {
+  tab = open_shop(1440, 900)
+  tab.click("Edit customers")
+  tab.click("Add field")
+  tab.press("enter")
+  expect columns(tab, "customers")[1..] == ["name text?", "city text?", "field text?"]
+  expect tab.is_focused("Name of field 3")
+  tab.type("Name of field 3", "email")
+  tab.press("enter")
+  expect columns(tab, "customers")[3..] == ["email text?", "field text?"]
+  expect tab.is_focused("Name of field 4")
+}

@@ -1,5 +1,5 @@
 import test_tabs { css, role }
-import ./driver { box, hold, is_in_view, open_shop, saved, table_names }
+import ./driver { box, hold, is_in_view, is_untouched, open_shop, saved, table_names, zoom_percent }
 import ./pointer { click_at, near_corner }
 
 with test_tabs
@@ -107,4 +107,16 @@ test "a click on a box at the edge leaves the diagram where it is" {
   before = tab.bounding_box("Edit products")
   click_at(tab, near_corner("Edit products"))
   expect tab.bounding_box("Edit products") == before and not is_in_view(tab, "Edit products")
+}
+
+test "Zoom in stops at 200%, F shows every table, and ? opens the help" {
+  tab = open_shop(1440, 900)
+  for _ in 0..3 { tab.click("Zoom in") }
+  expect zoom_percent(tab).round() == 200.0 and tab.is_disabled("Zoom in")
+  expect not is_in_view(tab, box("customers"))
+  tab.press_in("Edit orders", "f")
+  expect table_names(tab).count(name => is_in_view(tab, box(name))) == 5 and is_untouched(tab)
+  expect tab.count(role(:dialog)) == 0
+  tab.press("?")
+  expect tab.is_visible(role(:dialog, "How it works"))
 }

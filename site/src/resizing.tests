@@ -1,6 +1,8 @@
 import json
 import test_tabs { BrowserTab, css }
-import ./driver { box, is_in_view, open_file, open_shop, open_sketch, sketch_menu, table_names }
+import ./driver {
+  box, is_in_view, open_file, open_shop, open_sketch, save_elsewhere, sketch_menu, table_names,
+}
 import ./rules/fixtures { boxes }
 import ./rules/sketch { Spot }
 
@@ -80,7 +82,7 @@ test "on a phone the shop opens at 70% on its first box, and fitting it shows ev
   expect table_names(tab).count(name => is_in_view(tab, box(name))) == 5
 }
 
-test "on a phone an example or a file opens at 70% on its first box, wherever that is" {
+test "on a phone an example, a file or a saved sketch opens at 70% on its first box" {
   tab = open_shop(390, 800)
   sketch_menu(tab, "Company example")
   expect_legible(tab, "teams")
@@ -88,6 +90,12 @@ test "on a phone an example or a file opens at 70% on its first box, wherever th
   var drawn = boxes(["Ship", "Port"])
   drawn.change_entity(0, it => it.spot = Spot { x: 3000, y: 2000 })
   open_file(tab, json.encode(drawn))
+  expect_legible(tab, "ships")
+
+  // No box of this one is in view until the page has framed it.
+  drawn.change_entity(1, it => it.spot = Spot { x: 5000, y: 2000 })
+  save_elsewhere(tab, json.encode(drawn), is_heard: false)
+  tab.reload()
   expect_legible(tab, "ships")
 }
 

@@ -1,5 +1,5 @@
 import test_tabs { css }
-import ./driver { cells, open_shop, open_sketch, pick, verdict }
+import ./driver { cells, open_shop, open_sketch, pick, sketch_menu, verdict }
 import ./rules/fixtures { end, wired }
 
 with test_tabs
@@ -64,4 +64,22 @@ test "of people who are linked to each other, at most one is linked to themselve
     expect cells(tab, "people", 1).all(person => ones.has(person) and others.has(person))
     tab.click("Shuffle rows")
   }
+}
+
+test "a lone box's rows can't be shuffled, but can all be deleted and restored" {
+  set_time_limit(120s)
+  tab = open_shop(1440, 900)
+  sketch_menu(tab, "Start a blank one")
+  tab.click("Add box")
+  tab.type("Name", "Ship")
+  expect tab.is_disabled("Shuffle rows")
+  for letter in "ABCD".chars {
+    expect verdict(tab) == "Pick any row to see what deleting it would do."
+    pick(tab, "Ship {letter}")
+    tab.click("Delete from the sample")
+  }
+
+  expect tab.is_visible("No rows are left.") and verdict(tab) == ""
+  tab.click("Restore rows")
+  expect cells(tab, "ships", 1) == ["101", "102", "103", "104"]
 }

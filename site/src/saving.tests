@@ -1,6 +1,6 @@
 // The browser keeps the sketch from one visit to the next.
-import test_tabs { TabStorageArea }
-import ./driver { open_shop, rename, saved, sketch_menu, table_names, verdict }
+import test_tabs { BrowserTab, TabStorageArea }
+import ./driver { open_shop, rename, save_elsewhere, saved, sketch_menu, table_names, verdict }
 
 with test_tabs
 
@@ -29,18 +29,27 @@ test "the sketch is kept where it outlasts a crash" {
   expect saved(tab)?.contains("Client") == true
 }
 
+fn keep_ship_as_earlier_version(tab: BrowserTab) {
+  ship = `{"entities":[[5,{"name":"Ship","spot":{"x":0,"y":0}}]],"wires":[]}`
+  tab.store(:local, "sketch", ship, is_heard: false)
+}
+
 test "a sketch that an earlier version kept still opens, and can be worked on" {
   tab = open_shop()
-  tab.store(
-    :local,
-    "sketch",
-    `{"entities":[[5,{"name":"Ship","spot":{"x":0,"y":0}}]],"wires":[]}`,
-    is_heard: false,
-  )
+  keep_ship_as_earlier_version(tab)
   tab.reload()
   expect table_names(tab) == ["ships"]
   expect verdict(tab) == "Pick any row to see what deleting it would do."
   rename(tab, "ships", "Boat")
   tab.reload()
   expect table_names(tab) == ["boats"]
+}
+
+test "a damaged save gives the sketch that an earlier version kept, and says so" {
+  tab = open_shop(1440, 900)
+  keep_ship_as_earlier_version(tab)
+  save_elsewhere(tab, "\{", is_heard: false)
+  tab.reload()
+  expect table_names(tab) == ["ships"]
+  expect tab.is_visible("Your saved sketch couldn’t be read, so here’s an earlier one.")
 }

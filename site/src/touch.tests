@@ -1,6 +1,6 @@
 // A tap or a pinch changes the sketch only in the way that it was aimed to.
 import test_tabs { BrowserTab, css, role, wait }
-import ./driver { box, box_dot, columns, handle, is_untouched, open_shop, saved }
+import ./driver { box, box_dot, columns, handle, is_untouched, open_shop, saved, zoom_percent }
 import ./pointer { Place, middle_of, pinned, slide, touch }
 
 with test_tabs
@@ -51,8 +51,15 @@ test "on any screen, a tap on anything in the diagram opens just that, and chang
   }
 }
 
-// A box is 220 pixels wide at full size.
-fn zoom_percent(tab: BrowserTab) -> F64 { tab.bounding_box(box("customers")).width / 2.2 }
+test "a tap on the bare paper closes the panel" {
+  tab = open_shop(390, 800, has_touch: true)
+  tab.tap("Edit customers")
+  expect tab.texts(css("aside h2")) == ["Customer"]
+  tab.finger_down(css(".paper"), 10.0, 10.0)
+  tab.finger_up()
+  wait(1s)
+  expect tab.texts(css("aside h2")) == ["Ada Okafor"] and is_untouched(tab)
+}
 
 fn where_is(tab: BrowserTab, name: Str) -> Place { pinned(tab, middle_of(tab, box(name))) }
 
