@@ -4,7 +4,7 @@ import widgets/toasts
 import widgets/tooltips
 import ./state/camera
 import ./state/commands
-import ./state/documents
+import ./state/editor
 import ./views/diagram { Diagram }
 import ./views/guide { HelpDialog }
 import ./views/inspector { Inspector }
@@ -29,7 +29,7 @@ view Page() {
     </main>
     if commands.is_help_open { <HelpDialog/> }
     <dialog.ConfirmDialog/>
-    <toasts.ToastList class.raised={documents.explain_refusal.running}/>
+    <toasts.ToastList class.raised={editor.is_explaining_refusal}/>
     <tooltips.Tooltips/>
   </div>
 }

@@ -1,4 +1,4 @@
-// Opens other sketches, and saves this one as a file.
+// Opens an example, a file or a blank sketch in place of the one that's open.
 import browser
 import json
 import widgets/dialog
@@ -60,22 +60,4 @@ pub action open_file(file: File) {
   } else {
     toasts.show("That file isn’t a sketch, so nothing was changed.", kind: :error)
   }
-}
-
-// It stays until it's dismissed or a save goes ahead, and comes back at the next refusal.
-pub action explain_refusal() {
-  skip if running
-
-  is_wanted = await toasts.show_with_button(
-    "Another tab has saved a different sketch, so your changes here aren’t saved. "
-      + "Download yours to keep it, and reload to see the other.",
-    "Download mine",
-    kind: :error,
-    duration: 0s,
-  )
-  if is_wanted { download() }
-}
-
-pub fn download() {
-  Files.download(File([json.encode(editor.current.sketch)], "sketch.json"))
 }

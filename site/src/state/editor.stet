@@ -1,17 +1,13 @@
 // The sketch that's open, the row that's picked, and what's derived from them.
-import router
-import storage
 import extra/undo { History }
-import widgets/toasts
 import ../rules/database { RowId }
-import ../rules/examples { Example }
 import ../rules/impact { Fate }
 import ../rules/layout
 import ../rules/model { Model }
 import ../rules/schema { TableId }
 import ../rules/sketch { End, Field, Side, Sketch }
 import ../rules/table_fields
-import ./documents
+import ./saving
 
 // The positions of the fields whose types follow their names, during one visit to a panel.
 data Guesses { visit: Int = 0, positions: List<Int> = [] }
@@ -29,19 +25,10 @@ pub fn Selection.token(self) -> Text {
   }
 }
 
-// Only the :unsent area outlasts a crash. Earlier versions of the page saved in the usual one.
-live earlier = storage.slot("sketch", Example.shop.sketch())
+live kept = saving.keeper(on.outside_change: follow_other_tab())
+pub live is_explaining_refusal = @kept.is_explaining_refusal
 
-live saved =
-  storage.slot("sketch", @earlier.value, area: :unsent, on.outside_change: follow_other_tab())
-
-live is_first_visit = @saved.found is none and @earlier.found is none
-var work = Work { drawn: @saved.value }
-
-// What storage held just before the first of the edits that aren't saved.
-var last_shown: Text? = none
-var is_save_refused = false
-
+var work = Work { drawn: @kept.sketch }
 pub var history = History<Work>.new(200)
 
 // The text field or the table in which a key made the latest change. More keys there join that
@@ -54,7 +41,7 @@ pub var selection: Selection? = none
 var visit = 0
 
 // A first visit opens on a deletion, to show what the page is for.
-var picked: RowId? = if @is_first_visit { RowId { home: :entity(0), number: 0 } } else { none }
+var picked: RowId? = if @kept.is_first_visit { RowId { home: :entity(0), number: 0 } } else { none }
 
 pub live current = Model(@work.drawn, @work.seed, @work.deleted)
 pub live placed = layout.arrange(@current.sketch, @current.schema)
@@ -62,28 +49,15 @@ pub live preview = @picked.map(row => impact.assess(@current, row))
 pub live is_blocked = @preview?.is_blocked else false
 pub live has_deleted_rows = not @work.deleted.is_empty()
 
-task report_damage {
-  if @saved.is_unreadable or (@saved.found is none and @earlier.is_unreadable) {
-    stand_in = if @earlier.found is none { "the shop" } else { "an earlier one" }
-    toasts.show("Your saved sketch couldn’t be read, so here’s {stand_in}.", kind: :warning)
-  }
-}
-
-task guard_unsaved_changes {
-  run while @saved.has_failed
-
-  await router.ask_before_leaving("Your latest changes aren’t saved. Leave anyway?")
-}
-
 // The history is dropped, since Undo would erase what the other tab did.
 fn follow_other_tab() {
-  @work = Work { drawn: @saved.value }
+  @work = Work { drawn: @kept.sketch }
   @history.clear()
   settle()
 }
 
 // This comes before any change to the sketch, since a tab that was frozen can miss another's save.
-pub fn catch_up() { @saved.read_again() }
+pub fn catch_up() { @kept.read_again() }
 
 fn commit(take next: Work, source: Text? = none) {
   if next == @work { return }
@@ -93,20 +67,9 @@ fn commit(take next: Work, source: Text? = none) {
   @latest_source = source
 }
 
-// After a save has failed, the slot takes in nothing from other tabs, so `catch_up` doesn't help.
-// Its `change` would refuse too, but without saying why, and even if storage had only been emptied.
-fn save() {
-  stored = Storage.get(:unsent, "sketch")
-  if not @saved.has_failed { @last_shown = stored }
-  @is_save_refused = stored is not none and stored != @last_shown
-  if @is_save_refused { return documents.explain_refusal() }
-  documents.explain_refusal.stop()
-  @saved.set(@work.drawn)
-}
-
 // This follows every change to the work.
 fn settle() {
-  if @saved.value != @work.drawn or @is_save_refused { save() }
+  @kept.save(@work.drawn)
   if @picked is some(row) and not @current.database.rows.has(row) { @picked = none }
   if @selection is some(:entity(id)) and not @work.drawn.entities.has(id) { @selection = none }
   if @selection is some(:wire(id)) and not @work.drawn.wires.has(id) { @selection = none }

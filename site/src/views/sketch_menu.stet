@@ -3,6 +3,8 @@ import widgets/menus
 import ../rules/examples { Example }
 import ../rules/sketch { Sketch }
 import ../state/documents
+import ../state/editor
+import ../state/saving
 
 pub view SketchMenu() {
   var files_opened = 0
@@ -15,7 +17,7 @@ pub view SketchMenu() {
     <menus.MenuItem on.click={Window.click_match("#sketch-file", 0)}>
       <Icon name={icons.folder_open}/>"Open a file…"
     </menus.MenuItem>
-    <menus.MenuItem on.click={documents.download()}>
+    <menus.MenuItem on.click={saving.download(editor.current.sketch)}>
       <Icon name={icons.download}/>"Save as a file"
     </menus.MenuItem>
     <hr/>
