@@ -5,15 +5,13 @@ import ../rules/impact { Fate }
 import ../rules/layout
 import ../rules/model { Model }
 import ../rules/schema { TableId }
-import ../rules/sketch { End, Field, Side, Sketch }
+import ../rules/sketch { End, Side, Sketch }
 import ../rules/table_fields
+import ./guessing { FieldChange, Guesses, no_guesses }
 import ./saving
 
-// The positions of the fields whose types follow their names, during one visit to a panel.
-data Guesses { visit: Int = 0, positions: List<Int> = [] }
-
-// All that Undo brings back. That includes `guesses`, since undoing a removal moves fields.
-data Work { drawn: Sketch, seed: Int = 0, deleted: List<RowId> = [], guesses: Guesses = Guesses {} }
+// All that Undo brings back.
+data Work { drawn: Sketch, seed: Int = 0, deleted: List<RowId> = [], guesses: Guesses = no_guesses }
 
 pub type Selection = entity(Int) | wire(Int)
 
@@ -36,9 +34,6 @@ pub var history = History<Work>.new(200)
 var latest_source: Text? = none
 
 pub var selection: Selection? = none
-
-// This goes up whenever a panel is opened or closed.
-var visit = 0
 
 // A first visit opens on a deletion, to show what the page is for.
 var picked: RowId? = if @kept.is_first_visit { RowId { home: :entity(0), number: 0 } } else { none }
@@ -80,29 +75,20 @@ pub fn change<T: Owned>(make: fn(edit Sketch) -> T, source: Text? = none) -> T {
   change_work(next => make(edit next.drawn), source)
 }
 
-// `make` also gets the positions of the fields whose types follow their names, to keep up to date.
-pub fn change_fields(
-  home: TableId,
-  make: fn(edit List<Field>, edit List<Int>),
-  source: Text? = none,
-) {
+pub fn change_fields(home: TableId, wanted: FieldChange, source: Text? = none) {
   change_work(
-    next => table_fields.change(
-      edit next.drawn,
-      home,
-      fields => make(edit fields, edit next.guesses.positions),
-    ),
+    next => table_fields.change(edit next.drawn, home, it => next.guesses.apply(wanted, edit it)),
     source,
   )
 }
 
 // This changes nothing that shows, so it's no step for Undo.
-pub fn stop_guessing(position: Int) { @work.guesses.positions.retain(it => it != position) }
+pub fn stop_guessing(at: Int) { @work.guesses.stop(at) }
 
 // If the change makes the sample rows differ, they're made up afresh, with none deleted.
 fn change_work<T: Owned>(make: fn(edit Work) -> T, source: Text?) -> T {
   catch_up()
-  if @work.guesses.visit != @visit { @work.guesses = Guesses { visit: @visit } }
+  if @work.guesses.have_ended() { @work.guesses = Guesses() }
   var next = copy @work
   made = make(edit next)
   if @has_deleted_rows
@@ -128,7 +114,7 @@ pub fn change_end(wire: Int, side: Side, make: fn(edit End), source: Text? = non
 pub fn select(chosen: Selection?) {
   // The panel may have been scrolled down to a linking table.
   if @selection is some(:wire(_)) { Window.scroll("details", 0, 0) }
-  if chosen != @selection { @visit += 1 }
+  if chosen != @selection { guessing.end_visit() }
   @selection = chosen
   @latest_source = none
 }

@@ -8,14 +8,11 @@ import ../state/editor
 import ./parts { IconButton }
 
 fn change(home: TableId, at: Int, make: fn(edit Field)) {
-  editor.change_fields(home, (fields, _) => make(edit fields[at]))
+  editor.change(drawn => table_fields.change(edit drawn, home, fields => make(edit fields[at])))
 }
 
 fn rename(home: TableId, at: Int, name: Str) {
-  editor.change_fields(home, (fields, guessed) => {
-    fields[at].name = name
-    if guessed.has(at) { fields[at].data_type = table_fields.guess_type(name) }
-  }, "field {at + 1}")
+  editor.change_fields(home, :rename(at, name), source: "field {at + 1}")
 }
 
 fn choose_type(home: TableId, at: Int, chosen: DataType) {
@@ -23,22 +20,11 @@ fn choose_type(home: TableId, at: Int, chosen: DataType) {
   change(home, at, it => it.data_type = chosen)
 }
 
-fn remove(home: TableId, at: Int) {
-  editor.change_fields(home, (fields, guessed) => {
-    _ = fields.remove(at)
-    guessed = guessed.filter(it => it != at).map(it => if it > at { it - 1 } else { it })
-  })
-}
-
 fn add_field(home: TableId) {
-  editor.change_fields(home, (fields, guessed) => {
-    guessed.push(fields.size)
-    fields.push(Field { name: "" })
-  })
-
+  editor.change_fields(home, :add)
   Window.focus("field-{table_fields.of(editor.current.sketch, home).size}")
 
-  // This shows the new field's marks too, which are just above the button.
+  // This shows the new field's Required and Unique too, which are just above the button.
   Window.scroll_into_view("add-field")
 }
 
@@ -82,7 +68,7 @@ view FieldRow(home: TableId, at: Int, field: Field, displaced: Text?) {
     icon={icons.x}
     on.click={
       // By a double click's second half, this same button belongs to the next field.
-      if event.click_count <= 1 { remove(home, at) }
+      if event.click_count <= 1 { editor.change_fields(home, :remove(at)) }
     }
   />
   <div class="marks">
