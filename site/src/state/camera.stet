@@ -96,7 +96,7 @@ fn shift_to(frame: Frame) {
   @place.y += shift_into(seen.height, @place.y + frame.y * scale, frame.height * scale)
 }
 
-pub fn viewport() -> Frame {
+fn viewport() -> Frame {
   box = page.rect("#diagram") else return Frame { x: 0.0, y: 0.0, width: 0.0, height: 0.0 }
   Frame { x: box.x, y: box.y, width: box.width, height: box.height }
 }
@@ -171,10 +171,16 @@ fn center(least_scale: F64) {
   }
 }
 
+// Measures a point of the window from the top left corner of the diagram's pane, in screen pixels.
+pub fn from_pane_corner(client_x: F64, client_y: F64) -> (F64, F64) {
+  pane = viewport()
+  (client_x - pane.x, client_y - pane.y)
+}
+
 // The point of the diagram that's under the pointer.
 pub fn point_of(event: PointerEvent) -> Point {
-  seen = viewport()
-  (x, y) = @place.point_under(event.client_x - seen.x, event.client_y - seen.y)
+  (pane_x, pane_y) = from_pane_corner(event.client_x, event.client_y)
+  (x, y) = @place.point_under(pane_x, pane_y)
   Point { x, y }
 }
 

@@ -2,9 +2,9 @@
 import page
 import widgets/shortcuts { Command }
 import ./camera
-import ./dragging
 import ./drawing
 import ./editor
+import ./presses
 
 pub type Action = add_box | remove | remove_backward | undo | redo | fit | dismiss | help
 
@@ -47,8 +47,8 @@ fn is_aimed_at_selection() -> Bool {
 }
 
 fn dismiss() {
-  if dragging.is_held {
-    dragging.cancel()
+  if presses.is_holding {
+    presses.cancel_hold()
   } else if editor.selection is not none {
     editor.select(none)
   } else if editor.preview is some(preview) {

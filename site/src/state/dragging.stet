@@ -1,111 +1,65 @@
-// Dragging a box to move it, or its handle to draw a wire. The sketch only changes when the pointer
-// is let go, so a drag is one step for Undo, and one that's interrupted leaves nothing behind.
+// What a drag does: a box's moves it, and a +'s draws a wire. The sketch only changes at the drop,
+// so a drag is one step for Undo, and one that's interrupted leaves nothing behind.
 import browser
-import widgets/menus
 import ../rules/geometry { Point }
-import ../rules/layout
+import ../rules/layout { Layout }
 import ../rules/schema { TableId }
 import ../rules/sketch { Spot }
 import ./camera
 import ./drawing
 import ./editor { Selection }
-import ./pinching
-
-// A press that strays by no more screen pixels than this is a click, or a tap.
-const mouse_slack = 5.0
-const finger_slack = 15.0
 
 pub type Held = box(TableId) | handle(entity: Int)
 type Landing = paper | entity(Int) | elsewhere
 
-data Drag {
+pub type Drag {
+  pub readonly pointer: Int,
   held: Held,
-  pointer: Int,
   from: Point,
   to: Point,
   over: Landing = :elsewhere,
-  has_moved: Bool = false,
 }
 
 // A wire that's being drawn, and the box that it's over.
 pub data LooseWire { from: Point, to: Point, over: Int? }
 
-var drag: Drag? = none
+pub fn Drag.new(held: Held, event: PointerEvent) -> Drag {
+  point = camera.point_of(event)
+  Drag { pointer: event.id, held, from: point, to: point }
+}
 
-// The browser sends a click at the end of a drag too, even one that was canceled.
-var was_click = false
+pub fn Drag.follow(edit self, event: PointerEvent) {
+  @to = camera.point_of(event)
+  if @held is :handle(_) { @over = landing(event) }
+}
 
-pub live is_held = @drag is not none
+pub fn Drag.screen_distance(self) -> F64 { @from.distance_to(@to) * camera.place.scale }
 
-// The diagram as it would be if the box that's held were put down now.
-pub live placed = if moved_box() is some((id, spot)) {
+// It's none unless a box is held.
+pub fn Drag.layout_if_dropped(self) -> Layout? {
+  (id, spot) = try @moved_box()
   var drawn = copy editor.current.sketch
   layout.move_table(edit drawn, id, spot)
   layout.arrange(drawn, editor.current.schema)
-} else {
-  editor.placed
 }
 
-pub live loose_wire: LooseWire? = match @drag {
-  some(Drag { held: :handle(_), has_moved: true, from, to, over, .. }) => LooseWire {
-    from,
-    to,
-    over: if over is :entity(id) { id } else { none },
-  }
-  else => none
+pub fn Drag.loose_wire(self) -> LooseWire? {
+  if @held is not :handle(_) { return none }
+  LooseWire { from: @from, to: @to, over: if @over is :entity(id) { id } else { none } }
 }
 
-// Undo or another tab may have taken away what's held.
-task let_go_at_a_change {
-  restart on editor.current.sketch
-
-  cancel()
-}
-
-fn moved_box() -> (TableId, Spot)? {
-  some(Drag { held: :box(id), has_moved: true, from, to, .. }) = @drag else return none
-  frame = try editor.placed.frames.get(id)
-  (id, drawing.snapped(frame.x + to.x - from.x, frame.y + to.y - from.y))
-}
-
-pub fn cancel() { @drag = none }
-
-pub fn press(held: Held, event: PointerEvent) {
-  event.stop_propagation()
-  if event.button != 0 or pinching.is_pinch { return }
-  @was_click = false
-  point = camera.point_of(event)
-  @drag = Drag { held, pointer: event.id, from: point, to: point }
-}
-
-pub fn move(event: PointerEvent) {
-  if edit @drag is some(drag) and drag.pointer == event.id {
-    drag.to = camera.point_of(event)
-    if drag.held is :handle(_) { drag.over = landing(event) }
-    slack = if event.touch { finger_slack } else { mouse_slack }
-    if drag.from.distance_to(drag.to) * camera.place.scale > slack { drag.has_moved = true }
-  }
-}
-
-pub fn release(event: PointerEvent) {
-  ended = @drag else return
-  if ended.pointer != event.id { return }
-  moved = moved_box()
-  cancel()
-  @was_click = not ended.has_moved
-  if moved is some((id, spot)) {
+pub fn Drag.drop(self, event: PointerEvent) {
+  if @moved_box() is some((id, spot)) {
     editor.change(drawn => layout.move_table(edit drawn, id, spot))
   }
 
-  if ended.has_moved and ended.held is :handle(entity) { drop_wire(entity, event) }
+  if @held is :handle(entity) { drop_wire(entity, event) }
 }
 
-// This waits for the click, since a finger's goes to whatever is under it after it has lifted.
-pub fn click_handle(entity: Int, event: PointerEvent) {
-  event.stop_propagation()
-  if not @was_click { return }
-  editor.select(:entity(entity))
-  menus.open_menu("wire-to")
+fn Drag.moved_box(self) -> (TableId, Spot)? {
+  :box(id) = @held else return none
+  frame = try editor.placed.frames.get(id)
+  (id, drawing.snapped(frame.x + @to.x - @from.x, frame.y + @to.y - @from.y))
 }
 
 // Only the browser knows all that's drawn at a point, and which of it is on top.

@@ -3,21 +3,19 @@ import browser
 import extra/gestures
 import extra/zoomable/buttons
 import ../state/camera
-import ../state/dragging
-import ../state/drawing
 import ../state/editor
-import ../state/pinching
+import ../state/presses
 import ./table_box { TableBox }
 import ./wire_controls { WireControls }
 import ./wires { WireLine }
 
 pub view Diagram() {
-  live placed = dragging.placed
+  live placed = presses.placed
 
   <section
     id="diagram"
     aria-label="Diagram"
-    on.mount={pinching.listen(element)}
+    on.mount={presses.listen_for_pinches(element)}
     on.wheel.prevent={camera.follow(gestures.wheel(event))}
   >
     <Paper/>
@@ -37,7 +35,7 @@ pub view Diagram() {
       for shown in editor.current.schema.tables key shown.id {
         <TableBox shown={shown} frame={@placed.frames[shown.id]}/>
       }
-      if dragging.loose_wire is some(wire) {
+      if presses.loose_wire is some(wire) {
         <svg class="loose" aria-hidden="true">
           <line x1={wire.from.x} y1={wire.from.y} x2={wire.to.x} y2={wire.to.y}/>
         </svg>
@@ -46,9 +44,15 @@ pub view Diagram() {
     <buttons.Buttons
       can_zoom_in={camera.place.scale < camera.max_scale}
       can_zoom_out={true}
-      on.zoom={if value == 0.0 { camera.fit() } else { camera.zoom_by(value.sqrt()) }}
+      on.zoom={zoom_from_button(value)}
     />
   </section>
+}
+
+// Show all sends 0. The other buttons send 2 or a half, which is too large a step for a diagram, so
+// here it takes two presses to double or halve the zoom.
+fn zoom_from_button(factor: F64) {
+  if factor == 0.0 { camera.fit() } else { camera.zoom_by(factor.sqrt()) }
 }
 
 view Hint() {
@@ -65,18 +69,6 @@ view Hint() {
 }
 
 view Paper() {
-  var pointers = gestures.Pointers.new()
-
-  // The browser sends a dblclick to whatever got the second press, wherever the first one was.
-  var clicks_in_a_row = 0
-
-  task hear_other_presses {
-    loop {
-      await Window.wait_for_press_outside(".paper")
-      @clicks_in_a_row = 0
-    }
-  }
-
   scale = camera.place.scale
   grid = scale * if scale > 0.7 { 20.0 } else if scale > 0.3 { 40.0 } else { 120.0 }
 
@@ -85,13 +77,11 @@ view Paper() {
     role="presentation"
     style.background-position="{camera.place.x}px {camera.place.y}px"
     style.background-size="{grid}px {grid}px"
-    on.pointerdown={if event.button != 2 { @pointers.press(event) }}
-    on.pointermove={
-      if @pointers.move(event) is some(motion) and not pinching.is_pinch { camera.follow(motion) }
-    }
-    on.pointerup={@clicks_in_a_row = if @pointers.lift(event) { @clicks_in_a_row + 1 } else { 0 }}
-    on.pointercancel={@pointers.cancel(event)}
-    on.click={if @clicks_in_a_row >= 1 { editor.select(none) }}
-    on.dblclick={if @clicks_in_a_row >= 2 { drawing.add_box(camera.point_of(event)) }}
+    on.pointerdown={presses.press_paper(event)}
+    on.pointermove={presses.move_on_paper(event)}
+    on.pointerup={presses.release_paper(event)}
+    on.pointercancel={presses.cancel_on_paper(event)}
+    on.click={presses.click_paper()}
+    on.dblclick={presses.double_click_paper(event)}
   ></div>
 }

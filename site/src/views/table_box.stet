@@ -2,11 +2,11 @@
 import icons { Icon }
 import ../rules/geometry { Frame }
 import ../rules/schema { Column, Table, TableId }
-import ../state/dragging
+import ../state/drawing
 import ../state/editor { Selection }
+import ../state/presses
 import ./hues { hue_of }
 import ./row_dot { RowDot }
-import ../state/drawing
 
 pub view TableBox(shown: Table, frame: Frame) {
   // A linking table isn't edited by itself, but by way of its wire.
@@ -15,7 +15,7 @@ pub view TableBox(shown: Table, frame: Frame) {
     :link(wire) => :wire(wire)
   }
 
-  is_wire_over = shown.id is :entity(under) and dragging.loose_wire?.over == under
+  is_wire_over = shown.id is :entity(under) and presses.loose_wire?.over == under
 
   <article
     class="box tinted"
@@ -33,10 +33,10 @@ pub view TableBox(shown: Table, frame: Frame) {
       if shown.id is :link(_) { Window.scroll_into_view("linking-table") }
     }
     on.keydown={drawing.nudge(shown.id, event)}
-    on.pointerdown={dragging.press(:box(shown.id), event)}
-    on.pointermove={dragging.move(event)}
-    on.pointerup={dragging.release(event)}
-    on.pointercancel={dragging.cancel()}
+    on.pointerdown={presses.hold(:box(shown.id), event)}
+    on.pointermove={presses.move_held(event)}
+    on.pointerup={presses.release_held(event)}
+    on.pointercancel={presses.cancel_hold()}
   >
     <button
       class="plain heading"
@@ -72,9 +72,9 @@ view Handle(entity: Int) {
     class="handle"
     role="presentation"
     data-tip="Drag to another box to wire them"
-    on.pointerdown={dragging.press(:handle(entity), event)}
+    on.pointerdown={presses.hold(:handle(entity), event)}
     on.pointermove={}
-    on.click={dragging.click_handle(entity, event)}
+    on.click={presses.click_handle(entity, event)}
   >
     <Icon name={icons.plus}/>
   </span>
