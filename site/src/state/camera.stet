@@ -2,8 +2,6 @@
 import page
 import extra/gestures { Motion, Placement }
 import ../rules/geometry { Frame, Point }
-import ../rules/schema { TableId }
-import ../rules/table_fields
 import ./editor
 
 pub const min_scale = 0.1
@@ -30,70 +28,22 @@ task follow_window {
   }
 }
 
-// A table as it was before the latest change to the sketch.
-data Known { frame: Frame, field_count: Int }
-
-var known_tables = present_tables()
-var known_wires = editor.current.sketch.wires.keys()
-
-fn remember_sketch() {
-  @known_tables = present_tables()
-  @known_wires = editor.current.sketch.wires.keys()
-}
-
-fn present_tables() -> Map<TableId, Known> {
-  Map.of(editor.placed.frames.keys(), id => {
-    field_count = table_fields.of(editor.current.sketch, id).size
-    (id, Known { frame: editor.placed.frames[id], field_count })
-  })
-}
-
-// A new table may have found room only off the screen, and Undo or another tab can bring in a
-// sketch that lies somewhere else altogether.
-task keep_in_sight {
-  restart on editor.current.sketch
-
-  await next_draw()
-  (seen, frames) = (in_view(), editor.placed.frames)
-  is_new_table_hidden =
-    frames.any((id, frame) => not @known_tables.has(id) and not seen.surrounds(frame))
-  displaced = displaced_links(seen)
-  remember_sketch()
-  if is_new_table_hidden {
-    fit()
-  } else if displaced is some(links) {
-    if @framing == :fitted { fit() }
-    if not in_view().surrounds(links) { pan_to(links) }
-  } else if not frames.any((_, frame) => frame.is_within(0.0, seen)) {
-    fit()
-  }
-}
-
-// A linking table has to find room again when fields or wires come or go. If that has taken one out
-// of what's `seen`, this surrounds all those that were in it, so that none is lost for another.
-fn displaced_links(seen: Frame) -> Frame? {
-  (before, now) = (@known_tables, present_tables())
-  kept = now.keys().filter(id => before.has(id))
-  has_same_fields = kept.all(id => now[id].field_count == before[id].field_count)
-  if has_same_fields and editor.current.sketch.wires.keys() == @known_wires { return none }
-  links = kept.filter(id => id is :link(_) and seen.contains(before[id].frame.middle()))
-  if links.all(id => now[id] == before[id] or seen.surrounds(now[id].frame)) { return none }
-  geometry.bounds(links.map(id => now[id].frame))
-}
-
-// This zooms out only if it has to.
-fn pan_to(frame: Frame) {
+// A fitted diagram is fitted again. Any other is panned, and shrinks only if that isn't enough.
+pub fn bring_into_view(frame: Frame) {
+  if @framing == :fitted { fit() }
+  if in_view().surrounds(frame) { return }
   (width, height) = room()
   scale = frame.scale_to_fit(width / @place.scale, height / @place.scale)
   if scale < 1.0 { zoom_by(scale) }
-  shift_to(frame)
+  pan_to(frame)
   @framing = :by_hand
 }
 
-fn shift_to(frame: Frame) {
+// This pans no further than it has to, and keeps the zoom.
+fn pan_to(frame: Frame) {
   (seen, scale) = (viewport(), @place.scale)
-  @place.x += shift_into(seen.width, @place.x + frame.x * scale, frame.width * scale)
-  @place.y += shift_into(seen.height, @place.y + frame.y * scale, frame.height * scale)
+  @place.x += pan_distance(seen.width, @place.x + frame.x * scale, frame.width * scale)
+  @place.y += pan_distance(seen.height, @place.y + frame.y * scale, frame.height * scale)
 }
 
 fn viewport() -> Frame {
@@ -119,13 +69,13 @@ pub action follow_focus() {
   await next_draw()
   focused = page.rect(".drawing > :is(:focus-visible, .box:has(:focus-visible))") else return
   seen = viewport()
-  dx = shift_into(seen.width, focused.x - seen.x, focused.width)
-  dy = shift_into(seen.height, focused.y - seen.y, focused.height)
+  dx = pan_distance(seen.width, focused.x - seen.x, focused.width)
+  dy = pan_distance(seen.height, focused.y - seen.y, focused.height)
   if dx != 0.0 or dy != 0.0 { follow(Motion { x: 0.0, y: 0.0, dx, dy }) }
 }
 
 // How far to move something so that it's between 0 and `room`. If it's too long, its start shows.
-fn shift_into(room: F64, start: F64, length: F64) -> F64 {
+fn pan_distance(room: F64, start: F64, length: F64) -> F64 {
   if 0.0 <= start <= room - length { return 0.0 }
   max(margin, min(start, room - margin - length)) - start
 }
@@ -141,18 +91,12 @@ pub fn fit() {
   center(min_scale)
 }
 
-// The tables of a sketch that has just been opened aren't new ones, to be kept in sight.
-pub fn open() {
-  remember_sketch()
-  show_opening()
-}
-
 // In a small window, a whole sketch may be too small to read. So it opens on its first box.
-fn show_opening() {
+pub fn frame_for_opening() {
   if not Window.matches_media(small_window) { return fit() }
   @framing = :opened
   center(legible_scale)
-  if editor.placed.frames.values().first() is some(first) { shift_to(first) }
+  if editor.placed.frames.values().first() is some(first) { pan_to(first) }
 }
 
 fn center(least_scale: F64) {
@@ -193,7 +137,7 @@ pub fn in_view() -> Frame {
 
 pub fn refit() {
   match @framing {
-    :opened => show_opening()
+    :opened => frame_for_opening()
     :fitted => fit()
     :by_hand => {}
   }

@@ -7,6 +7,7 @@ import ../rules/examples
 import ../rules/sketch { Sketch }
 import ./camera
 import ./editor
+import ./keep_in_view
 
 // A file this large is something else, and reading it could hang the page.
 const largest_file = 1_000_000
@@ -47,7 +48,8 @@ fn replace_with(take drawn: Sketch) {
 
   if drawn != editor.current.sketch { toasts.show("Undo brings back the sketch you had.") }
   editor.replace_sketch(drawn)
-  camera.open()
+  keep_in_view.forget_earlier_sketch()
+  camera.frame_for_opening()
 }
 
 pub action open_file(file: File) {
