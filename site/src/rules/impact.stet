@@ -1,8 +1,9 @@
-// Explains a previewed deletion: what happens to each row, and by way of which reference.
+// Works out what a previewed deletion does to each row, and by way of which reference. wording.stet
+// puts that into English.
 import ./database { Database, Pointer, Preview, RowId, stand_in, takes_no_others }
 import ./model { Model }
 import ./samples
-import ./schema { ForeignKey, Schema, TableId }
+import ./schema { ForeignKey, TableId }
 import ./sketch { Rule, Side }
 
 part promises
@@ -19,20 +20,6 @@ pub data Stranded { row: RowId, foreign_key: ForeignKey }
 pub data Impact { picked: RowId, is_blocked: Bool, effects: List<Effect>, stranded: List<Stranded> }
 
 pub type Fate = picked | cascade | clear | block | hand_over
-
-table fate_words(fate: Fate, is_blocked: Bool, row_count: Int) -> Text {
-  :picked    | false | _ => "deleted"
-  :picked    | true  | _ => "can’t go"
-  :cascade   | false | 1 => "vanishes"
-  :cascade   | false | _ => "vanish"
-  :cascade   | true  | _ => "would vanish"
-  :clear     | false | _ => "cleared"
-  :clear     | true  | _ => "would clear"
-  :block     | _     | 1 => "blocks"
-  :block     | _     | _ => "block"
-  :hand_over | false | _ => "handed over"
-  :hand_over | true  | _ => "would hand over"
-}
 
 pub table Fate.under(rule: Rule) -> Fate {
   :cascade   => :cascade
@@ -237,20 +224,6 @@ pub fn Impact.fate(self, row: RowId) -> Fate? {
   if row == @picked { :picked } else { Fate.under((try @effect_on(row)).rule) }
 }
 
-pub fn Impact.words_for(self, fate: Fate) -> Text { fate_words(fate, @is_blocked, 1) }
-
-// What the report says of a row that's reached, after its name.
-pub fn Impact.detail(self, effect: Effect, derived: Schema) -> Text {
-  via = effect.via
-  column = derived.get(via.from.home).columns[via.column].name
-  match effect.rule {
-    :cascade => @words_for(:cascade)
-    :clear => if @is_blocked { "would lose {column}" } else { "loses {column}" }
-    :block => "blocks by {column}"
-    :hand_over => if @is_blocked { "would hand over {column}" } else { "handed over by {column}" }
-  }
-}
-
 // The rule by which the deletion comes through this cell, if it does.
 pub fn Impact.rule_at(self, row: RowId, column: Int) -> Rule? {
   @effects.first_where(it => it.via.from == row and it.via.column == column)?.rule
@@ -267,44 +240,16 @@ pub fn Impact.row_count(self, fate: Fate) -> Int {
   Set.of(@effects.map(it => it.via.from).filter(row => @fate(row) == fate)).size
 }
 
-// How a deletion goes along a wire: from which end, and with words such as "3 vanish".
-pub data Crossing { from: Side, fate: Fate, words: Text }
+// How a deletion goes along a wire: from which end, and how many rows it gives this fate.
+pub data Crossing { from: Side, fate: Fate, row_count: Int }
 
 // Takes the wire's reference columns. If a linking table's two disagree, a block matters more.
 pub fn Impact.crossing(self, foreign_keys: [ForeignKey]) -> Crossing? {
   through = @effects.filter(effect => foreign_keys.any(it => is_in(effect.via, it)))
   chief = through.first_where(it => it.rule == :block) else try through.first()
   entered = foreign_keys.first_where(it => is_in(chief.via, it)) else never
-  fate = Fate.under(chief.rule)
 
   // A row that links something to itself is reached by both of its references.
-  count = Set.of(through.filter(it => it.rule == chief.rule).map(it => it.via.from)).size
-  Crossing {
-    from: entered.reference.toward,
-    fate,
-    words: "{count} {fate_words(fate, @is_blocked, count)}",
-  }
-}
-
-pub fn Impact.verdict(self) -> Text {
-  if @is_blocked {
-    return "Blocked by {@row_count(:block).with_noun("row", "rows")}. Nothing changes."
-  }
-
-  (taken, cleared, handed) = (@row_count(:cascade), @row_count(:clear), @row_count(:hand_over))
-  var clauses = List<Text>()
-  if taken > 0 {
-    clauses.push("Takes {taken.with_noun("other row", "other rows")} with it")
-  }
-
-  if cleared > 0 {
-    clauses.push("{cleared.with_noun("row loses", "rows lose")} a reference")
-  }
-
-  if handed > 0 {
-    clauses.push("{handed.with_noun("row is", "rows are")} handed over")
-  }
-
-  last = clauses.pop() else return "No other row is touched."
-  if clauses.is_empty() { "{last}." } else { "{clauses.join(", ")}, and {last}." }
+  row_count = Set.of(through.filter(it => it.rule == chief.rule).map(it => it.via.from)).size
+  Crossing { from: entered.reference.toward, fate: Fate.under(chief.rule), row_count }
 }

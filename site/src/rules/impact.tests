@@ -1,18 +1,19 @@
 import ./examples { Example }
 import ./fixtures { AnyEnd, Few, end, tangle, wired }
+import ./wording { verdict }
 
 fn row(entity: Int, number: Int) -> RowId { RowId { home: :entity(entity), number } }
 
 test "Ada's three orders and their four links go, and her review stays" {
   found = assess(Model(Example.shop.sketch()), row(0, 0))
-  expect found.verdict() == "Takes 7 other rows with it, and 1 row loses a reference."
+  expect verdict(found) == "Takes 7 other rows with it, and 1 row loses a reference."
   expect found.effects.map(it => it.steps_away) == [1, 1, 1, 2, 2, 2, 2, 1]
   expect found.fate(row(3, 5)) == :clear and found.fate(row(3, 0)) is none
   expect found.stranded.is_empty()
 }
 
 test "an order takes its two links, and clears nothing" {
-  expect assess(Model(Example.shop.sketch()), row(1, 2)).verdict() == "Takes 2 other rows with it."
+  expect verdict(assess(Model(Example.shop.sketch()), row(1, 2))) == "Takes 2 other rows with it."
 }
 
 test "an order is stranded by losing its last product, but not one of two" {
@@ -40,11 +41,11 @@ test "a customer who must have an order is stranded by losing the last, and no s
 test "a row with two references to the picked one is counted once" {
   chain = (end(0, "0..1"), end(0, "0..1"))
   cleared = assess(Model(wired(["Step"], [chain, chain])), row(0, 0))
-  expect cleared.effects.size == 2 and cleared.verdict() == "1 row loses a reference."
+  expect cleared.effects.size == 2 and verdict(cleared) == "1 row loses a reference."
 
   blocking = (end(0, "0..1", :block), end(0, "0..1"))
   blocked = assess(Model(wired(["Step"], [blocking, chain, blocking])), row(0, 0))
-  expect blocked.verdict() == "Blocked by 1 row. Nothing changes."
+  expect verdict(blocked) == "Blocked by 1 row. Nothing changes."
 }
 
 test "each row's fate is what a deletion does to it" (
@@ -98,8 +99,9 @@ test "a row that links a user to herself blocks once, on the wire as in the verd
   blocking = end(0, "1..*", :block)
   made = Model(wired(["User"], [(blocking, blocking)]), seed: 3)
   found = assess(made, row(0, 0))
-  expect found.effects.size == 2 and found.verdict() == "Blocked by 1 row. Nothing changes."
-  expect found.crossing(made.schema.foreign_keys_of(0))?.words == "1 blocks"
+  expect found.effects.size == 2 and verdict(found) == "Blocked by 1 row. Nothing changes."
+  expect found.crossing(made.schema.foreign_keys_of(0)).map(it => wording.crossing(found, it))
+    == "1 blocks"
 }
 
 test "a deletion crosses a wire from the end where it starts" {
@@ -155,7 +157,7 @@ test "no two lines of a report are alike, and each row that stays is given with 
     found = assess(made, picked)
     var lines = Set<(RowId, Text)>()
     for effect in found.effects {
-      (row, detail) = (effect.via.from, found.detail(effect, made.schema))
+      (row, detail) = (effect.via.from, wording.detail(found, effect, made.schema))
       lines.add((row, detail))
       if found.fate(row) == :cascade { continue }
       named = made.schema.get(row.home).columns.find_where(it => detail.ends_with(" {it.name}"))
@@ -184,7 +186,7 @@ test "the verdict counts each fate apart" {
   wires = [(1, Rule.cascade), (2, Rule.clear), (3, Rule.hand_over)].map(
     ((id, rule)) => (end(0, "0..1", rule), end(id, "1..*"))
   )
-  expect assess(Model(wired(["A", "B", "C", "D"], wires)), row(0, 1)).verdict()
+  expect verdict(assess(Model(wired(["A", "B", "C", "D"], wires)), row(0, 1)))
     == "Takes 1 other row with it, 1 row loses a reference, and 1 row is handed over."
 }
 

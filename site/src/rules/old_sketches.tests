@@ -53,15 +53,18 @@ fn preview_digest(drawn: Sketch) -> Text {
   var said = made.schema.foreign_keys().map(it => wording.consequence(made, it))
   for picked in made.database.rows {
     found = impact.assess(made, picked)
-    said.push(found.verdict())
+    said.push(wording.verdict(found))
     for it in found.effects {
-      said.push("{made.label(it.via.from)} {found.detail(it, made.schema)} {it.steps_away}")
+      said.push(
+        "{made.label(it.via.from)} {wording.detail(found, it, made.schema)} {it.steps_away}"
+      )
     }
 
     said.append(made.database.rows.map(row => found.fate(row)?.name else "stays"))
     said.append(found.stranded.map(it => made.label(it.row)))
     for id, _ in drawn.wires {
-      said.push(found.crossing(made.schema.foreign_keys_of(id))?.words else "not crossed")
+      crossing = found.crossing(made.schema.foreign_keys_of(id))
+      said.push(crossing.map(it => wording.crossing(found, it)) else "not crossed")
     }
   }
 

@@ -1,9 +1,12 @@
-// Puts a wire into plain English.
+// Puts wires and deletions into plain English.
 import ./database { stand_in }
+import ./impact { Crossing, Effect, Fate, Impact }
 import ./model { Model }
 import ./names
 import ./schema { ForeignKey, Schema }
 import ./sketch { End, Side, Sketch, Wire }
+
+// Wires.
 
 pub fn noun(drawn: Sketch, end: End) -> Text {
   if not end.role.is_blank() { return end.role.trim() }
@@ -53,4 +56,108 @@ pub fn consequence(shown: Model, foreign_key: ForeignKey) -> Text {
 
   target = drawn.wires[foreign_key.reference.wire].end(foreign_key.reference.toward)
   "Deleting one {drawn.entities[target.entity].title()} {outcome}"
+}
+
+// Deletions.
+
+// What a fate's words are about: one row, a number of them, or one of the report's tallies.
+type Subject = row | rows | tally
+
+table fate_words(fate: Fate, is_blocked: Bool, subject: Subject) -> Text {
+  :picked    | false | _      => "deleted"
+  :picked    | true  | _      => "can’t go"
+  :cascade   | false | :row   => "vanishes"
+  :cascade   | false | _      => "vanish"
+  :cascade   | true  | _      => "would vanish"
+  :clear     | false | :tally => "lose a reference"
+  :clear     | false | _      => "cleared"
+  :clear     | true  | :tally => "would lose a reference"
+  :clear     | true  | _      => "would clear"
+  :block     | _     | :row   => "blocks"
+  :block     | _     | :rows  => "block"
+  :block     | _     | :tally => "block it"
+  :hand_over | false | _      => "handed over"
+  :hand_over | true  | :tally => "would be handed over"
+  :hand_over | true  | _      => "would hand over"
+}
+
+pub fn row_fate(impact: Impact, fate: Fate) -> Text { fate_words(fate, impact.is_blocked, :row) }
+
+// What a wire's tag says, as in "3 vanish".
+pub fn crossing(impact: Impact, it: Crossing) -> Text {
+  subject = if it.row_count == 1 { Subject.row } else { Subject.rows }
+  "{it.row_count} {fate_words(it.fate, impact.is_blocked, subject)}"
+}
+
+pub data Tally { key fate: Fate, words: Text, row_count: Int }
+
+// Rows that are handed over have a tally only if some wire has that rule.
+pub fn tallies(impact: Impact, derived: Schema) -> List<Tally> {
+  [Fate.cascade, :clear, :hand_over, :block]
+    .filter(fate => fate != :hand_over or derived.has_rule(:hand_over))
+    .map(fate => Tally {
+      fate,
+      words: fate_words(fate, impact.is_blocked, :tally),
+      row_count: impact.row_count(fate),
+    })
+}
+
+// What the report says of a row that's reached, after its name.
+pub fn detail(impact: Impact, effect: Effect, derived: Schema) -> Text {
+  via = effect.via
+  column = derived.get(via.from.home).columns[via.column].name
+  match (effect.rule, impact.is_blocked) {
+    (:cascade, _) => row_fate(impact, :cascade)
+    (:clear, false) => "loses {column}"
+    (:clear, true) => "would lose {column}"
+    (:block, _) => "blocks by {column}"
+    (:hand_over, false) => "handed over by {column}"
+    (:hand_over, true) => "would hand over {column}"
+  }
+}
+
+pub fn verdict(impact: Impact) -> Text {
+  if impact.is_blocked {
+    return "Blocked by {impact.row_count(:block).with_noun("row", "rows")}. Nothing changes."
+  }
+
+  taken = impact.row_count(:cascade)
+  cleared = impact.row_count(:clear)
+  handed = impact.row_count(:hand_over)
+  var clauses = List<Text>()
+  if taken > 0 {
+    clauses.push("Takes {taken.with_noun("other row", "other rows")} with it")
+  }
+
+  if cleared > 0 {
+    clauses.push("{cleared.with_noun("row loses", "rows lose")} a reference")
+  }
+
+  if handed > 0 {
+    clauses.push("{handed.with_noun("row is", "rows are")} handed over")
+  }
+
+  last = clauses.pop() else return "No other row is touched."
+  if clauses.is_empty() { "{last}." } else { "{clauses.join(", ")}, and {last}." }
+}
+
+// For a blocked deletion: which stand-ins are missing, if any, and what to do.
+pub fn refusal_advice(impact: Impact, model: Model) -> Text {
+  reasons = impact.missing_stand_ins().map(row => {
+    loss = if model.database.rows.has(row) { "would be deleted" } else { "has been deleted" }
+    "{model.label(row)} is the stand-in and {loss}, so can’t be handed any rows. "
+  })
+
+  "{reasons.join("")}Delete the blocking rows first, or change their wire’s rule."
+}
+
+// For a deletion that strands some rows.
+pub fn stranded_warning(impact: Impact, model: Model) -> Text {
+  losses = impact.stranded.map(it => {
+    reference = it.foreign_key.reference
+    needed = model.sketch.wires[reference.wire].end(reference.toward.other())
+    "{model.label(it.row)} would be left with no {noun(model.sketch, needed)}. "
+  })
+
+  "{losses.join("")}The sketch requires one, but no reference column can enforce that."
 }

@@ -68,3 +68,22 @@ test "Block, Clear and Hand over have the exception just where cascades lead to 
     expect has_exception(made, it) == (it.reference.on_delete != :cascade and is_reached)
   }
 }
+
+test "each tally has its words, and Hand over has one just if some wire has that rule" {
+  (rule, is_blocked, wanted) = each(
+    (Rule.clear, false, "vanish, lose a reference, block it"),
+    (Rule.clear, true, "would vanish, would lose a reference, block it"),
+    (Rule.hand_over, false, "vanish, lose a reference, handed over, block it"),
+    (Rule.hand_over, true, "would vanish, would lose a reference, would be handed over, block it"),
+  )
+  made = Model(wired(["Team", "Desk"], [(end(0, "0..1", rule), end(1, "0..*"))]))
+  found = Impact { picked: stand_in(:entity(0)), is_blocked, effects: [], stranded: [] }
+  expect tallies(found, made.schema).map(it => it.words).join(", ") == wanted
+}
+
+test "a refusal names a stand-in that the deletion would take, and then says what to do" {
+  made = Model(wired(["Team", "Desk"], [(end(0, "1", :hand_over), end(1, "1..*"))]))
+  expect refusal_advice(impact.assess(made, stand_in(:entity(0))), made)
+    == "Team 101 is the stand-in and would be deleted, so can’t be handed any rows. "
+      + "Delete the blocking rows first, or change their wire’s rule."
+}

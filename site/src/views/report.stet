@@ -3,7 +3,7 @@ import icons { Icon }
 import extra/tree_view
 import extra/viewers/trees
 import ../rules/database { RowId }
-import ../rules/impact { Fate, Impact, Stranded }
+import ../rules/impact { Fate, Impact }
 import ../rules/wording
 import ../state/editor
 import ./parts { Panel }
@@ -17,18 +17,12 @@ pub view Report(preview: Impact) {
     if preview.is_blocked {
       <p class="refusal fate-block">
         <strong>"The whole deletion is refused. "</strong>
-        for heir in preview.missing_stand_ins() key heir {
-          loss = if editor.current.database.rows.has(heir) {
-            "would be deleted"
-          } else {
-            "has been deleted"
-          }
-          "{editor.current.label(heir)} is the stand-in and {loss}, so can’t be handed any rows. "
-        }
-        "Delete the blocking rows first, or change their wire’s rule."
+        {wording.refusal_advice(preview, editor.current)}
       </p>
     } else {
-      if not preview.stranded.is_empty() { <StrandedNote all={preview.stranded}/> }
+      if not preview.stranded.is_empty() {
+        <p class="alert warning stranded">{wording.stranded_warning(preview, editor.current)}</p>
+      }
       <button on.click={editor.delete_picked()}>
         <Icon name={icons.trash}/>"Delete from the sample"
       </button>
@@ -42,34 +36,14 @@ pub view Report(preview: Impact) {
 }
 
 view Tallies(preview: Impact) {
-  would = if preview.is_blocked { "would " } else { "" }
-
   <dl class="tallies">
-    for (fate, words) in [
-      (Fate.cascade, "{would}vanish"),
-      (Fate.clear, "{would}lose a reference"),
-      (Fate.hand_over, if preview.is_blocked { "would be handed over" } else { "handed over" }),
-      (Fate.block, "block it"),
-    ]
-        key fate {
-      if fate == :hand_over and not editor.current.schema.has_rule(:hand_over) { continue }
-      count = preview.row_count(fate)
-      <div class="fate-{fate.name}" class.zero={count == 0}><dt>{words}</dt><dd>{count}</dd></div>
+    for tally in wording.tallies(preview, editor.current.schema) {
+      <div class="fate-{tally.fate.name}" class.zero={tally.row_count == 0}>
+        <dt>{tally.words}</dt>
+        <dd>{tally.row_count}</dd>
+      </div>
     }
   </dl>
-}
-
-view StrandedNote(all: [Stranded]) {
-  drawn = editor.current.sketch
-
-  <p class="alert warning stranded">
-    for at, stranded in all key at {
-      reference = stranded.foreign_key.reference
-      needed = drawn.wires[reference.wire].end(reference.toward.other())
-      "{editor.current.label(stranded.row)} would be left with no {wording.noun(drawn, needed)}. "
-    }
-    "The sketch requires one, but no reference column can enforce that."
-  </p>
 }
 
 // Each row hangs under the one that it points at. An item's id is the position of its effect.
@@ -96,7 +70,7 @@ fn items_under(row: RowId, preview: Impact) -> List<trees.Item> {
     items.push(trees.Item {
       id: "{at}",
       label: editor.current.label(via.from),
-      detail: preview.detail(effect, editor.current.schema),
+      detail: wording.detail(preview, effect, editor.current.schema),
       children: if effect.rule == :cascade { items_under(via.from, preview) } else { [] },
       starts_open: true,
     })

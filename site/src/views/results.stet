@@ -1,6 +1,7 @@
 // The pane below the diagram, which has what the sketch comes to.
 import icons { Icon }
 import widgets/tabs
+import ../rules/wording
 import ../state/editor
 import ./sample_table { SampleTable }
 import ./sql_view { SqlOptions, SqlScript }
@@ -45,7 +46,7 @@ view Verdict() {
   <p role="status" class="verdict">
     if editor.preview is some(preview) {
       <strong>"Deleting {editor.current.label(preview.picked)}: "</strong>
-      {preview.verdict()}
+      {wording.verdict(preview)}
     } else if not editor.current.database.rows.is_empty() {
       <span class="muted">"Pick any row to see what deleting it would do."</span>
     }

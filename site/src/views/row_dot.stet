@@ -2,13 +2,14 @@
 import icons { Icon }
 import ../rules/database { RowId }
 import ../rules/impact { Fate }
+import ../rules/wording
 import ../state/editor
 
 pub view RowDot(row: RowId, ...button) {
   label = editor.current.label(row)
   fate = editor.fate_of(row)
   outcome = if editor.preview is some(preview) and fate is some(it) {
-    preview.words_for(it)
+    wording.row_fate(preview, it)
   } else {
     none
   }
