@@ -51,7 +51,7 @@ fn dismiss() {
     presses.cancel_hold()
   } else if editor.selection is not none {
     editor.select(none)
-  } else if editor.preview is some(preview) {
-    editor.toggle_pick(preview.picked)
+  } else if editor.impact is some(impact) {
+    editor.toggle_pick(impact.picked)
   }
 }

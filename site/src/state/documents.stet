@@ -41,9 +41,9 @@ fn replace_with(take drawn: Sketch) {
     if not is_agreed { return }
 
     // The answer was about what's on show, and not about a save that this tab has missed.
-    shown = copy editor.current.sketch
+    asked_about = copy editor.current.sketch
     editor.catch_up()
-    if editor.current.sketch == shown { break }
+    if editor.current.sketch == asked_about { break }
   }
 
   if drawn != editor.current.sketch { toasts.show("Undo brings back the sketch you had.") }

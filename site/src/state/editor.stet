@@ -1,7 +1,7 @@
 // The sketch that's open, the row that's picked, and what's derived from them.
 import extra/undo { History }
 import ../rules/database { RowId }
-import ../rules/impact { Fate }
+import ../rules/impact { Fate, assess }
 import ../rules/layout
 import ../rules/model { Model }
 import ../rules/schema { TableId }
@@ -40,8 +40,11 @@ var picked: RowId? = if @kept.is_first_visit { RowId { home: :entity(0), number:
 
 pub live current = Model(@work.drawn, @work.seed, @work.deleted)
 pub live placed = layout.arrange(@current.sketch, @current.schema)
-pub live preview = @picked.map(row => impact.assess(@current, row))
-pub live is_blocked = @preview?.is_blocked else false
+
+// What deleting the picked row would do.
+pub live impact = @picked.map(row => assess(@current, row))
+pub live is_blocked = @impact?.is_blocked else false
+
 pub live has_deleted_rows = not @work.deleted.is_empty()
 
 // The history is dropped, since Undo would erase what the other tab did.
@@ -137,7 +140,7 @@ pub fn step_forward() {
   if @history.redo(edit @work) { settle() }
 }
 
-pub fn fate_of(row: RowId) -> Fate? { (try @preview).fate(row) }
+pub fn fate_of(row: RowId) -> Fate? { (try @impact).fate(row) }
 
 pub fn toggle_pick(row: RowId) {
   @picked = if @picked == row { none } else { row }

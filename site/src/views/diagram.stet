@@ -32,8 +32,8 @@ pub view Diagram() {
         }
       </svg>
       for id, route in @placed.routes { <WireControls id={id} route={route}/> }
-      for shown in editor.current.schema.tables key shown.id {
-        <TableBox shown={shown} frame={@placed.frames[shown.id]}/>
+      for table in editor.current.schema.tables key table.id {
+        <TableBox table={table} frame={@placed.frames[table.id]}/>
       }
       if presses.loose_wire is some(wire) {
         <svg class="loose" aria-hidden="true">

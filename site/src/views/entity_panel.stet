@@ -7,8 +7,8 @@ import ../state/editor
 import ./field_list { FieldList, TypeSelect }
 import ./parts { Panel }
 
-fn change(id: Int, make: fn(edit Entity), field: Text? = none) {
-  editor.change(drawn => drawn.change_entity(id, make), field)
+fn change(id: Int, make: fn(edit Entity), source: Text? = none) {
+  editor.change(drawn => drawn.change_entity(id, make), source)
 }
 
 pub view EntityPanel(id: Int) {
@@ -23,7 +23,7 @@ pub view EntityPanel(id: Int) {
         maxlength="40"
         autocomplete="off"
         value={entity.name}
-        on.input={change(id, it => it.name = value, "name")}
+        on.input={change(id, it => it.name = value, source: "name")}
       />
     </label>
     <FieldList home={:entity(id)} fields={entity.fields}>
@@ -33,7 +33,7 @@ pub view EntityPanel(id: Int) {
         placeholder="id"
         maxlength="40"
         value={entity.primary_key.name}
-        on.input={change(id, it => it.primary_key.name = value, "key")}
+        on.input={change(id, it => it.primary_key.name = value, source: "key")}
       />
       <TypeSelect
         label="Type of the key"

@@ -11,8 +11,8 @@ pub view Inspector() {
       <EntityPanel key={id} id={id}/>
     } else if editor.selection is some(:wire(id)) {
       <WirePanel key={id} id={id}/>
-    } else if editor.preview is some(preview) {
-      <Report preview={preview}/>
+    } else if editor.impact is some(impact) {
+      <Report impact={impact}/>
     } else {
       <Guide/>
     }

@@ -6,7 +6,7 @@ import ../state/editor
 import ./field_list { FieldList }
 
 fn rename(id: Int, name: Str) {
-  editor.change(drawn => drawn.change_wire(id, it => it.link_name = name), "name")
+  editor.change(drawn => drawn.change_wire(id, it => it.link_name = name), source: "name")
 }
 
 pub view LinkPanel(id: Int, wire: Wire) {

@@ -33,7 +33,7 @@ pub view Results() {
         <p class="empty">"There are no tables yet."</p>
       } else if @tab == :rows {
         <div class="samples">
-          for shown in editor.current.schema.tables key shown.id { <SampleTable shown={shown}/> }
+          for table in editor.current.schema.tables key table.id { <SampleTable table={table}/> }
         </div>
       } else {
         <SqlScript/>
@@ -44,9 +44,9 @@ pub view Results() {
 
 view Verdict() {
   <p role="status" class="verdict">
-    if editor.preview is some(preview) {
-      <strong>"Deleting {editor.current.label(preview.picked)}: "</strong>
-      {wording.verdict(preview)}
+    if editor.impact is some(impact) {
+      <strong>"Deleting {editor.current.label(impact.picked)}: "</strong>
+      {wording.verdict(impact)}
     } else if not editor.current.database.rows.is_empty() {
       <span class="muted">"Pick any row to see what deleting it would do."</span>
     }

@@ -8,8 +8,8 @@ import ../state/editor
 pub view RowDot(row: RowId, ...button) {
   label = editor.current.label(row)
   fate = editor.fate_of(row)
-  outcome = if editor.preview is some(preview) and fate is some(it) {
-    wording.row_fate(preview, it)
+  outcome = if editor.impact is some(impact) and fate is some(it) {
+    wording.row_fate(impact, it)
   } else {
     none
   }
@@ -19,7 +19,7 @@ pub view RowDot(row: RowId, ...button) {
     aria-label="Try deleting {label}"
     aria-pressed={fate == :picked}
     data-tip={if outcome is some(words) { "{label}: {words}" } else { "Try deleting {label}" }}
-    style.--steps="{editor.preview?.effect_on(row)?.steps_away else 0}"
+    style.--steps="{editor.impact?.effect_on(row)?.steps_away else 0}"
     on.click={
       event.stop_propagation()  // A box would take the click as its own, and open its editor.
       editor.toggle_pick(row)
@@ -27,7 +27,7 @@ pub view RowDot(row: RowId, ...button) {
     ...
   >
     if fate is some(it) {
-      <FateSign key={editor.preview?.picked} fate={it} is_spared={editor.is_blocked}/>
+      <FateSign key={editor.impact?.picked} fate={it} is_spared={editor.is_blocked}/>
     }
   </button>
 }

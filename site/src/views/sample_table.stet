@@ -12,37 +12,37 @@ data Line { number: Int }
 pub Line is fields.Fields
 
 // A column's field is its position.
-fn columns_for(shown: Table) -> List<data_table.Column> {
+fn columns_for(table: Table) -> List<data_table.Column> {
   var columns: List<data_table.Column> = [
     data_table.Column { ..data_table.actions_column("Try deleting"), width: none },
   ]
-  for position, column in shown.columns {
+  for position, column in table.columns {
     columns.push(data_table.column("{position}", column.name, has_data: false))
   }
 
   columns
 }
 
-pub view SampleTable(shown: Table) {
-  live lines = editor.current.database.rows_of(shown.id).map(row => Line { number: row.number })
-  live columns = columns_for(shown)
+pub view SampleTable(table: Table) {
+  live lines = editor.current.database.rows_of(table.id).map(row => Line { number: row.number })
+  live columns = columns_for(table)
   live grid = data_table.table(@lines, line => "{line.number}", @columns)
 
   <section
     class="sample tinted"
-    class.linking={shown.id is :link(_)}
-    aria-label={shown.name}
-    style.--hue="{hue_of(shown.id)}"
+    class.linking={table.id is :link(_)}
+    aria-label={table.name}
+    style.--hue="{hue_of(table.id)}"
   >
-    <h3>"{shown.name} " <small>{@lines.size.with_noun("row", "rows")}</small></h3>
+    <h3>"{table.name} " <small>{@lines.size.with_noun("row", "rows")}</small></h3>
     <data_table.Table
       table={@grid}
-      label="Rows of {shown.name}"
+      label="Rows of {table.name}"
       empty="No rows are left."
       cards={false}
     >
       view row(index, line) {
-        id = RowId { home: shown.id, number: line.record.number }
+        id = RowId { home: table.id, number: line.record.number }
         fate = editor.fate_of(id)
         <data_table.TableRow
           table={@grid}
@@ -68,10 +68,10 @@ pub view SampleTable(shown: Table) {
 }
 
 view Cell(row: RowId, position: Int) {
-  shown = editor.current.short_cell(row, position) else "null"
+  text = editor.current.short_cell(row, position) else "null"
 
   if editor.current.database.target(row, position) is some(target) {
-    rule = editor.preview?.rule_at(row, position)
+    rule = editor.impact?.rule_at(row, position)
     becomes: Text? = match rule {
       some(:clear) if not editor.is_blocked => "null"
       some(:hand_over) if not editor.is_blocked =>
@@ -87,12 +87,12 @@ view Cell(row: RowId, position: Int) {
       style.--hue="{hue_of(target.home)}"
       data-tip={editor.current.label(target)}
     >
-      {shown}
+      {text}
     </span>
     if rule is some(it) and becomes is some(next) {
       <span class="becomes fate-{it.name}">" → {next}"</span>
     }
   } else {
-    <span class="value" class.muted={shown == "null"}>{shown}</span>
+    <span class="value" class.muted={text == "null"}>{text}</span>
   }
 }

@@ -8,61 +8,61 @@ import ../state/presses
 import ./hues { hue_of }
 import ./row_dot { RowDot }
 
-pub view TableBox(shown: Table, frame: Frame) {
+pub view TableBox(table: Table, frame: Frame) {
   // A linking table isn't edited by itself, but by way of its wire.
-  selection: Selection = match shown.id {
+  selection: Selection = match table.id {
     :entity(id) => :entity(id)
     :link(wire) => :wire(wire)
   }
 
-  is_wire_over = shown.id is :entity(under) and presses.loose_wire?.over == under
+  is_wire_over = table.id is :entity(under) and presses.loose_wire?.over == under
 
   <article
     class="box tinted"
-    class.linking={shown.id is :link(_)}
+    class.linking={table.id is :link(_)}
     class.selected={editor.selection == selection or is_wire_over}
-    aria-label={shown.name}
+    aria-label={table.name}
     tabindex="-1"
     data-stands-for={selection.token()}
-    style.--hue="{hue_of(shown.id)}"
+    style.--hue="{hue_of(table.id)}"
     style.translate="{frame.x}px {frame.y}px"
     style.width="{frame.width}px"
     style.height="{frame.height}px"
     on.click={
       editor.select(selection)
-      if shown.id is :link(_) { Window.scroll_into_view("linking-table") }
+      if table.id is :link(_) { Window.scroll_into_view("linking-table") }
     }
-    on.keydown={drawing.nudge(shown.id, event)}
-    on.pointerdown={presses.hold(:box(shown.id), event)}
+    on.keydown={drawing.nudge(table.id, event)}
+    on.pointerdown={presses.hold(:box(table.id), event)}
     on.pointermove={presses.move_held(event)}
     on.pointerup={presses.release_held(event)}
     on.pointercancel={presses.cancel_hold()}
   >
     <button
       class="plain heading"
-      aria-label="Edit {shown.name}"
+      aria-label="Edit {table.name}"
       data-stands-for={selection.token()}
     >
-      if shown.id is :entity(id) {
+      if table.id is :entity(id) {
         <strong>{editor.current.sketch.entities[id].title()}</strong>
-        <code>{shown.name}</code>
+        <code>{table.name}</code>
       } else {
         <Icon name={icons.link_2}/>
-        <strong><code>{shown.name}</code></strong>
+        <strong><code>{table.name}</code></strong>
       }
     </button>
     <ul>
-      for column in shown.columns key column.name {
-        <ColumnLine holder={shown.id} column={column}/>
+      for column in table.columns key column.name {
+        <ColumnLine holder={table.id} column={column}/>
       }
     </ul>
     // The keyboard reaches the same dots among the sample rows.
     <footer on.pointerdown={if not event.target_is_self { event.stop_propagation() }}>
-      for row in editor.current.database.rows_of(shown.id) key row.number {
+      for row in editor.current.database.rows_of(table.id) key row.number {
         <RowDot row={row} tabindex="-1"/>
       }
     </footer>
-    if shown.id is :entity(id) { <Handle entity={id}/> }
+    if table.id is :entity(id) { <Handle entity={id}/> }
   </article>
 }
 

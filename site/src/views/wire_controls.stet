@@ -26,8 +26,8 @@ view Tag(id: Int, wire: Wire, at: Point) {
     style.top="{at.y}px"
     on.click={editor.select(:wire(id))}
   >
-    if editor.preview is some(preview) and preview.crossing(foreign_keys) is some(it) {
-      <span class="crossed fate-{it.fate.name}">{wording.crossing(preview, it)}</span>
+    if editor.impact is some(impact) and impact.crossing(foreign_keys) is some(it) {
+      <span class="crossed fate-{it.fate.name}">{wording.crossing(impact, it)}</span>
     } else {
       <span>{Set.of(foreign_keys.map(it => it.reference.on_delete.words)).keys().join(" · ")}</span>
     }

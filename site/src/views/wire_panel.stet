@@ -58,7 +58,7 @@ view EndFields(id: Int, wire: Wire, side: Side) {
         maxlength="40"
         autocomplete="off"
         value={end.role}
-        on.input={editor.change_end(id, side, it => it.role = value, "role at {side.name}")}
+        on.input={editor.change_end(id, side, it => it.role = value, source: "role at {side.name}")}
       />
     </label>
   </div>

@@ -7,7 +7,7 @@ import ../state/editor
 pub view WireLine(id: Int, route: Route, link: Frame?) {
   wire = editor.current.sketch.wires[id]
 
-  crossing = editor.preview?.crossing(editor.current.schema.foreign_keys_of(id))
+  crossing = editor.impact?.crossing(editor.current.schema.foreign_keys_of(id))
 
   <g class={if crossing is some(it) { "wire fate-{it.fate.name}" } else { "wire" }}>
     if link is some(frame) {
@@ -23,7 +23,7 @@ pub view WireLine(id: Int, route: Route, link: Frame?) {
     <Curve route={route} class="line"/>
     if crossing is some(it) and not editor.is_blocked {
       <Curve
-        key={editor.preview?.picked}
+        key={editor.impact?.picked}
         route={route}
         class="pulse"
         class.backward={it.from == :finish}
