@@ -127,10 +127,10 @@ fn positions(of: Table, is_wanted: fn(Column) -> Bool) -> List<Int> {
 fn is_compared(column: Column) -> Bool { column.is_key or column.reference is not none }
 
 // A line for each row, with its keys and references.
-fn lines_on_page(shown: Model) -> List<Text> {
-  shown.database.rows.map(row => {
-    home = shown.schema.get(row.home)
-    "{home.name}|{positions(home, is_compared).map(at => shown.cell(row, at) else "").join("|")}"
+fn lines_on_page(model: Model) -> List<Text> {
+  model.database.rows.map(row => {
+    home = model.schema.get(row.home)
+    "{home.name}|{positions(home, is_compared).map(at => model.cell(row, at) else "").join("|")}"
   })
 }
 
@@ -164,37 +164,37 @@ fn attempt(setup: Str, statements: Str, refusal: Text?) -> List<Text> {
   reply.lines
 }
 
-fn where_is(shown: Model, row: RowId) -> Text {
-  home = shown.schema.get(row.home)
+fn where_is(model: Model, row: RowId) -> Text {
+  home = model.schema.get(row.home)
   tests = positions(home, column => column.is_key)
-    .map(at => "{quoted(home.columns[at].name)} = {sql.literal(shown, row, at)}")
+    .map(at => "{quoted(home.columns[at].name)} = {sql.literal(model, row, at)}")
   "WHERE {tests.join(" AND ")}"
 }
 
 // In a linking table, this links the same pair twice.
-fn check_repeated_key(shown: Model, setup: Str, home: Table) {
-  row = shown.database.rows_of(home.id)[0]
-  other = shown.database.rows_of(home.id)[1]
+fn check_repeated_key(model: Model, setup: Str, home: Table) {
+  row = model.database.rows_of(home.id)[0]
+  other = model.database.rows_of(home.id)[1]
   keys = positions(home, column => column.is_key)
-  changes = keys.map(at => "{quoted(home.columns[at].name)} = {sql.literal(shown, other, at)}")
+  changes = keys.map(at => "{quoted(home.columns[at].name)} = {sql.literal(model, other, at)}")
   key_names = keys.map(at => "{home.name}.{home.columns[at].name}")
   _ = attempt(
     setup,
-    "UPDATE {quoted(home.name)} SET {changes.join(", ")} {where_is(shown, row)};",
+    "UPDATE {quoted(home.name)} SET {changes.join(", ")} {where_is(model, row)};",
     "UNIQUE constraint failed: {key_names.join(", ")}",
   )
 }
 
 // Empties a reference, points it at a missing row, and gives it another row's target. What should
 // be refused is read from the wire's marks, and not from the column that was derived for it.
-fn check_marks(shown: Model, setup: Str, foreign_key: ForeignKey) {
+fn check_marks(model: Model, setup: Str, foreign_key: ForeignKey) {
   ForeignKey { holder, position, column, reference } = foreign_key
-  wire = shown.sketch.wires[reference.wire]
+  wire = model.sketch.wires[reference.wire]
   must_be_filled = wire.is_many_to_many() or wire.end(reference.toward).is_required
   may_be_shared = wire.end(reference.toward.other()).is_many
 
-  filled = shown.database.rows_of(holder).filter(it => shown.cell(it, position) is not none)
-  (row, other, name) = (filled[0], filled[1], shown.schema.get(holder).name)
+  filled = model.database.rows_of(holder).filter(it => model.cell(it, position) is not none)
+  (row, other, name) = (filled[0], filled[1], model.schema.get(holder).name)
   full_name = "{name}.{column.name}"
   var tries: List<(Text, Text?)> = [
     ("NULL", if must_be_filled { "NOT NULL constraint failed: {full_name}" } else { none }),
@@ -202,28 +202,28 @@ fn check_marks(shown: Model, setup: Str, foreign_key: ForeignKey) {
   ]
   if not wire.is_many_to_many() {
     refusal: Text? = if may_be_shared { none } else { "UNIQUE constraint failed: {full_name}" }
-    tries.push((sql.literal(shown, other, position), refusal))
+    tries.push((sql.literal(model, other, position), refusal))
   }
 
   for (value, refusal) in tries {
-    change = "UPDATE {quoted(name)} SET {quoted(column.name)} = {value} {where_is(shown, row)};"
+    change = "UPDATE {quoted(name)} SET {quoted(column.name)} = {value} {where_is(model, row)};"
     _ = attempt(setup, change, refusal)
   }
 }
 
 // Empties each field, and gives it another row's value. What should be refused is read from the
 // field's marks, and not from its column.
-fn check_fields(shown: Model, setup: Str, home: Table) {
-  (row, other) = (shown.database.rows_of(home.id)[0], shown.database.rows_of(home.id)[1])
-  for at, field in table_fields.of(shown.sketch, home.id) {
+fn check_fields(model: Model, setup: Str, home: Table) {
+  (row, other) = (model.database.rows_of(home.id)[0], model.database.rows_of(home.id)[1])
+  for at, field in table_fields.of(model.sketch, home.id) {
     position = at + if home.id is :link(_) { 2 } else { 1 }
     name = home.columns[position].name
     is_unique = field.is_unique and field.data_type != :boolean
     for (value, is_refused, constraint) in [
       (Text("NULL"), field.is_required, "NOT NULL"),
-      (sql.literal(shown, other, position), is_unique, "UNIQUE"),
+      (sql.literal(model, other, position), is_unique, "UNIQUE"),
     ] {
-      change = "UPDATE {quoted(home.name)} SET {quoted(name)} = {value} {where_is(shown, row)};"
+      change = "UPDATE {quoted(home.name)} SET {quoted(name)} = {value} {where_is(model, row)};"
       refusal: Text? = if is_refused {
         "{constraint} constraint failed: {home.name}.{name}"
       } else {
@@ -307,24 +307,24 @@ fn find_creation(statements: [Text], quoted_name: Str) -> Int {
     else fail Disagreement { about: "{quoted_name}, which hasn't been created yet" }
 }
 
-fn check_script(shown: Model, script: Str, dialect: Dialect) {
+fn check_script(model: Model, script: Str, dialect: Dialect) {
   setup: Text = if dialect == :postgres { with_foreign_keys_moved(script) } else { script }
-  for it in shown.schema.tables { check_repeated_key(shown, setup, it) }
-  for it in shown.schema.tables { check_fields(shown, setup, it) }
-  for it in shown.schema.foreign_keys() { check_marks(shown, setup, it) }
-  for row in shown.database.rows { check_deletion(shown, setup, row) }
+  for it in model.schema.tables { check_repeated_key(model, setup, it) }
+  for it in model.schema.tables { check_fields(model, setup, it) }
+  for it in model.schema.foreign_keys() { check_marks(model, setup, it) }
+  for row in model.database.rows { check_deletion(model, setup, row) }
 }
 
 // A box's name goes into its made-up values, which have to come back whole, but for any NUL.
 fn check_name(name: Str, dialect: Dialect) {
   var drawn = Sketch()
   _ = drawn.add_entity(Entity { name, spot: Spot { x: 0, y: 0 }, fields: [Field { name: "name" }] })
-  shown = Model(drawn)
-  wanted = shown.database.rows
-    .filter_map(row => shown.cell(row, 1))
+  model = Model(drawn)
+  wanted = model.database.rows
+    .filter_map(row => model.cell(row, 1))
     .map(value => codec.hex(value.bytes.filter(byte => byte != 0)))
-  query = "SELECT lower(hex(name)) FROM {quoted(shown.schema.tables[0].name)};"
-  if attempt(sql.script(shown, dialect, with_rows: true), query, none) != wanted {
+  query = "SELECT lower(hex(name)) FROM {quoted(model.schema.tables[0].name)};"
+  if attempt(sql.script(model, dialect, with_rows: true), query, none) != wanted {
     fail Disagreement { about: "its values" }
   }
 }
@@ -352,18 +352,18 @@ fn main() -> u8 {
     + [shop_with_stand_in(), shop_with_cascades(), with_hand_overs(Example.forum.sketch())]
     + List.filled_by(12, seed => with_hand_overs(with_links_boxed(random_sketch(seed))))
   for drawn in sketches {
-    shown = Model(drawn)
+    model = Model(drawn)
     for dialect in Dialect.all {
-      script = sql.script(shown, dialect, with_rows: true)
-      check_script(shown, script, dialect) catch Disagreement(found) {
+      script = sql.script(model, dialect, with_rows: true)
+      check_script(model, script, dialect) catch Disagreement(found) {
         Console.print("{script}\nWith this {dialect.title}, SQLite disagrees about {found.about}")
         return 1
       }
     }
 
-    if not shown.schema.has_rule(:hand_over) { continue }
+    if not model.schema.has_rule(:hand_over) { continue }
     check_deletions_in_turn(drawn) catch Disagreement(found) {
-      Console.print("{sql.script(shown, :sqlite)}\nIn turn, SQLite disagrees about {found.about}")
+      Console.print("{sql.script(model, :sqlite)}\nIn turn, SQLite disagrees about {found.about}")
       return 1
     }
   }

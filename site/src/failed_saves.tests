@@ -62,9 +62,9 @@ test "whatever was done, leaving asks just if it would lose a change to the sket
     "Edit orders, Remove box, Shuffle rows, Sketch, Shop example, Keep mine",
   )
   for step in steps.split_text(", ") { tab.click(step) }
-  shown = table_names(tab)
+  before = table_names(tab)
   tab.visit("/?again")
-  expect tab.browser_messages().has("Leave site?") == (table_names(tab) != shown)
+  expect tab.browser_messages().has("Leave site?") == (table_names(tab) != before)
 }
 
 test "another tab's save neither takes an unsaved edit nor ends the asking" {

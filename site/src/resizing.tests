@@ -33,7 +33,7 @@ test "wherever the focus is, the page shows the same after each change of layout
   tab = open_shop()
   tab.click("SQL")
   tab.press_in(css("[role=tree]"), "left")
-  shown = tab.texts(css(".box, aside, .results"))
+  before = tab.texts(css(".box, aside, .results"))
   for target in [
     "Edit orders",
     "Edit wire Order – Product",
@@ -44,7 +44,7 @@ test "wherever the focus is, the page shows the same after each change of layout
     tab.focus(target)
     for (width, height) in [(600, 900), (1500, 900), (1500, 450), (1500, 900)] {
       tab.resize(width, height)
-      expect tab.is_focused(target) and tab.texts(css(".box, aside, .results")) == shown
+      expect tab.is_focused(target) and tab.texts(css(".box, aside, .results")) == before
     }
   }
 }

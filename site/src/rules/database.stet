@@ -9,9 +9,9 @@ pub data Pointer { from: RowId, column: Int, to: RowId, on_delete: Rule }
 
 // The row that others are handed over to. It's the table's first made-up one, even once that has
 // been deleted, since a column's default can't move on to the next.
-pub fn stand_in(home: TableId) -> RowId { RowId { home, number: 0 } }
+pub fn stand_in_of(home: TableId) -> RowId { RowId { home, number: 0 } }
 
-pub fn Pointer.at_stand_in(self) -> Pointer { Pointer { ..self, to: stand_in(@to.home) } }
+pub fn Pointer.at_stand_in(self) -> Pointer { Pointer { ..self, to: stand_in_of(@to.home) } }
 
 // Each pointer belongs to a reference column, and has that column's target and rule.
 pub spec fn fit_their_columns(pointers: [Pointer], derived: Schema) -> Bool {
@@ -166,17 +166,17 @@ pub fn Database.preview(self, picked: RowId) -> Preview {
 // A row that was handed to a stand-in which isn't left would point at a missing one, so it blocks.
 fn Database.outcome(self, pointer: Pointer, vanishing: [RowId]) -> Rule {
   if pointer.on_delete != :hand_over { return pointer.on_delete }
-  heir = stand_in(pointer.to.home)
-  if @rows.has(heir) and not vanishing.has(heir) { :hand_over } else { :block }
+  stand_in = stand_in_of(pointer.to.home)
+  if @rows.has(stand_in) and not vanishing.has(stand_in) { :hand_over } else { :block }
 }
 
 // Does just what the preview shows. Returns false, and changes nothing, if that's blocked.
 pub fn Database.delete(edit self, picked: RowId) -> Bool {
-  spec shown = old @preview(picked)
-  claim result == shown.blockers.is_empty()
+  spec old_preview = old @preview(picked)
+  claim result == old_preview.blockers.is_empty()
   claim if not result { identical(self, old self) }
   claim if result {
-    @rows == (old @rows).filter(row => not shown.vanishing.has(row))
+    @rows == (old @rows).filter(row => not old_preview.vanishing.has(row))
   }
 
   claim if result {
@@ -184,9 +184,9 @@ pub fn Database.delete(edit self, picked: RowId) -> Bool {
       @pointers.has(pointer)
         == (((old @pointers).has(pointer)
             and @rows.has(pointer.from)
-            and not shown.cleared.has(pointer)
-            and not shown.handed_over.has(pointer))
-          or any was in shown.handed_over {
+            and not old_preview.cleared.has(pointer)
+            and not old_preview.handed_over.has(pointer))
+          or any was in old_preview.handed_over {
             pointer == Pointer { ..was, to: RowId { ..was.to, number: 0 } }
           })
     }
@@ -202,11 +202,11 @@ pub fn Database.delete(edit self, picked: RowId) -> Bool {
     }
   }
 
-  plan = @preview(picked)
-  if plan.is_blocked() { return false }
-  @rows.retain(row => not plan.vanishing.has(row))
+  preview = @preview(picked)
+  if preview.is_blocked() { return false }
+  @rows.retain(row => not preview.vanishing.has(row))
   @pointers = @pointers
-    .filter(it => not plan.vanishing.has(it.from) and not plan.cleared.has(it))
-    .map(it => if plan.handed_over.has(it) { it.at_stand_in() } else { it })
+    .filter(it => not preview.vanishing.has(it.from) and not preview.cleared.has(it))
+    .map(it => if preview.handed_over.has(it) { it.at_stand_in() } else { it })
   true
 }

@@ -29,8 +29,8 @@ test "one blocker at the far end of a cascade stops all of it" {
 }
 
 test "a row that vanishes anyway doesn't block" {
-  shown = six_rows([(1, :block, 0), (1, :cascade, 0), (0, :block, 0)]).preview(row(0))
-  expect numbers(shown.vanishing) == [0, 1] and not shown.is_blocked()
+  preview = six_rows([(1, :block, 0), (1, :cascade, 0), (0, :block, 0)]).preview(row(0))
+  expect numbers(preview.vanishing) == [0, 1] and not preview.is_blocked()
 }
 
 test "a ring of cascades takes each row once" {
@@ -57,8 +57,8 @@ test "a row blocks if its stand-in is the picked row, or a cascade takes that" {
     six_rows(each([(3, :hand_over, 0), (0, :cascade, 1)], [(3, :hand_over, 1), (0, :cascade, 1)]))
   for picked in [before.pointers[0].to, row(1)] {
     var database = copy before
-    shown = database.preview(picked)
-    expect shown.blockers.map(it => it.from) == [row(3)] and shown.handed_over.is_empty()
+    preview = database.preview(picked)
+    expect preview.blockers.map(it => it.from) == [row(3)] and preview.handed_over.is_empty()
     expect not database.delete(picked) and database == before
   }
 }

@@ -388,14 +388,16 @@ fn reference_name(drawn: Sketch, wire: Wire, toward: Side) -> Text {
   end = wire.end(toward)
   target = drawn.entities[end.entity]
   entity_name = names.identifier(target.name, "record")
-  prefix = names.identifier(end.role, "{loop_prefix(wire, toward)}{entity_name}")
+  prefix = names.identifier(end.role, "{qualifier(wire, toward)}{entity_name}")
   key_name = key_column(target).name
   bare_key = key_name.strip_prefix("{entity_name}_") else key_name
   names.identifier("{prefix}_{bare_key}", "reference")
 }
 
-// In the table of categories, "category_id" would read as the row's own id.
-fn loop_prefix(wire: Wire, toward: Side) -> Str {
+// The word that goes before a reference's name where that alone would mislead. In the table of
+// categories, "category_id" would read as the row's own id. And two references to one box have to
+// be told apart, in its link to itself and in any box that has been made of that link.
+fn qualifier(wire: Wire, toward: Side) -> Str {
   if wire.end(toward).is_other { return "other_" }
   if wire.start.entity != wire.finish.entity { return "" }
   if wire.start.is_many != wire.finish.is_many { return "parent_" }

@@ -1,6 +1,6 @@
 // Works out what a previewed deletion does to each row, and by way of which reference. wording.stet
 // puts that into English.
-import ./database { Database, Pointer, Preview, RowId, stand_in, takes_no_others }
+import ./database { Database, Pointer, Preview, RowId, stand_in_of, takes_no_others }
 import ./model { Model }
 import ./samples
 import ./schema { ForeignKey, TableId }
@@ -44,62 +44,63 @@ spec fn is_partner(pointer: Pointer, of: Stranded) -> Bool {
 
 // The row stays, its wire says that it needs a partner, all of those that it had are gone, and it
 // isn't handed another.
-spec fn is_stranded(it: Stranded, shown: Model, plan: Preview) -> Bool {
-  (reference, gone) = (it.foreign_key.reference, plan.vanishing)
-  wire = shown.sketch.wires.get(reference.wire) else return false
+spec fn is_stranded(it: Stranded, model: Model, preview: Preview) -> Bool {
+  (reference, gone) = (it.foreign_key.reference, preview.vanishing)
+  wire = model.sketch.wires.get(reference.wire) else return false
   partners_end = if reference.toward == :start { wire.finish } else { wire.start }
-  shown.schema.has_foreign_key(it.foreign_key)
+  model.schema.has_foreign_key(it.foreign_key)
     and partners_end.is_required
     and not gone.has(it.row)
-    and shown.database.pointers.any(pointer => is_partner(pointer, it))
-    and shown.database.pointers.all(
+    and model.database.pointers.any(pointer => is_partner(pointer, it))
+    and model.database.pointers.all(
       pointer => gone.has(pointer.from) or not is_partner(pointer, it)
     )
-    and not plan.handed_over.any(pointer => is_partner(pointer.at_stand_in(), it))
+    and not preview.handed_over.any(pointer => is_partner(pointer.at_stand_in(), it))
 }
 
-pub fn assess(shown: Model, picked: RowId) -> Impact {
-  spec plan = shown.database.preview(picked)
-  claim result.picked == picked and result.is_blocked == not plan.blockers.is_empty()
+pub fn assess(model: Model, picked: RowId) -> Impact {
+  spec true_preview = model.database.preview(picked)
+  claim result.picked == picked and result.is_blocked == not true_preview.blockers.is_empty()
 
   // The fates that are shown are the preview's.
-  claim every row: RowId { result.fate(row) == fate_in(plan, row) }
+  claim every row: RowId { result.fate(row) == fate_in(true_preview, row) }
 
   // So are the cells that are marked as cleared, as blocking or as handed over.
-  claim every pointer in shown.database.pointers {
+  claim every pointer in model.database.pointers {
     rule = result.rule_at(pointer.from, pointer.column)
-    (rule == :clear) == plan.cleared.has(pointer)
-      and (rule == :block) == plan.blockers.has(pointer)
-      and (rule == :hand_over) == plan.handed_over.has(pointer)
+    (rule == :clear) == true_preview.cleared.has(pointer)
+      and (rule == :block) == true_preview.blockers.has(pointer)
+      and (rule == :hand_over) == true_preview.handed_over.has(pointer)
   }
 
   // Each cause that's given is a real reference to a row that would go.
   claim every effect in result.effects {
-    shown.database.pointers.has(effect.via) and plan.vanishing.has(effect.via.to)
+    model.database.pointers.has(effect.via) and true_preview.vanishing.has(effect.via.to)
   }
 
   // There's a warning for every row that would be stranded, on any kind of wire, and for no other.
   claim every it: Stranded {
-    result.stranded.has(it) == (plan.blockers.is_empty() and is_stranded(it, shown, plan))
+    result.stranded.has(it)
+      == (true_preview.blockers.is_empty() and is_stranded(it, model, true_preview))
   }
 
-  preview = shown.database.preview(picked)
-  effects = effects_of(shown, preview)
-  found = Impact {
+  preview = model.database.preview(picked)
+  effects = effects_of(model, preview)
+  impact = Impact {
     picked,
     is_blocked: preview.is_blocked(),
     effects,
-    stranded: find_stranded(shown, preview),
+    stranded: find_stranded(model, preview),
   }
 
-  prove every row: RowId { found.fate(row) == fate_in(preview, row) } by {
-    has_its_fate(found, preview, row)
+  prove every row: RowId { impact.fate(row) == fate_in(preview, row) } by {
+    has_its_fate(impact, preview, row)
   }
 
-  found
+  impact
 }
 
-fn effects_of(shown: Model, preview: Preview) -> List<Effect> {
+fn effects_of(model: Model, preview: Preview) -> List<Effect> {
   proved require every it in preview.cleared {
     it.on_delete == :clear and not preview.vanishing.has(it.from)
   }
@@ -117,11 +118,11 @@ fn effects_of(shown: Model, preview: Preview) -> List<Effect> {
   claim tell_of(result, preview)
   claim every it in result {
     if it.rule == :cascade {
-      shown.database.pointers.has(it.via) and preview.vanishing.has(it.via.to)
+      model.database.pointers.has(it.via) and preview.vanishing.has(it.via.to)
     }
   }
 
-  followed = causes(shown, preview).map(it => (it, Rule.cascade))
+  followed = causes(model, preview).map(it => (it, Rule.cascade))
     + preview.handed_over.map(it => (it, Rule.hand_over))
     + preview.cleared.map(it => (it, Rule.clear))
     + preview.blockers.map(it => (it, Rule.block))
@@ -148,17 +149,17 @@ fn with_steps(followed: [(Pointer, Rule)], picked: RowId) -> List<Effect> {
 }
 
 // One reference for each row that's taken along. Of several, it's the one nearest the picked row.
-fn causes(shown: Model, preview: Preview) -> List<Pointer> {
+fn causes(model: Model, preview: Preview) -> List<Pointer> {
   claim result.size == preview.vanishing.size - 1
   claim every at, it in result {
-    shown.database.pointers.has(it)
+    model.database.pointers.has(it)
       and it.on_delete == :cascade
       and it.from == preview.vanishing[at + 1]
       and preview.vanishing.has(it.to)
   }
 
   cascades =
-    shown.database.pointers.filter(it => it.on_delete == :cascade and preview.vanishing.has(it.to))
+    model.database.pointers.filter(it => it.on_delete == :cascade and preview.vanishing.has(it.to))
   nearest_first = cascades.sorted_by(it => preview.vanishing.find(it.to) else never)
   preview.vanishing[1..].map(row => nearest_first.first_where(it => it.from == row) else never)
 }
@@ -167,35 +168,35 @@ fn is_in(pointer: Pointer, foreign_key: ForeignKey) -> Bool {
   pointer.from.home == foreign_key.holder and pointer.column == foreign_key.position
 }
 
-fn find_stranded(shown: Model, preview: Preview) -> List<Stranded> {
+fn find_stranded(model: Model, preview: Preview) -> List<Stranded> {
   claim every it: Stranded {
-    result.has(it) == (preview.blockers.is_empty() and is_stranded(it, shown, preview))
+    result.has(it) == (preview.blockers.is_empty() and is_stranded(it, model, preview))
   }
 
   if preview.is_blocked() { return [] }
-  foreign_keys = shown.schema.foreign_keys()
+  foreign_keys = model.schema.foreign_keys()
   var found = List<Stranded>()
   for at, foreign_key in foreign_keys {
     invariant every it: Stranded {
-      found.has(it) == (foreign_keys[..at].has(it.foreign_key) and is_stranded(it, shown, preview))
+      found.has(it) == (foreign_keys[..at].has(it.foreign_key) and is_stranded(it, model, preview))
     }
 
-    found.append(stranded_along(foreign_key, shown, preview))
+    found.append(stranded_along(foreign_key, model, preview))
   }
 
   found
 }
 
-fn stranded_along(foreign_key: ForeignKey, shown: Model, preview: Preview) -> List<Stranded> {
-  proved require shown.schema.has_foreign_key(foreign_key)
+fn stranded_along(foreign_key: ForeignKey, model: Model, preview: Preview) -> List<Stranded> {
+  proved require model.schema.has_foreign_key(foreign_key)
   claim every it: Stranded {
-    result.has(it) == (it.foreign_key == foreign_key and is_stranded(it, shown, preview))
+    result.has(it) == (it.foreign_key == foreign_key and is_stranded(it, model, preview))
   }
 
-  if not samples.needs_every_target(shown.sketch, foreign_key) { return [] }
+  if not samples.needs_every_target(model.sketch, foreign_key) { return [] }
   gone = preview.vanishing
-  rows = shown.database.rows_of(foreign_key.reference.target)
-    .filter(row => not gone.has(row) and loses_all(row, foreign_key, shown.database.pointers, gone))
+  rows = model.database.rows_of(foreign_key.reference.target)
+    .filter(row => not gone.has(row) and loses_all(row, foreign_key, model.database.pointers, gone))
     .filter(
       row => not preview.handed_over.any(
         it => is_in(it, foreign_key) and it.at_stand_in().to == row
@@ -204,7 +205,7 @@ fn stranded_along(foreign_key: ForeignKey, shown: Model, preview: Preview) -> Li
 
   // A stranded row had a partner, so it's a row of the table that the partner points at.
   prove every row: RowId {
-    if is_stranded(Stranded { row, foreign_key }, shown, preview) { rows.has(row) }
+    if is_stranded(Stranded { row, foreign_key }, model, preview) { rows.has(row) }
   }
 
   rows.map(row => Stranded { row, foreign_key })
@@ -232,7 +233,7 @@ pub fn Impact.rule_at(self, row: RowId, column: Int) -> Rule? {
 // The stand-ins that wouldn't be left, and whose rows therefore block.
 pub fn Impact.missing_stand_ins(self) -> List<RowId> {
   unhanded = @effects.filter(it => it.rule == :block and it.via.on_delete == :hand_over)
-  Set.of(unhanded.map(it => stand_in(it.via.to.home))).keys()
+  Set.of(unhanded.map(it => stand_in_of(it.via.to.home))).keys()
 }
 
 // This counts rows, and not references, since a row may hold several.

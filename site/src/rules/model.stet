@@ -43,46 +43,46 @@ pub fn Model.cell(self, row: RowId, position: Int) -> Text? {
 
 // What's proved of the pointers is true of what people read. Each pointer shows in its cell as its
 // target's key, and a reference cell shows nothing but the key of a row that's there.
-pub proof fn cells_show_the_pointers(shown: Model, row: RowId, position: Int) {
-  claim every pointer in shown.database.pointers {
-    if shown.cell(pointer.from, pointer.column) returns held
-        and shown.cell(pointer.to, 0) returns its_key {
+pub proof fn cells_show_the_pointers(model: Model, row: RowId, position: Int) {
+  claim every pointer in model.database.pointers {
+    if model.cell(pointer.from, pointer.column) returns held
+        and model.cell(pointer.to, 0) returns its_key {
       held is not none and held == its_key
     }
   }
 
-  claim if shown.schema.column_at(row.home, position)?.reference is some(reference)
-      and shown.cell(row, position) returns some(held) {
-    any target in shown.database.rows {
+  claim if model.schema.column_at(row.home, position)?.reference is some(reference)
+      and model.cell(row, position) returns some(held) {
+    any target in model.database.rows {
       target.home == reference.target
-        and if shown.cell(target, 0) returns its_key { its_key == held }
+        and if model.cell(target, 0) returns its_key { its_key == held }
     }
   }
 
-  prove every pointer in shown.database.pointers { has_own_key(shown.schema, pointer.to.home) } by {
-    leads_to_a_key(shown, pointer)
+  prove every pointer in model.database.pointers { has_own_key(model.schema, pointer.to.home) } by {
+    leads_to_a_key(model, pointer)
   }
 }
 
 // No two rows of a box's table have the same key, so a reference can't be read as another row's.
-pub proof fn keys_are_unique(shown: Model, one: RowId, other: RowId) {
-  require shown.database.rows.has(one) and shown.database.rows.has(other)
+pub proof fn keys_are_unique(model: Model, one: RowId, other: RowId) {
+  require model.database.rows.has(one) and model.database.rows.has(other)
   claim if one.home == other.home
-      and has_own_key(shown.schema, one.home)
-      and shown.cell(one, 0) returns ones_key
-      and shown.cell(other, 0) returns others_key {
+      and has_own_key(model.schema, one.home)
+      and model.cell(one, 0) returns ones_key
+      and model.cell(other, 0) returns others_key {
     (ones_key == others_key) == (one == other)
   }
 }
 
 // Whatever the seed and the deletions, a field is never empty, and a unique one never repeats.
-pub proof fn fields_obey_their_marks(shown: Model, one: RowId, other: RowId, position: Int) {
+pub proof fn fields_obey_their_marks(model: Model, one: RowId, other: RowId, position: Int) {
   claim if one.home == other.home
-      and shown.schema.column_at(one.home, position) is some(column)
+      and model.schema.column_at(one.home, position) is some(column)
       and not column.is_key
       and column.reference is none
-      and shown.cell(one, position) returns ones_value
-      and shown.cell(other, position) returns others_value {
+      and model.cell(one, position) returns ones_value
+      and model.cell(other, position) returns others_value {
     ones_value is not none
       and if column.is_unique { (ones_value == others_value) == (one == other) }
   }
@@ -92,9 +92,9 @@ spec fn has_own_key(derived: Schema, id: TableId) -> Bool {
   derived.column_at(id, 0) is some(column) and column.is_key and column.reference is none
 }
 
-proof fn leads_to_a_key(shown: Model, pointer: Pointer) {
-  require shown.database.pointers.has(pointer)
-  claim has_own_key(shown.schema, pointer.to.home)
+proof fn leads_to_a_key(model: Model, pointer: Pointer) {
+  require model.database.pointers.has(pointer)
+  claim has_own_key(model.schema, pointer.to.home)
 }
 
 fn Model.key_of(self, row: RowId) -> Text {

@@ -1,5 +1,5 @@
 // Writes the tables as SQL. Names are always quoted, since people call things "order" and "group".
-import ./database { RowId, stand_in }
+import ./database { RowId, stand_in_of }
 import ./model { Model }
 import ./schema { Column, ForeignKey, Schema, Table }
 import ./sketch { DataType, Rule }
@@ -27,11 +27,11 @@ table action_for(rule: Rule) -> Str {
 
 // PostgreSQL can't refer to a table that isn't there yet, so its foreign keys come last. SQLite
 // can, but has no way to add one to a table later.
-pub fn script(shown: Model, dialect: Dialect, with_rows: Bool = false) -> Text {
-  derived = shown.schema
-  var statements = derived.tables.map(it => create_table(shown, it, dialect))
+pub fn script(model: Model, dialect: Dialect, with_rows: Bool = false) -> Text {
+  derived = model.schema
+  var statements = derived.tables.map(it => create_table(model, it, dialect))
   if with_rows {
-    statements.append(derived.tables.filter_map(it => insert_rows(shown, it)))
+    statements.append(derived.tables.filter_map(it => insert_rows(model, it)))
   }
 
   if dialect == :postgres {
@@ -49,23 +49,23 @@ pub fn script(shown: Model, dialect: Dialect, with_rows: Bool = false) -> Text {
 // A derived name never has a quote in it.
 pub fn quoted(name: Str) -> Text { "\"{name}\"" }
 
-fn create_table(shown: Model, created: Table, dialect: Dialect) -> Text {
-  var lines = created.columns.map(column => definition(shown, column, dialect))
+fn create_table(model: Model, created: Table, dialect: Dialect) -> Text {
+  var lines = created.columns.map(column => definition(model, column, dialect))
   key_names = created.columns.filter(column => column.is_key).map(column => quoted(column.name))
   lines.push("PRIMARY KEY ({key_names.join(", ")})")
   if dialect == :sqlite {
-    lines.append(created.foreign_keys().map(it => constraint(shown.schema, it)))
+    lines.append(created.foreign_keys().map(it => constraint(model.schema, it)))
   }
 
   "CREATE TABLE {quoted(created.name)} (\n  {lines.join(",\n  ")}\n);"
 }
 
-fn definition(shown: Model, column: Column, dialect: Dialect) -> Text {
+fn definition(model: Model, column: Column, dialect: Dialect) -> Text {
   var text = "{quoted(column.name)} {type_name(column.data_type, dialect)}"
   if column.is_required { text.add(" NOT NULL") }
   if column.is_unique { text.add(" UNIQUE") }
   if column.reference is some(it) and it.on_delete == :hand_over {
-    return "{made_up_note}\n  {text} DEFAULT {literal(shown, stand_in(it.target), 0)}"
+    return "{made_up_note}\n  {text} DEFAULT {literal(model, stand_in_of(it.target), 0)}"
   }
 
   text
@@ -79,9 +79,9 @@ fn constraint(derived: Schema, foreign_key: ForeignKey) -> Text {
     + "    ON DELETE {action_for(foreign_key.reference.on_delete)} DEFERRABLE INITIALLY DEFERRED"
 }
 
-fn insert_rows(shown: Model, filled: Table) -> Text? {
-  rows = shown.database.rows_of(filled.id).map(row => {
-    cells = List.filled_by(filled.columns.size, position => literal(shown, row, position))
+fn insert_rows(model: Model, filled: Table) -> Text? {
+  rows = model.database.rows_of(filled.id).map(row => {
+    cells = List.filled_by(filled.columns.size, position => literal(model, row, position))
     "  ({cells.join(", ")})"
   })
 
@@ -89,9 +89,9 @@ fn insert_rows(shown: Model, filled: Table) -> Text? {
   "INSERT INTO {quoted(filled.name)} VALUES\n{rows.join(",\n")};"
 }
 
-pub fn literal(shown: Model, row: RowId, position: Int) -> Text {
-  value = shown.cell(row, position) else return "NULL"
-  match shown.schema.get(row.home).columns[position].data_type {
+pub fn literal(model: Model, row: RowId, position: Int) -> Text {
+  value = model.cell(row, position) else return "NULL"
+  match model.schema.get(row.home).columns[position].data_type {
     :integer | :decimal | :boolean => value
     // A name from a file may have a NUL, which SQL's text can't.
     else => "'{value.replace("\0", "").replace("'", "''")}'"

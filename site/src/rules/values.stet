@@ -1,4 +1,5 @@
-// Invents a believable value for a cell, from the names of its table and its column.
+// Invents a believable value for a cell, from its column's name and its table's `title`. That's
+// what one row is called, such as "Customer", or "Order line" in a linking table.
 import random
 import ./names
 import ./samples { row_limit }
@@ -10,8 +11,8 @@ const people =
 
 const mail_domain = "@example.com"
 
-// What a column called "name" or "title" holds, by the last word of its entity's name.
-table names_for(entity_word: Str) -> Text? {
+// What a column called "name" or "title" holds, by the last word of its table's title.
+table names_for(title_word: Str) -> Text? {
   "customer" or "user" or "person" or "employee" or "member" or "student" or "patient" => people
   "author" or "teacher" or "doctor"      => "Ines Vidal|Jon Mbeki|Kit Novak|Lena Roth|Mo Haddad|Nia Cole|Oto Berg|Pia Lund"
   "product" or "item"                    => "Kettle|Desk lamp|Notebook|Wool rug|Teapot|Backpack|Wall clock|Planter"
@@ -65,27 +66,27 @@ fn uuid_for(serial: Int) -> Text {
   "{a}-{b}-4{c}-a{d}-{serial.zero_pad(12)}"
 }
 
-pub fn field_value(entity_name: Str, column: Column, number: Int) -> Text {
-  if column.is_unique { return unique_values(entity_name, column)[number] }
-  usual_value(entity_name, column, number)
+pub fn field_value(title: Str, column: Column, number: Int) -> Text {
+  if column.is_unique { return unique_values(title, column)[number] }
+  usual_value(title, column, number)
 }
 
 // Each row keeps its usual value, unless an earlier row has that.
-fn unique_values(entity_name: Str, column: Column) -> List<Text> {
+fn unique_values(title: Str, column: Column) -> List<Text> {
   claim every later, value in result {
     every earlier in 0..later { result[earlier] != value }
   }
 
   var found = List<Text>()
   for number in 0..row_limit {
-    usual = usual_value(entity_name, column, number)
+    usual = usual_value(title, column, number)
     var value = copy usual, turn = 1
     while found.has(value) {
       turn += 1
       value = match column.data_type {
         :text => numbered(usual, turn)
         :integer => "{(usual.to_int() else panic("an integer's value is digits")) + turn - 1}"
-        else => usual_value(entity_name, column, number + turn)
+        else => usual_value(title, column, number + turn)
       }
     }
 
@@ -103,12 +104,12 @@ fn numbered(text: Str, number: Int) -> Text {
   }
 }
 
-fn usual_value(entity_name: Str, column: Column, number: Int) -> Text {
+fn usual_value(title: Str, column: Column, number: Int) -> Text {
   // This varies along both the row and the column.
-  spread = (number + 1) * 37 + column.name.size * 11 + entity_name.size % 5 * 7
+  spread = (number + 1) * 37 + column.name.size * 11 + title.size % 5 * 7
   date = "2026-{(1 + number % 12).zero_pad(2)}-{(1 + spread % 28).zero_pad(2)}"
   match column.data_type {
-    :text => text_value(entity_name, column, number)
+    :text => text_value(title, column, number)
     :integer if column.name is "stars" | "rating" | "quantity" => "{1 + spread % 5}"
     :integer => "{5 + spread % 8 * 5}"
     :decimal => "{8 + spread % 90}.{["00", "50", "95"][number % 3]}"
@@ -119,11 +120,11 @@ fn usual_value(entity_name: Str, column: Column, number: Int) -> Text {
   }
 }
 
-fn text_value(entity_name: Str, column: Column, number: Int) -> Text {
+fn text_value(title: Str, column: Column, number: Int) -> Text {
   letter = nth("A|B|C|D|E|F|G|H", number)
-  known_names = names_for(last_word(entity_name))
+  known_names = names_for(last_word(title))
   if is_name(column) {
-    return nth(known_names else return "{entity_name} {letter}", number)
+    return nth(known_names else return "{title} {letter}", number)
   }
 
   match last_word(column.name) {

@@ -1,13 +1,8 @@
 import time
 
-fn values_of(
-  entity_name: Str,
-  name: Str,
-  data_type: DataType,
-  is_unique: Bool = true,
-) -> List<Text> {
+fn values_of(title: Str, name: Str, data_type: DataType, is_unique: Bool = true) -> List<Text> {
   column = Column { name, data_type, is_unique }
-  List.filled_by(row_limit, number => field_value(entity_name, column, number))
+  List.filled_by(row_limit, number => field_value(title, column, number))
 }
 
 test "a unique field keeps its usual values, but for those that would repeat" {
@@ -34,15 +29,15 @@ fn suits(value: Str, data_type: DataType) -> Bool {
   }
 }
 
-fn expect_unique_and_suited(entity_name: Str, name: Str) {
+fn expect_unique_and_suited(title: Str, name: Str) {
   for data_type in DataType.all.filter(it => it != :boolean) {
-    made = values_of(entity_name, name, data_type)
+    made = values_of(title, name, data_type)
     expect Set.of(made).size == made.size and made.all(value => suits(value, data_type))
   }
 }
 
-test "a unique field's values never repeat, and suit its type" (entity_name: Text, name: Text) {
-  expect_unique_and_suited(entity_name, names.identifier(name, "field"))
+test "a unique field's values never repeat, and suit its type" (title: Text, name: Text) {
+  expect_unique_and_suited(title, names.identifier(name, "field"))
 }
 
 test "a unique field's values differ and suit its type, for each name with values of its own" {

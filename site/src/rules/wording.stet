@@ -1,5 +1,5 @@
 // Puts wires and deletions into plain English.
-import ./database { stand_in }
+import ./database { stand_in_of }
 import ./impact { Crossing, Effect, Fate, Impact }
 import ./model { Model }
 import ./names
@@ -35,8 +35,8 @@ pub fn arrow(derived: Schema, foreign_key: ForeignKey) -> Text {
   "{holder.name}.{foreign_key.column.name} → {target.name}.{target.key_column().name}"
 }
 
-pub fn consequence(shown: Model, foreign_key: ForeignKey) -> Text {
-  (drawn, derived) = (shown.sketch, shown.schema)
+pub fn consequence(model: Model, foreign_key: ForeignKey) -> Text {
+  (drawn, derived) = (model.sketch, model.schema)
   holder = derived.get(foreign_key.holder).name
   is_reached = derived.cascades_from(foreign_key.reference.target).has(foreign_key.holder)
   exception = if is_reached { ", unless a cascade takes them" } else { "" }
@@ -45,11 +45,11 @@ pub fn consequence(shown: Model, foreign_key: ForeignKey) -> Text {
     :clear => "keeps its {holder}, with no {foreign_key.column.name}{exception}"
     :block => "is refused while it has {holder}{exception}"
     :hand_over => {
-      heir = stand_in(foreign_key.reference.target)
-      if shown.database.rows.has(heir) {
-        "hands its {holder} over to {shown.label(heir)}{exception}"
+      stand_in = stand_in_of(foreign_key.reference.target)
+      if model.database.rows.has(stand_in) {
+        "hands its {holder} over to {model.label(stand_in)}{exception}"
       } else {
-        "can’t hand its {holder} over to the deleted {shown.label(heir)}, so they block it{exception}"
+        "can’t hand its {holder} over to the deleted {model.label(stand_in)}, so they block it{exception}"
       }
     }
   }

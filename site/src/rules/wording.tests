@@ -18,7 +18,8 @@ test "each rule has its own consequence" {
 
 test "a wire's sentence says so if its stand-in has been deleted" {
   drawn = wired(["Team", "Desk"], [(end(0, "1", :hand_over), end(1, "0..*"))])
-  made = Model(drawn, deleted: Model(drawn).database.rows_of(:entity(1)) + [stand_in(:entity(0))])
+  made =
+    Model(drawn, deleted: Model(drawn).database.rows_of(:entity(1)) + [stand_in_of(:entity(0))])
   expect consequence(made, made.schema.foreign_keys()[0])
     == "Deleting one Team can’t hand its desks over to the deleted Team 101, so they block it"
 }
@@ -38,11 +39,11 @@ test "a deletion does what a sentence with no exception says" (
     for row in made.database.rows_of(foreign_key.holder) {
       picked = made.database.target(row, foreign_key.position) else continue
       if picked == row { continue }
-      plan = made.database.preview(picked)
+      preview = made.database.preview(picked)
       match foreign_key.reference.on_delete {
-        :cascade => expect plan.vanishing.has(row)
-        :clear | :hand_over => expect not plan.vanishing.has(row)
-        :block => expect plan.is_blocked()
+        :cascade => expect preview.vanishing.has(row)
+        :clear | :hand_over => expect not preview.vanishing.has(row)
+        :block => expect preview.is_blocked()
       }
     }
   }
@@ -77,13 +78,13 @@ test "each tally has its words, and Hand over has one just if some wire has that
     (Rule.hand_over, true, "would vanish, would lose a reference, would be handed over, block it"),
   )
   made = Model(wired(["Team", "Desk"], [(end(0, "0..1", rule), end(1, "0..*"))]))
-  found = Impact { picked: stand_in(:entity(0)), is_blocked, effects: [], stranded: [] }
+  found = Impact { picked: stand_in_of(:entity(0)), is_blocked, effects: [], stranded: [] }
   expect tallies(found, made.schema).map(it => it.words).join(", ") == wanted
 }
 
 test "a refusal names a stand-in that the deletion would take, and then says what to do" {
   made = Model(wired(["Team", "Desk"], [(end(0, "1", :hand_over), end(1, "1..*"))]))
-  expect refusal_advice(impact.assess(made, stand_in(:entity(0))), made)
+  expect refusal_advice(impact.assess(made, stand_in_of(:entity(0))), made)
     == "Team 101 is the stand-in and would be deleted, so can’t be handed any rows. "
       + "Delete the blocking rows first, or change their wire’s rule."
 }

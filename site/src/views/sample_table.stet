@@ -1,7 +1,7 @@
 // One table's made-up rows.
 import fields
 import extra/data_table
-import ../rules/database { RowId, stand_in }
+import ../rules/database { RowId, stand_in_of }
 import ../rules/schema { Table }
 import ../state/editor
 import ./hues { hue_of }
@@ -75,7 +75,7 @@ view Cell(row: RowId, position: Int) {
     becomes: Text? = match rule {
       some(:clear) if not editor.is_blocked => "null"
       some(:hand_over) if not editor.is_blocked =>
-        editor.current.short_cell(stand_in(target.home), 0)
+        editor.current.short_cell(stand_in_of(target.home), 0)
       else => none
     }
 

@@ -33,15 +33,15 @@ spec fn tell_of(effects: [Effect], preview: Preview) -> Bool {
   are_true and are_complete and are_in_order
 }
 
-proof fn has_its_fate(found: Impact, preview: Preview, row: RowId) {
-  require preview.vanishing.first() == found.picked and tell_of(found.effects, preview)
-  claim found.fate(row) == fate_in(preview, row)
+proof fn has_its_fate(impact: Impact, preview: Preview, row: RowId) {
+  require preview.vanishing.first() == impact.picked and tell_of(impact.effects, preview)
+  claim impact.fate(row) == fate_in(preview, row)
 }
 
 // Each row but the first cascades from an earlier one, whose table is the first's or is `reached`.
-proof fn stay_in_their_tables(shown: Model, vanishing: [RowId], reached: Set<TableId>, count: Int) {
-  require 1 <= count <= vanishing.size and takes_no_others(vanishing, shown.database.pointers)
-  require every it in shown.database.pointers {
+proof fn stay_in_their_tables(model: Model, vanishing: [RowId], reached: Set<TableId>, count: Int) {
+  require 1 <= count <= vanishing.size and takes_no_others(vanishing, model.database.pointers)
+  require every it in model.database.pointers {
     if it.on_delete == :cascade and (it.to.home == vanishing[0].home or reached.has(it.to.home)) {
       reached.has(it.from.home)
     }
@@ -49,21 +49,21 @@ proof fn stay_in_their_tables(shown: Model, vanishing: [RowId], reached: Set<Tab
 
   claim every at in 1..count { reached.has(vanishing[at].home) }
 
-  if count > 1 { stay_in_their_tables(shown, vanishing, reached, count - 1) }
+  if count > 1 { stay_in_their_tables(model, vanishing, reached, count - 1) }
 }
 
-proof fn has_a_foreign_key(shown: Model, pointer: Pointer) {
-  require shown.database.pointers.has(pointer)
+proof fn has_a_foreign_key(model: Model, pointer: Pointer) {
+  require model.database.pointers.has(pointer)
   claim any it: ForeignKey {
-    shown.schema.has_foreign_key(it)
+    model.schema.has_foreign_key(it)
       and it.holder == pointer.from.home
       and it.reference.target == pointer.to.home
       and it.reference.on_delete == pointer.on_delete
   }
 
   (holder, position) = (pointer.from.home, pointer.column)
-  if shown.schema.column_at(holder, position) is some(column)
+  if model.schema.column_at(holder, position) is some(column)
       and column.reference is some(reference) {
-    prove shown.schema.has_foreign_key(ForeignKey { holder, position, column, reference })
+    prove model.schema.has_foreign_key(ForeignKey { holder, position, column, reference })
   }
 }
