@@ -1,5 +1,7 @@
 import test_tabs { css }
-import ./driver { box, box_dot, columns, in_box, open_shop, pick, table_names }
+import ./driver {
+  box, box_dot, choose, columns, handle, in_box, open_shop, pick, sketch_menu, table_names, verdict,
+}
 import ./pointer { drag, on_paper }
 
 with test_tabs
@@ -60,6 +62,42 @@ test "the dots and the wires show how a deletion spreads" {
 
   pick(tab, "Desk lamp")
   expect tab.texts(css(".tag")) == ["cascade", "cascade · block", "clear"]
+}
+
+test "the README's example runs as shown" {
+  set_time_limit(120s)
+  tab = open_shop(1440, 900)
+  sketch_menu(tab, "Start a blank one")
+  for name in ["Author", "Book"] {
+    tab.click("Add box")
+    tab.type(css("input:focus"), name)
+  }
+
+  tab.drag(handle("authors"), box("books"))
+  expect tab.texts(css(".sentence"))
+    == ["Each Book has exactly one Author", "Each Author has any number of Books"]
+  expect tab.texts(css(".sample tr")) == [
+    "Try deleting id name",
+    "101 Ines Vidal",
+    "102 Jon Mbeki",
+    "103 Kit Novak",
+    "104 Lena Roth",
+    "Try deleting id name author_id",
+    "201 First frost 104",
+    "202 On bread 103",
+    "203 Slow trains 101",
+    "204 Small boats 104",
+    "205 Night shift 101",
+    "206 Odd maps 101",
+  ]
+
+  tab.click(css("td", text: "Ines Vidal"))
+  expect verdict(tab) == "Deleting Ines Vidal: Blocked by 3 rows. Nothing changes."
+  tab.click("Edit wire Author – Book")
+  choose(tab, "rule", "cascade")
+  expect verdict(tab) == "Deleting Ines Vidal: Takes 3 other rows with it."
+  expect tab.texts(css("tr.gone td:nth-child(3)"))
+    == ["Ines Vidal", "Slow trains", "Night shift", "Odd maps"]
 }
 
 test "random use never breaks the page" {
