@@ -124,6 +124,15 @@ test "on a phone a refused save is explained clear of the other notice, and agai
   expect tab.count(toast) == 1
 }
 
+test "Download mine has the latest of several changes that were refused" {
+  tab = open_shop()
+  rename_unsaved(tab, "Client")
+  save_elsewhere(tab, json.encode(boxes(["Ship"])))
+  for name in ["Buyer", "Patron"] { tab.type("Name", name) }
+  tab.click("Download mine")
+  expect tab.downloads()[0].text().contains("Patron")
+}
+
 test "if no other tab has saved, a tab's next change saves its unsaved edits too" {
   first = open_shop()
   rename_unsaved(first, "Client")
